@@ -1,0 +1,8 @@
+// A stretch of a text, in bytes, or of a list, in items. It doesn't include `end`.
+pub data Extent { start: Size, end: Size } where start <= end
+
+pub fn Extent.text_in(self, text: Str) -> Str {
+  from text
+
+  text[@start..@end]
+}

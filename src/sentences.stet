@@ -1,0 +1,85 @@
+// Finds the sentences of a statement. Unicode's own rules don't suit one, since they end a sentence
+// at every line break, and in the middle of "Mr. Okafor" or "Ana M. Reyes".
+import unicode
+import ./extent { Extent }
+
+// These are usually followed by a name or a number, and not by a new sentence.
+const abbreviations: List<Text> = [
+  "Mr", "Mrs", "Ms", "Messrs", "Dr", "Prof", "Gov", "St", "No", "Art", "vs", "cf", "approx",
+  "Jan", "Feb", "Mar", "Apr", "Jun", "Jul", "Aug", "Sep", "Sept", "Oct", "Nov", "Dec",
+]
+
+// Returns the sentences in order. Only white space lies between them, and none begins or ends with
+// any. A heading or an item of a list counts as a sentence.
+pub fn split(text: Str) -> List<Extent> {
+  var found = List<Extent>(), previous: Str = ""
+  for chunk in chunks(text) {
+    next = chunk.text_in(text)
+    if found.last() is some(open)
+        and not is_break(open.text_in(text), previous, text[open.end..chunk.start], next) {
+      found[found.size - 1] = Extent { start: open.start, end: chunk.end }
+    } else {
+      found.push(chunk)
+    }
+
+    previous = next
+  }
+
+  found
+}
+
+// Returns the white space before the sentence at `index`. One past the last sentence, that's the
+// white space that ends the text.
+pub fn gap_before(text: Str, sentences: [Extent], index: Size) -> Extent {
+  Extent {
+    start: if index == 0 { 0 } else { sentences[index - 1].end },
+    end: if index == sentences.size { text.size } else { sentences[index].start },
+  }
+}
+
+// Returns the runs of characters between white space.
+fn chunks(text: Str) -> List<Extent> {
+  var found = List<Extent>(), start: Size = 0
+  for (at, char) in unicode.char_indices(text) {
+    if not char.is_space() { continue }
+    if start < at { found.push(Extent { start, end: at }) }
+    start = at + char.utf8_size()
+  }
+
+  if start < text.size { found.push(Extent { start, end: text.size }) }
+  found
+}
+
+// Whether `sentence`, whose last chunk is `previous`, ends at the `gap` before the chunk `next`.
+fn is_break(sentence: Str, previous: Str, gap: Str, next: Str) -> Bool {
+  line_breaks = gap.count("\n")
+  if line_breaks >= 2 or (line_breaks == 1 and starts_list_item(sentence, next)) { return true }
+  if is_item_number(sentence) { return false }
+  has_full_stop(previous) and not (next.chars.first() is some(char) and unicode.is_lower(char))
+}
+
+// A wrapped line may begin with a number too, so that only counts where a list is expected.
+fn starts_list_item(above: Str, chunk: Str) -> Bool {
+  if chunk is "-" | "*" | "•" { return true }
+  is_item_number(chunk) and (above.ends_with(":") or is_item_number(above.cut(' ').0))
+}
+
+fn is_item_number(chunk: Str) -> Bool {
+  chunk.size <= 3 and chunk.strip_suffix(".") is some(number) and number.to_u64() is not none
+}
+
+fn has_full_stop(chunk: Str) -> Bool {
+  bare = unicode.trim_where(chunk, is_quote_or_bracket)
+  if bare.strip_suffix(".") is some(word) { return not is_abbreviation(word) }
+  bare.ends_with("?") or bare.ends_with("!")
+}
+
+fn is_quote_or_bracket(char: Char) -> Bool {
+  char is '"' | '\'' | '(' | ')' | '[' | ']' | '“' | '”' | '‘' | '’' | '«' | '»'
+}
+
+// `word` comes without its last full stop, as in "Mr", "M" or "U.S".
+fn is_abbreviation(word: Str) -> Bool {
+  abbreviations.any(known => known == word)
+    or word.split('.').all(part => part.char_count() == 1 and part.chars.all(unicode.is_letter))
+}

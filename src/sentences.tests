@@ -1,0 +1,42 @@
+import ./words
+
+fn pieces(text: Str) -> Text {
+  split(text).map(sentence => sentence.text_in(text)).join("|")
+}
+
+test "a sentence ends at its stop, with any closing quote" {
+  expect pieces("Prices rose 2.5 percent. Why?  It said \"wait.\" (So we did.) Good!\n")
+    == "Prices rose 2.5 percent.|Why?|It said \"wait.\"|(So we did.)|Good!"
+  expect pieces("Prices rose.\u{a0}Pay fell.") == "Prices rose.|Pay fell."
+}
+
+test "titles, initials and abbreviations don't end one" {
+  text = each(
+    "Mr. Okafor and Ana M. Reyes voted.",
+    "The U.S. Treasury meets at 2 p.m. EST on Jan. 27.",
+    "Food, fuel, etc. cost more.",
+  )
+  expect pieces(text) == text
+}
+
+test "a blank line ends one, but a wrapped line doesn't" {
+  expect pieces("Decision\n\nPrices\nrose.") == "Decision|Prices\nrose."
+  expect pieces("Decision\r\n\r\nWe met on May\r\n27.") == "Decision|We met on May\r\n27."
+}
+
+test "each item of a list is one" {
+  expect pieces("We will:\n- buy bonds\n- hold rates") == "We will:|- buy bonds|- hold rates"
+  expect pieces("1. Buy bonds\n2. Hold rates") == "1. Buy bonds|2. Hold rates"
+}
+
+test "sentences cover all but the white space" (text: Text) {
+  found = split(text)
+  for index in 0..=found.size {
+    expect words.is_spacing(gap_before(text, found, index).text_in(text))
+  }
+
+  for sentence in found {
+    expect sentence.start < sentence.end
+    expect unicode.trim(sentence.text_in(text)) == sentence.text_in(text)
+  }
+}

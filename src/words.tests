@@ -1,0 +1,19 @@
+fn pieces(text: Str) -> Text { split(text).map(word => word.text_in(text)).join("|") }
+
+test "punctuation is apart from words" {
+  expect pieces("Growth, it said, was \"slight\".") == "Growth|,|it|said|,|was|\"|slight|\"|."
+  expect pieces("prices - and pay—rose") == "prices|-|and|pay|—|rose"
+}
+
+test "numbers and compounds stay whole" {
+  expect pieces("5-1/4 to 2.75 or 1,000") == "5-1/4|to|2.75|or|1,000"
+  expect pieces("the Bank’s longer-run goal") == "the|Bank’s|longer-run|goal"
+  expect pieces("short- and long-term") == "short|-|and|long-term"
+}
+
+test "white space of any kind is left out" {
+  expect pieces(" 2\u{a0}percent\r\n\ta year ") == "2|percent|a|year"
+  expect split("").is_empty()
+}
+
+expect keys("Très STRONG") == ["très", "strong"]
