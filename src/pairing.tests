@@ -1,0 +1,76 @@
+// Sentences are separated by |. In the answer, "0=1" is a link in place and "0>1" is a move.
+fn paired(last: Str, draft: Str) -> Text {
+  pairing = pair(last.split('|').list(), draft.split('|').list())
+  in_place = pairing.in_place.map(link => "{link.last}={link.draft}")
+  (in_place + pairing.moved.map(link => "{link.last}>{link.draft}")).join(" ")
+}
+
+test "a sentence that's only pushed along hasn't moved" {
+  expect paired("Pay rose.|Prices fell.", "We met.|Pay rose.|Prices fell.") == "0=1 1=2"
+}
+
+test "the sentence that jumped has moved, and not those that it passed" {
+  expect paired("One.|Two.|Three.", "Two.|Three.|One.") == "1=0 2=1 0>2"
+  expect paired("One.|Two.|Three.", "Three.|One.|Two.") == "0=1 1=2 2>0"
+}
+
+test "a reworded sentence is paired, even if it moved too" {
+  expect paired("Growth was slight.", "Growth was strong.") == "0=0"
+  expect paired("Growth was slight.|One.|Two.", "One.|Two.|Growth was strong.") == "1=0 2=1 0>2"
+}
+
+test "different sentences aren't paired for their small words" {
+  expect paired("Growth was slight in the north.", "Hiring was strong in the spring.") == ""
+  expect paired("* * *", "- - -") == ""
+}
+
+test "the likest of several sentences wins" {
+  expect paired(
+    "Job gains were slow.|Job gains were strong in May.",
+    "Job gains were strong in June.",
+  ) == "1=0"
+}
+
+test "a sentence that lost a long clause is paired only in its own place" {
+  long = "Inflation remains elevated, reflecting supply and demand imbalances and energy prices."
+  short = "Inflation has eased but remains elevated."
+  expect paired("{long}|One.", "{short}|One.") == "0=0 1=1"
+  expect paired("{long}|One.", "One.|{short}") == "1=0"
+}
+
+test "a repeated sentence is paired with the copy in its own place" {
+  expect paired("We agree.|One.|We agree.", "One.|We agree.") == "1=0 2=1"
+  expect paired("We agree.|One.|We agree.", "We all agree.|One.|We agree.") == "0=0 1=1 2=2"
+}
+
+type Word = Int where 0 <= it < 5
+
+fn sentence(numbers: (Word, Word, Word)) -> Text { "{numbers.0} {numbers.1} word{numbers.2}." }
+
+test "no sentence has two partners, and those in place are in order" (
+  last: List<(Word, Word, Word)>,
+  draft: List<(Word, Word, Word)>,
+) {
+  (before, after) = (last.map(sentence), draft.map(sentence))
+  pairing = pair(before.map(text => text[..]), after.map(text => text[..]))
+  links = pairing.in_place + pairing.moved
+  expect Set.of(links.map(link => link.last)).size == links.size
+  expect Set.of(links.map(link => link.draft)).size == links.size
+  expect pairing.in_place.map(link => link.last).is_sorted()
+  expect pairing.in_place.map(link => link.draft).is_sorted()
+
+  // Each moved sentence really has passed another.
+  for link in pairing.moved {
+    expect pairing.in_place.any(other => (other.last < link.last) != (other.draft < link.draft))
+  }
+}
+
+test "however sentences are reordered, each is paired with itself" (
+  ranked: List<((Word, Word, Word), u8)>,
+) {
+  before = ranked.map(item => sentence(item.0))
+  after = ranked.sorted_by(item => item.1).map(item => sentence(item.0))
+  pairing = pair(before.map(text => text[..]), after.map(text => text[..]))
+  links = pairing.in_place + pairing.moved
+  expect links.size == ranked.size and links.all(link => before[link.last] == after[link.draft])
+}
