@@ -6,3 +6,5 @@ pub fn Extent.text_in(self, text: Str) -> Str {
 
   text[@start..@end]
 }
+
+pub fn Extent.size(self) -> Size { @end - @start }

@@ -1,0 +1,99 @@
+// The comparison of two statements, which the screen, the export and the shifts in tone all read.
+import unicode
+import ./outline
+import ./spans { Span }
+
+// The white space that comes and goes with a sentence.
+pub data Padding { before: Text, after: Text }
+
+// A moved sentence appears twice, with the same number. Its words are compared where it is now.
+pub type Passage =
+  | spacing(List<Span>)
+  | kept(List<Span>)
+  | removed(Text, Padding)
+  | added(Text, Padding)
+  | moved_away(Text, Padding, number: Int)
+  | moved_here(List<Span>, Padding, number: Int)
+
+pub spec fn last_of(passages: [Passage]) -> [u8] { passages.flat_map(passage => in_last(passage)) }
+
+pub spec fn draft_of(passages: [Passage]) -> [u8] {
+  passages.flat_map(passage => in_draft(passage))
+}
+
+spec fn in_last(passage: Passage) -> [u8] {
+  match passage {
+    :spacing(parts) | :kept(parts) => spans.last_of(parts)
+    :removed(text, padding) | :moved_away(text, padding, _) => padded(text, padding)
+    :added(..) | :moved_here(..) => []
+  }
+}
+
+spec fn in_draft(passage: Passage) -> [u8] {
+  match passage {
+    :spacing(parts) | :kept(parts) => spans.draft_of(parts)
+    :removed(..) | :moved_away(..) => []
+    :added(text, padding) => padded(text, padding)
+    :moved_here(parts, padding, _) => padded(spans.draft_of(parts), padding)
+  }
+}
+
+spec fn padded(text: [u8], padding: Padding) -> [u8] {
+  padding.before.bytes + text + padding.after.bytes
+}
+
+// Returns the passages of both statements, in reading order.
+pub fn compare(last: Str, draft: Str) -> List<Passage> uses nothing {
+  // Both statements can be rebuilt exactly.
+  claim last_of(result) == last and draft_of(result) == draft
+
+  var passages = List<Passage>(), last_at: Size = 0, draft_at: Size = 0
+  for step in outline.steps(last, draft) {
+    invariant last_at <= last.size and last_of(passages) == last.bytes[..last_at]
+    invariant draft_at <= draft.size and draft_of(passages) == draft.bytes[..draft_at]
+
+    passages.push(match step.role {
+      :spacing | :kept => {
+        parts = spans.compare(
+          advance(last, edit last_at, step.last_size),
+          advance(draft, edit draft_at, step.draft_size),
+        )
+        if step.role is :kept { :kept(parts) } else { :spacing(parts) }
+      }
+      :removed => {
+        (text, padding) = unpad(advance(last, edit last_at, step.last_size))
+        :removed(text, padding)
+      }
+      :added => {
+        (text, padding) = unpad(advance(draft, edit draft_at, step.draft_size))
+        :added(text, padding)
+      }
+      :moved_away(number) => {
+        (text, padding) = unpad(advance(last, edit last_at, step.last_size))
+        :moved_away(text, padding, number)
+      }
+      :moved_here(number, original) => {
+        (text, padding) = unpad(advance(draft, edit draft_at, step.draft_size))
+        :moved_here(spans.compare(original.text_in(last), text), padding, number)
+      }
+    })
+  }
+
+  if last_at < last.size or draft_at < draft.size { panic("the outline stops short") }
+  passages
+}
+
+fn advance(text: Str, edit at: Size, size: Size) -> Str {
+  from text
+
+  at += size
+  text[at - size..at]
+}
+
+fn unpad(text: Str) -> (Text, Padding) {
+  claim padded(result.0, result.1) == text
+
+  start = unicode.split_prefix_where(text, char => char.is_space()).0.size
+  end = start + unicode.trim(text).size
+  (text[start..end], Padding { before: text[..start], after: text[end..] })
+}

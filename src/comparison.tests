@@ -1,0 +1,68 @@
+import ./samples { Statement }
+
+fn marked_words(parts: [Span]) -> Text {
+  parts
+    .map(span => if span.is_changed() { "[{span.last}>{span.draft}]" } else { span.last })
+    .join("")
+}
+
+fn marked(last: Str, draft: Str) -> Text {
+  var out = ""
+  for passage in compare(last, draft) {
+    out.add(match passage {
+      :spacing(parts) | :kept(parts) => marked_words(parts)
+      :removed(text, pad) => "(-{pad.before}{text}{pad.after})"
+      :added(text, pad) => "(+{pad.before}{text}{pad.after})"
+      :moved_away(text, pad, number) => "({number}-{pad.before}{text}{pad.after})"
+      :moved_here(parts, pad, number) => "({number}+{pad.before}{marked_words(parts)}{pad.after})"
+    })
+  }
+
+  out
+}
+
+test "words are compared within a pair" {
+  expect marked("We met. Growth was slight.\n", "We met. Growth was strong.\n")
+    == "We met. Growth was [slight>strong].\n"
+}
+
+test "a sentence comes and goes without disturbing the paragraphs" {
+  expect marked("One.\n\nTwo.", "One. New.\n\nTwo.") == "One.(+ New.)\n\nTwo."
+  expect marked("One.\n\nTwo.", "One.\n\nNew. Two.") == "One.\n\n(+New. )Two."
+  expect marked("One.\n\nOld.\n\nTwo.", "One.\n\nTwo.") == "One.\n\n(-Old.\n\n)Two."
+  expect marked("Old. One.\n", "One. New.\n") == "(-Old. )One.(+ New.)\n"
+  expect marked("One. Old. Two.", "One. New. Two.") == "One. (-Old. )(+New. )Two."
+}
+
+test "the spaces left around an erased sentence aren't a change" {
+  expect marked("One. Old. Two.", "One.  Two.") == "One. (-Old.) Two."
+  expect marked("One. Old. Older.\n\nTwo.", "One. \n\nTwo.") == "One. (-Old. )(-Older.)\n\nTwo."
+}
+
+test "a new paragraph break is a change" {
+  expect marked("One. Two.", "One.\n\nTwo.") == "One.[ >\n\n]Two."
+}
+
+test "a moved sentence appears at both ends, with any changed words" {
+  expect marked("One. Two.\n\nThree.", "Two.\n\nThree. One.") == "(1-One. )Two.\n\nThree.(1+ One.)"
+  expect marked("Growth was slight. One. Two.", "One. Two. Growth was strong.")
+    == "(1-Growth was slight. )One. Two.(1+ Growth was [slight>strong].)"
+}
+
+test "either statement may be empty" {
+  expect marked("", "") == ""
+    and marked("", "New.") == "(+New.)"
+    and marked("Old.", "") == "(-Old.)"
+}
+
+test "a statement has no changes against itself" (statement: Statement, noise: Text) {
+  text = statement.text() + noise
+  expect marked(text, text) == text
+}
+
+// The claims cover the calls that return, so these look for one that doesn't.
+test "any two statements can be compared" (last: Statement, draft: Statement) {
+  _ = compare(last.text(), draft.text())
+}
+
+test "any two texts can be compared" (last: Text, draft: Text) { _ = compare(last, draft) }
