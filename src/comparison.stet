@@ -6,6 +6,8 @@ import ./spans { Span }
 // The white space that comes and goes with a sentence.
 pub data Padding { before: Text, after: Text }
 
+pub fn Padding.around(self, text: Str) -> Text { @before + text + @after }
+
 // A moved sentence appears twice, with the same number. Its words are compared where it is now.
 pub type Passage =
   | spacing(List<Span>)
@@ -14,6 +16,24 @@ pub type Passage =
   | added(Text, Padding)
   | moved_away(Text, Padding, number: Int)
   | moved_here(List<Span>, Padding, number: Int)
+
+// Returns the spans of a passage that both statements have. Others have none.
+pub fn Passage.spans(self) -> [Span] {
+  match self {
+    :spacing(parts) | :kept(parts) | :moved_here(parts, ..) => parts
+    :removed(..) | :added(..) | :moved_away(..) => []
+  }
+}
+
+// Returns how many bytes of the draft this passage covers.
+pub fn Passage.draft_size(self) -> Size {
+  match self {
+    :spacing(parts) | :kept(parts) => spans.draft_text(parts).size
+    :removed(..) | :moved_away(..) => 0
+    :added(text, padding) => padding.around(text).size
+    :moved_here(parts, padding, _) => padding.around(spans.draft_text(parts)).size
+  }
+}
 
 pub spec fn last_of(passages: [Passage]) -> [u8] { passages.flat_map(passage => in_last(passage)) }
 

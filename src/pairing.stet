@@ -1,5 +1,6 @@
 // Decides which sentence of the last statement became which sentence of the draft.
 import diff
+import graph
 import ./words
 
 // A sentence's position in each statement.
@@ -18,27 +19,51 @@ type Candidate { link: Link, likeness: F64 }
 // Pairs the surest matches first: identical sentences, then similar ones wherever they are, and
 // last those that were greatly lengthened or shortened, which count only if they stayed in place.
 pub fn pair(last: [Str], draft: [Str]) -> Pairing {
-  var links = identical_links(last, draft)
+  var links = equal_links(first_copies(last + draft), last.size)
   candidates = best_first(
     singles(last, Set.of(links.map(link => link.last))),
     singles(draft, Set.of(links.map(link => link.draft))),
+    longest_in_order(links),
   )
-  add_free(edit links, candidates, candidate => candidate.likeness >= 0.5)
+  similar = candidates.filter(candidate => candidate.likeness >= 0.5)
+  links += uncrossed(best_free(similar, links), similar)
+  links = with_copies_in_place(links, last, draft)
 
   anchors = longest_in_order(links)
   is_anchor = Set.of(anchors)
   moved = links.filter(link => not is_anchor.has(link)).sorted_by(link => link.draft)
 
-  sure_count = links.size
-  add_free(edit links, candidates, candidate => fits_between(anchors, candidate.link))
-  in_place = anchors + longest_in_order(links[sure_count..])
+  nearby = candidates.filter(candidate => fits_between(anchors, candidate.link))
+  in_place = anchors + longest_in_order(best_free(nearby, links))
 
   Pairing { in_place: in_place.sorted_by(link => link.draft), moved }
 }
 
-// The diff goes first, so that a sentence that's repeated is paired with the copy in its own place.
-fn identical_links(last: [Str], draft: [Str]) -> List<Link> {
-  var links = List<Link>(), removed = Map<Text, Deque<Size>>(), added = List<Size>()
+// A sentence that's repeated may have been linked by the wrong copy, which would look like a move.
+// So this puts the sentences that are linked, or are copies, in one family, and links the members
+// of each family again, in order.
+fn with_copies_in_place(links: [Link], last: [Str], draft: [Str]) -> List<Link> {
+  var families = graph.UnionFind()
+  for link in links { _ = families.union(link.last, last.size + link.draft) }
+  for position, first in first_copies(last) { _ = families.union(position, first) }
+  for position, first in first_copies(draft) {
+    _ = families.union(last.size + position, last.size + first)
+  }
+
+  equal_links(List.filled_by(last.size + draft.size, member => families.find(member)), last.size)
+}
+
+// For each sentence, returns the position of the first one that has the same text.
+fn first_copies(sentences: [Str]) -> List<Size> {
+  var firsts = Map<Text, Size>()
+  List.filled_by(sentences.size, position => firsts.get_or_insert(sentences[position], position))
+}
+
+// Links sentences with equal ids, keeping as many as possible in order. The draft's ids come after
+// the last statement's.
+fn equal_links(ids: [Size], last_count: Size) -> List<Link> {
+  (last, draft) = (ids[..last_count], ids[last_count..])
+  var links = List<Link>(), removed = Map<Size, Deque<Size>>(), added = List<Size>()
   for change in diff.items(last, draft) {
     match change {
       :same(before, after) => links.push(Link { last: before, draft: after })
@@ -55,16 +80,17 @@ fn identical_links(last: [Str], draft: [Str]) -> List<Link> {
   links
 }
 
-// Short words, such as "the" and "of", say less about which sentence this is.
+// Short words, such as "the" and "of", say less about which sentence this is. Punctuation matters
+// only where there's nothing else, as in "* * *".
 fn word_weight(word: Str) -> Int {
-  if word.char_count() <= 3 { 1 } else { 2 }
+  if not words.has_word(word) { 1 } else if word.char_count() <= 3 { 50 } else { 100 }
 }
 
 fn singles(sentences: [Str], paired: Set<Size>) -> List<Single> {
   var found = List<Single>()
   for position, sentence in sentences {
     if paired.has(position) { continue }
-    distinct = Set.of(words.keys(sentence).filter(key => words.is_word(key)))
+    distinct = Set.of(words.keys(sentence))
     weight = distinct.keys().sum(word => word_weight(word))
     found.push(Single { position, words: distinct, weight })
   }
@@ -73,8 +99,9 @@ fn singles(sentences: [Str], paired: Set<Size>) -> List<Single> {
 }
 
 // Lists each two sentences that share at least half of the shorter one. Of those that are equally
-// alike, the nearest come first.
-fn best_first(last: [Single], draft: [Single]) -> List<Candidate> {
+// alike, the ones that wouldn't pass an anchor come first, and in order, so that no move is made
+// up.
+fn best_first(last: [Single], draft: [Single], anchors: [Link]) -> List<Candidate> {
   var users = Map<Text, List<Size>>()
   for index, single in last {
     for word in single.words { users.get_or_insert(word, []).push(index) }
@@ -99,21 +126,45 @@ fn best_first(last: [Single], draft: [Single]) -> List<Candidate> {
     }
   }
 
-  candidates.sort_by(found => (-found.likeness, (found.link.last - found.link.draft).abs()))
+  candidates.sort_by(found => (-found.likeness, not fits_between(anchors, found.link)))
   candidates
 }
 
-// Adds each acceptable candidate whose sentences are both still without a partner.
-fn add_free(edit links: List<Link>, candidates: [Candidate], accepts: fn(Candidate) -> Bool) {
-  var last_taken = Set.of(links.map(link => link.last))
-  var draft_taken = Set.of(links.map(link => link.draft))
+// Takes each candidate in turn, if its sentences are both still without a partner.
+fn best_free(candidates: [Candidate], taken: [Link]) -> List<Link> {
+  var last_taken = Set.of(taken.map(link => link.last))
+  var draft_taken = Set.of(taken.map(link => link.draft))
+  var links = List<Link>()
   for candidate in candidates {
     link = candidate.link
     if last_taken.has(link.last) or draft_taken.has(link.draft) { continue }
-    if not accepts(candidate) { continue }
     last_taken.add(link.last)
     draft_taken.add(link.draft)
     links.push(link)
+  }
+
+  links
+}
+
+// Where two links cross, swaps their partners if those would match just as well.
+fn uncrossed(take links: List<Link>, candidates: [Candidate]) -> List<Link> {
+  likeness = Map.of(candidates, candidate => (candidate.link, candidate.likeness))
+  loop {
+    var has_swapped = false
+    for i in 0..links.size {
+      for j in 0..i {
+        (one, other) = (links[i], links[j])
+        if (one.last < other.last) == (one.draft < other.draft) { continue }
+        swapped = (Link { ..one, draft: other.draft }, Link { ..other, draft: one.draft })
+        (some(first), some(second)) =
+          (likeness.get(swapped.0), likeness.get(swapped.1)) else continue
+        if first + second < likeness[one] + likeness[other] { continue }
+        (links[i], links[j]) = swapped
+        has_swapped = true
+      }
+    }
+
+    if not has_swapped { return links }
   }
 }
 

@@ -31,6 +31,12 @@ test "the likest of several sentences wins" {
   ) == "1=0"
 }
 
+test "a tie doesn't make up a move" {
+  expect paired("Pay was very low.|Pay was bad.", "Pay was up.|Pay was off.") == "0=0 1=1"
+  expect paired("Old.|Pay was low.|Pay was bad.", "Pay was high.|Pay was good.") == "1=0 2=1"
+  expect paired("Pay was low.|One.|Pay was bad.", "One.|Pay was high.") == "1=0 2=1"
+}
+
 test "a sentence that lost a long clause is paired only in its own place" {
   long = "Inflation remains elevated, reflecting supply and demand imbalances and energy prices."
   short = "Inflation has eased but remains elevated."
@@ -41,7 +47,11 @@ test "a sentence that lost a long clause is paired only in its own place" {
 test "a repeated sentence is paired with the copy in its own place" {
   expect paired("We agree.|One.|We agree.", "One.|We agree.") == "1=0 2=1"
   expect paired("We agree.|One.|We agree.", "We all agree.|One.|We agree.") == "0=0 1=1 2=2"
+  expect paired("Pay was low.|Pay was high.", "Pay was high.|Pay was high.") == "0=0 1=1"
+  expect paired("Pay was low.|We agree.", "We agree.|Pay was high.|We agree.") == "0=1 1=2"
 }
+
+test "a sentence with no words is paired by its marks" { expect paired("* * *", "* *") == "0=0" }
 
 type Word = Int where 0 <= it < 5
 

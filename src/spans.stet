@@ -8,6 +8,9 @@ pub data Span { last: Text, draft: Text }
 
 pub fn Span.is_changed(self) -> Bool { @last != @draft }
 
+pub fn last_text(spans: [Span]) -> Text { spans.map(span => span.last[..]).join("") }
+pub fn draft_text(spans: [Span]) -> Text { spans.map(span => span.draft[..]).join("") }
+
 pub spec fn last_of(spans: [Span]) -> [u8] { spans.flat_map(span => span.last.bytes) }
 pub spec fn draft_of(spans: [Span]) -> [u8] { spans.flat_map(span => span.draft.bytes) }
 
@@ -50,11 +53,23 @@ fn differences(last: Str, draft: Str) -> List<Difference> {
       draft: Extent { start: draft_at, end: in_draft.start },
     }
 
-    if between.narrowed(last, draft) is some(difference) { found.push(difference) }
+    if between.narrowed(last, draft) is some(difference) { add(edit found, difference, last) }
     (last_at, draft_at) = (in_last.end, in_draft.end)
   }
 
   found
+}
+
+// Joins two differences if there's only punctuation between them, since that matches by chance.
+fn add(edit found: List<Difference>, next: Difference, last: Str) {
+  if found.last() is some(open) and not words.has_word(last[open.last.end..next.last.start]) {
+    found[found.size - 1] = Difference {
+      last: Extent { start: open.last.start, end: next.last.end },
+      draft: Extent { start: open.draft.start, end: next.draft.end },
+    }
+  } else {
+    found.push(next)
+  }
 }
 
 fn common_words(last: Str, draft: Str) -> List<(Extent, Extent)> {

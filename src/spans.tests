@@ -12,6 +12,7 @@ test "whole words are marked, without the punctuation beside them" {
 test "neighboring changed words are one change" {
   expect marked("Pay has risen fast here.", "Pay is flat here.")
     == "Pay [has risen fast>is flat] here."
+  expect marked("Ask Ann, Bo too.", "Ask Cy, Di too.") == "Ask [Ann, Bo>Cy, Di] too."
 }
 
 test "an added or removed word takes one space with it" {

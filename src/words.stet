@@ -12,7 +12,7 @@ pub fn split(text: Str) -> List<Extent> {
     at += piece.size
     if is_spacing(piece) { continue }
 
-    if is_word(piece) and compound_start(text, found, start) is some(first) {
+    if has_word(piece) and compound_start(text, found, start) is some(first) {
       found.truncate(found.size - 2)
       found.push(Extent { start: first, end: at })
     } else {
@@ -27,12 +27,12 @@ pub fn split(text: Str) -> List<Extent> {
 fn compound_start(text: Str, found: [Extent], at: Size) -> Size? {
   [word, joiner] = found.last_items(2) else return none
   if word.end != joiner.start or joiner.end != at { return none }
-  if is_joiner(joiner.text_in(text)) and is_word(word.text_in(text)) { word.start } else { none }
+  if is_joiner(joiner.text_in(text)) and has_word(word.text_in(text)) { word.start } else { none }
 }
 
 fn is_joiner(piece: Str) -> Bool { piece is "-" | "/" | "\u{2010}" | "\u{2011}" }
 
-pub fn is_word(piece: Str) -> Bool {
+pub fn has_word(piece: Str) -> Bool {
   piece.chars.any(char => unicode.is_letter(char) or unicode.is_digit(char))
 }
 

@@ -1,0 +1,100 @@
+// The changes in a comparison, and how each is put back.
+import ./comparison { Padding, Passage }
+import ./extent { Extent }
+import ./sentences
+import ./spans
+
+// A changed span of a passage, or with no span, a sentence that was added, removed or moved.
+pub data Change { passage: Size, span: Size? = none }
+
+// A new text for the draft, and where the caret belongs in it.
+pub data Revision { text: Text, caret: Size }
+
+// Lists the changes in reading order. A move is listed once, where the sentence is now.
+pub fn list(passages: [Passage]) -> List<Change> {
+  var found = List<Change>()
+  for index, passage in passages {
+    if passage is :removed(..) | :added(..) | :moved_here(..) {
+      found.push(Change { passage: index })
+    }
+
+    for position, span in passage.spans() {
+      if span.is_changed() { found.push(Change { passage: index, span: position }) }
+    }
+  }
+
+  found
+}
+
+// Returns the draft without this change. A move can be put back from either end, and the sentence
+// keeps its new wording.
+pub fn put_back(passages: [Passage], draft: Str, change: Change) -> Revision {
+  passage = passages[change.passage]
+  place = place_of(passages, change.passage)
+  if change.span is some(position) {
+    parts = passage.spans()
+    indent = if passage is :moved_here(_, padding, _) { padding.before.size } else { 0 }
+    start = place.start + indent + spans.draft_text(parts[..position]).size
+    return splice(
+      draft,
+      Extent { start, end: start + parts[position].draft.size },
+      parts[position].last,
+    )
+  }
+
+  match passage {
+    :added(..) => splice(draft, place, "")
+    :removed(text, padding) => insert_sentence(draft, place.start, text, padding)
+    :moved_away(_, _, number) | :moved_here(_, _, number) => move_back(passages, draft, number)
+    :spacing(_) | :kept(_) => panic("only the spans of such a passage can change")
+  }
+}
+
+// Returns where a passage lies in the draft.
+fn place_of(passages: [Passage], index: Size) -> Extent {
+  start = passages[..index].sum(passage => passage.draft_size())
+  Extent { start, end: start + passages[index].draft_size() }
+}
+
+fn move_back(passages: [Passage], draft: Str, number: Int) -> Revision {
+  var origin: (Size, Padding)? = none, arrival: (Extent, Text)? = none
+  for index, passage in passages {
+    if passage is :moved_away(_, padding, other) and other == number {
+      origin = (place_of(passages, index).start, padding)
+    }
+
+    if passage is :moved_here(parts, _, other) and other == number {
+      arrival = (place_of(passages, index), spans.draft_text(parts))
+    }
+  }
+
+  (home, padding) = origin else panic("a move has two ends")
+  (place, sentence) = arrival else panic("a move has two ends")
+  without = splice(draft, place, "").text
+  insert_sentence(
+    without,
+    if home > place.start { home - place.size() } else { home },
+    sentence,
+    padding,
+  )
+}
+
+// Inserts a sentence, with wider gaps if it would otherwise run into a neighbor, as a heading
+// would.
+fn insert_sentence(draft: Str, at: Size, sentence: Str, padding: Padding) -> Revision {
+  for before in [padding.before[..], " ", "\n\n"] {
+    for after in [padding.after[..], " ", "\n\n"] {
+      text = draft[..at] + before + sentence + after + draft[at..]
+      start = at + before.size
+      if sentences.split(text).has(Extent { start, end: start + sentence.size }) {
+        return Revision { text, caret: start }
+      }
+    }
+  }
+
+  panic("a blank line always ends a sentence")
+}
+
+fn splice(draft: Str, place: Extent, replacement: Str) -> Revision {
+  Revision { text: draft[..place.start] + replacement + draft[place.end..], caret: place.start }
+}

@@ -1,0 +1,147 @@
+import ./samples { Statement }
+
+fn without_change(last: Str, draft: Str, index: Size) -> Text {
+  passages = comparison.compare(last, draft)
+  put_back(passages, draft, list(passages)[index]).text
+}
+
+test "one word goes back, and the others stay" {
+  (last, draft) = ("Growth was slight in the spring.", "Growth was strong in the late spring.")
+  expect without_change(last, draft, 0) == "Growth was slight in the late spring."
+  expect without_change(last, draft, 1) == "Growth was strong in the spring."
+}
+
+test "a removed sentence and an added one go back separately" {
+  (last, draft) = ("One. Old. Older.\n\nTwo.", "One. New.\n\nTwo.")
+  expect without_change(last, draft, 0) == "One. Old. New.\n\nTwo."
+  expect without_change(last, draft, 1) == "One. Older. New.\n\nTwo."
+  expect without_change(last, draft, 2) == "One.\n\nTwo."
+}
+
+test "a sentence that's put back doesn't run into its neighbor" {
+  expect without_change("Old.", "New.", 0) == "Old. New."
+  expect without_change("Heading", "New.", 0) == "Heading\n\nNew."
+}
+
+test "a move and a word in the moved sentence go back separately" {
+  (last, draft) = ("Growth was slight. One.\n\nTwo.", "One.\n\nTwo. Growth was strong.")
+  expect without_change(last, draft, 0) == "Growth was strong. One.\n\nTwo."
+  expect without_change(last, draft, 1) == "One.\n\nTwo. Growth was slight."
+}
+
+test "a move goes back from the place that it left" {
+  (last, draft) = ("One. Two. Three.", "Three. One. Two.")
+  passages = comparison.compare(last, draft)
+  left = try passages.find_where(passage => passage is :moved_away(..))
+  expect put_back(passages, draft, Change { passage: left }) == Revision { text: last, caret: 10 }
+}
+
+expect without_change("One. Two.", "One.\n\nTwo.", 0) == "One. Two."
+
+// Words come first, then sentences, and then the spacing between them.
+fn turn(passages: [Passage], change: Change) -> Int {
+  if passages[change.passage] is :spacing(_) { 2 } else if change.span is none { 1 } else { 0 }
+}
+
+// Puts changes back in an order that `seed` picks, until none is left.
+fn with_all_put_back(last: Str, first_draft: Str, seed: u8, by_kind: Bool = false) -> Text {
+  var draft: Text = first_draft
+  for round in 0..=last.size + first_draft.size {
+    passages = comparison.compare(last, draft)
+    all = list(passages)
+    first_turn = all.map(change => turn(passages, change)).min() else break
+    choices = all.filter(change => not by_kind or turn(passages, change) == first_turn)
+    draft = put_back(passages, draft, choices[(round + 1) * seed % choices.size]).text
+  }
+
+  draft
+}
+
+// Each change that's put back takes a comparison, so these are kept short.
+type Short = Statement where it.sentences.size <= 16
+
+test "putting every change back, in any order, gives the last statement" (
+  last: Short,
+  draft: Short,
+  seed: u8,
+) {
+  expect with_all_put_back(last.text(), draft.text(), seed) == last.text()
+}
+
+const scraps: List<Text> = [
+  "A",
+  "b",
+  "Pay",
+  "rose",
+  ".",
+  ". ",
+  " ",
+  "\n",
+  "\n\n",
+  "\r\n",
+  "- ",
+  "1. ",
+  "\u{301}",
+  "Mr",
+]
+
+type Scrap = Int where 0 <= it < 14
+type Scraps = List<Scrap> where it.size <= 40
+
+// A plain model: reads the draft out of the comparison, but takes one change from the last
+// statement.
+fn modeled(passages: [Passage], change: Change) -> Text {
+  undone_move: Int? = if change.span is none
+      and passages[change.passage] is :moved_here(_, _, number) {
+    number
+  } else {
+    none
+  }
+
+  var text = ""
+  for index, passage in passages {
+    is_undone = change == Change { passage: index }
+    if passage is :removed(sentence, _) and is_undone { text.add(sentence) }
+    if passage is :added(sentence, _) and not is_undone { text.add(sentence) }
+    if passage is :moved_away(_, _, number) and undone_move == number {
+      text.add(spans.draft_text(passages[change.passage].spans()))
+    }
+
+    if is_undone { continue }
+    for position, span in passage.spans() {
+      text.add(
+        if change == Change { passage: index, span: position } { span.last } else { span.draft }
+      )
+    }
+  }
+
+  text
+}
+
+fn unspaced(text: Str) -> Text { text.words().list().join("") }
+
+test "any change can be put back, and that touches no other word" (last: Scraps, draft: Scraps) {
+  text = draft.map(scrap => scraps[scrap]).join("")
+  passages = comparison.compare(last.map(scrap => scraps[scrap]).join(""), text)
+  for change in list(passages) {
+    revised = put_back(passages, text, change).text
+    expect revised != text and unspaced(revised) == unspaced(modeled(passages, change))
+  }
+}
+
+// In these, putting one change back moves the end of a sentence, so the order matters.
+test "texts that once went round in circles" {
+  (last, draft) = each(
+    ("\u{301}", "A"),
+    ("A\n\n. . A ", "b"),
+    (". 1. .A", "AA.1. "),
+    ("b1. .rose", "rose"),
+    ("A\n- rose", "rose"),
+    (". AA\n\nbA", "bA\n\nAA"),
+    ("Pay was low.\nPay was high. ", "Pay was high.\nPay was high. "),
+  )
+  expect with_all_put_back(last, draft, each(0, 3, 6), by_kind: true) == last
+}
+
+// Here " A" begins a new sentence if it goes back before the stray stop, so this goes from the top.
+expect with_all_put_back("1. A", ".1. 1. ", 0) == "1. A"
