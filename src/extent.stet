@@ -8,3 +8,5 @@ pub fn Extent.text_in(self, text: Str) -> Str {
 }
 
 pub fn Extent.size(self) -> Size { @end - @start }
+
+pub fn Extent.overlaps(self, other: Extent) -> Bool { @start < other.end and other.start < @end }
