@@ -1,0 +1,85 @@
+// The draft that's being edited, with its comparison against the last statement.
+import extra/tui { Editor }
+import ./changes { Change, Revision }
+import ./comparison { Passage }
+import ./scales { Scale }
+import ./tone { Shift }
+
+// The screen's loop copies its state for each key, so the large parts are frozen.
+pub type Draft {
+  pub readonly last: Text,
+  pub readonly scales: Frozen<List<Scale>>,
+  editor: Editor,
+  pub readonly text: Text,
+  pub readonly passages: Frozen<List<Passage>>,
+  pub readonly shifts: List<Shift>,
+}
+  // Whatever was typed, undone or put back, the comparison is that of the two texts as they stand.
+  claim @text == @editor.text()
+  claim @passages.value == comparison.compare(@last, @text)
+  claim @shifts == tone.shifts(@passages.value, @scales.value)
+
+pub fn Draft.new(last: Str, text: Str, take scales: List<Scale>) -> Draft {
+  var editor = Editor.with_text(text, [])
+  editor.set_cursor(0)
+  passages = comparison.compare(last, text)
+  shifts = tone.shifts(passages, scales)
+  Draft { last, scales: Frozen.of(scales), editor, text, passages: Frozen.of(passages), shifts }
+}
+
+pub fn Draft.caret(self) -> Size { @editor.before_cursor.size }
+
+pub fn Draft.set_caret(edit self, offset: Size) {
+  @apply((edit editor) => editor.set_cursor(offset))
+}
+
+// Handles the keys of a line editor, such as letters, Backspace and Left. Returns false for others.
+pub fn Draft.press(edit self, key: tui.Key, mods: tui.Mods = :plain) -> Bool {
+  var is_handled = false
+  @apply((edit editor) => { is_handled = editor.handle_event(:key(key, mods)) })
+  is_handled
+}
+
+// Line breaks take the last statement's form, so that retyping one shows no change.
+pub fn Draft.insert(edit self, text: Str) {
+  line_break = if @last.contains("\r\n") { "\r\n" } else { "\n" }
+  lines = text.replace("\r\n", "\n").replace("\r", "\n").replace("\n", line_break)
+  at = @caret()
+  @apply((edit editor) => {
+    editor.end_undo_step()
+    _ = editor.replace(at, at, lines)
+    editor.end_undo_step()
+  })
+}
+
+pub fn Draft.undo(edit self) {
+  @apply((edit editor) => { _ = editor.undo() })
+}
+
+pub fn Draft.redo(edit self) {
+  @apply((edit editor) => { _ = editor.redo() })
+}
+
+pub fn Draft.put_back(edit self, change: Change) {
+  @revise(changes.put_back(@passages.value, @text, change))
+}
+
+// This replaces the whole text, since the editor would round a smaller range to whole graphemes.
+fn Draft.revise(edit self, revision: Revision) {
+  size = @text.size
+  @apply((edit editor) => {
+    editor.end_undo_step()
+    _ = editor.replace(0, size, revision.text)
+    editor.set_cursor(revision.caret)
+  })
+}
+
+fn Draft.apply(edit self, action: fn(edit Editor)) {
+  action(edit @editor)
+  text = @editor.text()
+  if text == @text { return }
+
+  @text = text
+  @passages = Frozen.of(comparison.compare(@last, @text))
+  @shifts = tone.shifts(@passages.value, @scales.value)
+}

@@ -1,0 +1,50 @@
+import ./samples { Statement }
+
+fn Draft.type_text(edit self, text: Str) {
+  for char in text.chars { _ = @press(:char(char)) }
+}
+
+fn Draft.erase(edit self, count: Int) {
+  for _ in 0..count { _ = @press(:backspace) }
+}
+
+fn Draft.change_count(self) -> Int { changes.list(@passages.value).size }
+
+test "deleting and retyping a word shows no change" {
+  var draft = Draft("Growth was slight.", "Growth was slight.", scales.defaults())
+  draft.set_caret(17)
+  draft.erase(6)
+  draft.type_text("strong")
+  expect draft.text == "Growth was strong." and draft.change_count() == 1 and draft.shifts.size == 1
+  draft.erase(6)
+  draft.type_text("slight")
+  expect draft.change_count() == 0 and draft.shifts.is_empty()
+}
+
+test "nor does retyping or pasting a line break" {
+  last = each("One.\nTwo.", "One.\r\nTwo.")
+  var draft = Draft(last, last, [])
+  draft.set_caret(4)
+  _ = draft.press(:delete)
+  expect draft.text == "One.Two."
+  draft.insert(each("\n", "\r", "\r\n"))
+  expect draft.text == last
+}
+
+test "putting back is one step to undo" {
+  var draft = Draft("Pay rose.", "Pay rose.", [])
+  draft.type_text("Hi. ")
+  draft.put_back(changes.list(draft.passages.value)[0])
+  expect draft.text == "Pay rose."
+  draft.undo()
+  expect draft.text == "Hi. Pay rose." and draft.change_count() == 1
+  draft.redo()
+  expect draft.change_count() == 0
+}
+
+test "a pasted draft compares as a loaded one does" (last: Statement, wanted: Statement) {
+  var draft = Draft(last.text(), "", scales.defaults())
+  draft.insert(wanted.text())
+  loaded = Draft(last.text(), wanted.text(), scales.defaults())
+  expect draft.passages.value == loaded.passages.value and draft.shifts == loaded.shifts
+}
