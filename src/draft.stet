@@ -33,11 +33,9 @@ pub fn Draft.set_caret(edit self, offset: Size) {
   @apply((edit editor) => editor.set_cursor(offset))
 }
 
-// Handles the keys of a line editor, such as letters, Backspace and Left. Returns false for others.
-pub fn Draft.press(edit self, key: tui.Key, mods: tui.Mods = :plain) -> Bool {
-  var is_handled = false
-  @apply((edit editor) => { is_handled = editor.handle_event(:key(key, mods)) })
-  is_handled
+// Handles a key as a line editor does, such as a letter, Backspace or Left.
+pub fn Draft.press(edit self, key: tui.Key, mods: tui.Mods = :plain) {
+  @apply((edit editor) => { _ = editor.handle_event(:key(key, mods)) })
 }
 
 // Line breaks take the last statement's form, so that retyping one shows no change.

@@ -1,11 +1,11 @@
 import ./samples { Statement }
 
 fn Draft.type_text(edit self, text: Str) {
-  for char in text.chars { _ = @press(:char(char)) }
+  for char in text.chars { @press(:char(char)) }
 }
 
 fn Draft.erase(edit self, count: Int) {
-  for _ in 0..count { _ = @press(:backspace) }
+  for _ in 0..count { @press(:backspace) }
 }
 
 fn Draft.change_count(self) -> Int { changes.list(@passages.value).size }
@@ -25,7 +25,7 @@ test "nor does retyping or pasting a line break" {
   last = each("One.\nTwo.", "One.\r\nTwo.")
   var draft = Draft(last, last, [])
   draft.set_caret(4)
-  _ = draft.press(:delete)
+  draft.press(:delete)
   expect draft.text == "One.Two."
   draft.insert(each("\n", "\r", "\r\n"))
   expect draft.text == last

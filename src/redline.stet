@@ -115,6 +115,11 @@ pub fn Redline.mark_at(self, place: Size) -> Mark? {
   @marks.get(@marks.partition_point(mark => mark.places.start <= place) - 1)
 }
 
+pub fn Redline.marks_in(self, places: Extent) -> [Mark] {
+  rest = @marks[@marks.partition_point(mark => mark.places.end <= places.start)..]
+  rest[..rest.partition_point(mark => mark.places.start < places.end)]
+}
+
 pub fn Redline.offset_at(self, place: Size) -> Size {
   if @mark_at(place) is some(mark) { mark.offset_at(place) } else { 0 }
 }
