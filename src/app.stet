@@ -1,4 +1,5 @@
 // The draft as it's shown: its marked text in rows, the caret, and how far it's scrolled.
+import ./changes { Change }
 import ./draft { Draft }
 import ./layout { Layout }
 import ./redline { Redline }
@@ -14,6 +15,7 @@ pub type App {
   pub readonly top_row: Size = 0,
   pub readonly columns: Size,
   pub readonly rows: Size = 1,
+  pub readonly notice: Text = "",
 }
 
 pub fn App.new(take draft: Draft) -> App {
@@ -63,3 +65,25 @@ pub fn App.move_by_rows(edit self, count: Int) {
   @move_to_cell(@caret_row() + count, column)
   @goal_column = column
 }
+
+pub fn App.change_at_caret(self) -> Change? { @redline.change_at(@place) }
+
+pub fn App.passage_at_caret(self) -> Size? {
+  if @change_at_caret() is some(change) { return change.passage }
+
+  // Between two sentences, the caret belongs to the one before it.
+  index = (try @redline.mark_at(@place)).passage
+  if index > 0 and @draft.passages.value[index] is :spacing(_) { index - 1 } else { index }
+}
+
+pub fn App.jump_to_change(edit self, is_forward: Bool) {
+  @move_to(@redline.next_change(@place, is_forward) else return @tell("There are no changes."))
+}
+
+pub fn App.put_back(edit self) {
+  change =
+    @change_at_caret() else return @tell("There's no change at the caret. Tab goes to the next.")
+  @update((edit draft) => draft.put_back(change))
+}
+
+pub fn App.tell(edit self, message: Str) { @notice = message }

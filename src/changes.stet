@@ -3,9 +3,26 @@ import ./comparison { Padding, Passage }
 import ./extent { Extent }
 import ./sentences
 import ./spans
+import ./words
 
 // A changed span of a passage, or with no span, a sentence that was added, removed or moved.
 pub data Change { passage: Size, span: Size? = none }
+
+pub type Kind = reworded | moved | added | removed | respaced
+
+pub fn Change.kind(self, passages: [Passage]) -> Kind {
+  passage = passages[@passage]
+  if @span is some(position) {
+    span = passage.spans()[position]
+    return if words.is_spacing(span.last) and words.is_spacing(span.draft) {
+      :respaced
+    } else {
+      :reworded
+    }
+  }
+
+  if passage is :added(..) { :added } else if passage is :removed(..) { :removed } else { :moved }
+}
 
 // A new text for the draft, and where the caret belongs in it.
 pub data Revision { text: Text, caret: Size }
@@ -97,4 +114,14 @@ fn insert_sentence(draft: Str, at: Size, sentence: Str, padding: Padding) -> Rev
 
 fn splice(draft: Str, place: Extent, replacement: Str) -> Revision {
   Revision { text: draft[..place.start] + replacement + draft[place.end..], caret: place.start }
+}
+
+// Counts the changes of each kind, as in "2 reworded, 1 moved".
+pub fn summary(passages: [Passage]) -> Text {
+  kinds = list(passages).map(change => change.kind(passages))
+  if kinds.is_empty() { return "no changes" }
+  Kind.all
+    .filter(kind => kinds.has(kind))
+    .map(kind => "{kinds.count(each => each == kind)} {kind.name}")
+    .join(", ")
 }

@@ -34,10 +34,10 @@ fn open(options: Options) -> App {
   App(Draft(last, text, ours))
 }
 
-fn run_on_screen(edit app: App) -> ui.Ending {
+fn run_on_screen(edit app: App, title: Text) -> ui.Ending {
   (ending, received) = terminal.full_screen(time_to_stop, screen => with ScreenIo = screen.io() {
     ui.run(edit app, (edit current, edit provider) => with ui.View = edit provider {
-      view.show(edit current)
+      view.show(edit current, title)
     })
   })
 
@@ -56,7 +56,7 @@ fn main() -> u8 {
     }
   }
 
-  ending = run_on_screen(edit app) catch e {
+  ending = run_on_screen(edit app, "{options.draft.text()} against {options.last.text()}") catch e {
     return io.report(1, "againstlast: can't use the terminal: {e}")
   }
 

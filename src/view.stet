@@ -1,11 +1,46 @@
 // The whole screen, and the keys that aren't for typing.
 import extra/term_ui as ui
+import extra/tui { Style }
 import ./app { App }
+import ./caret_panel
+import ./changes
 import ./page
 
-pub fn show(edit app: App) {
-  page.show(edit app)
-  if ui.is_pressed(:char('z'), mods: :ctrl) { app.update((edit draft) => draft.undo()) }
-  if ui.is_pressed(:char('y'), mods: :ctrl) { app.update((edit draft) => draft.redo()) }
-  if ui.is_pressed(:char('q'), mods: :ctrl) { ui.quit() }
+const hints = "Tab next change  ^R put back  ^Z undo  ^Q quit"
+const notice_time = 4s
+
+// A smaller screen leaves out the panel, to make room for the draft.
+const min_rows_for_caret_panel = 12
+
+pub fn show(edit app: App, title: Str) {
+  ui.row(gap: 2, padding: (1, 0), style: Style { reverse: true }, () => {
+    ui.label(title, style: Style { bold: true }, width: :fill)
+    ui.label(changes.summary(app.draft.passages.value))
+  })
+
+  ui.with_size((_, rows) => {
+    page.show(edit app)
+    if rows >= min_rows_for_caret_panel { caret_panel.show(app, (rows / 4).clamp(4, 6)) }
+  })
+
+  status_line(edit app)
+
+  ui.on_event(event => {
+    match event {
+      :key(:tab, mods) => app.jump_to_change(is_forward: not mods.has_shift)
+      :key(:char('r'), :ctrl) => app.put_back()
+      :key(:char('z'), :ctrl) => app.update((edit draft) => draft.undo())
+      :key(:char('y'), :ctrl) => app.update((edit draft) => draft.redo())
+      :key(:char('q'), :ctrl) => ui.quit()
+      else => return false
+    }
+
+    true
+  })
+}
+
+fn status_line(edit app: App) {
+  if app.notice.is_empty() { return ui.label(" {hints}", style: Style { dim: true }) }
+  ui.text(app.notice, style: Style { color: :yellow, bold: true })
+  if ui.after(app.notice, notice_time) { app.tell("") }
 }

@@ -9,6 +9,8 @@ const down = "\x1b[B"
 const left = "\x1b[D"
 const end = "\x1b[F"
 const ctrl_end = "\x1b[1;5F"
+const shift_tab = "\x1b[Z"
+const ctrl_r = "\x12"
 const ctrl_w = "\x17"
 const ctrl_y = "\x19"
 const ctrl_z = "\x1a"
@@ -23,7 +25,7 @@ fn Screen.new(last: Str, draft: Str, size: (Int, Int) = (80, 24)) -> Screen {
 
 fn Screen.press(edit self, keys: Str) -> Frame {
   @session.send_keys(keys)
-  @session.render((edit provider) => with ui.View = edit provider { show(edit @app) })
+  @session.render((edit provider) => with ui.View = edit provider { show(edit @app, "title") })
 }
 
 fn inked(frame: Frame, ink: Ink) -> Text {
@@ -66,4 +68,36 @@ test "a click places the caret" {
   (column, row) = try screen.press("").cursor
   _ = screen.press("\x1b[<0;{column + 3};{row + 2}MX")
   expect screen.app.draft.text == "One.\nTwXo."
+}
+
+test "Tab finds a change, and Ctrl-R does what the screen offers" {
+  var screen = Screen("Growth was slight in May.", "Growth was flat in late May.")
+  shown = screen.press("\t").text()
+  expect shown.contains("2 reworded") and shown.contains("Growth was slight in May.")
+  expect shown.contains("Ctrl-R puts back “slight”")
+  expect screen.press("{ctrl_r}\t").text().contains("Ctrl-R takes out “late”")
+  expect screen.app.draft.text == "Growth was slight in late May."
+  expect screen.press(ctrl_r).text().contains("no changes")
+}
+
+test "any one of several removed sentences can be put back" {
+  var screen = Screen("One. Two. Three. Four. Five.", "One. Five.")
+  _ = screen.press("\t\t\t{shift_tab}{ctrl_r}")
+  expect screen.app.draft.text == "One. Three. Five."
+}
+
+test "a move is marked at both ends, and goes back from either" {
+  var screen = Screen("One. Two. Three.", "Two. Three. One.")
+  frame = screen.press(each("\t", "\t\t"))
+  expect inked(frame, :moved_away) == "One. " and inked(frame, :moved) == " |One."
+  _ = screen.press(ctrl_r)
+  expect screen.app.draft.text == "One. Two. Three."
+}
+
+test "away from any change, Ctrl-R only says so" {
+  var screen = Screen("Growth was slight.", "Growth was flat.")
+  expect screen.press(ctrl_r).text().contains("no change at the caret")
+  expect screen.app.draft.text == "Growth was flat."
+  screen.session.advance(notice_time)
+  expect screen.press("").text().contains(hints)
 }

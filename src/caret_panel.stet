@@ -1,0 +1,50 @@
+// Shows what the last statement said where the caret is, and what putting back would do there.
+import extra/term_ui as ui
+import extra/tui { Run, Style }
+import ./app { App }
+import ./changes { Change }
+import ./comparison { Passage }
+
+pub fn show(app: App, rows: Size) {
+  passages = app.draft.passages.value
+  offer = if app.change_at_caret() is some(change) {
+    " · Ctrl-R {effect(change, passages)}"
+  } else {
+    ""
+  }
+
+  ui.panel("Last statement{offer}", height: :fixed(rows), padding: (1, 0), () => {
+    if app.passage_at_caret() is some(index) { ui.styled_text(last_wording(passages[index])) }
+  })
+}
+
+fn effect(change: Change, passages: [Passage]) -> Text {
+  match change.kind(passages) {
+    :moved => "moves this sentence back"
+    :added => "takes out this sentence"
+    :removed => "puts back this sentence"
+    :respaced => "puts back the spacing"
+    :reworded => {
+      span = passages[change.passage].spans()[change.span else panic("a rewording is a span")]
+      if span.last.is_blank() {
+        "takes out “{one_line(span.draft).trim()}”"
+      } else {
+        "puts back “{one_line(span.last).trim()}”"
+      }
+    }
+  }
+}
+
+fn last_wording(passage: Passage) -> List<Run> {
+  match passage {
+    :kept(parts) | :moved_here(parts, ..) => parts.map(span => Run {
+      text: one_line(span.last),
+      style: if span.is_changed() { Style { color: :red, bold: true } } else { Style {} },
+    })
+    :removed(text, _) | :moved_away(text, ..) => [Run { text: one_line(text) }]
+    :added(..) => [Run { text: "It had no such sentence.", style: Style { dim: true } }]
+    :spacing(_) => []
+  }
+}
+
+fn one_line(text: Str) -> Text { text.replace("\r\n", " ").replace("\n", " ") }
