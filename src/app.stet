@@ -19,7 +19,7 @@ pub type App {
 }
 
 pub fn App.new(take draft: Draft) -> App {
-  (redline, columns) = (Frozen.of(Redline(draft.passages.value)), 80)
+  (redline, columns) = (Frozen.of(Redline(draft.passages.value, draft.shifts)), 80)
   App { draft, layout: Frozen.of(Layout(redline.text, columns)), redline, columns }
 }
 
@@ -28,7 +28,7 @@ pub fn App.update(edit self, action: fn(edit Draft)) {
   (text, caret) = (copy @draft.text, @draft.caret())
   action(edit @draft)
   if @draft.text != text {
-    @redline = Frozen.of(Redline(@draft.passages.value))
+    @redline = Frozen.of(Redline(@draft.passages.value, @draft.shifts))
     @layout = Frozen.of(Layout(@redline.text, @columns))
   } else if @draft.caret() == caret {
     return

@@ -50,8 +50,7 @@ pub fn put_back(passages: [Passage], draft: Str, change: Change) -> Revision {
   place = place_of(passages, change.passage)
   if change.span is some(position) {
     parts = passage.spans()
-    indent = if passage is :moved_here(_, padding, _) { padding.before.size } else { 0 }
-    start = place.start + indent + spans.draft_text(parts[..position]).size
+    start = place.start + passage.indent() + spans.draft_text(parts[..position]).size
     return splice(
       draft,
       Extent { start, end: start + parts[position].draft.size },

@@ -25,6 +25,11 @@ pub fn Passage.spans(self) -> [Span] {
   }
 }
 
+// Returns how many bytes of the draft this passage has before its spans.
+pub fn Passage.indent(self) -> Size {
+  if self is :moved_here(_, padding, _) { padding.before.size } else { 0 }
+}
+
 // Returns how many bytes of the draft this passage covers.
 pub fn Passage.draft_size(self) -> Size {
   match self {

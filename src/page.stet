@@ -3,8 +3,9 @@ import extra/term_ui as ui
 import extra/tui { Frame, Style }
 import ./app { App }
 import ./redline { Ink }
+import ./tone_panel
 
-const left_margin = 2
+const left_margin = 3
 const right_margin = 2
 const wheel_rows = 3
 
@@ -29,6 +30,17 @@ pub fn show(edit app: App) {
 fn draw(app: App, edit frame: Frame) {
   for row in app.top_row..min(app.top_row + frame.rows, app.layout.rows.size) {
     frame.put_row(left_margin, row - app.top_row, runs_of(app, row))
+  }
+
+  // Each direction has a column of the margin, since one row may have both.
+  for index, shift in app.draft.shifts {
+    is_stronger = shift.is_stronger(app.draft.scales.value)
+    frame.put(
+      if is_stronger { 0 } else { 1 },
+      app.layout.row_of(app.redline.terms[index]) - app.top_row,
+      "{shift.arrow(app.draft.scales.value)}",
+      tone_panel.style_of(is_stronger),
+    )
   }
 
   // Spaces at the end of a row may pass the edge.

@@ -6,6 +6,7 @@ import ./changes { Change }
 import ./comparison { Passage }
 import ./extent { Extent }
 import ./spans { Span }
+import ./tone { Shift }
 import ./words
 
 pub table Ink | is_in_draft: Bool {
@@ -29,12 +30,23 @@ pub type Redline {
   pub readonly marks: List<Mark> = [],
   // These are in order of their starts, so a move comes before the changed words inside it.
   pub readonly sites: List<Site> = [],
+  // The place of each shift's new term.
+  pub readonly terms: List<Size> = [],
   draft_size: Size = 0,
 }
 
-pub fn Redline.new(passages: [Passage]) -> Redline {
-  var redline = Redline {}
-  for index, passage in passages { redline.write_passage(passage, index) }
+pub fn Redline.new(passages: [Passage], shifts: [Shift] = []) -> Redline {
+  var redline = Redline {}, offsets = List<Size>()
+  for index, passage in passages {
+    offsets.push(redline.draft_size)
+    redline.write_passage(passage, index)
+  }
+
+  for shift in shifts {
+    offset = offsets[shift.passage] + shift.offset_in(passages[shift.passage])
+    redline.terms.push(redline.place_of(offset))
+  }
+
   redline.sites.sort_by(site => site.places.start)
   redline
 }

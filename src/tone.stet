@@ -167,11 +167,40 @@ fn Use.place(self, numbers: [Size]) -> Extent {
   Extent { start: numbers[@words.start], end: numbers[@words.end - 1] + 1 }
 }
 
-// Returns how many grades stronger the new term is. That's negative if it's weaker.
-pub fn Shift.steps(self, scales: [Scale]) -> Int {
-  scales[@scale].terms[@to].grade - scales[@scale].terms[@from].grade
+fn Shift.grades(self, scales: [Scale]) -> (Size, Size) {
+  (scales[@scale].terms[@from].grade, scales[@scale].terms[@to].grade)
+}
+
+pub fn Shift.is_stronger(self, scales: [Scale]) -> Bool {
+  (from, to) = @grades(scales)
+  to > from
+}
+
+pub fn Shift.arrow(self, scales: [Scale]) -> Char {
+  if @is_stronger(scales) { '▲' } else { '▼' }
+}
+
+// Draws the scale's grades, with a ring at the old one and a disc at the new, as in "··○─●·".
+pub fn Shift.ladder(self, scales: [Scale]) -> Text {
+  (from, to) = @grades(scales)
+  var ladder = ""
+  for synonyms in scales[@scale].terms.chunks_by(term => term.grade) {
+    ladder.add(match synonyms[0].grade {
+      grade if grade == from => "○"
+      grade if grade == to => "●"
+      grade if min(from, to) < grade < max(from, to) => "─"
+      else => "·"
+    })
+  }
+
+  ladder
 }
 
 pub fn Shift.wording(self, scales: [Scale]) -> Text {
   "{scales[@scale].terms[@from].text} → {scales[@scale].terms[@to].text}"
+}
+
+// Returns how far into its passage's part of the draft the new term starts, in bytes.
+pub fn Shift.offset_in(self, passage: Passage) -> Size {
+  passage.indent() + words.split(spans.draft_text(passage.spans()))[@word].start
 }

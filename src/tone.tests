@@ -3,7 +3,7 @@ import ./samples { Grade, Subject }
 fn reported(last: Str, draft: Str) -> Text {
   ours = scales.parse("pace: slight < moderate = fair < strong < very strong\nlevel: low < high")
   shifts(comparison.compare(last, draft), ours)
-    .map(shift => "{shift.wording(ours)} {shift.steps(ours)}")
+    .map(shift => "{shift.wording(ours)} {shift.grades(ours).1 - shift.grades(ours).0}")
     .join(", ")
 }
 
@@ -47,4 +47,10 @@ test "changing one term is reported just when both are on the scale" {
   is_on_scale = from != to and from != :high and to != :high
   expect reported("{subject.text} {from.text}.", "{subject.text} {to.text}.")
     == if is_on_scale { "{from.text} → {to.text} {Int(to) - Int(from)}" } else { "" }
+}
+
+test "a ladder shows the step" {
+  ours = scales.parse("size: a < b = c < d < e < f")
+  shift = Shift { passage: 0, scale: 0, from: 4, to: 2, word: 0 }
+  expect shift.arrow(ours) == '▼' and shift.ladder(ours) == "·●─○·"
 }

@@ -5,12 +5,14 @@ import ./app { App }
 import ./caret_panel
 import ./changes
 import ./page
+import ./tone_panel
 
 const hints = "Tab next change  ^R put back  ^Z undo  ^Q quit"
 const notice_time = 4s
 
-// A smaller screen leaves out the panel, to make room for the draft.
+// A smaller screen leaves out a panel, to make room for the draft.
 const min_rows_for_caret_panel = 12
+const min_columns_for_tone_panel = 60
 
 pub fn show(edit app: App, title: Str) {
   ui.row(gap: 2, padding: (1, 0), style: Style { reverse: true }, () => {
@@ -18,8 +20,12 @@ pub fn show(edit app: App, title: Str) {
     ui.label(changes.summary(app.draft.passages.value))
   })
 
-  ui.with_size((_, rows) => {
-    page.show(edit app)
+  ui.with_size((columns, rows) => {
+    ui.row(height: :fill, () => {
+      page.show(edit app)
+      if columns >= min_columns_for_tone_panel { tone_panel.show(app, min(columns / 3, 36)) }
+    })
+
     if rows >= min_rows_for_caret_panel { caret_panel.show(app, (rows / 4).clamp(4, 6)) }
   })
 

@@ -101,3 +101,20 @@ test "away from any change, Ctrl-R only says so" {
   screen.session.advance(notice_time)
   expect screen.press("").text().contains(hints)
 }
+
+test "a shift in tone appears in the margin and in its panel" {
+  var screen = Screen("We met.\nGrowth was slight.", "We met.\nGrowth was slight.")
+  expect screen.press("").text().contains("No shifts.")
+  shown = screen.press("{ctrl_end}{left}{ctrl_w}moderate").text()
+  expect shown.contains("▲  Growth") and shown.contains("slight → moderate")
+  expect shown.contains("Tone ▲1 ▼0") and shown.contains("▲ pace ·○─●···")
+}
+
+test "a long list of shifts follows the caret" {
+  var screen = Screen(
+    "Pay was low. ".repeat(20) + "Growth was solid.",
+    "Pay was high. ".repeat(20) + "Growth was weak.",
+  )
+  expect not screen.press("").text().contains("solid → weak")
+  expect screen.press(ctrl_end).text().contains("solid → weak")
+}
