@@ -11,7 +11,7 @@ const wheel_rows = 3
 
 // Each ink has an attribute as well as a color, so that it can be told apart without colors.
 pub table style_of(ink: Ink) -> Style {
-  :same                 => Style {}
+  :same or :spacer      => Style {}
   :added or :break_sign => Style { color: :green, underline: true }
   :removed              => Style { color: :red, strike: true }
   :moved                => Style { color: :cyan, italic: true }

@@ -16,6 +16,7 @@ pub table Ink | is_in_draft: Bool {
   removed     | false
   moved_away  | false
   break_sign  | false
+  spacer      | false
   move_number | false
 }
 
@@ -94,6 +95,7 @@ fn Redline.write_spans(edit self, parts: [Span], unchanged: Ink, passage: Size) 
       @write("¶".repeat(span.draft.count("\n")), :break_sign, passage)
     }
 
+    if words.has_word(span.last) and words.has_word(span.draft) { @write(" ", :spacer, passage) }
     @write(span.draft, :added, passage)
     @add_site(Change { passage, span: position }, start, start)
   }

@@ -3,7 +3,7 @@ import ./samples { Statement }
 fn redline_of(last: Str, draft: Str) -> Redline { Redline(comparison.compare(last, draft)) }
 
 test "what was dropped is written in at its place" {
-  expect redline_of("Pay was low. Old.", "Pay was high.").text == "Pay was lowhigh. Old."
+  expect redline_of("Pay was low. Old.", "Pay was high.").text == "Pay was low high. Old."
   expect redline_of("One. Two. Three.", "Two. Three. One.").text == "[1→]One. Two. Three. [→1]One."
   expect redline_of("One. Two.\n\nThree.", "One.\n\nTwo. Three.").text == "One.·¶¶\n\nTwo.¶¶ Three."
 }
@@ -11,7 +11,7 @@ test "what was dropped is written in at its place" {
 test "the caret finds a change from inside it or just after it" {
   redline = redline_of("Pay was low here.", "Pay was high here.")
   for place in 0..=redline.text.size {
-    expect (redline.change_at(place) is not none) == (8 <= place <= 15)
+    expect (redline.change_at(place) is not none) == (8 <= place <= 16)
   }
 }
 
