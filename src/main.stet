@@ -2,13 +2,14 @@
 import cli
 import io
 import screen_io { ScreenIo }
+import system
 import terminal
 import extra/term_ui as ui
 import ./app { App }
+import ./desk { Desk }
 import ./draft { Draft }
-import ./files
+import ./files { DraftFile }
 import ./scales
-import ./view
 
 // Edits the statement in DRAFT, marking how it differs from the one in LAST.
 data Options {
@@ -22,22 +23,29 @@ Options is cli.Cli { last as "LAST", draft as "DRAFT" }
 // How long the program has to finish after a signal such as SIGTERM.
 const time_to_stop = 5s
 
-fn open(options: Options) -> App {
+type SameFile {}
+
+fn open(options: Options) -> Desk {
   last = files.read(options.last.path())
-  text = files.read(options.draft.path()) catch io.Error { reason: :missing, .. } { last }
+  if io.is_same_file(options.last.path(), options.draft.path()) { fail SameFile {} }
+  (draft_file, saved) = DraftFile.open(options.draft.path())
   ours = if options.scales is some(file) {
     scales.parse(files.read(file.path()))
   } else {
     scales.defaults()
   }
 
-  App(Draft(last, text, ours))
+  Desk {
+    app: App(Draft(last, saved else last, ours)),
+    title: "{options.draft.text()} against {options.last.text()}",
+    file: draft_file,
+  }
 }
 
-fn run_on_screen(edit app: App, title: Text) -> ui.Ending {
+fn run_on_screen(edit desk: Desk) -> ui.Ending {
   (ending, received) = terminal.full_screen(time_to_stop, screen => with ScreenIo = screen.io() {
-    ui.run(edit app, (edit current, edit provider) => with ui.View = edit provider {
-      view.show(edit current, title)
+    ui.run(edit desk, (edit current, edit provider) => with ui.View = edit provider {
+      current.show()
     })
   })
 
@@ -48,16 +56,24 @@ fn run_on_screen(edit app: App, title: Text) -> ui.Ending {
 
 fn main() -> u8 {
   options = cli.read<Options>("againstlast") catch e { return cli.report(e) }
-  var app = open(options) catch e {
+  var desk = open(options) catch e {
     return match e {
       io.Error(reason) => io.report(1, "againstlast: {reason}")
+      SameFile(_) => io.report(1, "againstlast: the draft needs a file of its own")
       scales.Invalid(at) =>
         io.report(1, "againstlast: line {at.line_number} of the scales: {at.problem.message}")
     }
   }
 
-  ending = run_on_screen(edit app, "{options.draft.text()} against {options.last.text()}") catch e {
+  ending = run_on_screen(edit desk) catch e {
     return io.report(1, "againstlast: can't use the terminal: {e}")
+  }
+
+  desk.save()
+  if desk.failure is some(failure) {
+    Console.print(desk.app.draft.text)
+    reason = system.unquoted_line(failure.reason())
+    return io.report(1, "againstlast: the draft isn't saved, so it's printed above: {reason}")
   }
 
   match ending {

@@ -1,8 +1,12 @@
 // These tests run the real main on a simulated machine.
 import extra/tui
-import server/scenarios { HostProcess, becomes_true, run_command, start_command, write_file }
+import server/scenarios {
+  HostProcess, becomes_true, read_file, run_command, set_disk_fault, start_command, write_file,
+}
 
+const ctrl_c = "\x03"
 const ctrl_q = "\x11"
+const ctrl_s = "\x13"
 
 fn screen(program: HostProcess) -> Text {
   var pane = tui.Pane.new(80, 24, 0)
@@ -30,6 +34,7 @@ test "a missing draft starts as the last statement" with scenarios {
     press(program, "Hi. ", "Hi. Pay was low.")
     program.type_text(ctrl_q)
     expect program.wait_for_exit(3s) == 0
+    expect read_file("draft.txt") == "Hi. Pay was low." and read_file("last.txt") == "Pay was low."
   })
 }
 
@@ -43,9 +48,69 @@ test "it says why it can't start" with scenarios {
     expect_refusal("last.txt draft.txt", "no such file")
     write_file("last.txt", "Pay was low.")
     expect_refusal("last.txt draft.txt", "can't use the terminal")
+    expect_refusal("last.txt ./last.txt", "a file of its own")
     write_file("scales.txt", "\nlevel: low")
     expect_refusal("last.txt draft.txt --scales scales.txt", "line 2 of the scales")
     write_file("draft.txt", [0xff])
     expect_refusal("last.txt draft.txt", "UTF-8")
+  })
+}
+
+test "the draft is saved as it's typed, with its byte-order mark" with scenarios {
+  scenarios.run(main, autostart: false, () => {
+    write_file("draft.txt", "\u{feff}Pay was low.")
+    program = start()
+    press(program, "", "no changes")
+    press(program, "Hi. ", "1 added")
+    expect becomes_true(2s, () => read_file("draft.txt") == "\u{feff}Hi. Pay was low.")
+    program.signal(:kill)
+  })
+}
+
+test "the draft is saved after Ctrl-C or a signal" with scenarios {
+  scenarios.run(main, autostart: false, () => {
+    program = start()
+    press(program, "Hi. ", "1 added")
+    if each(true, false) { program.type_text(ctrl_c) } else { program.signal(each(:term, :hup)) }
+    expect program.wait_for_exit(3s) != 0
+    expect read_file("draft.txt") == "Hi. Pay was low."
+  })
+}
+
+test "two editors of one draft don't overwrite each other unasked" with scenarios {
+  scenarios.run(main, autostart: false, () => {
+    (first, second) = (start(), start())
+    first.type_text("One. {ctrl_s}")
+    second.type_text("Two. {ctrl_s}")
+    scenarios.wait(3s)
+
+    is_first_saved = read_file("draft.txt") == "One. Pay was low."
+    (loser, text) = if is_first_saved { (second, "Two.") } else { (first, "One.") }
+    press(loser, "", "changed elsewhere")
+    press(loser, ctrl_s, "Saved.")
+    expect read_file("draft.txt") == "{text} Pay was low."
+  })
+}
+
+test "a draft that can't be saved is kept on the screen, and then printed" with scenarios {
+  scenarios.run(main, autostart: false, () => {
+    program = start()
+    set_disk_fault(:full)
+    press(program, "Hi. ", "Not saved")
+    press(program, ctrl_q, "The draft isn't saved")
+    program.type_text("y")
+    expect program.wait_for_exit(3s) == 1
+    expect screen(program).contains("Hi. Pay was low.")
+  })
+}
+
+test "saving resumes when the disk has room again" with scenarios {
+  scenarios.run(main, autostart: false, () => {
+    program = start()
+    set_disk_fault(:full)
+    press(program, "Hi. ", "Not saved")
+    set_disk_fault(:ok)
+    expect becomes_true(2s, () => not screen(program).contains("Not saved"))
+    expect read_file("draft.txt") == "Hi. Pay was low."
   })
 }

@@ -14,7 +14,7 @@ const notice_time = 4s
 const min_rows_for_caret_panel = 12
 const min_columns_for_tone_panel = 60
 
-pub fn show(edit app: App, title: Str) {
+pub fn show(edit app: App, title: Str, warning: Text? = none) {
   ui.row(gap: 2, padding: (1, 0), style: Style { reverse: true }, () => {
     ui.label(title, style: Style { bold: true }, width: :fill)
     ui.label(changes.summary(app.draft.passages.value))
@@ -29,6 +29,7 @@ pub fn show(edit app: App, title: Str) {
     if rows >= min_rows_for_caret_panel { caret_panel.show(app, (rows / 4).clamp(4, 6)) }
   })
 
+  if warning is some(text) { ui.text(text, style: Style { color: :red, bold: true }) }
   status_line(edit app)
 
   ui.on_event(event => {
@@ -37,7 +38,6 @@ pub fn show(edit app: App, title: Str) {
       :key(:char('r'), :ctrl) => app.put_back()
       :key(:char('z'), :ctrl) => app.update((edit draft) => draft.undo())
       :key(:char('y'), :ctrl) => app.update((edit draft) => draft.redo())
-      :key(:char('q'), :ctrl) => ui.quit()
       else => return false
     }
 
