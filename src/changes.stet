@@ -3,7 +3,6 @@ import ./comparison { Padding, Passage }
 import ./extent { Extent }
 import ./sentences
 import ./spans
-import ./words
 
 // A changed span of a passage, or with no span, a sentence that was added, removed or moved.
 pub data Change { passage: Size, span: Size? = none }
@@ -13,12 +12,7 @@ pub type Kind = reworded | moved | added | removed | respaced
 pub fn Change.kind(self, passages: [Passage]) -> Kind {
   passage = passages[@passage]
   if @span is some(position) {
-    span = passage.spans()[position]
-    return if words.is_spacing(span.last) and words.is_spacing(span.draft) {
-      :respaced
-    } else {
-      :reworded
-    }
+    return if passage.spans()[position].is_spacing() { :respaced } else { :reworded }
   }
 
   if passage is :added(..) { :added } else if passage is :removed(..) { :removed } else { :moved }

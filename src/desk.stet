@@ -1,7 +1,8 @@
-// The editor together with its files: saving, and quitting only once the draft is safe.
+// The editor together with its files: saving, exporting, and quitting only once the draft is safe.
 import io
 import extra/term_ui as ui
 import ./app { App }
+import ./export
 import ./files { ChangedElsewhere, DraftFile }
 import ./view
 
@@ -21,6 +22,9 @@ pub data Desk {
   app: App,
   title: Text,
   file: DraftFile,
+  export_path: Path,
+  // The files that an export mustn't replace.
+  inputs: List<Path>,
   failure: SaveFailure? = none,
   is_confirming_quit: Bool = false,
 }
@@ -39,6 +43,7 @@ pub fn Desk.show(edit self) {
     if @failure is none { @app.tell("Saved.") }
   }
 
+  if ui.is_pressed(:char('e'), mods: :ctrl) { @export() }
   if ui.is_pressed(:char('q'), mods: :ctrl) {
     @save()
     if @failure is none { ui.quit() } else { @is_confirming_quit = true }
@@ -67,4 +72,27 @@ fn Desk.quit_dialog(edit self) {
     if ui.is_pressed(:escape, help: "keep editing") { @is_confirming_quit = false }
     ui.key_help()
   })
+}
+
+type IsAnInput {}
+
+fn Desk.export(edit self) {
+  // A draft that has no file yet couldn't be recognized as the export's file.
+  @save()
+  @write_export() catch e {
+    return @app.tell(match e {
+      IsAnInput(_) => "Not exported: that would replace a statement or the scales."
+      io.Error(reason) => "Not exported: {reason}."
+    })
+  }
+
+  @app.tell("Exported to {@export_path.display()}")
+}
+
+fn Desk.write_export(self) {
+  for input in @inputs {
+    if io.is_same_file(input, @export_path) { fail IsAnInput {} }
+  }
+
+  io.save(@export_path, export.page(@app.draft, @title).text())
 }

@@ -16,6 +16,7 @@ data Options {
   last: cli.File,     // the last statement, which is only read
   draft: cli.File,    // the new one, which starts as a copy if it's missing
   scales: cli.File?,  // your scales, in lines such as "pace: slight < moderate < strong"
+  export: cli.File?,  // where Ctrl-E writes the comparison, if not comparison.html
 }
 
 Options is cli.Cli { last as "LAST", draft as "DRAFT" }
@@ -39,6 +40,10 @@ fn open(options: Options) -> Desk {
     app: App(Draft(last, saved else last, ours)),
     title: "{options.draft.text()} against {options.last.text()}",
     file: draft_file,
+    export_path: if options.export is some(file) { file.path() } else { "comparison.html" },
+    inputs: [some(options.last), some(options.draft), options.scales].filter_map(
+      file => file?.path()
+    ),
   }
 }
 

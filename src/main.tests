@@ -5,6 +5,7 @@ import server/scenarios {
 }
 
 const ctrl_c = "\x03"
+const ctrl_e = "\x05"
 const ctrl_q = "\x11"
 const ctrl_s = "\x13"
 
@@ -112,5 +113,24 @@ test "saving resumes when the disk has room again" with scenarios {
     set_disk_fault(:ok)
     expect becomes_true(2s, () => not screen(program).contains("Not saved"))
     expect read_file("draft.txt") == "Hi. Pay was low."
+  })
+}
+
+test "Ctrl-E exports the comparison, by the economists' own scales" with scenarios {
+  scenarios.run(main, autostart: false, () => {
+    write_file("draft.txt", "Pay was lavish.")
+    write_file("scales.txt", "generosity: low < lavish")
+    program = start("--scales scales.txt")
+    press(program, ctrl_e, "Exported to comparison.html")
+    expect read_file("comparison.html") is some(html) and html.contains("▲ low → lavish")
+  })
+}
+
+test "an export never replaces an input" with scenarios {
+  scenarios.run(main, autostart: false, () => {
+    write_file("scales.txt", "level: low < high")
+    name = each("last.txt", "draft.txt", "scales.txt")
+    press(start("--scales scales.txt --export {name}"), ctrl_e, "Not exported")
+    expect read_file(name) is some(text) and not text.contains("<main>")
   })
 }

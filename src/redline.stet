@@ -103,9 +103,8 @@ fn Redline.write_spans(edit self, parts: [Span], unchanged: Ink, passage: Size) 
 
 // Removed white space would look like the draft's own, so it's written as signs.
 fn made_visible(removed: Str) -> Text {
-  signs = removed.replace("\r\n", "¶").replace("\n", "¶")
-  if not words.is_spacing(removed) { return signs }
-  signs.char_list().map(char => if char == '¶' { "¶" } else { "·" }).join("")
+  if words.is_spacing(removed) { return words.spacing_signs(removed) }
+  removed.replace("\r\n", "¶").replace("\n", "¶")
 }
 
 fn Redline.write(edit self, text: Str, ink: Ink, passage: Size) {

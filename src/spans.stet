@@ -7,6 +7,7 @@ import ./words
 pub data Span { last: Text, draft: Text }
 
 pub fn Span.is_changed(self) -> Bool { @last != @draft }
+pub fn Span.is_spacing(self) -> Bool { words.is_spacing(@last) and words.is_spacing(@draft) }
 
 pub fn last_text(spans: [Span]) -> Text { spans.map(span => span.last[..]).join("") }
 pub fn draft_text(spans: [Span]) -> Text { spans.map(span => span.draft[..]).join("") }

@@ -7,7 +7,7 @@ import ./changes
 import ./page
 import ./tone_panel
 
-const hints = "Tab next change  ^R put back  ^Z undo  ^Q quit"
+const hints = "Tab next change  ^R put back  ^Z undo  ^E export  ^Q quit"
 const notice_time = 4s
 
 // A smaller screen leaves out a panel, to make room for the draft.

@@ -42,3 +42,11 @@ pub fn is_spacing(text: Str) -> Bool { unicode.trim(text).is_empty() }
 pub fn keys(text: Str) -> List<Text> {
   split(text).map(word => unicode.fold_simple(word.text_in(text)))
 }
+
+// Makes white space visible, with ¶ for a line break and · for any other.
+pub fn spacing_signs(spacing: Str) -> Text {
+  spacing.replace("\r\n", "\n")
+    .char_list()
+    .map(char => if char == '\n' { "¶" } else { "·" })
+    .join("")
+}
