@@ -1,5 +1,6 @@
 // The draft as it's shown: its marked text in rows, the caret, and how far it's scrolled.
 import ./changes { Change }
+import ./clipboard
 import ./draft { Draft }
 import ./layout { Layout }
 import ./redline { Redline }
@@ -16,6 +17,7 @@ pub type App {
   pub readonly columns: Size,
   pub readonly rows: Size = 1,
   pub readonly notice: Text = "",
+  cut_sentence: Text? = none,
 }
 
 pub fn App.new(take draft: Draft) -> App {
@@ -84,6 +86,29 @@ pub fn App.put_back(edit self) {
   change =
     @change_at_caret() else return @tell("There's no change at the caret. Tab goes to the next.")
   @update((edit draft) => draft.put_back(change))
+}
+
+pub fn App.cut(edit self) {
+  if @is_in_struck_sentence() { return @tell("That sentence isn't here in the draft.") }
+
+  (revision, sentence) = clipboard.cut(@draft.text, @draft.caret())
+    else return @tell("There's no sentence at the caret.")
+  @cut_sentence = sentence
+  @update((edit draft) => draft.revise(revision))
+  @tell("Ctrl-V pastes the sentence that was cut.")
+}
+
+// There, the draft's own caret touches a neighbor that the user isn't pointing at.
+fn App.is_in_struck_sentence(self) -> Bool {
+  @redline.sites.any(site => {
+    site.landing <= @place < site.places.end
+      and @draft.passages.value[site.change.passage] is :removed(..) | :moved_away(..)
+  })
+}
+
+pub fn App.paste(edit self) {
+  sentence = @cut_sentence else return @tell("Cut a sentence with Ctrl-X first.")
+  @update((edit draft) => draft.revise(clipboard.paste(draft.text, draft.caret(), sentence)))
 }
 
 pub fn App.tell(edit self, message: Str) { @notice = message }

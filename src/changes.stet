@@ -91,7 +91,7 @@ fn move_back(passages: [Passage], draft: Str, number: Int) -> Revision {
 
 // Inserts a sentence, with wider gaps if it would otherwise run into a neighbor, as a heading
 // would.
-fn insert_sentence(draft: Str, at: Size, sentence: Str, padding: Padding) -> Revision {
+pub fn insert_sentence(draft: Str, at: Size, sentence: Str, padding: Padding) -> Revision {
   for before in [padding.before[..], " ", "\n\n"] {
     for after in [padding.after[..], " ", "\n\n"] {
       text = draft[..at] + before + sentence + after + draft[at..]

@@ -63,7 +63,7 @@ pub fn Draft.put_back(edit self, change: Change) {
 }
 
 // This replaces the whole text, since the editor would round a smaller range to whole graphemes.
-fn Draft.revise(edit self, revision: Revision) {
+pub fn Draft.revise(edit self, revision: Revision) {
   size = @text.size
   @apply((edit editor) => {
     editor.end_undo_step()

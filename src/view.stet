@@ -36,6 +36,8 @@ pub fn show(edit app: App, title: Str, warning: Text? = none) {
     match event {
       :key(:tab, mods) => app.jump_to_change(is_forward: not mods.has_shift)
       :key(:char('r'), :ctrl) => app.put_back()
+      :key(:char('x'), :ctrl) => app.cut()
+      :key(:char('v'), :ctrl) => app.paste()
       :key(:char('z'), :ctrl) => app.update((edit draft) => draft.undo())
       :key(:char('y'), :ctrl) => app.update((edit draft) => draft.redo())
       else => return false

@@ -11,7 +11,9 @@ const end = "\x1b[F"
 const ctrl_end = "\x1b[1;5F"
 const shift_tab = "\x1b[Z"
 const ctrl_r = "\x12"
+const ctrl_v = "\x16"
 const ctrl_w = "\x17"
+const ctrl_x = "\x18"
 const ctrl_y = "\x19"
 const ctrl_z = "\x1a"
 
@@ -117,4 +119,18 @@ test "a long list of shifts follows the caret" {
   )
   expect not screen.press("").text().contains("solid → weak")
   expect screen.press(ctrl_end).text().contains("solid → weak")
+}
+
+test "a sentence that's cut and pasted shows as moved" {
+  var screen = Screen("One. Two. Three.", "One. Two. Three.")
+  expect screen.press(ctrl_x).text().contains("1 removed")
+  expect screen.press("{ctrl_end}{ctrl_v}").text().contains("1 moved")
+  expect screen.app.draft.text == "Two. Three. One."
+}
+
+test "a struck sentence can't be cut" {
+  draft = each("One. Two.", "One. Six.")
+  var screen = Screen("One. Two. Six.", draft)
+  _ = screen.press("\t{ctrl_x}")
+  expect screen.app.draft.text == draft
 }
