@@ -18,6 +18,7 @@ pub type App {
   pub readonly rows: Size = 1,
   pub readonly notice: Text = "",
   cut_sentence: Text? = none,
+  pub is_showing_help: Bool = false,
 }
 
 pub fn App.new(take draft: Draft) -> App {

@@ -4,10 +4,11 @@ import extra/tui { Style }
 import ./app { App }
 import ./caret_panel
 import ./changes
+import ./help
 import ./page
 import ./tone_panel
 
-const hints = "Tab next change  ^R put back  ^Z undo  ^E export  ^Q quit"
+const hints = "Tab next change  ^R put back  ^Z undo  ^E export  ^Q quit  F1 help"
 const notice_time = 4s
 
 // A smaller screen leaves out a panel, to make room for the draft.
@@ -31,6 +32,7 @@ pub fn show(edit app: App, title: Str, warning: Text? = none) {
 
   if warning is some(text) { ui.text(text, style: Style { color: :red, bold: true }) }
   status_line(edit app)
+  if app.is_showing_help { app.is_showing_help = help.show() }
 
   ui.on_event(event => {
     match event {
@@ -40,6 +42,7 @@ pub fn show(edit app: App, title: Str, warning: Text? = none) {
       :key(:char('v'), :ctrl) => app.paste()
       :key(:char('z'), :ctrl) => app.update((edit draft) => draft.undo())
       :key(:char('y'), :ctrl) => app.update((edit draft) => draft.redo())
+      :key(:function(1), _) => app.is_showing_help = true
       else => return false
     }
 

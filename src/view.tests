@@ -134,3 +134,10 @@ test "a struck sentence can't be cut" {
   _ = screen.press("\t{ctrl_x}")
   expect screen.app.draft.text == draft
 }
+
+test "the help takes the keys until it's closed" {
+  var screen = Screen("One.", "One.")
+  expect screen.press("\x1bOPx").text().contains("put back the change at the caret")
+  _ = screen.press("\x1bOPy")
+  expect screen.app.draft.text == "yOne."
+}
