@@ -66,3 +66,13 @@ test "any two statements can be compared" (last: Statement, draft: Statement) {
 }
 
 test "any two texts can be compared" (last: Text, draft: Text) { _ = compare(last, draft) }
+
+test "a moved sentence is compared with the one that left" (last: Statement, draft: Statement) {
+  var left = List<(Int, Text)>(), arrived = List<(Int, Text)>()
+  for passage in compare(last.text(), draft.text()) {
+    if passage is :moved_away(text, _, number) { left.push((number, text)) }
+    if passage is :moved_here(parts, _, number) { arrived.push((number, spans.last_text(parts))) }
+  }
+
+  expect left.sorted() == arrived
+}

@@ -1,7 +1,9 @@
 // A Session runs the view with no terminal.
+import unicode
 import extra/tui { Frame }
 import ./draft { Draft }
 import ./redline { Ink }
+import ./samples { Statement }
 import ./scales
 
 const up = "\x1b[A"
@@ -140,4 +142,44 @@ test "the help takes the keys until it's closed" {
   expect screen.press("\x1bOPx").text().contains("put back the change at the caret")
   _ = screen.press("\x1bOPy")
   expect screen.app.draft.text == "yOne."
+}
+
+test "an accent typed onto a space can be put back" {
+  var screen = Screen("Pay rose.", "Pay \u{301}rose.")
+  _ = screen.press("\t{ctrl_r}")
+  expect screen.app.draft.text == "Pay rose."
+}
+
+// Odd characters, Delete, Right, Page Down, a paste of control characters and a click.
+const odd_keys =
+  "\u{301}|金|🇳|\u{200d}|\x1b[3~|\x1b[C|\x1b[6~|\x1b[200~\t\x07\x1b[201~|\x1b[<0;9;3M"
+
+fn any_key(choice: u8) -> Text {
+  usual = "a|Z|.| |\r|\x7f|\t|{up}|{down}|{left}|{end}|{ctrl_end}|{shift_tab}"
+  all = "{usual}|{ctrl_r}|{ctrl_v}|{ctrl_w}|{ctrl_x}|{ctrl_y}|{ctrl_z}|{odd_keys}"
+  keys = all.split('|').list()
+  keys[choice % keys.size]
+}
+
+// Each key takes a comparison and a frame, so these are kept short.
+type Presses = List<u8> where it.size <= 40
+type Short = Statement where it.sentences.size <= 8
+
+test "any keys work on any screen, and can all be undone" (
+  last: Short,
+  draft: Short,
+  size: (u8, u8),
+  presses: Presses,
+) {
+  var screen = Screen(last.text(), draft.text(), (size.0 / 2, size.1 / 8))
+  for choice in presses {
+    _ = screen.press(any_key(choice))
+
+    // A change may begin inside a grapheme, where the editor's caret can't stand.
+    offset = screen.app.redline.offset_at(screen.app.place)
+    expect unicode.grapheme_start(screen.app.draft.text, offset) == screen.app.draft.caret()
+  }
+
+  _ = screen.press(ctrl_z.repeat(presses.size))
+  expect screen.app.draft.text == draft.text()
 }

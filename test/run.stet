@@ -1,6 +1,4 @@
-// Types into the built program, PROGRAM, on a terminal of its own, and checks what it draws.
-//
-// Keep this to starting, a key or two and quitting. Test whole screens with a ui.Session.
+// Edits a statement of 2,000 sentences in the built program, PROGRAM, on a terminal of its own.
 import exec
 import io
 import net
@@ -26,17 +24,28 @@ fn main() {
     input_permit: exec.any_input(),
   }
 
-  io.save("last.txt", "Growth was slight.")
+  rest = List.filled_by(2_000, region => "Prices in region {region} were stable.").join(" ")
+  io.save("last.txt", "Growth was slight.\n\nWe met. {rest}")
+  io.save("draft.txt", "Growth was slight.\n\n{rest} We met.")
   :started(child) =
     exec.start("{program} last.txt draft.txt", options) else panic("it didn't start")
   terminal = Exec.stream(child, :input) else panic("it has no terminal")
   var screen = tui.Pane.new(80, 24, 0)
-  wait_for(terminal, edit screen, "Growth was slight.")
-  terminal.add("Hello. ".bytes)
-  wait_for(terminal, edit screen, "Hello. Growth")
+  wait_for(terminal, edit screen, "1 moved")
+  terminal.add("\x1b[F\x17strong.".bytes)  // End and Ctrl-W
+  wait_for(terminal, edit screen, "slight → strong")
+  terminal.add("\t\x12\x05".bytes)  // Tab, Ctrl-R and Ctrl-E
+  wait_for(terminal, edit screen, "Exported")
   terminal.add("\x11".bytes)  // Ctrl-Q
 
   // Read to the end, since it can't end while the terminal's buffer is full.
   while tasks.limit_waits(10s, () => terminal.next()) is not none {}
   if not exec.wait_for_end(child) is :exited(0) { panic("it didn't end cleanly") }
+  if io.read_text("draft.txt") != "Growth was strong.\n\nWe met. {rest}" {
+    panic("the saved draft is wrong")
+  }
+
+  if not io.read_text("comparison.html").contains("<del>slight</del><ins>strong</ins>") {
+    panic("the export is wrong")
+  }
 }
