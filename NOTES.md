@@ -2,7 +2,8 @@
 
 ## Open questions
 - The spec gives no format for the export. It's one HTML page, which anyone can open or print.
-- The spec doesn't say how alike two sentences must be to count as a pair.
+- The spec doesn't say how alike two sentences must be to count as a pair. They must share half of their words, or if they're in the same place, half of the shorter one's. Words of up to three letters count half. Should a sentence that's split in two be paired with both halves? Now it's paired with the likelier one.
+- Should negation affect the tone? Now "not strong" is a use of "strong", unless the scale lists that phrase.
 
 ## Rules that must always hold
 1. **Nothing is lost in the comparison.** Both statements can be rebuilt from it, byte for byte.
@@ -11,3 +12,19 @@
 4. **A sentence that merely moved is shown as moved,** and not as one removed and another added.
 5. **Any change can be put back at the caret,** and that leaves my other wording alone.
 6. **My work is safe.** The last statement's file is never written, and my draft is never dropped without a word.
+
+## Other rules
+- Case, punctuation and spacing are changes too. Changed spacing is drawn with · and ¶.
+- A blank line or a list's item ends a sentence, and a single line break doesn't. Nor does the stop in a title, an initial or "U.S.", or one before a lower-case word.
+- Words joined by a hyphen or a slash are one word, so "low-income" isn't a use of "low".
+- As few sentences as possible count as moved. One that only changes paragraph, without passing another, shows as changed spacing.
+- Terms match whole words, in any case, and a scale's longest term wins. Two terms that share several scales make a shift on each.
+- A term is set against the one in its place in the sentence. Failing that, it's set against another only if just one term of the scale went and just one came.
+- Putting back a move keeps the sentence's new wording, which goes back separately.
+- A sentence that's put back or pasted gets a space or a blank line if it would run into its neighbor.
+- The texts are compared afresh after a change is put back. If that moved the end of a sentence, other changes can appear in its place.
+- New line breaks are CR LF if the last statement has any. A byte-order mark isn't compared, and the draft's is kept.
+- Ctrl-C, a hangup and SIGTERM save the draft too. There's no quitting without saving.
+- If another program changes the draft's file, saving stops until Ctrl-S overwrites it.
+- A draft that can't be saved at the end is printed, and the exit code is 1.
+- An export replaces any file of its name, except the two statements and the scales.
