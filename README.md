@@ -37,4 +37,4 @@ Removed words are red and struck through, and added ones green and underlined. A
 ## What's only tested
 Finding sentences and words, choosing the pairs and the moves, that equal texts show no change, that shifts aren't missed and point the right way, putting changes back, the screen, saving, and the export, from which the tests also rebuild both statements.
 
-A key takes about a millisecond in a statement of 40 sentences, and 12 ms in one of 400 that are all reworded and shuffled. That grows with the square of the number of reworded sentences, to a quarter of a second for 4,000.
+A key takes about a millisecond in a statement of 40 sentences, and 13 ms in one of 400 that are all reworded and shuffled. That grows with the square of the number of reworded sentences, to 0.3 s for 4,000.

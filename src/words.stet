@@ -1,21 +1,24 @@
 // Splits text into the words and punctuation marks that are compared.
 import unicode
-import extra/ucd/breaks
 import ./extent { Extent }
 
 // Returns each word and each punctuation mark, in order. Only white space lies between them.
 // Words that are joined by hyphens or slashes count as one, so "5-1/4" changes as a whole.
 pub fn split(text: Str) -> List<Extent> {
-  var found = List<Extent>(), at: Size = 0
-  for piece in breaks.split_word_bounds(text) {
+  var found = List<Extent>(), at: Size = 0, latest_word: Size? = none
+  for grapheme in unicode.graphemes(text) {
     start = at
-    at += piece.size
-    if is_spacing(piece) { continue }
+    at += grapheme.size
+    if is_spacing(grapheme) { continue }
 
-    if has_word(piece) and compound_start(text, found, start) is some(first) {
-      found.truncate(found.size - 2)
-      found.push(Extent { start: first, end: at })
+    // Wide scripts don't put spaces between words, so each of their characters stands alone.
+    if not has_word(grapheme) or unicode.display_width(grapheme) > 1 {
+      found.push(Extent { start, end: at })
+    } else if latest_word is some(index) and continues(text, found[index], start) {
+      found.truncate(index + 1)
+      found[index] = Extent { start: found[index].start, end: at }
     } else {
+      latest_word = found.size
       found.push(Extent { start, end: at })
     }
   }
@@ -23,14 +26,14 @@ pub fn split(text: Str) -> List<Extent> {
   found
 }
 
-// If a word and a joiner lead right up to `at`, returns where that word starts.
-fn compound_start(text: Str, found: [Extent], at: Size) -> Size? {
-  [word, joiner] = found.last_items(2) else return none
-  if word.end != joiner.start or joiner.end != at { return none }
-  if is_joiner(joiner.text_in(text)) and has_word(word.text_in(text)) { word.start } else { none }
+// Whether the letter or digit at `at` belongs to an earlier word.
+fn continues(text: Str, word: Extent, at: Size) -> Bool {
+  match text[word.end..at] {
+    "" | "-" | "\u{2010}" | "\u{2011}" | "/" | "'" | "’" | "." => true
+    "," => text[word.end - 1].is_digit() and text[at].is_digit()
+    else => false
+  }
 }
-
-fn is_joiner(piece: Str) -> Bool { piece is "-" | "/" | "\u{2010}" | "\u{2011}" }
 
 pub fn has_word(piece: Str) -> Bool {
   piece.chars.any(char => unicode.is_letter(char) or unicode.is_digit(char))

@@ -17,3 +17,4 @@ test "white space of any kind is left out" {
 }
 
 expect keys("Très STRONG") == ["très", "strong"]
+expect pieces("金利 pay,prices e\u{301}te\u{301}") == "金|利|pay|,|prices|e\u{301}te\u{301}"
