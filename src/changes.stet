@@ -40,6 +40,8 @@ pub fn list(passages: [Passage]) -> List<Change> {
 // Returns the draft without this change. A move can be put back from either end, and the sentence
 // keeps its new wording.
 pub fn put_back(passages: [Passage], draft: Str, change: Change) -> Revision {
+  require passages.sum(passage => passage.draft_size()) == draft.size
+
   passage = passages[change.passage]
   place = place_of(passages, change.passage)
   if change.span is some(position) {
@@ -92,6 +94,8 @@ fn move_back(passages: [Passage], draft: Str, number: Int) -> Revision {
 // Inserts a sentence, with wider gaps if it would otherwise run into a neighbor, as a heading
 // would.
 pub fn insert_sentence(draft: Str, at: Size, sentence: Str, padding: Padding) -> Revision {
+  require sentences.is_one(sentence)
+
   for before in [padding.before[..], " ", "\n\n"] {
     for after in [padding.after[..], " ", "\n\n"] {
       text = draft[..at] + before + sentence + after + draft[at..]

@@ -24,6 +24,8 @@ pub fn cut(draft: Str, caret: Size) -> (Revision, Text)? {
 
 // Pastes before the sentence that starts at the caret, or else after the one that the caret is in.
 pub fn paste(draft: Str, caret: Size, sentence: Str) -> Revision {
+  require sentences.is_one(sentence)
+
   current = sentences.split(draft).first_where(other => other.start <= caret <= other.end)
   (at, padding) = match current {
     some(other) if other.start == caret => (caret, Padding { before: "", after: " " })

@@ -3,6 +3,7 @@ pub data Extent { start: Size, end: Size } where start <= end
 
 pub fn Extent.text_in(self, text: Str) -> Str {
   from text
+  require @end <= text.size
 
   text[@start..@end]
 }

@@ -28,6 +28,8 @@ pub fn split(text: Str) -> List<Extent> {
   found
 }
 
+pub fn is_one(text: Str) -> Bool { split(text) == [Extent { start: 0, end: text.size }] }
+
 // Returns the white space before the sentence at `index`. One past the last sentence, that's the
 // white space that ends the text.
 pub fn gap_before(text: Str, sentences: [Extent], index: Size) -> Extent {
