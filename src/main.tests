@@ -1,13 +1,17 @@
 // These tests run the real main on a simulated machine.
 import extra/tui
 import server/scenarios {
-  HostProcess, becomes_true, read_file, run_command, set_disk_fault, start_command, write_file,
+  HostProcess, becomes_true, read_file, remove_file, run_command, set_disk_fault, start_command,
+  write_file,
 }
 
 const ctrl_c = "\x03"
 const ctrl_e = "\x05"
 const ctrl_q = "\x11"
 const ctrl_s = "\x13"
+const ctrl_end = "\x1b[1;5F"
+
+const warning = "Not saved: the file was changed elsewhere. Ctrl-S overwrites it."
 
 fn screen(program: HostProcess) -> Text {
   var pane = tui.Pane.new(80, 24, 0)
@@ -90,6 +94,116 @@ test "two editors of one draft don't overwrite each other unasked" with scenario
     press(loser, "", "changed elsewhere")
     press(loser, ctrl_s, "Saved.")
     expect read_file("draft.txt") == "{text} Pay was low."
+  })
+}
+
+// Returns the editor and its draft, once the file holds that.
+fn start_saved(has_typed: Bool) -> (HostProcess, Text) {
+  for name in ["last.txt", "draft.txt"] { write_file(name, "Growth was slight.") }
+  program = start_command("last.txt draft.txt", has_terminal: true)
+  press(program, "", "no changes")
+  if not has_typed { return (program, "Growth was slight.") }
+
+  program.type_text("{ctrl_end} Pay rose.")
+  scenarios.wait(2s)
+  expect read_file("draft.txt") == "Growth was slight. Pay rose."
+  (program, "Growth was slight. Pay rose.")
+}
+
+fn expect_printed(program: HostProcess, text: Str) {
+  shown = screen(program).replace("\n", "")
+  expect shown.contains(text) and shown.contains("the draft isn't saved")
+  expect shown.contains("elsewhere")
+}
+
+test "Ctrl-S warns of a file that was replaced, and then overwrites it" with scenarios {
+  scenarios.run(main, autostart: false, () => {
+    (program, text) = start_saved(each(true, false))
+    write_file("draft.txt", "Other text.")
+    press(program, ctrl_s, warning)
+    expect not screen(program).contains("Saved.") and read_file("draft.txt") == "Other text."
+    press(program, ctrl_s, "Saved.")
+    expect read_file("draft.txt") == text
+  })
+}
+
+test "Ctrl-Q asks if the file was replaced, and then prints the draft" with scenarios {
+  scenarios.run(main, autostart: false, () => {
+    (program, text) = start_saved(each(true, false))
+    write_file("draft.txt", "Other text.")
+    press(program, ctrl_q, "The draft isn't saved")
+    program.type_text("y")
+    expect program.wait_for_exit(3s) == 1 and read_file("draft.txt") == "Other text."
+    expect_printed(program, text)
+  })
+}
+
+test "Ctrl-Q writes the draft again if its file was deleted" with scenarios {
+  scenarios.run(main, autostart: false, () => {
+    (program, text) = start_saved(each(true, false))
+    remove_file("draft.txt")
+    program.type_text(ctrl_q)
+    expect program.wait_for_exit(3s) == 0 and read_file("draft.txt") == text
+  })
+}
+
+test "SIGTERM prints the draft if its file was replaced" with scenarios {
+  scenarios.run(main, autostart: false, () => {
+    (program, text) = start_saved(each(true, false))
+    write_file("draft.txt", "Other text.")
+    program.signal(:term)
+    expect program.wait_for_exit(3s) is some(code) and code != 0
+    expect read_file("draft.txt") == "Other text."
+    expect_printed(program, text)
+  })
+}
+
+test "an earlier “Saved.” goes once the file doesn't hold the draft" with scenarios {
+  scenarios.run(main, autostart: false, () => {
+    (program, _) = start_saved(false)
+    press(program, ctrl_s, "Saved.")
+    write_file("draft.txt", "Other text.")
+    press(program, each(ctrl_s, "Hi. "), warning)
+    expect not screen(program).contains("Saved.")
+  })
+}
+
+test "a Ctrl-S that was typed before the warning showed doesn't overwrite" with scenarios {
+  scenarios.run(main, autostart: false, () => {
+    (program, _) = start_saved(false)
+    write_file("draft.txt", "Other text.")
+    program.type_text("Hi. {ctrl_s}{ctrl_s}")
+    scenarios.wait(2s)
+    expect read_file("draft.txt") == "Other text." and screen(program).contains(warning)
+  })
+}
+
+test "nor does one that was typed while a slow drive held up the first" with scenarios {
+  scenarios.run(main, autostart: false, () => {
+    (program, _) = start_saved(false)
+    write_file("draft.txt", "Other text.")
+    set_disk_fault(:stalled("draft.txt"))
+    for keys in ["Hi. {ctrl_s}", ctrl_s, ctrl_s] {
+      program.type_text(keys)
+      scenarios.wait(500ms)
+    }
+
+    expect not screen(program).contains(warning)
+    set_disk_fault(:ok)
+    scenarios.wait(2s)
+    expect read_file("draft.txt") == "Other text." and screen(program).contains(warning)
+  })
+}
+
+test "a file that holds the draft needs no room on the disk" with scenarios {
+  scenarios.run(main, autostart: false, () => {
+    (program, text) = start_saved(each(true, false))
+    contents = each("", "\u{feff}") + text
+    write_file("draft.txt", contents)
+    set_disk_fault(:full, optional: true)
+    press(program, ctrl_s, "Saved.")
+    program.type_text(ctrl_q)
+    expect program.wait_for_exit(3s) == 0 and read_file("draft.txt") == contents
   })
 }
 
