@@ -248,3 +248,78 @@ test "an export never replaces an input" with scenarios {
     expect read_file(name) is some(text) and not text.contains("<main>")
   })
 }
+
+// What I do, and what another program does to my draft's file.
+type Step = write | pause | save | save_twice | export | replace(is_empty: Bool) | delete
+type Steps = List<Step> where it.size <= 10
+type Exit = quit | interrupt | hangup | terminate
+
+// `theirs` is another program's text, for as long as it has to stay in the file.
+type Sitting { program: HostProcess, mine: Text, theirs: Text? = none }
+
+fn Sitting.shows(self, text: Str) -> Bool { screen(@program).contains(text) }
+
+fn Sitting.press(self, keys: Str) {
+  @program.type_text(keys)
+  scenarios.wait(100ms)
+}
+
+fn Sitting.play(edit self, step: Step) {
+  match step {
+    :write => {
+      @mine += " Up."
+      @press("{ctrl_end} Up.")
+    }
+    :pause => scenarios.wait(1.5s)
+    :save | :save_twice => {
+      if @shows(warning) { @theirs = none }
+      @press(ctrl_s.repeat(if step is :save { 1 } else { 2 }))
+      expect @shows("Saved.") == (@theirs is none) and @shows(warning) == (@theirs is not none)
+    }
+    :export => @press(ctrl_e)
+    :replace(is_empty) => {
+      text = if is_empty { "" } else { "Other text." }
+      write_file("draft.txt", text)
+      @theirs = text
+    }
+    :delete => {
+      if read_file("draft.txt") is not none { remove_file("draft.txt") }
+      @theirs = none
+    }
+  }
+
+  if @theirs is not none { expect read_file("draft.txt") == @theirs }
+  if step is :write | :save | :save_twice and @shows("Saved.") {
+    expect read_file("draft.txt") == @mine
+  }
+}
+
+fn Sitting.end(self, exit: Exit) {
+  match exit {
+    :quit => {
+      @press(ctrl_q)
+      expect @shows("The draft isn't saved") == (@theirs is not none)
+      if @theirs is not none { @press("y") }
+    }
+    :interrupt => @press(ctrl_c)
+    :hangup => @program.signal(:hup)
+    :terminate => @program.signal(:term)
+  }
+
+  code = @program.wait_for_exit(3s) else panic("it didn't end")
+  expect (code == 0) == (exit is :quit and @theirs is none)
+  expect read_file("draft.txt") == (@theirs else @mine)
+  if @theirs is not none { expect_printed(@program, @mine) }
+}
+
+test "whatever happens to the file, neither my text nor another's is lost unwarned" (
+  steps: Steps,
+  exit: Exit,
+) with scenarios {
+  scenarios.run(main, autostart: false, () => {
+    (program, mine) = start_saved(false)
+    var sitting = Sitting { program, mine }
+    for step in steps { sitting.play(step) }
+    sitting.end(exit)
+  })
+}
