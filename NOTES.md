@@ -4,6 +4,7 @@
 - The spec gives no format for the export. It's one HTML page, which anyone can open or print.
 - The spec doesn't say how alike two sentences must be to count as a pair. They must share half of their words, or if they're in the same place, half of the shorter one's. Words of up to three letters count half. Should a sentence that's split in two be paired with both halves? Now it's paired with the likelier one.
 - Should negation affect the tone? Now "not strong" is a use of "strong", unless the scale lists that phrase.
+- Should a draft that can't be saved at the end also go to a file of its own? Now it's only printed, so it's lost if the terminal itself has been closed.
 
 ## Rules that must always hold
 1. **Nothing is lost in the comparison.** Both statements can be rebuilt from it, byte for byte.
@@ -12,6 +13,8 @@
 4. **A sentence that merely moved is shown as moved,** and not as one removed and another added.
 5. **Any change can be put back at the caret,** and that leaves my other wording alone.
 6. **My work is safe.** The last statement's file is never written, and my draft is never dropped without a word.
+7. **"Saved." is shown, and the editor ends with code 0, only when the file holds my draft.**
+8. **Another program's text is never overwritten before I've been warned.**
 
 ## Other rules
 - Case, punctuation and spacing are changes too. Changed spacing is drawn with · and ¶.
@@ -25,6 +28,8 @@
 - The texts are compared afresh after a change is put back. If that moved the end of a sentence, other changes can appear in its place.
 - New line breaks are CR LF if the last statement has any. A byte-order mark isn't compared, and the draft's is kept.
 - Ctrl-C, a hangup and SIGTERM save the draft too. There's no quitting without saving.
-- If another program changes the draft's file, saving stops until Ctrl-S overwrites it.
-- A draft that can't be saved at the end is printed, and the exit code is 1.
+- Ctrl-S, Ctrl-E and every way of ending go by what the draft's file holds at that moment, whether or not I've typed. If it's missing, the draft is written again. The file isn't watched in between, unless there's typing to save.
+- If it holds other text, saving stops and Ctrl-Q asks first. Only a Ctrl-S that's pressed once the warning shows overwrites it, and not one that was typed ahead.
+- "Saved." goes as soon as I change the draft or a save fails.
+- A draft that can't be saved at the end is printed with the reason. The exit code is 1, or after a signal, that signal's.
 - An export replaces any file of its name, except the two statements and the scales.

@@ -6,7 +6,7 @@ A terminal editor for drafting a policy statement against its predecessor. As yo
     cp examples/draft.txt tmp/draft.txt
     tmp/againstlast examples/last.txt tmp/draft.txt
 
-Both files are plain UTF-8 text. The first is only read. The second starts as a copy of the first if it's missing, and is saved every second as you type.
+Both files are plain UTF-8 text. The first is only read. The second starts as a copy of the first if it's missing, and is saved every second as you type. If another program has put other text in it, you're warned at the next save, and only a Ctrl-S after that overwrites it. If you end without doing so, your draft is printed.
 
 ## The screen
 Removed words are red and struck through, and added ones green and underlined. A moved sentence is cyan, with `[1→]` where it was and `[→1]` where it is. Struck words aren't part of the draft. The bottom panel has the last statement's version of the caret's sentence, and says what Ctrl-R would put back.

@@ -7,15 +7,25 @@ import ./files { ChangedElsewhere, DraftFile }
 import ./view
 
 const save_interval = 1s
+const saved_notice = "Saved."
 
-pub type SaveFailure = changed_elsewhere | disk(reason: Text)
+// The warning that lets Ctrl-S overwrite is held back this long, so that keys which were typed
+// ahead, as during a slow save, are handled first and can't pass for an answer to it.
+const type_ahead_time = 10ms
+
+pub type Warning = due(MonotonicTime) | shown(since: Duration)
+pub type SaveFailure = changed_elsewhere(Warning) | disk(reason: Text)
 
 pub fn SaveFailure.reason(self) -> Str {
   if self is :disk(reason) { reason } else { "the file was changed elsewhere" }
 }
 
-fn SaveFailure.warning(self) -> Text {
-  "Not saved: {@reason()}." + if self is :changed_elsewhere { " Ctrl-S overwrites it." } else { "" }
+fn SaveFailure.warning(self) -> Text? {
+  match self {
+    :changed_elsewhere(:due(_)) => none
+    :changed_elsewhere(:shown(_)) => "Not saved: {@reason()}. Ctrl-S overwrites it."
+    :disk(_) => "Not saved: {@reason()}."
+  }
 }
 
 pub data Desk {
@@ -30,17 +40,21 @@ pub data Desk {
 }
 
 pub fn Desk.show(edit self) {
-  is_saved = @file.holds(@app.draft.text)
-  view.show(
-    edit @app,
-    if is_saved { @title } else { "{@title} *" },
-    @failure.map(failure => failure.warning()),
-  )
+  is_saved = @file.last_held(@app.draft.text)
+  if not is_saved and @app.notice == saved_notice { @app.tell("") }
+  view.show(edit @app, if is_saved { @title } else { "{@title} *" }, @failure?.warning())
 
-  if not is_saved and ui.every("save", save_interval) { @save() }
+  if @failure is :changed_elsewhere(:due(time)) {
+    if ui.every("warn", type_ahead_time) and Clock.monotonic() >= time {
+      @failure = :changed_elsewhere(:shown(ui.elapsed()))
+    }
+  } else if not is_saved and ui.every("save", save_interval) {
+    @save()
+  }
+
   if ui.is_pressed(:char('s'), mods: :ctrl) {
-    @save(overwrites: @failure == :changed_elsewhere)
-    if @failure is none { @app.tell("Saved.") }
+    @save(overwrites: @has_warned())
+    if @failure is none { @app.tell(saved_notice) }
   }
 
   if ui.is_pressed(:char('e'), mods: :ctrl) { @export() }
@@ -52,10 +66,16 @@ pub fn Desk.show(edit self) {
   if @is_confirming_quit { @quit_dialog() }
 }
 
+// The events of one frame have the same time, and are all handled before it's drawn.
+fn Desk.has_warned(self) -> Bool {
+  @failure is :changed_elsewhere(:shown(since)) and since < ui.elapsed()
+}
+
 pub fn Desk.save(edit self, overwrites: Bool = false) {
   @file.save(@app.draft.text, overwrites) catch e {
     @failure = match e {
-      ChangedElsewhere(_) => :changed_elsewhere
+      ChangedElsewhere(_) if @failure is :changed_elsewhere(:shown(_)) => return
+      ChangedElsewhere(_) => :changed_elsewhere(:due(Clock.monotonic() + type_ahead_time))
       io.Error(reason) => :disk("{reason}")
     }
 

@@ -10,7 +10,7 @@ pub type DraftFile {
   pub readonly path: Path,
   // The file's byte-order mark, if it had one.
   prefix: Text = "",
-  // What the file is known to hold.
+  // The draft that the file held when it was last looked at.
   saved: Text? = none,
   // What it may hold if nobody else has written it. A save that failed may still have been made.
   own_versions: List<Text> = [],
@@ -29,14 +29,26 @@ pub fn DraftFile.open(path: Path) -> (DraftFile, Text?) {
   (DraftFile { path, prefix, saved: text, own_versions: [contents] }, text)
 }
 
-pub fn DraftFile.holds(self, text: Str) -> Bool { @saved is some(saved) and saved == text }
+pub fn DraftFile.last_held(self, text: Str) -> Bool { @saved is some(saved) and saved == text }
 
-// Saves the draft. It replaces someone else's changes only if `overwrites` is true.
+// Succeeds only if the file now holds the draft. It replaces someone else's changes only if
+// `overwrites` is true.
 pub fn DraftFile.save(edit self, text: Str, overwrites: Bool) {
-  if @holds(text) { return }
-
-  contents = @prefix + text
+  was_saved = @last_held(text)
   @saved = none
+
+  // An update needs a folder that can be written, even if it changes nothing.
+  if not (was_saved and holds(@path, text)) { @write(text, overwrites) }
+  @saved = text
+}
+
+fn holds(path: Path, text: Str) -> Bool {
+  found = read(path) catch io.Error { reason: :missing | :not_utf8, .. } { return false }
+  found == text
+}
+
+fn DraftFile.write(edit self, text: Str, overwrites: Bool) {
+  contents = @prefix + text
   @own_versions.push_unique(contents)
   io.update(@path, found => {
     is_foreign = found is some(bytes) and not @own_versions.any(version => version.bytes == bytes)
@@ -44,5 +56,5 @@ pub fn DraftFile.save(edit self, text: Str, overwrites: Bool) {
     copy contents.bytes
   })
 
-  (@saved, @own_versions) = (text, [contents])
+  @own_versions = [contents]
 }
