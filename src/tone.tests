@@ -1,7 +1,10 @@
 import ./samples { Grade, Subject }
 
-fn reported(last: Str, draft: Str) -> Text {
-  ours = scales.parse("pace: slight < moderate = fair < strong < very strong\nlevel: low < high")
+const usual = "pace: slight < moderate = fair < strong < very strong\nlevel: low < high"
+const built_in: Str = embed "default_scales.txt"
+
+fn reported(last: Str, draft: Str, source: Str = usual) -> Text {
+  ours = scales.parse(source)
   shifts(comparison.compare(last, draft), ours)
     .map(shift => "{shift.wording(ours)} {shift.grades(ours).1 - shift.grades(ours).0}")
     .join(", ")
@@ -47,6 +50,48 @@ test "changing one term is reported just when both are on the scale" {
   is_on_scale = from != to and from != :high and to != :high
   expect reported("{subject.text} {from.text}.", "{subject.text} {to.text}.")
     == if is_on_scale { "{from.text} → {to.text} {Int(to) - Int(from)}" } else { "" }
+}
+
+fn inflation(last: Str, draft: Str) -> Text {
+  reported("Inflation remains {last}.", "Inflation remains {draft}.", built_in)
+}
+
+test "an exchange of qualifiers is graded on their scale alone" {
+  expect inflation("somewhat elevated", "slightly elevated") == "somewhat → slightly -1"
+  expect inflation("slightly elevated", "somewhat elevated") == "slightly → somewhat 1"
+  expect inflation("somewhat elevated", "modestly elevated") == ""
+  expect inflation("somewhat elevated", "significantly elevated") == "somewhat → significantly 3"
+}
+
+test "adding or dropping a qualifier is a shift, and so is changing what it qualifies" {
+  expect inflation("somewhat elevated", "elevated") == "somewhat elevated → elevated 1"
+  expect inflation("elevated", "somewhat elevated") == "elevated → somewhat elevated -1"
+  expect inflation("somewhat elevated", "high") == "somewhat elevated → high 1"
+  expect inflation("somewhat elevated", "slightly high")
+    == "somewhat → slightly -1, somewhat elevated → high 1"
+  expect inflation("somewhat elevated", "elevated, if slightly lower")
+    == "somewhat → slightly -1, somewhat elevated → elevated 1"
+}
+
+test "an exchange of qualifiers leaves the sentence's other shifts" {
+  expect reported(
+    "Growth was very strong, and hiring was slight.",
+    "Growth was fairly strong, and hiring was strong.",
+    "pace: slight < strong < very strong\ndegree: fairly < very",
+  ) == "slight → strong 1, very → fairly -1"
+}
+
+test "a qualifier stays with its own term when the sentence is recast" {
+  last = "Somewhat elevated prices and elevated wages worry all of the members in the north."
+  start = "All of the members in the north worry about"
+  exchanged = "{start} slightly elevated prices and elevated wages."
+  expect reported(last, exchanged, built_in) == "somewhat → slightly -1"
+  expect reported(exchanged, last, built_in) == "slightly → somewhat 1"
+  expect reported(
+    last.replace("and", "and slightly"),
+    "{start} elevated prices and slightly elevated wages.",
+    built_in,
+  ) == "somewhat elevated → elevated 1"
 }
 
 test "a ladder shows the step" {
