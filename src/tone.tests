@@ -94,6 +94,53 @@ test "a qualifier stays with its own term when the sentence is recast" {
   ) == "somewhat elevated → elevated 1"
 }
 
+table Qualifier | text: Str  | scales: Str {
+  a_little      | "a little" | "degree"
+  slightly      | "slightly" | "degree"
+  somewhat      | "Somewhat" | "degree"
+  largely       | "largely"  | "degree share"
+  wholly        | "wholly"   | "share"
+  oddly         | "oddly"    | ""
+}
+
+const qualifier_scales = "degree: a little = slightly < somewhat < largely\nshare: largely < wholly"
+
+fn qualified(qualifiers: [Qualifier?]) -> Text {
+  qualifiers.filter_map(qualifier => qualifier.map(one => "{one.text} ")).join("") + "tight"
+}
+
+// Adds, drops, exchanges or keeps a qualifier, which may follow one that stays.
+data Rewording { kept: Qualifier?, from: Qualifier?, to: Qualifier? }
+type Rewordings = List<Rewording> where it.size <= 3
+
+fn Rewording.is_exchange(self) -> Bool {
+  (some(from), some(to)) = (@from, @to) else return false
+  from.scales.words().any(name => to.scales.contains(name))
+}
+
+test "on any scales, an exchanged qualifier is never taken for one added or dropped" (
+  rewordings: Rewordings,
+  listed: List<Qualifier>,
+) {
+  terms = ["tight"] + Set.of(listed).keys().map(qualifier => qualified([qualifier]))
+  ours = scales.parse("level: loose < {terms.join(" < ")}\n{qualifier_scales}")
+  var last = "We see", draft = "We see", expected = List<Text>()
+  for index, one in rewordings {
+    subject = " a{index} b{index} c{index} d{index} e{index} f{index} as "
+    (before, after) = (qualified([one.kept, one.from]), qualified([one.kept, one.to]))
+    (last, draft) = (last + subject + before, draft + subject + after)
+
+    from = terms.last_where(term => before.ends_with(term)) else panic("it ends with a term")
+    to = terms.last_where(term => after.ends_with(term)) else panic("it ends with a term")
+    if from != to and not (one.is_exchange() and (from == "tight" or to == "tight")) {
+      expected.push("{from} → {to}")
+    }
+  }
+
+  on_level = shifts(comparison.compare(last, draft), ours).filter(shift => shift.scale == 0)
+  expect on_level.map(shift => shift.wording(ours)) == expected
+}
+
 test "a ladder shows the step" {
   ours = scales.parse("size: a < b = c < d < e < f")
   shift = Shift { passage: 0, scale: 0, from: 4, to: 2, word: 0 }
