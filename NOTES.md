@@ -5,6 +5,7 @@
 - The spec doesn't say how alike two sentences must be to count as a pair. They must share half of their words, or if they're in the same place, half of the shorter one's. Words of up to three letters count half. Should a sentence that's split in two be paired with both halves? Now it's paired with the likelier one.
 - Should negation affect the tone? Now "not strong" is a use of "strong", unless the scale lists that phrase.
 - Should a draft that can't be saved at the end also go to a file of its own? Now it's only printed, so it's lost if the terminal itself has been closed.
+- Is a qualifier still exchanged if another word comes between it and its term? Now it isn't, so "somewhat elevated" to "slightly more elevated" is a shift on both scales.
 
 ## Rules that must always hold
 1. **Nothing is lost in the comparison.** Both statements can be rebuilt from it, byte for byte.
@@ -15,6 +16,7 @@
 6. **My work is safe.** The last statement's file is never written, and my draft is never dropped without a word.
 7. **"Saved." is shown, and the editor ends with code 0, only when the file holds my draft.**
 8. **Another program's text is never overwritten before I've been warned.**
+9. **Exchanging one qualifier for another on its scale is never reported as if I had added or dropped it.**
 
 ## Other rules
 - Case, punctuation and spacing are changes too. Changed spacing is drawn with · and ¶.
@@ -23,6 +25,7 @@
 - As few sentences as possible count as moved. One that only changes paragraph, without passing another, shows as changed spacing.
 - Terms match whole words, in any case, and a scale's longest term wins. Two terms that share several scales make a shift on each.
 - A term is set against the one in its place in the sentence. Failing that, it's set against another only if just one term of the scale went and just one came.
+- Where one term is another with a qualifier in front, there's no shift between the two if the qualifier gave way to, or took the place of, another term of a scale that it's on. That's graded on the qualifier's scale alone. Adding or dropping it is still a shift, even beside a second qualifier that stays.
 - Putting back a move keeps the sentence's new wording, which goes back separately.
 - A sentence that's put back or pasted gets a space or a blank line if it would run into its neighbor.
 - The texts are compared afresh after a change is put back. If that moved the end of a sentence, other changes can appear in its place.

@@ -29,12 +29,14 @@ Removed words are red and struck through, and added ones green and underlined. A
     pace: slight < modest = mild < moderate < strong < very strong
     commitment: may < is prepared to < will
 
+Exchanging a qualifier for another on its scale is graded on that scale alone. With the built-in scales, "somewhat elevated" to "slightly elevated" is just ▼ somewhat → slightly.
+
 ## What's proved
 - Any comparison that's made gives back both statements, byte for byte. That its pieces fit the texts and reach their ends is checked on every call.
 - After any edit, undo or putting back, the editor holds the comparison and the shifts that the two texts and the scales would give afresh.
 - A shift is only reported for two sentences that the comparison pairs, where the old one has the old term, the new one has the new term, and those are different grades of one scale.
 
 ## What's only tested
-Finding sentences and words, choosing the pairs and the moves, that equal texts show no change, that shifts aren't missed and point the right way, putting changes back, the screen, saving, and the export, from which the tests also rebuild both statements.
+Finding sentences and words, choosing the pairs and the moves, that equal texts show no change, that shifts aren't missed and point the right way, that an exchanged qualifier isn't taken for one added or dropped, putting changes back, the screen, saving, and the export, from which the tests also rebuild both statements.
 
 A key takes about a millisecond in a statement of 40 sentences, and 13 ms in one of 400 that are all reworded and shuffled. That grows with the square of the number of reworded sentences, to 0.3 s for 4,000.

@@ -2,6 +2,7 @@
 import diff
 import ./comparison { Passage }
 import ./extent { Extent }
+import ./qualifiers { Phrase }
 import ./scales { Scale }
 import ./spans
 import ./words
@@ -36,7 +37,7 @@ pub fn shifts(passages: [Passage], scales: [Scale]) -> List<Shift> uses nothing 
 
     (last, draft) = (last_keys(passage), draft_keys(passage))
     for position, scale in scales {
-      for (from, to) in shifts_on(scale, last, draft) {
+      for (from, to) in shifts_on(scale, scales, last, draft) {
         found.push(Shift {
           passage: index,
           scale: position,
@@ -66,16 +67,19 @@ fn last_keys(passage: Passage) -> List<Text> { words.keys(spans.last_text(passag
 fn draft_keys(passage: Passage) -> List<Text> { words.keys(spans.draft_text(passage.spans())) }
 
 // Returns each term that gave way to one of another grade, with that term.
-fn shifts_on(scale: Scale, last: [Text], draft: [Text]) -> List<(Use, Use)> {
+fn shifts_on(scale: Scale, scales: [Scale], last: [Text], draft: [Text]) -> List<(Use, Use)> {
   claim every pair in result { is_shift(scale, pair.0.term, pair.1.term, last, draft) }
 
   (before, after) = (uses_of(scale, last), uses_of(scale, draft))
   var found = List<(Use, Use)>()
   if before.is_empty() or after.is_empty() { return found }
 
-  for (i, j) in counterparts(before, after, last, draft) {
+  for (i, j) in counterparts(before, after, scales, last, draft) {
     (from, to) = (before[i], after[j])
-    if scale.terms[from.term].grade != scale.terms[to.term].grade { found.push((from, to)) }
+    if scale.terms[from.term].grade == scale.terms[to.term].grade { continue }
+
+    (old_phrase, new_phrase) = (from.phrase(last), to.phrase(draft))
+    if not qualifiers.is_exchange(scales, old_phrase, new_phrase) { found.push((from, to)) }
   }
 
   found
@@ -118,7 +122,13 @@ fn longest_term(scale: Scale, keys: [Text]) -> Size? {
 // Says which use became which, by their positions in the two lists. Uses go together if they stand
 // in the same place. Of the rest, those whose term is on both sides were only reordered, and if
 // that leaves one on each side, the sentence was recast around it.
-fn counterparts(before: [Use], after: [Use], last: [Text], draft: [Text]) -> List<(Size, Size)> {
+fn counterparts(
+  before: [Use],
+  after: [Use],
+  scales: [Scale],
+  last: [Text],
+  draft: [Text],
+) -> List<(Size, Size)> {
   (last_places, draft_places) = places(last, draft)
   var matched = List<(Size, Size)>(), lost = List<Size>()
   var free: List<Size> = List.filled_by(after.size, j => j)
@@ -131,17 +141,25 @@ fn counterparts(before: [Use], after: [Use], last: [Text], draft: [Text]) -> Lis
     }
   }
 
-  var gone = List<Size>()
-  for i in lost {
-    if free.find_where(j => after[j].term == before[i].term) is some(found) {
-      _ = free.remove(found)
-    } else {
-      gone.push(i)
-    }
-  }
+  // Where a term is used several times, its qualifiers tell which use is which.
+  old_qualifiers = before.map(use => use.phrase(last).qualifiers(scales))
+  new_qualifiers = after.map(use => use.phrase(draft).qualifiers(scales))
+  cancel(edit lost, edit free, (i, j) => {
+    before[i].term == after[j].term and old_qualifiers[i] == new_qualifiers[j]
+  })
 
-  if gone is [i] and free is [j] { matched.push((i, j)) }
+  cancel(edit lost, edit free, (i, j) => before[i].term == after[j].term)
+  if lost is [i] and free is [j] { matched.push((i, j)) }
   matched
+}
+
+// Takes out each of `lost` together with the first of `free` that's the same.
+fn cancel(edit lost: List<Size>, edit free: List<Size>, is_same: fn(Size, Size) -> Bool) {
+  lost.retain(i => {
+    found = free.find_where(j => is_same(i, j)) else return true
+    _ = free.remove(found)
+    false
+  })
 }
 
 // Numbers the words of both versions, so that a kept word has the same number in each, and so do
@@ -161,6 +179,12 @@ fn places(last: [Text], draft: [Text]) -> (List<Size>, List<Size>) {
   }
 
   (last_places, draft_places)
+}
+
+fn Use.phrase(self, keys: [Text]) -> Phrase {
+  from keys
+
+  Phrase { front: keys[..@words.start], term: keys[@words.start..@words.end] }
 }
 
 fn Use.place(self, numbers: [Size]) -> Extent {
