@@ -1,9 +1,6 @@
 # Notes
 
 ## Open questions
-- The spec gives no format for the export. It's one HTML page, which anyone can open or print.
-- The spec doesn't say how alike two sentences must be to count as a pair. They must share half of their words, or if they're in the same place, half of the shorter one's. Words of up to three letters count half. Should a sentence that's split in two be paired with both halves? Now it's paired with the likelier one.
-- Should negation affect the tone? Now "not strong" is a use of "strong", unless the scale lists that phrase.
 - Should a draft that can't be saved at the end also go to a file of its own? Now it's only printed, so it's lost if the terminal itself has been closed.
 - Is a qualifier still exchanged if another word comes between it and its term? Now it isn't, so "somewhat elevated" to "slightly more elevated" is a shift on both scales.
 
@@ -22,6 +19,7 @@
 - Case, punctuation and spacing are changes too. Changed spacing is drawn with · and ¶.
 - A blank line or a list's item ends a sentence, and a single line break doesn't. Nor does the stop in a title, an initial or "U.S.", or one before a lower-case word.
 - Words joined by a hyphen or a slash are one word, so "low-income" isn't a use of "low".
+- Two sentences are a pair if they share half of their words, or if they're in the same place, half of the shorter one's. Words of up to three letters count half. A sentence that's split in two is paired with its likelier half.
 - As few sentences as possible count as moved. One that only changes paragraph, without passing another, shows as changed spacing.
 - Terms match whole words, in any case, and a scale's longest term wins. Two terms that share several scales make a shift on each.
 - A term is set against the one in its place in the sentence. Failing that, it's set against another only if just one term of the scale went and just one came.

@@ -19,7 +19,7 @@ Removed words are red and struck through, and added ones green and underlined. A
 | Ctrl-R | Puts back the change at the caret |
 | Ctrl-X, Ctrl-V | Cuts the sentence at the caret, and pastes it |
 | Ctrl-Z, Ctrl-Y | Undoes and redoes |
-| Ctrl-E | Exports the marked comparison to comparison.html, or to `--export FILE` |
+| Ctrl-E | Exports the marked comparison as one web page, to comparison.html, or to `--export FILE` |
 | Ctrl-Q | Saves and quits |
 | F1 | Lists the other keys |
 
@@ -30,6 +30,8 @@ Removed words are red and struck through, and added ones green and underlined. A
     commitment: may < is prepared to < will
 
 Exchanging a qualifier for another on its scale is graded on that scale alone. With the built-in scales, "somewhat elevated" to "slightly elevated" is just ▼ somewhat → slightly.
+
+Negation isn't read, so "not strong" counts as "strong". To grade such a phrase, list it on a scale, as in `pace: weak < not strong < strong`.
 
 ## What's proved
 - Any comparison that's made gives back both statements, byte for byte. That its pieces fit the texts and reach their ends is checked on every call.

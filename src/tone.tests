@@ -31,6 +31,12 @@ test "a phrase counts as one term, even across lines" {
   expect reported("Growth was strong.", "Growth was very\nstrong.") == "strong → very strong 1"
 }
 
+test "negation is only read where a scale lists the phrase" {
+  (last, draft) = ("Growth was strong.", "Growth was not strong.")
+  expect reported(last, draft) == ""
+  expect reported(last, draft, "pace: weak < not strong < strong") == "strong → not strong -1"
+}
+
 test "each term is set against the one in its place" {
   last = "Growth was strong and hiring was slight."
   expect reported(last, "Growth was slight and hiring was strong.")
