@@ -1,4 +1,5 @@
-import ./samples { Statement }
+import unicode
+import ./samples { Jumble, Statement }
 
 fn without_change(last: Str, draft: Str, index: Size) -> Text {
   passages = comparison.compare(last, draft)
@@ -68,26 +69,6 @@ test "putting every change back, in any order, gives the last statement" (
   expect with_all_put_back(last.text(), draft.text(), seed) == last.text()
 }
 
-const scraps: List<Text> = [
-  "A",
-  "b",
-  "Pay",
-  "rose",
-  ".",
-  ". ",
-  " ",
-  "\n",
-  "\n\n",
-  "\r\n",
-  "- ",
-  "1. ",
-  "\u{301}",
-  "Mr",
-]
-
-type Scrap = Int where 0 <= it < 14
-type Scraps = List<Scrap> where it.size <= 40
-
 // A plain model: reads the draft out of the comparison, but takes one change from the last
 // statement.
 fn modeled(passages: [Passage], change: Change) -> Text {
@@ -118,11 +99,11 @@ fn modeled(passages: [Passage], change: Change) -> Text {
   text
 }
 
-fn unspaced(text: Str) -> Text { text.words().list().join("") }
+fn unspaced(text: Str) -> Text { unicode.words(text).list().join("") }
 
-test "any change can be put back, and that touches no other word" (last: Scraps, draft: Scraps) {
-  text = draft.map(scrap => scraps[scrap]).join("")
-  passages = comparison.compare(last.map(scrap => scraps[scrap]).join(""), text)
+test "any change can be put back, and that touches no other word" (last: Jumble, draft: Jumble) {
+  text = draft.text()
+  passages = comparison.compare(last.text(), text)
   for change in list(passages) {
     revised = put_back(passages, text, change).text
     expect revised != text and unspaced(revised) == unspaced(modeled(passages, change))

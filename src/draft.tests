@@ -45,6 +45,10 @@ test "putting back is one step to undo" {
 test "a pasted draft compares as a loaded one does" (last: Statement, wanted: Statement) {
   var draft = Draft(last.text(), "", scales.defaults())
   draft.insert(wanted.text())
-  loaded = Draft(last.text(), wanted.text(), scales.defaults())
+
+  // Pasted line breaks take the last statement's form.
+  with_lf = wanted.text().replace("\r", "")
+  text = if last.text().has('\r') { with_lf.replace("\n", "\r\n") } else { with_lf }
+  loaded = Draft(last.text(), text, scales.defaults())
   expect draft.passages.value == loaded.passages.value and draft.shifts == loaded.shifts
 }

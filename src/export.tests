@@ -1,4 +1,5 @@
-import ./samples { Statement }
+import html as tokenizer
+import ./samples { Jumble, Statement }
 import ./scales
 
 fn exported(last: Str, draft: Str) -> Text {
@@ -14,21 +15,46 @@ test "the page marks words and moves, and lists the shifts" {
 
 expect not exported("", "<script>alert(1)</script>").contains("<script")
 
-// Reads the text of <main>, leaving out all that's inside one kind of element.
+// Reads the text of <main> as a browser does, leaving out all that's inside one kind of element.
 fn text_without(html: Str, element: Str) -> Text {
-  body = html.cut_text("</main>").0.cut_text("<main").1 else panic("there's no <main>")
-  var text = "", depth = 0
-  for piece in body.split('<') {
-    (tag, some(content)) = piece.cut('>') else panic("a tag isn't closed")
-    if tag.starts_with(element) { depth += 1 }
-    if tag == "/{element}" { depth -= 1 }
-    if depth == 0 { text.add(content) }
+  var text = "", is_in_main = false, depth = 0
+
+  // A browser loses any CR that isn't escaped.
+  for token in tokenizer.tokens(html.replace("\r\n", "\n").replace("\r", "\n")) {
+    match token {
+      :start(tag) if tag.name == "main" => is_in_main = true
+      :end("main") => return text
+      :start(tag) => if tag.name == element { depth += 1 }
+      :end(name) => if name == element { depth -= 1 }
+      :text(content) => if is_in_main and depth == 0 { text.add(content) }
+      :comment(_) => {}
+    }
   }
 
-  text.replace("&lt;", "<").replace("&gt;", ">").replace("&amp;", "&")
+  panic("there's no </main>")
+}
+
+fn expect_rebuilt(last: Str, draft: Str) {
+  html = exported(last, draft)
+  expect text_without(html, "ins") == last and text_without(html, "del") == draft
 }
 
 test "both statements can be rebuilt from the page" (last: Statement, draft: Statement) {
-  html = exported(last.text(), draft.text())
-  expect text_without(html, "ins") == last.text() and text_without(html, "del") == draft.text()
+  expect_rebuilt(last.text(), draft.text())
+}
+
+test "so can any jumble of quotation marks, line breaks and markup" (last: Jumble, draft: Jumble) {
+  expect_rebuilt(last.text(), draft.text())
+}
+
+test "each kind of passage keeps its quotation marks and its CR LF" {
+  quoted = "The Bank's \"core\"\r\ngauge was “slight”."
+  reworded = quoted.replace("“slight”", "'strong'")
+  texts: List<Text> = [
+    "{quoted}\r\n\r\nOne. Two.\r\n",
+    "{reworded}\r\nOne.\r\nTwo.",
+    "One. Two.\r\n\r\n{reworded}\r\n",
+    "One.\rTwo.\n",
+  ]
+  expect_rebuilt(each(texts), each(texts))
 }
