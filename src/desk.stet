@@ -3,7 +3,7 @@ import io
 import extra/term_ui as ui
 import ./app { App }
 import ./export
-import ./files { ChangedElsewhere, DraftFile }
+import ./files { ChangedElsewhere, DraftFile, IsLastStatement }
 import ./view
 
 const save_interval = 1s
@@ -76,6 +76,7 @@ pub fn Desk.save(edit self, overwrites: Bool = false) {
     @failure = match e {
       ChangedElsewhere(_) if @failure is :changed_elsewhere(:shown(_)) => return
       ChangedElsewhere(_) => :changed_elsewhere(:due(Clock.monotonic() + type_ahead_time))
+      IsLastStatement(_) => :disk("the file is now the last statement's too")
       io.Error(reason) => :disk("{reason}")
     }
 
@@ -97,7 +98,7 @@ fn Desk.quit_dialog(edit self) {
 type IsAnInput {}
 
 fn Desk.export(edit self) {
-  // A draft that has no file yet couldn't be recognized as the export's file.
+  // A draft that has no file yet is only known by its name, which a disk may match in any case.
   @save()
   @write_export() catch e {
     return @app.tell(match e {
@@ -111,7 +112,7 @@ fn Desk.export(edit self) {
 
 fn Desk.write_export(self) {
   for input in @inputs {
-    if io.is_same_file(input, @export_path) { fail IsAnInput {} }
+    if files.is_same(@export_path, input) { fail IsAnInput {} }
   }
 
   io.save(@export_path, export.page(@app.draft, @title).text())

@@ -6,8 +6,15 @@ const byte_order_mark = "\u{feff}"
 
 pub fn read(path: Path) -> Text { io.read_text(path).trim_prefix(byte_order_mark) }
 
+// Whether two paths lead to one file, or to one name where there's no file now.
+pub fn is_same(first: Path, second: Path) -> Bool {
+  io.is_same_file(first, second) or io.is_within(first, second)
+}
+
 pub type DraftFile {
   pub readonly path: Path,
+  // The last statement's file, which a link could make `path` lead to at any time.
+  pub readonly last_path: Path,
   // The file's byte-order mark, if it had one.
   prefix: Text = "",
   // The draft that the file held when it was last looked at.
@@ -17,16 +24,18 @@ pub type DraftFile {
 }
 
 pub data ChangedElsewhere {}
+pub data IsLastStatement {}
 
 // Also returns the draft, or none if there's no such file yet.
-pub fn DraftFile.open(path: Path) -> (DraftFile, Text?) {
+pub fn DraftFile.open(path: Path, last_path: Path) -> (DraftFile, Text?) {
+  if is_same(path, last_path) { fail IsLastStatement {} }
   contents = io.read_text(path) catch io.Error { reason: :missing, .. } {
-    return (DraftFile { path }, none)
+    return (DraftFile { path, last_path }, none)
   }
 
   text = contents.trim_prefix(byte_order_mark)
   prefix = contents[..contents.size - text.size]
-  (DraftFile { path, prefix, saved: text, own_versions: [contents] }, text)
+  (DraftFile { path, last_path, prefix, saved: text, own_versions: [contents] }, text)
 }
 
 pub fn DraftFile.last_held(self, text: Str) -> Bool { @saved is some(saved) and saved == text }
@@ -48,6 +57,8 @@ fn holds(path: Path, text: Str) -> Bool {
 }
 
 fn DraftFile.write(edit self, text: Str, overwrites: Bool) {
+  if is_same(@path, @last_path) { fail IsLastStatement {} }
+
   contents = @prefix + text
   @own_versions.push_unique(contents)
   io.update(@path, found => {

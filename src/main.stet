@@ -8,7 +8,7 @@ import extra/term_ui as ui
 import ./app { App }
 import ./desk { Desk }
 import ./draft { Draft }
-import ./files { DraftFile }
+import ./files { DraftFile, IsLastStatement }
 import ./scales
 
 // Edits the statement in DRAFT, marking how it differs from the one in LAST.
@@ -24,12 +24,9 @@ Options is cli.Cli { last as "LAST", draft as "DRAFT" }
 // How long the program has to finish after a signal such as SIGTERM.
 const time_to_stop = 5s
 
-type SameFile {}
-
 fn open(options: Options) -> Desk {
   last = files.read(options.last.path())
-  if io.is_same_file(options.last.path(), options.draft.path()) { fail SameFile {} }
-  (draft_file, saved) = DraftFile.open(options.draft.path())
+  (draft_file, saved) = DraftFile.open(options.draft.path(), options.last.path())
   ours = if options.scales is some(file) {
     scales.parse(files.read(file.path()))
   } else {
@@ -64,7 +61,7 @@ fn main() -> u8 {
   var desk = open(options) catch e {
     return match e {
       io.Error(reason) => io.report(1, "againstlast: {reason}")
-      SameFile(_) => io.report(1, "againstlast: the draft needs a file of its own")
+      IsLastStatement(_) => io.report(1, "againstlast: the draft needs a file of its own")
       scales.Invalid(at) =>
         io.report(1, "againstlast: line {at.line_number} of the scales: {at.problem.message}")
     }

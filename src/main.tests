@@ -1,8 +1,9 @@
 // These tests run the real main on a simulated machine.
+import file_details
 import extra/tui
 import server/scenarios {
-  HostProcess, becomes_true, read_file, remove_file, run_command, set_disk_fault, start_command,
-  write_file,
+  HostProcess, becomes_true, main_host, read_file, remove_file, run_command, set_disk_fault,
+  start_command, write_file,
 }
 
 const ctrl_c = "\x03"
@@ -246,6 +247,59 @@ test "an export never replaces an input" with scenarios {
     name = each("last.txt", "draft.txt", "scales.txt")
     press(start("--scales scales.txt --export {name}"), ctrl_e, "Not exported")
     expect read_file(name) is some(text) and not text.contains("<main>")
+  })
+}
+
+fn link(name: Path, target: Path) {
+  main_host().run_function(() => file_details.make_symlink(target, name) catch e { panic("{e}") })
+}
+
+test "a draft that becomes a link to the last statement isn't saved through it" with scenarios {
+  scenarios.run(main, autostart: false, () => {
+    (program, text) = start_saved(false)
+    remove_file("draft.txt")
+    link("draft.txt", "last.txt")
+    for keys in ["Hi. ", ctrl_s, ctrl_s] {
+      program.type_text(keys)
+      scenarios.wait(2s)
+      expect read_file("last.txt") == text and screen(program).contains("Not saved")
+    }
+
+    program.type_text(ctrl_c)
+    expect program.wait_for_exit(3s) == 1 and read_file("last.txt") == text
+    expect screen(program).contains("Hi. {text}")
+  })
+}
+
+test "an export doesn't follow a link to the last statement" with scenarios {
+  scenarios.run(main, autostart: false, () => {
+    program = start()
+    link("comparison.html", "last.txt")
+    press(program, ctrl_e, "Not exported")
+    expect read_file("last.txt") == "Pay was low."
+  })
+}
+
+test "nor does it take the place of an input that's missing for now" with scenarios {
+  scenarios.run(main, autostart: false, () => {
+    write_file("scales.txt", "level: low < high")
+    name = each("last.txt", "scales.txt")
+    program = start("--scales scales.txt --export ./{name}")
+    remove_file(name)
+    press(program, ctrl_e, "Not exported")
+    expect read_file(name) is none
+  })
+}
+
+test "the draft is saved if the terminal goes away" with scenarios {
+  scenarios.run(main, autostart: false, () => {
+    program = start()
+    press(program, "Hi. ", "1 added")
+    is_output_closed = each(true, false)
+    if is_output_closed { program.close_output() }
+    program.close_input()
+    expect program.wait_for_exit(3s) == if is_output_closed { 141 } else { 130 }
+    expect read_file("draft.txt") == "Hi. Pay was low."
   })
 }
 
