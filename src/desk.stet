@@ -40,6 +40,15 @@ pub data Desk {
 }
 
 pub fn Desk.show(edit self) {
+  // A key only overwrites if the warning went up in an earlier frame.
+  claim before Desk.save(desk, overwrites) {
+    if overwrites {
+      desk.failure is :changed_elsewhere(:shown(since))
+        and last ui.elapsed returned now
+        and since < now
+    }
+  }
+
   is_saved = @file.last_held(@app.draft.text)
   if not is_saved and @app.notice == saved_notice { @app.tell("") }
   view.show(edit @app, if is_saved { @title } else { "{@title} *" }, @failure?.warning())
@@ -52,11 +61,7 @@ pub fn Desk.show(edit self) {
     @save()
   }
 
-  if ui.is_pressed(:char('s'), mods: :ctrl) {
-    @save(overwrites: @has_warned())
-    if @failure is none { @app.tell(saved_notice) }
-  }
-
+  if ui.is_pressed(:char('s'), mods: :ctrl) { @save_and_tell() }
   if ui.is_pressed(:char('e'), mods: :ctrl) { @export() }
   if ui.is_pressed(:char('q'), mods: :ctrl) {
     @save()
@@ -66,12 +71,24 @@ pub fn Desk.show(edit self) {
   if @is_confirming_quit { @quit_dialog() }
 }
 
+fn Desk.save_and_tell(edit self) {
+  // It only says "Saved." once the draft on the screen has been saved.
+  claim before App.tell(app, _) { DraftFile.save(text: app.draft.text) returned _ }
+
+  @save(overwrites: @has_warned())
+  if @failure is none { @app.tell(saved_notice) }
+}
+
 // The events of one frame have the same time, and are all handled before it's drawn.
 fn Desk.has_warned(self) -> Bool {
   @failure is :changed_elsewhere(:shown(since)) and since < ui.elapsed()
 }
 
 pub fn Desk.save(edit self, overwrites: Bool = false) {
+  claim before DraftFile.save(_, text, is_forced) {
+    text == old @app.draft.text and is_forced == overwrites
+  }
+
   @file.save(@app.draft.text, overwrites) catch e {
     @failure = match e {
       ChangedElsewhere(_) if @failure is :changed_elsewhere(:shown(_)) => return
@@ -111,6 +128,12 @@ fn Desk.export(edit self) {
 }
 
 fn Desk.write_export(self) {
+  // It only writes once it has seen that its file is none of the inputs.
+  claim never uses files except [files.read, io.save]
+  claim before io.save(path) {
+    every input in @inputs { files.is_same(path, input) returned false }
+  }
+
   for input in @inputs {
     if files.is_same(@export_path, input) { fail IsAnInput {} }
   }

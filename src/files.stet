@@ -4,10 +4,12 @@ import io
 // This says how a file is encoded, and isn't part of its wording.
 const byte_order_mark = "\u{feff}"
 
-pub fn read(path: Path) -> Text { io.read_text(path).trim_prefix(byte_order_mark) }
+pub fn read_wording(path: Path) -> Text { io.read_text(path).trim_prefix(byte_order_mark) }
 
 // Whether two paths lead to one file, or to one name where there's no file now.
 pub fn is_same(first: Path, second: Path) -> Bool {
+  claim if succeeds and not result { io.is_same_file(first, second) returned false }
+
   io.is_same_file(first, second) or io.is_within(first, second)
 }
 
@@ -22,12 +24,18 @@ pub type DraftFile {
   // What it may hold if nobody else has written it. A save that failed may still have been made.
   own_versions: List<Text> = [],
 }
+  claim every method { @path == old @path and @last_path == old @last_path }
 
 pub data ChangedElsewhere {}
 pub data IsLastStatement {}
 
 // Also returns the draft, or none if there's no such file yet.
 pub fn DraftFile.open(path: Path, last_path: Path) -> (DraftFile, Text?) {
+  // At first, only what the file held counts as the user's own text.
+  claim if succeeds {
+    every version in result.0.own_versions { io.read_text(path) returned version }
+  }
+
   if is_same(path, last_path) { fail IsLastStatement {} }
   contents = io.read_text(path) catch io.Error { reason: :missing, .. } {
     return (DraftFile { path, last_path }, none)
@@ -40,9 +48,25 @@ pub fn DraftFile.open(path: Path, last_path: Path) -> (DraftFile, Text?) {
 
 pub fn DraftFile.last_held(self, text: Str) -> Bool { @saved is some(saved) and saved == text }
 
-// Succeeds only if the file now holds the draft. It replaces someone else's changes only if
-// `overwrites` is true.
 pub fn DraftFile.save(edit self, text: Str, overwrites: Bool) {
+  // It only writes the draft's file, and only once it has seen that that isn't the last
+  // statement's.
+  claim never uses files except [files.read, io.update]
+  claim never uses io.update except [DraftFile.write]
+  claim before io.update(path) {
+    path == old @path and last is_same(path, old @last_path) returned false
+  }
+
+  // The draft only counts as saved if it was found in the file, or was written there.
+  claim if succeeds { @saved == text } else { @saved is none }
+  claim if succeeds {
+    read_wording(@path) returned text or DraftFile.write(text: text) returned _
+  }
+
+  claim before DraftFile.write(_, written, is_forced) {
+    written == text and is_forced == overwrites
+  }
+
   was_saved = @last_held(text)
   @saved = none
 
@@ -52,20 +76,33 @@ pub fn DraftFile.save(edit self, text: Str, overwrites: Bool) {
 }
 
 fn holds(path: Path, text: Str) -> Bool {
-  found = read(path) catch io.Error { reason: :missing | :not_utf8, .. } { return false }
+  found = read_wording(path) catch io.Error { reason: :missing | :not_utf8, .. } { return false }
   found == text
 }
 
 fn DraftFile.write(edit self, text: Str, overwrites: Bool) {
+  claim if succeeds { io.update(@path) returned _ }
+  claim every version in @own_versions {
+    version == @prefix + text or (old @own_versions).has(version)
+  }
+
   if is_same(@path, @last_path) { fail IsLastStatement {} }
 
-  contents = @prefix + text
-  @own_versions.push_unique(contents)
+  @own_versions.push_unique(@prefix + text)
   io.update(@path, found => {
+    // Someone else's text is replaced only if `overwrites` is true, and nothing else is refused.
+    claim succeeds
+      == (overwrites
+        or if found is some(bytes) {
+          any version in @own_versions { version.bytes == bytes }
+        })
+
+    claim if succeeds { result == @prefix.bytes + text.bytes }
+
     is_foreign = found is some(bytes) and not @own_versions.any(version => version.bytes == bytes)
     if is_foreign and not overwrites { fail ChangedElsewhere {} }
-    copy contents.bytes
+    (@prefix + text).into_bytes()
   })
 
-  @own_versions = [contents]
+  @own_versions = [@prefix + text]
 }

@@ -24,11 +24,27 @@ Options is cli.Cli { last as "LAST", draft as "DRAFT" }
 // How long the program has to finish after a signal such as SIGTERM.
 const time_to_stop = 5s
 
+// Nothing is written but the draft and the export, and those functions' own claims say when.
+claim never uses files except [files.read, DraftFile.save, Desk.write_export]
+claim never uses DraftFile.save except [Desk.save]
+
+// Another program's text is only overwritten while the warning is up.
+claim before Desk.save(desk, overwrites) {
+  if overwrites { desk.failure is :changed_elsewhere(:shown(_)) }
+}
+
 fn open(options: Options) -> Desk {
-  last = files.read(options.last.path())
+  // Saving and exporting are both told which file is the last statement's.
+  claim if succeeds {
+    result.file.path == options.draft.path()
+      and result.file.last_path == options.last.path()
+      and any input in result.inputs { input == options.last.path() }
+  }
+
+  last = files.read_wording(options.last.path())
   (draft_file, saved) = DraftFile.open(options.draft.path(), options.last.path())
   ours = if options.scales is some(file) {
-    scales.parse(files.read(file.path()))
+    scales.parse(files.read_wording(file.path()))
   } else {
     scales.defaults()
   }
@@ -57,6 +73,12 @@ fn run_on_screen(edit desk: Desk) -> ui.Ending {
 }
 
 fn main() -> u8 {
+  // However the editing ends, the draft is then saved, or else it's printed and the code is 1.
+  claim after run_on_screen(ended) returned _ {
+    DraftFile.save(text: ended.app.draft.text, overwrites: false) returned _
+      or (Console.print(ended.app.draft.text) called and result == 1)
+  }
+
   options = cli.read<Options>("againstlast") catch e { return cli.report(e) }
   var desk = open(options) catch e {
     return match e {
