@@ -196,6 +196,33 @@ test "nor does one that was typed while a slow drive held up the first" with sce
   })
 }
 
+test "a warning that has been answered doesn't cover the next text" with scenarios {
+  scenarios.run(main, autostart: false, () => {
+    (program, text) = start_saved(false)
+    for theirs in ["Other text.", "More text."] {
+      write_file("draft.txt", theirs)
+      press(program, ctrl_s, warning)
+      expect read_file("draft.txt") == theirs
+      press(program, ctrl_s, "Saved.")
+      expect read_file("draft.txt") == text
+    }
+  })
+}
+
+test "Ctrl-S says “Saved.” just when the draft will outlast a power cut" with scenarios {
+  scenarios.run(main, autostart: false, () => {
+    (program, text) = start_saved(false)
+    set_disk_fault(each(:full, :error, :error_after(1)))
+    press(program, "Hi. {ctrl_s}", "Not saved")
+    expect not screen(program).contains("Saved.")
+
+    set_disk_fault(:ok)
+    press(program, ctrl_s, "Saved.")
+    scenarios.power_loss()
+    expect read_file("draft.txt") == "Hi. {text}"
+  })
+}
+
 test "a file that holds the draft needs no room on the disk" with scenarios {
   scenarios.run(main, autostart: false, () => {
     (program, text) = start_saved(each(true, false))
