@@ -1,5 +1,6 @@
 // The comparison of two statements, which the screen, the export and the shifts in tone all read.
 import unicode
+import ./moves
 import ./outline
 import ./spans { Span }
 
@@ -72,6 +73,10 @@ pub fn compare(last: Str, draft: Str) -> List<Passage> uses nothing {
   // Both statements can be rebuilt exactly.
   claim last_of(result) == last and draft_of(result) == draft
 
+  // A moved sentence is compared with the one that left. That's checked on every call, since the
+  // pairing rests on a diff that isn't proved.
+  claim moves.are_whole(result)
+
   var passages = List<Passage>(), last_at: Size = 0, draft_at: Size = 0
   for step in outline.steps(last, draft) {
     invariant last_at <= last.size and last_of(passages) == last.bytes[..last_at]
@@ -105,6 +110,7 @@ pub fn compare(last: Str, draft: Str) -> List<Passage> uses nothing {
   }
 
   if last_at < last.size or draft_at < draft.size { panic("the outline stops short") }
+  if not moves.check(passages) { panic("the ends of a move don't match") }
   passages
 }
 

@@ -1,4 +1,4 @@
-import ./samples { Statement }
+import ./samples { Jumble, Statement }
 
 fn marked_words(parts: [Span]) -> Text {
   parts
@@ -66,6 +66,17 @@ test "any two statements can be compared" (last: Statement, draft: Statement) {
 }
 
 test "any two texts can be compared" (last: Text, draft: Text) { _ = compare(last, draft) }
+
+type Paragraphs = List<(Jumble, u8)> where it.size <= 6
+
+test "reordered paragraphs show as nothing but moves and spacing" (ranked: Paragraphs) {
+  last = ranked.map(item => item.0.text()).join("\n\n")
+  draft = ranked.sorted_by(item => item.1).map(item => item.0.text()).join("\n\n")
+  for passage in compare(last, draft) {
+    expect passage is not :removed(..) | :added(..)
+    expect passage is :spacing(_) or not passage.spans().any(span => span.is_changed())
+  }
+}
 
 test "a moved sentence is compared with the one that left" (last: Statement, draft: Statement) {
   var left = List<(Int, Text)>(), arrived = List<(Int, Text)>()

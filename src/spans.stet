@@ -9,8 +9,17 @@ pub data Span { last: Text, draft: Text }
 pub fn Span.is_changed(self) -> Bool { @last != @draft }
 pub fn Span.is_spacing(self) -> Bool { words.is_spacing(@last) and words.is_spacing(@draft) }
 
-pub fn last_text(spans: [Span]) -> Text { spans.map(span => span.last[..]).join("") }
-pub fn draft_text(spans: [Span]) -> Text { spans.map(span => span.draft[..]).join("") }
+pub fn last_text(spans: [Span]) -> Text {
+  claim result == last_of(spans)
+
+  spans.map(span => span.last[..]).join("")
+}
+
+pub fn draft_text(spans: [Span]) -> Text {
+  claim result == draft_of(spans)
+
+  spans.map(span => span.draft[..]).join("")
+}
 
 pub spec fn last_of(spans: [Span]) -> [u8] { spans.flat_map(span => span.last.bytes) }
 pub spec fn draft_of(spans: [Span]) -> [u8] { spans.flat_map(span => span.draft.bytes) }
