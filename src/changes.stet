@@ -1,6 +1,7 @@
 // The changes in a comparison, and how each is put back.
 import ./comparison { Padding, Passage }
 import ./extent { Extent }
+import ./moves
 import ./sentences
 import ./spans
 
@@ -23,18 +24,33 @@ pub data Revision { text: Text, caret: Size }
 
 // Lists the changes in reading order. A move is listed once, where the sentence is now.
 pub fn list(passages: [Passage]) -> List<Change> {
+  claim if moves.are_whole(passages) { result.is_empty() == comparison.shows_no_change(passages) }
+
   var found = List<Change>()
   for index, passage in passages {
+    invariant found.is_empty() == every done in passages[..index] {
+      done is :spacing(_) | :kept(_) | :moved_away(..) and spans.are_unchanged(done.spans())
+    }
+
     if passage is :removed(..) | :added(..) | :moved_here(..) {
       found.push(Change { passage: index })
     }
 
+    spec was_empty = found.is_empty()
     for position, span in passage.spans() {
+      invariant found.is_empty() == (was_empty and spans.are_unchanged(passage.spans()[..position]))
+
       if span.is_changed() { found.push(Change { passage: index, span: position }) }
     }
   }
 
   found
+}
+
+pub proof fn lists_a_change_just_when_the_texts_differ(last: Str, draft: Str) {
+  claim if comparison.compare(last, draft) returns passages and list(passages) returns found {
+    found.is_empty() == (last == draft)
+  }
 }
 
 // Returns the draft without this change. A move can be put back from either end, and the sentence

@@ -68,10 +68,21 @@ spec fn padded(text: [u8], padding: Padding) -> [u8] {
   padding.before.bytes + text + padding.after.bytes
 }
 
+pub spec fn shows_no_change(passages: [Passage]) -> Bool {
+  claim if result { last_of(passages) == draft_of(passages) }
+
+  every passage in passages {
+    passage is :spacing(_) | :kept(_) and spans.are_unchanged(passage.spans())
+  }
+}
+
 // Returns the passages of both statements, in reading order.
 pub fn compare(last: Str, draft: Str) -> List<Passage> uses nothing {
   // Both statements can be rebuilt exactly.
   claim last_of(result) == last and draft_of(result) == draft
+
+  // It shows a change just when the texts differ.
+  claim shows_no_change(result) == (last == draft)
 
   // A moved sentence is compared with the one that left. That's checked on every call, since the
   // pairing rests on a diff that isn't proved.
@@ -81,6 +92,7 @@ pub fn compare(last: Str, draft: Str) -> List<Passage> uses nothing {
   for step in outline.steps(last, draft) {
     invariant last_at <= last.size and last_of(passages) == last.bytes[..last_at]
     invariant draft_at <= draft.size and draft_of(passages) == draft.bytes[..draft_at]
+    invariant if last == draft { last_at == draft_at and shows_no_change(passages) }
 
     passages.push(match step.role {
       :spacing | :kept => {

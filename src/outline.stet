@@ -22,7 +22,16 @@ type Side { text: Str, sentences: List<Extent>, roles: List<Role> }
 // on each side of each.
 type Stretch { gaps: List<Str>, sentences: List<(Role, Size)> }
 
+// Each step takes as much from one statement as from the other.
+pub spec fn are_level(found: [Step]) -> Bool {
+  every step in found {
+    step.role is :spacing | :kept and step.last_size == step.draft_size
+  }
+}
+
 pub fn steps(last_text: Str, draft_text: Str) -> List<Step> {
+  claim if last_text == draft_text { are_level(result) }
+
   var last = Side(last_text, :removed), draft = Side(draft_text, :added)
   paired = pairing.pair(last.texts(), draft.texts())
   for index, link in paired.moved {
@@ -33,6 +42,10 @@ pub fn steps(last_text: Str, draft_text: Str) -> List<Step> {
   var found = List<Step>(), next = Link { last: 0, draft: 0 }
   end = Link { last: last.sentences.size, draft: draft.sentences.size }
   for index, link in paired.in_place + [end] {
+    invariant if last_text == draft_text {
+      next.last == index and next.draft == index and are_level(found)
+    }
+
     (before, after) = (last.stretch(next.last, link.last), draft.stretch(next.draft, link.draft))
     found.append(merge(before, after, is_first: index == 0, is_final: link == end))
     if link == end { break }
@@ -59,6 +72,11 @@ fn Side.new(text: Str, role: Role) -> Side {
 fn Side.texts(self) -> List<Str> { @sentences.map(sentence => sentence.text_in(@text)) }
 
 fn Side.stretch(self, first: Size, end: Size) -> Stretch {
+  claim if first == end {
+    result.sentences.is_empty()
+      and result.gaps == [sentences.gap_before(@text, @sentences, first).text_in(@text)]
+  }
+
   var stretch = Stretch { gaps: [], sentences: [] }
   for index in first..=end {
     stretch.gaps.push(sentences.gap_before(@text, @sentences, index).text_in(@text))
@@ -74,6 +92,8 @@ fn Side.stretch(self, first: Size, end: Size) -> Stretch {
 // sentence that's between it and the pivot. So a sentence that ends a paragraph takes the space
 // before it, and can come or go without disturbing the paragraph break.
 fn merge(last: Stretch, draft: Stretch, is_first: Bool, is_final: Bool) -> List<Step> {
+  claim if last.sentences.is_empty() and last.gaps.size == 1 and last == draft { are_level(result) }
+
   if erased_steps(last, draft) is some(erased) { return erased }
 
   (last_pivot, draft_pivot) = if is_first {

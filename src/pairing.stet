@@ -19,6 +19,22 @@ type Candidate { link: Link, likeness: F64 }
 // Pairs the surest matches first: identical sentences, then similar ones wherever they are, and
 // last those that were greatly lengthened or shortened, which count only if they stayed in place.
 pub fn pair(last: [Str], draft: [Str]) -> Pairing {
+  claim if last == draft {
+    result.moved.is_empty()
+      and result.in_place.size == last.size
+      and every position, link in result.in_place {
+        link.last == position and link.draft == position
+      }
+  }
+
+  // The diff would find this too, but it isn't proved to.
+  if last == draft {
+    return Pairing {
+      in_place: List.filled_by(last.size, at => Link { last: at, draft: at }),
+      moved: [],
+    }
+  }
+
   var links = equal_links(first_copies(last + draft), last.size)
   candidates = best_first(
     singles(last, Set.of(links.map(link => link.last))),

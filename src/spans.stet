@@ -24,6 +24,12 @@ pub fn draft_text(spans: [Span]) -> Text {
 pub spec fn last_of(spans: [Span]) -> [u8] { spans.flat_map(span => span.last.bytes) }
 pub spec fn draft_of(spans: [Span]) -> [u8] { spans.flat_map(span => span.draft.bytes) }
 
+pub spec fn are_unchanged(spans: [Span]) -> Bool {
+  claim if result { last_of(spans) == draft_of(spans) }
+
+  every span in spans { span.last == span.draft }
+}
+
 // Where the two versions differ.
 type Difference { last: Extent, draft: Extent }
 
@@ -31,6 +37,7 @@ type Difference { last: Extent, draft: Extent }
 // empty.
 pub fn compare(last: Str, draft: Str) -> List<Span> {
   claim last_of(result) == last and draft_of(result) == draft
+  claim if last == draft { are_unchanged(result) }
 
   var spans = List<Span>(), last_at: Size = 0, draft_at: Size = 0
   for found in differences(last, draft) {
