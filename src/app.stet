@@ -109,7 +109,8 @@ fn App.is_in_struck_sentence(self) -> Bool {
 
 pub fn App.paste(edit self) {
   sentence = @cut_sentence else return @tell("Cut a sentence with Ctrl-X first.")
-  @update((edit draft) => draft.revise(clipboard.paste(draft.text, draft.caret(), sentence)))
+  revision = clipboard.paste(@draft.text, @draft.caret(), sentence, @draft.line_break())
+  @update((edit draft) => draft.revise(revision))
 }
 
 pub fn App.tell(edit self, message: Str) { @notice = message }

@@ -1,6 +1,7 @@
 // The changes in a comparison, and how each is put back.
 import ./comparison { Padding, Passage }
 import ./extent { Extent }
+import ./line_break { LineBreak }
 import ./moves
 import ./sentences
 import ./spans
@@ -55,7 +56,7 @@ pub proof fn lists_a_change_just_when_the_texts_differ(last: Str, draft: Str) {
 
 // Returns the draft without this change. A move can be put back from either end, and the sentence
 // keeps its new wording.
-pub fn put_back(passages: [Passage], draft: Str, change: Change) -> Revision {
+pub fn put_back(passages: [Passage], draft: Str, change: Change, breaks: LineBreak) -> Revision {
   require passages.sum(passage => passage.draft_size()) == draft.size
 
   passage = passages[change.passage]
@@ -72,8 +73,9 @@ pub fn put_back(passages: [Passage], draft: Str, change: Change) -> Revision {
 
   match passage {
     :added(..) => splice(draft, place, "")
-    :removed(text, padding) => insert_sentence(draft, place.start, text, padding)
-    :moved_away(_, _, number) | :moved_here(_, _, number) => move_back(passages, draft, number)
+    :removed(text, padding) => insert_sentence(draft, place.start, text, padding, breaks)
+    :moved_away(_, _, number) | :moved_here(_, _, number) =>
+      move_back(passages, draft, number, breaks)
     :spacing(_) | :kept(_) => panic("only the spans of such a passage can change")
   }
 }
@@ -84,7 +86,7 @@ fn place_of(passages: [Passage], index: Size) -> Extent {
   Extent { start, end: start + passages[index].draft_size() }
 }
 
-fn move_back(passages: [Passage], draft: Str, number: Int) -> Revision {
+fn move_back(passages: [Passage], draft: Str, number: Int, breaks: LineBreak) -> Revision {
   var origin: (Size, Padding)? = none, arrival: (Extent, Text)? = none
   for index, passage in passages {
     if passage is :moved_away(_, padding, other) and other == number {
@@ -104,16 +106,23 @@ fn move_back(passages: [Passage], draft: Str, number: Int) -> Revision {
     if home > place.start { home - place.size() } else { home },
     sentence,
     padding,
+    breaks,
   )
 }
 
 // Inserts a sentence, with wider gaps if it would otherwise run into a neighbor, as a heading
 // would.
-pub fn insert_sentence(draft: Str, at: Size, sentence: Str, padding: Padding) -> Revision {
+pub fn insert_sentence(
+  draft: Str,
+  at: Size,
+  sentence: Str,
+  padding: Padding,
+  breaks: LineBreak,
+) -> Revision {
   require sentences.is_one(sentence)
 
-  for before in [padding.before[..], " ", "\n\n"] {
-    for after in [padding.after[..], " ", "\n\n"] {
+  for before in [padding.before[..], " ", breaks.blank_line] {
+    for after in [padding.after[..], " ", breaks.blank_line] {
       text = draft[..at] + before + sentence + after + draft[at..]
       start = at + before.size
       if sentences.split(text).has(Extent { start, end: start + sentence.size }) {

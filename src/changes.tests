@@ -3,7 +3,7 @@ import ./samples { Jumble, Statement }
 
 fn without_change(last: Str, draft: Str, index: Size) -> Text {
   passages = comparison.compare(last, draft)
-  put_back(passages, draft, list(passages)[index]).text
+  put_back(passages, draft, list(passages)[index], :lf).text
 }
 
 test "one word goes back, and the others stay" {
@@ -34,7 +34,8 @@ test "a move goes back from the place that it left" {
   (last, draft) = ("One. Two. Three.", "Three. One. Two.")
   passages = comparison.compare(last, draft)
   left = try passages.find_where(passage => passage is :moved_away(..))
-  expect put_back(passages, draft, Change { passage: left }) == Revision { text: last, caret: 10 }
+  expect put_back(passages, draft, Change { passage: left }, :lf)
+    == Revision { text: last, caret: 10 }
 }
 
 expect without_change("One. Two.", "One.\n\nTwo.", 0) == "One. Two."
@@ -52,7 +53,7 @@ fn with_all_put_back(last: Str, first_draft: Str, seed: u8, by_kind: Bool = fals
     all = list(passages)
     first_turn = all.map(change => turn(passages, change)).min() else break
     choices = all.filter(change => not by_kind or turn(passages, change) == first_turn)
-    draft = put_back(passages, draft, choices[(round + 1) * seed % choices.size]).text
+    draft = put_back(passages, draft, choices[(round + 1) * seed % choices.size], :lf).text
   }
 
   draft
@@ -101,11 +102,15 @@ fn modeled(passages: [Passage], change: Change) -> Text {
 
 fn unspaced(text: Str) -> Text { unicode.words(text).list().join("") }
 
-test "any change can be put back, and that touches no other word" (last: Jumble, draft: Jumble) {
+test "any change can be put back, and that touches no other word" (
+  last: Jumble,
+  draft: Jumble,
+  breaks: LineBreak,
+) {
   text = draft.text()
   passages = comparison.compare(last.text(), text)
   for change in list(passages) {
-    revised = put_back(passages, text, change).text
+    revised = put_back(passages, text, change, breaks).text
     expect revised != text and unspaced(revised) == unspaced(modeled(passages, change))
   }
 }

@@ -1,6 +1,7 @@
 // Cuts and pastes whole sentences, which is how one is moved.
 import ./changes { Revision }
 import ./comparison { Padding }
+import ./line_break { LineBreak }
 import ./sentences
 
 // Returns the draft without the caret's sentence, and that sentence. Of the gaps around it, the
@@ -23,7 +24,7 @@ pub fn cut(draft: Str, caret: Size) -> (Revision, Text)? {
 }
 
 // Pastes before the sentence that starts at the caret, or else after the one that the caret is in.
-pub fn paste(draft: Str, caret: Size, sentence: Str) -> Revision {
+pub fn paste(draft: Str, caret: Size, sentence: Str, breaks: LineBreak) -> Revision {
   require sentences.is_one(sentence)
 
   current = sentences.split(draft).first_where(other => other.start <= caret <= other.end)
@@ -33,5 +34,5 @@ pub fn paste(draft: Str, caret: Size, sentence: Str) -> Revision {
     none => (caret, Padding { before: "", after: "" })
   }
 
-  changes.insert_sentence(draft, at, sentence, padding)
+  changes.insert_sentence(draft, at, sentence, padding, breaks)
 }

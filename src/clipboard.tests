@@ -10,15 +10,15 @@ test "cutting leaves the paragraphs as they were" {
 }
 
 test "pasting doesn't split a sentence" {
-  expect paste("One. Two.", 0, "New.").text == "New. One. Two."
-  expect paste("One. Two.", each(1..=5), "New.").text == "One. New. Two."
-  expect paste("One.\n\n", 6, "New.").text == "One.\n\nNew."
+  expect paste("One. Two.", 0, "New.", :lf).text == "New. One. Two."
+  expect paste("One. Two.", each(1..=5), "New.", :lf).text == "One. New. Two."
+  expect paste("One.\n\n", 6, "New.", :lf).text == "One.\n\nNew."
 }
 
 test "whatever is cut can be pasted anywhere" (source: Text, before: Text, after: Text) {
   for place in sentences.split(source).first_items(3) {
     (_, sentence) = try cut(source, place.start)
-    pasted = paste(before + after, before.size, sentence)
+    pasted = paste(before + after, before.size, sentence, each(LineBreak.all))
     expect pasted.text[pasted.caret..].starts_with(sentence)
   }
 }

@@ -2,6 +2,7 @@
 import extra/tui { Editor }
 import ./changes { Change, Revision }
 import ./comparison { Passage }
+import ./line_break { LineBreak }
 import ./scales { Scale }
 import ./tone { Shift }
 
@@ -39,9 +40,12 @@ pub fn Draft.press(edit self, key: tui.Key, mods: tui.Mods = :plain) {
 }
 
 // Line breaks take the last statement's form, so that retyping one shows no change.
+pub fn Draft.line_break(self) -> LineBreak {
+  if @last.contains("\r\n") { :crlf } else { :lf }
+}
+
 pub fn Draft.insert(edit self, text: Str) {
-  line_break = if @last.contains("\r\n") { "\r\n" } else { "\n" }
-  lines = text.replace("\r\n", "\n").replace("\r", "\n").replace("\n", line_break)
+  lines = text.replace("\r\n", "\n").replace("\r", "\n").replace("\n", @line_break().text)
   at = @caret()
   @apply((edit editor) => {
     editor.end_undo_step()
@@ -59,7 +63,7 @@ pub fn Draft.redo(edit self) {
 }
 
 pub fn Draft.put_back(edit self, change: Change) {
-  @revise(changes.put_back(@passages.value, @text, change))
+  @revise(changes.put_back(@passages.value, @text, change, @line_break()))
 }
 
 // This replaces the whole text, since the editor would round a smaller range to whole graphemes.

@@ -130,6 +130,18 @@ test "a sentence that's cut and pasted shows as moved" {
   expect screen.app.draft.text == "Two. Three. One."
 }
 
+test "a blank line that sets a sentence apart has the last statement's line breaks" {
+  blank = each("\n\n", "\r\n\r\n")
+  last = "Heading{blank}One. Two."
+  var screen = Screen(last, last)
+  _ = screen.press("{ctrl_x}{ctrl_v}")
+  expect screen.app.draft.text == last
+
+  screen = Screen("Heading{blank}", "New.{blank}")
+  _ = screen.press(ctrl_r)
+  expect screen.app.draft.text == "Heading{blank}New.{blank}"
+}
+
 test "a struck sentence can't be cut" {
   draft = each("One. Two.", "One. Six.")
   var screen = Screen("One. Two. Six.", draft)
