@@ -3,6 +3,7 @@ import ./changes { Change }
 import ./clipboard
 import ./draft { Draft }
 import ./layout { Layout }
+import ./put_back_rule
 import ./redline { Redline }
 
 pub type App {
@@ -84,6 +85,13 @@ pub fn App.jump_to_change(edit self, is_forward: Bool) {
 }
 
 pub fn App.put_back(edit self) {
+  // It's the change at the caret that goes back. With none there, the draft stays as it is.
+  claim if (old self).change_at_caret() is some(change) {
+    put_back_rule.holds(old @draft.passages.value, change, @draft.line_break(), @draft.text)
+  } else {
+    @draft.text == old @draft.text
+  }
+
   change =
     @change_at_caret() else return @tell("There's no change at the caret. Tab goes to the next.")
   @update((edit draft) => draft.put_back(change))

@@ -1,8 +1,9 @@
 // The changes in a comparison, and how each is put back.
-import ./comparison { Padding, Passage }
+import ./comparison { Padding, Passage, draft_of }
 import ./extent { Extent }
 import ./line_break { LineBreak }
 import ./moves
+import ./put_back_rule
 import ./sentences
 import ./spans
 
@@ -59,10 +60,23 @@ pub proof fn lists_a_change_just_when_the_texts_differ(last: Str, draft: Str) {
 pub fn put_back(passages: [Passage], draft: Str, change: Change, breaks: LineBreak) -> Revision {
   require passages.sum(passage => passage.draft_size()) == draft.size
 
+  // That change goes back, and all the other wording stays as it is.
+  claim if draft_of(passages) == draft and moves.are_whole(passages) {
+    put_back_rule.holds(passages, change, breaks, result.text)
+  }
+
   passage = passages[change.passage]
   place = place_of(passages, change.passage)
+  proof splits_at(passages, change.passage)
   if change.span is some(position) {
     parts = passage.spans()
+    prove if position < parts.size {
+      spans.draft_of(parts)
+        == spans.draft_of(parts[..position])
+          + parts[position].draft.bytes
+          + spans.draft_of(parts[position + 1..])
+    }
+
     start = place.start + passage.indent() + spans.draft_text(parts[..position]).size
     return splice(
       draft,
@@ -74,36 +88,66 @@ pub fn put_back(passages: [Passage], draft: Str, change: Change, breaks: LineBre
   match passage {
     :added(..) => splice(draft, place, "")
     :removed(text, padding) => insert_sentence(draft, place.start, text, padding, breaks)
-    :moved_away(_, _, number) | :moved_here(_, _, number) =>
-      move_back(passages, draft, number, breaks)
+    :moved_away(_, _, number) | :moved_here(_, _, number) => {
+      from = passages.find_where(end => end is :moved_away(_, _, other) and other == number)
+        else panic("a move has two ends")
+      to = passages.find_where(end => end is :moved_here(_, _, other) and other == number)
+        else panic("a move has two ends")
+      prove if moves.are_whole(passages) { change.passage == from or change.passage == to }
+      prove if moves.are_whole(passages) { moves.is_move(passages[from], passages[to]) }
+      move_back(passages, draft, from, to, breaks)
+    }
     :spacing(_) | :kept(_) => panic("only the spans of such a passage can change")
   }
 }
 
 // Returns where a passage lies in the draft.
 fn place_of(passages: [Passage], index: Size) -> Extent {
+  require index < passages.size
+  claim result.start == draft_of(passages[..index]).size
+  claim result.end == result.start + comparison.in_draft(passages[index]).size
+
   start = passages[..index].sum(passage => passage.draft_size())
   Extent { start, end: start + passages[index].draft_size() }
 }
 
-fn move_back(passages: [Passage], draft: Str, number: Int, breaks: LineBreak) -> Revision {
-  var origin: (Size, Padding)? = none, arrival: (Extent, Text)? = none
-  for index, passage in passages {
-    if passage is :moved_away(_, padding, other) and other == number {
-      origin = (place_of(passages, index).start, padding)
-    }
+proof fn splits_at(passages: [Passage], index: Size) {
+  require index < passages.size
+  claim draft_of(passages)
+    == draft_of(passages[..index])
+      + comparison.in_draft(passages[index])
+      + draft_of(passages[index + 1..])
+}
 
-    if passage is :moved_here(parts, _, other) and other == number {
-      arrival = (place_of(passages, index), spans.draft_text(parts))
-    }
+fn move_back(passages: [Passage], draft: Str, from: Size, to: Size, breaks: LineBreak) -> Revision {
+  require from < passages.size and to < passages.size
+  claim if draft_of(passages) == draft and moves.is_move(passages[from], passages[to]) {
+    put_back_rule.is_moved_back(result.text, passages, from, to, breaks)
   }
 
-  (home, padding) = origin else panic("a move has two ends")
-  (place, sentence) = arrival else panic("a move has two ends")
+  :moved_away(_, padding, _) = passages[from] else panic("a move starts where its sentence left")
+  (home, place) = (place_of(passages, from).start, place_of(passages, to))
+  sentence = spans.draft_text(passages[to].spans())
+  proof splits_at(passages, to)
+  prove if from < to {
+    draft_of(passages[..to]) == draft_of(passages[..from]) + draft_of(passages[from..to])
+  }
+
+  prove if to < from {
+    draft_of(passages[to + 1..]) == draft_of(passages[to + 1..from]) + draft_of(passages[from..])
+  }
+
+  prove if to < from {
+    draft_of(passages[..from])
+      == draft_of(passages[..to])
+        + comparison.in_draft(passages[to])
+        + draft_of(passages[to + 1..from])
+  }
+
   without = splice(draft, place, "").text
   insert_sentence(
     without,
-    if home > place.start { home - place.size() } else { home },
+    if to < from { home - place.size() } else { home },
     sentence,
     padding,
     breaks,
@@ -119,7 +163,15 @@ pub fn insert_sentence(
   padding: Padding,
   breaks: LineBreak,
 ) -> Revision {
-  require sentences.is_one(sentence)
+  require sentences.is_one(sentence) and at <= draft.size
+  claim put_back_rule.is_inserted(
+    result.text,
+    draft.bytes[..at],
+    sentence,
+    draft.bytes[at..],
+    padding,
+    breaks,
+  )
 
   for before in [padding.before[..], " ", breaks.blank_line] {
     for after in [padding.after[..], " ", breaks.blank_line] {

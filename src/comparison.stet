@@ -33,6 +33,8 @@ pub fn Passage.indent(self) -> Size {
 
 // Returns how many bytes of the draft this passage covers.
 pub fn Passage.draft_size(self) -> Size {
+  claim result == in_draft(self).size
+
   match self {
     :spacing(parts) | :kept(parts) => spans.draft_text(parts).size
     :removed(..) | :moved_away(..) => 0
@@ -55,7 +57,7 @@ spec fn in_last(passage: Passage) -> [u8] {
   }
 }
 
-spec fn in_draft(passage: Passage) -> [u8] {
+pub spec fn in_draft(passage: Passage) -> [u8] {
   match passage {
     :spacing(parts) | :kept(parts) => spans.draft_of(parts)
     :removed(..) | :moved_away(..) => []
@@ -64,7 +66,7 @@ spec fn in_draft(passage: Passage) -> [u8] {
   }
 }
 
-spec fn padded(text: [u8], padding: Padding) -> [u8] {
+pub spec fn padded(text: [u8], padding: Padding) -> [u8] {
   padding.before.bytes + text + padding.after.bytes
 }
 

@@ -3,6 +3,8 @@ import extra/tui { Editor }
 import ./changes { Change, Revision }
 import ./comparison { Passage }
 import ./line_break { LineBreak }
+import ./moves
+import ./put_back_rule
 import ./scales { Scale }
 import ./tone { Shift }
 
@@ -19,6 +21,7 @@ pub type Draft {
   claim @text == @editor.text()
   claim @passages.value == comparison.compare(@last, @text)
   claim @shifts == tone.shifts(@passages.value, @scales.value)
+  claim comparison.draft_of(@passages.value) == @text and moves.are_whole(@passages.value)
 
 pub fn Draft.new(last: Str, text: Str, take scales: List<Scale>) -> Draft {
   var editor = Editor.with_text(text, [])
@@ -63,11 +66,15 @@ pub fn Draft.redo(edit self) {
 }
 
 pub fn Draft.put_back(edit self, change: Change) {
+  claim put_back_rule.holds(old @passages.value, change, @line_break(), @text)
+
   @revise(changes.put_back(@passages.value, @text, change, @line_break()))
 }
 
 // This replaces the whole text, since the editor would round a smaller range to whole graphemes.
 pub fn Draft.revise(edit self, revision: Revision) {
+  claim @text == revision.text and @last == old @last
+
   size = @text.size
   @apply((edit editor) => {
     editor.end_undo_step()

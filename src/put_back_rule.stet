@@ -1,0 +1,74 @@
+// What putting a change back has to do to the draft, byte for byte. Only claims use this.
+import ./changes { Change }
+import ./comparison { Padding, Passage, draft_of }
+import ./line_break { LineBreak }
+import ./moves
+import ./spans
+
+// `text` is the draft with this one change undone, and with every other passage as it was.
+pub spec fn holds(passages: [Passage], change: Change, breaks: LineBreak, text: [u8]) -> Bool {
+  passage = passages.get(change.passage) else return false
+  (front, back) = (draft_of(passages[..change.passage]), draft_of(passages[change.passage + 1..]))
+  if change.span is some(position) {
+    return position < passage.spans().size
+      and text == front + with_old_span(passage, position) + back
+  }
+
+  match passage {
+    :added(..) => text == front + back
+    :removed(sentence, padding) => is_inserted(text, front, sentence, back, padding, breaks)
+    :moved_away(..) | :moved_here(..) => any from in 0..passages.size {
+      any to in 0..passages.size {
+        (change.passage == from or change.passage == to)
+          and is_moved_back(text, passages, from, to, breaks)
+      }
+    }
+    :spacing(_) | :kept(_) => false
+  }
+}
+
+pub spec fn with_old_span(passage: Passage, position: Int) -> [u8] {
+  require 0 <= position < passage.spans().size
+
+  parts = passage.spans()
+  wording = spans.draft_of(parts[..position])
+    + parts[position].last.bytes
+    + spans.draft_of(parts[position + 1..])
+  if passage is :moved_here(_, padding, _) { comparison.padded(wording, padding) } else { wording }
+}
+
+// The sentence that had moved to `to` is at `from` again, in its new wording.
+pub spec fn is_moved_back(
+  text: [u8],
+  passages: [Passage],
+  from: Int,
+  to: Int,
+  breaks: LineBreak,
+) -> Bool {
+  some(:moved_away(_, padding, _)) = passages.get(from) else return false
+  some(:moved_here(parts, ..)) = passages.get(to) else return false
+  (front, back) = if from < to {
+    (draft_of(passages[..from]), draft_of(passages[from..to]) + draft_of(passages[to + 1..]))
+  } else {
+    (draft_of(passages[..to]) + draft_of(passages[to + 1..from]), draft_of(passages[from..]))
+  }
+
+  moves.is_move(passages[from], passages[to])
+    and is_inserted(text, front, spans.draft_of(parts), back, padding, breaks)
+}
+
+// On each side, the sentence has the spacing that it had, or else a space or a blank line.
+pub spec fn is_inserted(
+  text: [u8],
+  front: [u8],
+  sentence: [u8],
+  back: [u8],
+  padding: Padding,
+  breaks: LineBreak,
+) -> Bool {
+  any before in [padding.before[..], " ", breaks.blank_line] {
+    any after in [padding.after[..], " ", breaks.blank_line] {
+      text == front + before.bytes + sentence + after.bytes + back
+    }
+  }
+}
