@@ -1,5 +1,6 @@
 // Reads the qualifiers in front of a term, such as the "slightly" of "slightly elevated".
 import ./scales { Scale }
+import ./tone_rule { may_be_exchange }
 
 // The words of a term, and all of its sentence's words before it.
 pub data Phrase { front: [Text], term: [Text] }
@@ -12,6 +13,11 @@ pub fn Phrase.qualifiers(self, scales: [Scale]) -> List<Size?> {
 // Whether one term is the other with a qualifier in front, and the other has a different term of
 // that qualifier's scale in its place.
 pub fn is_exchange(scales: [Scale], first: Phrase, second: Phrase) -> Bool {
+  claim if result {
+    may_be_exchange(scales, first.front, first.term, second.term)
+      or may_be_exchange(scales, second.front, second.term, first.term)
+  }
+
   (short, long) = if first.term.size < second.term.size { (first, second) } else { (second, first) }
   size = long.term.size - short.term.size
   if long.term[size..] != short.term { return false }
@@ -33,8 +39,17 @@ fn has_more(first: [Size], second: [Size], term: Size) -> Bool {
 
 // Returns the scale's terms that these words end with, one after another.
 fn final_terms(scale: Scale, keys: [Text]) -> List<Size> {
+  claim result.is_empty()
+    or any term in scale.terms { keys.last_items(term.keys.size) == term.keys }
+
   var found = List<Size>(), end = keys.size
   while final_term(scale, keys[..end]) is some(term) {
+    invariant if found.is_empty() {
+      end == keys.size
+    } else {
+      any other in scale.terms { keys.last_items(other.keys.size) == other.keys }
+    }
+
     found.push(term)
     end -= scale.terms[term].keys.size
   }
@@ -44,6 +59,8 @@ fn final_terms(scale: Scale, keys: [Text]) -> List<Size> {
 
 // Returns the longest of the scale's terms that these words end with.
 fn final_term(scale: Scale, keys: [Text]) -> Size? {
+  claim result is none or any term in scale.terms { keys.last_items(term.keys.size) == term.keys }
+
   var best: Size? = none, best_size = 0
   for index, term in scale.terms {
     size = term.keys.size

@@ -5,6 +5,7 @@ import ./extent { Extent }
 import ./qualifiers { Phrase }
 import ./scales { Scale }
 import ./spans
+import ./tone_rule { has_term, is_only_use, is_shift, must_shift }
 import ./words
 
 // Each field is a position. `from` and `to` are among the scale's terms, and `word` is where the
@@ -12,7 +13,7 @@ import ./words
 pub data Shift { passage: Size, scale: Size, from: Size, to: Size, word: Size }
 
 // A term in a sentence, with the words that it covers.
-type Use { term: Size, words: Extent }
+pub data Use { term: Size, words: Extent }
 
 // Returns the shifts, in the order of their sentences in the draft.
 pub fn shifts(passages: [Passage], scales: [Scale]) -> List<Shift> uses nothing {
@@ -30,37 +31,84 @@ pub fn shifts(passages: [Passage], scales: [Scale]) -> List<Shift> uses nothing 
       )
   }
 
+  // Where a pair uses a scale once on each side, a change of grade is reported, unless it may be an
+  // exchange of qualifiers. There's just one shift, and it goes from the old term to the new one.
+  claim every index, passage in passages {
+    if passage is :kept(_) | :moved_here(..) {
+      tone_rule.is_pair_right(
+        result.filter(shift => shift.passage == index),
+        scales,
+        last_keys(passage),
+        draft_keys(passage),
+      )
+    }
+  }
+
   var found = List<Shift>()
   for index, passage in passages {
-    if passage is not :kept(_) | :moved_here(..) { continue }
-    if not passage.spans().any(span => span.is_changed()) { continue }
-
-    (last, draft) = (last_keys(passage), draft_keys(passage))
-    for position, scale in scales {
-      for (from, to) in shifts_on(scale, scales, last, draft) {
-        found.push(Shift {
-          passage: index,
-          scale: position,
-          from: from.term,
-          to: to.term,
-          word: to.words.start,
-        })
+    invariant every shift in found { shift.passage < index }
+    invariant every done in 0..index {
+      if passages[done] is :kept(_) | :moved_here(..) {
+        tone_rule.is_pair_right(
+          found.filter(shift => shift.passage == done),
+          scales,
+          last_keys(passages[done]),
+          draft_keys(passages[done]),
+        )
       }
     }
+
+    if passage is not :kept(_) | :moved_here(..) { continue }
+    prove found.filter(shift => shift.passage == index) == []
+    if not passage.spans().any(span => span.is_changed()) {
+      prove spans.are_unchanged(passage.spans())
+      proof tone_rule.same_words_need_no_shift(scales, last_keys(passage))
+      continue
+    }
+
+    more = shifts_in(index, scales, last_keys(passage), draft_keys(passage))
+    prove more.filter(shift => shift.passage == index) == more
+    prove every done in 0..index { more.filter(shift => shift.passage == done) == [] }
+    found += more
   }
 
   found
 }
 
-spec fn is_shift(scale: Scale, from: Int, to: Int, last: [Text], draft: [Text]) -> Bool {
-  has_term(last, scale, from)
-    and has_term(draft, scale, to)
-    and scale.terms[from].grade != scale.terms[to].grade
-}
+fn shifts_in(passage: Size, scales: [Scale], last: [Text], draft: [Text]) -> List<Shift> {
+  claim every shift in result {
+    shift.passage == passage
+      and shift.scale < scales.size
+      and is_shift(scales[shift.scale], shift.from, shift.to, last, draft)
+  }
 
-spec fn has_term(keys: [Text], scale: Scale, term: Int) -> Bool {
-  0 <= term < scale.terms.size
-    and any at in 0..keys.size { scale.terms[term].keys.is_prefix_of(keys[at..]) }
+  claim tone_rule.is_pair_right(result, scales, last, draft)
+
+  var found = List<Shift>()
+  for position, scale in scales {
+    invariant every shift in found { shift.scale < position }
+    invariant every done in 0..position {
+      tone_rule.is_scale_right(
+        found.filter(shift => shift.scale == done),
+        scales[done],
+        scales,
+        last,
+        draft,
+      )
+    }
+
+    more = shifts_on(scale, scales, last, draft).map(((from, to)) => {
+      Shift { passage, scale: position, from: from.term, to: to.term, word: to.words.start }
+    })
+
+    prove tone_rule.is_scale_right(more, scale, scales, last, draft)
+    prove found.filter(shift => shift.scale == position) == []
+    prove more.filter(shift => shift.scale == position) == more
+    prove every done in 0..position { more.filter(shift => shift.scale == done) == [] }
+    found += more
+  }
+
+  found
 }
 
 fn last_keys(passage: Passage) -> List<Text> { words.keys(spans.last_text(passage.spans())) }
@@ -69,6 +117,14 @@ fn draft_keys(passage: Passage) -> List<Text> { words.keys(spans.draft_text(pass
 // Returns each term that gave way to one of another grade, with that term.
 fn shifts_on(scale: Scale, scales: [Scale], last: [Text], draft: [Text]) -> List<(Use, Use)> {
   claim every pair in result { is_shift(scale, pair.0.term, pair.1.term, last, draft) }
+  claim every from: Use {
+    every to: Use {
+      if is_only_use(last, scale, from) and is_only_use(draft, scale, to) {
+        result == [(from, to)]
+          or (result.is_empty() and not must_shift(scale, scales, from, to, last, draft))
+      }
+    }
+  }
 
   (before, after) = (uses_of(scale, last), uses_of(scale, draft))
   var found = List<(Use, Use)>()
@@ -88,9 +144,18 @@ fn shifts_on(scale: Scale, scales: [Scale], last: [Text], draft: [Text]) -> List
 // The longest term wins, so "very strong" isn't also a use of "strong".
 fn uses_of(scale: Scale, keys: [Text]) -> List<Use> {
   claim every use in result { has_term(keys, scale, use.term) }
+  claim every use: Use {
+    if is_only_use(keys, scale, use) { result == [use] }
+  }
 
   var found = List<Use>(), at: Size = 0
   while at < keys.size {
+    invariant every use: Use {
+      if is_only_use(keys, scale, use) {
+        (at <= use.words.start and found.is_empty()) or (at >= use.words.end and found == [use])
+      }
+    }
+
     if longest_term(scale, keys[at..]) is some(term) {
       end = at + scale.terms[term].keys.size
       found.push(Use { term, words: Extent { start: at, end } })
@@ -108,8 +173,24 @@ fn longest_term(scale: Scale, keys: [Text]) -> Size? {
     term < scale.terms.size and scale.terms[term].keys.is_prefix_of(keys)
   }
 
+  claim every other in scale.terms {
+    if other.keys.is_prefix_of(keys) {
+      result is some(term) and other.keys.size <= scale.terms[term].keys.size
+    }
+  }
+
   var best: Size? = none, best_size = 0
   for index, term in scale.terms {
+    invariant if best is some(at) {
+      at < index and best_size == scale.terms[at].keys.size
+    } else {
+      best_size == 0
+    }
+
+    invariant every other in scale.terms[..index] {
+      if other.keys.is_prefix_of(keys) { other.keys.size <= best_size }
+    }
+
     size = term.keys.size
     if best_size < size <= keys.size and keys[..size] == term.keys {
       (best, best_size) = (index, size)
@@ -129,10 +210,23 @@ fn counterparts(
   last: [Text],
   draft: [Text],
 ) -> List<(Size, Size)> {
+  claim if before is [from] and after is [to] {
+    result == [(0, 0)] or (result.is_empty() and from.term == to.term)
+  }
+
   (last_places, draft_places) = places(last, draft)
   var matched = List<(Size, Size)>(), lost = List<Size>()
   var free: List<Size> = List.filled_by(after.size, j => j)
   for i, use in before {
+    invariant if i == 0 {
+      matched.is_empty() and lost.is_empty() and (after.size != 1 or free == [0])
+    }
+
+    invariant if i == 1 and after.size == 1 {
+      (matched == [(0, 0)] and lost.is_empty())
+        or (matched.is_empty() and lost == [0] and free == [0])
+    }
+
     place = use.place(last_places)
     if free.find_where(j => after[j].place(draft_places).overlaps(place)) is some(found) {
       matched.push((i, free.remove(found)))
@@ -155,6 +249,10 @@ fn counterparts(
 
 // Takes out each of `lost` together with the first of `free` that's the same.
 fn cancel(edit lost: List<Size>, edit free: List<Size>, is_same: fn(Size, Size) -> Bool) {
+  claim if old lost is [i] and old free is [j] and not is_same(i, j) {
+    lost == old lost and free == old free
+  }
+
   lost.retain(i => {
     found = free.find_where(j => is_same(i, j)) else return true
     _ = free.remove(found)
@@ -196,11 +294,16 @@ fn Shift.grades(self, scales: [Scale]) -> (Size, Size) {
 }
 
 pub fn Shift.is_stronger(self, scales: [Scale]) -> Bool {
+  claim result == (scales[@scale].terms[@to].grade > scales[@scale].terms[@from].grade)
+
   (from, to) = @grades(scales)
   to > from
 }
 
 pub fn Shift.arrow(self, scales: [Scale]) -> Char {
+  claim result
+    == if scales[@scale].terms[@to].grade > scales[@scale].terms[@from].grade { '▲' } else { '▼' }
+
   if @is_stronger(scales) { '▲' } else { '▼' }
 }
 

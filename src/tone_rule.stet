@@ -1,0 +1,87 @@
+// When a shift in tone may be reported, and when one has to be. Only claims use this.
+import ./scales { Scale }
+import ./tone { Shift, Use }
+
+pub spec fn is_shift(scale: Scale, from: Int, to: Int, last: [Text], draft: [Text]) -> Bool {
+  has_term(last, scale, from)
+    and has_term(draft, scale, to)
+    and scale.terms[from].grade != scale.terms[to].grade
+}
+
+pub spec fn has_term(keys: [Text], scale: Scale, term: Int) -> Bool {
+  0 <= term < scale.terms.size
+    and any at in 0..keys.size { scale.terms[term].keys.is_prefix_of(keys[at..]) }
+}
+
+// Whether these are the right shifts for a pair of sentences, on each scale that both use once.
+pub spec fn is_pair_right(found: [Shift], scales: [Scale], last: [Text], draft: [Text]) -> Bool {
+  every position, scale in scales {
+    is_scale_right(found.filter(shift => shift.scale == position), scale, scales, last, draft)
+  }
+}
+
+pub spec fn is_scale_right(
+  found: [Shift],
+  scale: Scale,
+  scales: [Scale],
+  last: [Text],
+  draft: [Text],
+) -> Bool {
+  every from: Use {
+    every to: Use {
+      if is_only_use(last, scale, from) and is_only_use(draft, scale, to) {
+        (found is [shift]
+            and shift.from == from.term
+            and shift.to == to.term
+            and shift.word == to.words.start)
+          or (found.is_empty() and not must_shift(scale, scales, from, to, last, draft))
+      }
+    }
+  }
+}
+
+// The sentence uses the scale just here. Any other term that it has is a part of this one, as
+// "strong" is of "very strong".
+pub spec fn is_only_use(keys: [Text], scale: Scale, use: Use) -> Bool {
+  use.term < scale.terms.size
+    and use.words.end <= keys.size
+    and keys[use.words.start..use.words.end] == scale.terms[use.term].keys
+    and every at in 0..keys.size {
+      every index, other in scale.terms {
+        if other.keys.is_prefix_of(keys[at..]) {
+          use.words.start <= at
+            and at + other.keys.size <= use.words.end
+            and (index == use.term or other.keys.size < use.words.end - use.words.start)
+        }
+      }
+    }
+}
+
+// The term has given way to one of another grade, and not by an exchange of qualifiers.
+pub spec fn must_shift(
+  scale: Scale,
+  scales: [Scale],
+  from: Use,
+  to: Use,
+  last: [Text],
+  draft: [Text],
+) -> Bool {
+  (some(before), some(after)) =
+    (scale.terms.get(from.term), scale.terms.get(to.term)) else return false
+  before.grade != after.grade
+    and not may_be_exchange(scales, last.first_items(from.words.start), before.keys, after.keys)
+    and not may_be_exchange(scales, draft.first_items(to.words.start), after.keys, before.keys)
+}
+
+// `long` is `short` with a qualifier, and the words in front of `short` end with a term of that
+// qualifier's scale.
+pub spec fn may_be_exchange(scales: [Scale], front: [Text], short: [Text], long: [Text]) -> Bool {
+  any scale in scales {
+    (any term in scale.terms { long == term.keys + short })
+      and (any term in scale.terms { front.last_items(term.keys.size) == term.keys })
+  }
+}
+
+pub proof fn same_words_need_no_shift(scales: [Scale], keys: [Text]) {
+  claim is_pair_right([], scales, keys, keys)
+}
