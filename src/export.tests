@@ -13,6 +13,7 @@ test "the page marks words and moves, and lists the shifts" {
   expect html.contains("1 reworded, 1 moved") and html.contains("▲ slight → strong")
 }
 
+expect exported("Growth was strong.", "Growth was slight.").contains("▼ strong → slight")
 expect not exported("", "<script>alert(1)</script>").contains("<script")
 
 // Reads the text of <main> as a browser does, leaving out all that's inside one kind of element.

@@ -51,11 +51,59 @@ test "a term is followed when its sentence is recast" {
   expect reported(last, "There was moderate growth in the north.") == ""
 }
 
+test "a lone term that went is set against a lone one that came, even in another clause" {
+  expect reported(
+    "Growth was strong and hiring was flat.",
+    "Growth was uneven and hiring was moderate.",
+  ) == "strong → moderate -1"
+}
+
 test "changing one term is reported just when both are on the scale" {
   (subject, from, to) = (each(Subject.all), each(Grade.all), each(Grade.all))
   is_on_scale = from != to and from != :high and to != :high
   expect reported("{subject.text} {from.text}.", "{subject.text} {to.text}.")
     == if is_on_scale { "{from.text} → {to.text} {Int(to) - Int(from)}" } else { "" }
+}
+
+fn step(from: Grade, to: Grade) -> Text {
+  "{if Int(to) > Int(from) { "▲" } else { "▼" }} {from.text} → {to.text}"
+}
+
+type Clauses = List<(Grade, Grade)> where it.size <= 5
+
+test "with several terms in a sentence, each shift is found and points the right way" (
+  clauses: Clauses,
+  has_moved: Bool,
+) {
+  var last = "We see", draft = "We see", expected = List<Text>()
+  var gone = List<Grade>(), come = List<Grade>()
+  for index, (from, to) in clauses {
+    subject = " a{index} b{index} c{index} d{index} e{index} f{index} as "
+    (last, draft) = (last + subject + from.text, draft + subject + to.text)
+    match (from, to) {
+      _ if from == to => {}
+      (_, :high) => gone.push(from)
+      (:high, _) => come.push(to)
+      else => expected.push(step(from, to))
+    }
+  }
+
+  // If just one term went and just one came, they're set against each other wherever they are.
+  for grade in Grade.all {
+    while gone.find(grade) is some(i) and come.find(grade) is some(j) {
+      _ = (gone.remove(i), come.remove(j))
+    }
+  }
+
+  if gone is [from] and come is [to] { expected.push(step(from, to)) }
+
+  ours = scales.parse(usual)
+  passages = comparison.compare(
+    "{last}. One. Two.",
+    if has_moved { "One. Two. {draft}." } else { "{draft}. One. Two." },
+  )
+  expect shifts(passages, ours).map(shift => "{shift.arrow(ours)} {shift.wording(ours)}")
+    == expected
 }
 
 fn inflation(last: Str, draft: Str) -> Text {

@@ -114,6 +114,18 @@ test "a shift in tone appears in the margin and in its panel" {
   expect shown.contains("Tone ▲1 ▼0") and shown.contains("▲ pace ·○─●···")
 }
 
+test "a weaker term points down, in the margin and in the panel" {
+  var screen = Screen(
+    "Growth was strong.\nPay was low.\nRisks are high.",
+    "Growth was slight.\nPay was high.\nRisks are low.",
+  )
+  shown = screen.press("").text()
+  expect shown.contains("\n ▼ Growth")
+    and shown.contains("\n▲  Pay")
+    and shown.contains("\n ▼ Risks")
+  expect shown.contains("Tone ▲1 ▼2") and shown.contains("▼ pace ·●───○·")
+}
+
 test "a long list of shifts follows the caret" {
   var screen = Screen(
     "Pay was low. ".repeat(20) + "Growth was solid.",
