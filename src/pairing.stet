@@ -1,7 +1,7 @@
 // Decides which sentence of the last statement became which sentence of the draft.
 import diff
 import graph
-import ./words
+import ./singles { Candidate, Singles }
 
 // A sentence's position in each statement.
 pub data Link { last: Size, draft: Size }
@@ -9,12 +9,6 @@ pub data Link { last: Size, draft: Size }
 // No sentence is in two links. Both lists are in the draft's order, and `in_place` is in the last
 // statement's order too.
 pub data Pairing { in_place: List<Link>, moved: List<Link> }
-
-// A sentence that has no partner yet, with its distinct words and their total weight.
-type Single { position: Size, words: Set<Text>, weight: Int }
-
-// Two singles that might be paired. `likeness` is the share of their words' weight that's in both.
-type Candidate { link: Link, likeness: F64 }
 
 // Pairs the surest matches first: identical sentences, then similar ones wherever they are, and
 // last those that were greatly lengthened or shortened, which count only if they stayed in place.
@@ -36,21 +30,16 @@ pub fn pair(last: [Str], draft: [Str]) -> Pairing {
   }
 
   var links = equal_links(first_copies(last + draft), last.size)
-  candidates = best_first(
-    singles(last, Set.of(links.map(link => link.last))),
-    singles(draft, Set.of(links.map(link => link.draft))),
-    longest_in_order(links),
-  )
-  similar = candidates.filter(candidate => candidate.likeness >= 0.5)
-  links += uncrossed(best_free(similar, links), similar)
+  unpaired = Singles(last, draft, links, longest_in_order(links))
+  links += uncrossed(unpaired.best_free(links, found => found.is_similar()), unpaired)
   links = with_copies_in_place(links, last, draft)
 
   anchors = longest_in_order(links)
   is_anchor = Set.of(anchors)
   moved = links.filter(link => not is_anchor.has(link)).sorted_by(link => link.draft)
 
-  nearby = candidates.filter(candidate => fits_between(anchors, candidate.link))
-  in_place = anchors + longest_in_order(best_free(nearby, links))
+  nearby = unpaired.best_free(links, found => fits_between(anchors, found.link))
+  in_place = anchors + longest_in_order(nearby.map(found => found.link))
 
   Pairing { in_place: in_place.sorted_by(link => link.draft), moved }
 }
@@ -96,91 +85,29 @@ fn equal_links(ids: [Size], last_count: Size) -> List<Link> {
   links
 }
 
-// Short words, such as "the" and "of", say less about which sentence this is. Punctuation matters
-// only where there's nothing else, as in "* * *".
-fn word_weight(word: Str) -> Int {
-  if not words.has_word(word) { 1 } else if word.char_count() <= 3 { 50 } else { 100 }
-}
-
-fn singles(sentences: [Str], paired: Set<Size>) -> List<Single> {
-  var found = List<Single>()
-  for position, sentence in sentences {
-    if paired.has(position) { continue }
-    distinct = Set.of(words.keys(sentence))
-    weight = distinct.keys().sum(word => word_weight(word))
-    found.push(Single { position, words: distinct, weight })
-  }
-
-  found
-}
-
-// Lists each two sentences that share at least half of the shorter one. Of those that are equally
-// alike, the ones that wouldn't pass an anchor come first, and in order, so that no move is made
-// up.
-fn best_first(last: [Single], draft: [Single], anchors: [Link]) -> List<Candidate> {
-  var users = Map<Text, List<Size>>()
-  for index, single in last {
-    for word in single.words { users.get_or_insert(word, []).push(index) }
-  }
-
-  var candidates = List<Candidate>()
-  for after in draft {
-    var in_common = List.filled(last.size, 0)
-    for word in after.words {
-      indexes = users.get(word) else continue
-      weight = word_weight(word)
-      for index in indexes { in_common[index] += weight }
-    }
-
-    for index, before in last {
-      common = in_common[index]
-      if common == 0 or 2 * common < min(before.weight, after.weight) { continue }
-      candidates.push(Candidate {
-        link: Link { last: before.position, draft: after.position },
-        likeness: F64(2 * common) / F64(before.weight + after.weight),
-      })
-    }
-  }
-
-  candidates.sort_by(found => (-found.likeness, not fits_between(anchors, found.link)))
-  candidates
-}
-
-// Takes each candidate in turn, if its sentences are both still without a partner.
-fn best_free(candidates: [Candidate], taken: [Link]) -> List<Link> {
-  var last_taken = Set.of(taken.map(link => link.last))
-  var draft_taken = Set.of(taken.map(link => link.draft))
-  var links = List<Link>()
-  for candidate in candidates {
-    link = candidate.link
-    if last_taken.has(link.last) or draft_taken.has(link.draft) { continue }
-    last_taken.add(link.last)
-    draft_taken.add(link.draft)
-    links.push(link)
-  }
-
-  links
-}
-
 // Where two links cross, swaps their partners if those would match just as well.
-fn uncrossed(take links: List<Link>, candidates: [Candidate]) -> List<Link> {
-  likeness = Map.of(candidates, candidate => (candidate.link, candidate.likeness))
+fn uncrossed(take chosen: List<Candidate>, unpaired: Singles) -> List<Link> {
   loop {
     var has_swapped = false
-    for i in 0..links.size {
+    for i in 0..chosen.size {
+      var in_common = List<Int>()
       for j in 0..i {
-        (one, other) = (links[i], links[j])
+        (one, other) = (chosen[i].link, chosen[j].link)
         if (one.last < other.last) == (one.draft < other.draft) { continue }
-        swapped = (Link { ..one, draft: other.draft }, Link { ..other, draft: one.draft })
-        (some(first), some(second)) =
-          (likeness.get(swapped.0), likeness.get(swapped.1)) else continue
-        if first + second < likeness[one] + likeness[other] { continue }
-        (links[i], links[j]) = swapped
+
+        if in_common.is_empty() { in_common = unpaired.in_common(one.last) }
+        first = unpaired.candidate(Link { ..one, draft: other.draft }, in_common[other.draft])
+          else continue
+        if not first.is_similar() { continue }
+        second = unpaired.weigh(Link { ..other, draft: one.draft }) else continue
+        if not second.is_similar() { continue }
+        if first.likeness + second.likeness < chosen[i].likeness + chosen[j].likeness { continue }
+        (chosen[i], chosen[j]) = (first, second)
         has_swapped = true
       }
     }
 
-    if not has_swapped { return links }
+    if not has_swapped { return chosen.map(found => found.link) }
   }
 }
 
