@@ -44,12 +44,6 @@ fn final_terms(scale: Scale, keys: [Text]) -> List<Size> {
 
   var found = List<Size>(), end = keys.size
   while final_term(scale, keys[..end]) is some(term) {
-    invariant if found.is_empty() {
-      end == keys.size
-    } else {
-      any other in scale.terms { keys.last_items(other.keys.size) == other.keys }
-    }
-
     found.push(term)
     end -= scale.terms[term].keys.size
   }

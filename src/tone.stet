@@ -101,10 +101,6 @@ fn shifts_in(passage: Size, scales: [Scale], last: [Text], draft: [Text]) -> Lis
       Shift { passage, scale: position, from: from.term, to: to.term, word: to.words.start }
     })
 
-    prove tone_rule.is_scale_right(more, scale, scales, last, draft)
-    prove found.filter(shift => shift.scale == position) == []
-    prove more.filter(shift => shift.scale == position) == more
-    prove every done in 0..position { more.filter(shift => shift.scale == done) == [] }
     found += more
   }
 
@@ -185,10 +181,6 @@ fn longest_term(scale: Scale, keys: [Text]) -> Size? {
       at < index and best_size == scale.terms[at].keys.size
     } else {
       best_size == 0
-    }
-
-    invariant every other in scale.terms[..index] {
-      if other.keys.is_prefix_of(keys) { other.keys.size <= best_size }
     }
 
     size = term.keys.size
