@@ -50,11 +50,12 @@ pub fn DraftFile.last_held(self, text: Str) -> Bool { @saved is some(saved) and 
 
 pub fn DraftFile.save(edit self, text: Str, overwrites: Bool) {
   // It only writes the draft's file, and only once it has seen that that isn't the last
-  // statement's.
+  // statement's, or that the last statement's can't be reached.
   claim never uses files except [files.read, io.update]
   claim never uses io.update except [DraftFile.write]
   claim before io.update(path) {
-    path == old @path and last is_same(path, old @last_path) returned false
+    path == old @path
+      and (last is_same(path, old @last_path) returned false or io.exists(old @last_path) failed _)
   }
 
   // The draft only counts as saved if it was found in the file, or was written there.
@@ -80,13 +81,19 @@ fn holds(path: Path, text: Str) -> Bool {
   found == text
 }
 
+fn is_in_reach(path: Path) -> Bool {
+  _ = io.exists(path) catch io.Error(_) { return false }
+  true
+}
+
 fn DraftFile.write(edit self, text: Str, overwrites: Bool) {
   claim if succeeds { io.update(@path) returned _ }
   claim every version in @own_versions {
     version == @prefix + text or (old @own_versions).has(version)
   }
 
-  if is_same(@path, @last_path) { fail IsLastStatement {} }
+  // The last statement may be on a drive that has gone, which mustn't stop the draft being saved.
+  if is_in_reach(@last_path) and is_same(@path, @last_path) { fail IsLastStatement {} }
 
   @own_versions.push_unique(@prefix + text)
   io.update(@path, found => {

@@ -38,3 +38,10 @@ test "an earlier draft that's been restored is another program's text, and so ar
   expect file.save(each("New.", "Newer."), overwrites: false) fails ChangedElsewhere {}
   expect io.read("draft.txt") == theirs
 }
+
+test "the draft is still saved if the last statement is out of reach" {
+  var file = opened("Old.")
+  Fs.denied = ["last.txt"]
+  file.save("New.", overwrites: false)
+  expect io.read_text("draft.txt") == "New."
+}
