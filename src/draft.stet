@@ -22,6 +22,8 @@ pub type Draft {
   claim @passages.value == comparison.compare(@last, @text)
   claim @shifts == tone.shifts(@passages.value, @scales.value)
   claim comparison.draft_of(@passages.value) == @text and moves.are_whole(@passages.value)
+  // No edit changes what the draft is compared with.
+  claim every method { @last == old @last and @scales.value == old @scales.value }
 
 pub fn Draft.new(last: Str, text: Str, take scales: List<Scale>) -> Draft {
   var editor = Editor.with_text(text, [])
