@@ -3,6 +3,7 @@
 ## Open questions
 - Should a draft that can't be saved at the end also go to a file of its own? Now it's only printed, so it's lost if the terminal itself has been closed.
 - Is a qualifier still exchanged if another word comes between it and its term? Now it isn't, so "somewhat elevated" to "slightly more elevated" is a shift on both scales.
+- Should a lone term that went be set against a lone one that came in another clause? Now it is, so "Growth was strong and hiring was flat" to "Growth was uneven and hiring was moderate" gives ▼ strong → moderate.
 
 ## Rules that must always hold
 1. **Nothing is lost in the comparison.** Both statements can be rebuilt from it, byte for byte.
@@ -33,4 +34,5 @@
 - If it holds other text, saving stops and Ctrl-Q asks first. Only a Ctrl-S that's pressed once the warning shows overwrites it, and not one that was typed ahead.
 - "Saved." goes as soon as I change the draft or a save fails.
 - A draft that can't be saved at the end is printed with the reason. The exit code is 1, or after a signal, that signal's.
-- An export replaces any file of its name, except the two statements and the scales.
+- If a link makes the draft's file and the last statement's one file while I'm editing, saving stops with a warning, and Ctrl-S doesn't override that. Saving goes on if the last statement is merely out of reach.
+- An export replaces any file of its name, except the two statements and the scales. It doesn't take their names even while they're missing.

@@ -34,11 +34,38 @@ Exchanging a qualifier for another on its scale is graded on that scale alone. W
 Negation isn't read, so "not strong" counts as "strong". To grade such a phrase, list it on a scale, as in `pace: weak < not strong < strong`.
 
 ## What's proved
-- Any comparison that's made gives back both statements, byte for byte. That its pieces fit the texts and reach their ends is checked on every call.
+These hold wherever the code doesn't panic. That it doesn't is only tested.
+
+**The comparison**
+- It gives back both statements, byte for byte.
+- It lists a change if the two texts differ, and none if they're equal.
 - After any edit, undo or putting back, the editor holds the comparison and the shifts that the two texts and the scales would give afresh.
+
+**Shifts in tone.** These start from the pairs and their words, so choosing the pairs and finding the words are only tested.
 - A shift is only reported for two sentences that the comparison pairs, where the old one has the old term, the new one has the new term, and those are different grades of one scale.
+- Where each of the two uses a scale just once, and the grades differ, there's exactly one shift on that scale, from the old term to the new. It may only be left out where one term is the other with a qualifier, and a term of that qualifier's scale stands right before the shorter one. That case is only tested, and so is a sentence that uses a scale several times.
+- A shift's arrow is ▲ if the new grade is higher, and otherwise ▼. Drawing it is only tested.
+
+**Putting back**
+- The draft gets that one change undone, and every other byte stays as it was. A sentence comes and goes with its own spacing, or gets a space or a blank line in place of that. A move keeps its new wording. Finding the change at the caret is only tested, and so is which spacing goes with a sentence.
+
+**Saving.** These are about the calls that the program makes. What the disk does with them is only tested, and another program could still change a file in the instant between a check and a write.
+- Nothing is written but by saving the draft and by exporting. Each first asks the system whether its file is the last statement's, and stops if so. If the last statement's can't be reached to ask, the draft is still saved. That the paths stay as the command line gave them is only tested.
+- Ctrl-S only says "Saved." after the draft was written to its file or found there. Taking that off the screen again is only tested.
+- A save only replaces what the file held at the start, or a draft of this sitting, unless it's told to overwrite. It's only told to once the warning has been raised. That the warning is drawn by then, and that keys typed ahead don't count, is only tested.
+- When the editing ends and the screen has closed, the draft is saved, or else it's printed and the program returns 1. After a signal, the exit code is that signal's, which is only tested.
+
+## What's checked on every call
+That a comparison's pieces fit the texts and reach their ends, and that each move has just one end in each statement, with the same old sentence at both. It's proved that no comparison that breaks these is returned. That the checks always pass is only tested.
 
 ## What's only tested
-Finding sentences and words, choosing the pairs and the moves, that equal texts show no change, that shifts aren't missed and point the right way, that an exchanged qualifier isn't taken for one added or dropped, putting changes back, the screen, saving, and the export, from which the tests also rebuild both statements.
+Besides the above: finding sentences, that a sentence that merely moved is shown as moved, reading the scales, cutting and pasting, the screen, saving through disk failures and power cuts, and the export. The tests rebuild both statements from the export with an HTML tokenizer, including quotation marks and CR LF.
 
-A key takes about a millisecond in a statement of 40 sentences, and 13 ms in one of 400 that are all reworded and shuffled. That grows with the square of the number of reworded sentences, to 0.3 s for 4,000.
+## Speed
+A key takes about a millisecond in a statement of 40 sentences, and 13 ms in one of 400 that are all reworded and shuffled. That grows with the square of the number of reworded sentences.
+
+| 4,000 sentences, all reworded | A key takes about |
+|-|-|
+| Distinct, or differing only by a number | 0.3 s |
+| Differing only by a number, and shuffled | 0.5 s |
+| Drawn at random from the same 20 words | 2 s |
