@@ -318,6 +318,19 @@ test "nor does it take the place of an input that's missing for now" with scenar
   })
 }
 
+test "nothing is written through a link to a missing last statement" with scenarios {
+  scenarios.run(main, autostart: false, () => {
+    (program, _) = start_saved(false)
+    for name in ["last.txt", "draft.txt"] { remove_file(name) }
+    is_draft = each(true, false)
+    link(if is_draft { "draft.txt" } else { "comparison.html" }, "last.txt")
+    program.type_text(ctrl_e)
+    scenarios.wait(1s)
+    expect read_file("last.txt") is none
+    expect screen(program).contains(if is_draft { "Not saved" } else { "Not exported" })
+  })
+}
+
 test "the draft is saved if the terminal goes away" with scenarios {
   scenarios.run(main, autostart: false, () => {
     program = start()
