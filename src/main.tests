@@ -331,6 +331,43 @@ test "nothing is written through a link to a missing last statement" with scenar
   })
 }
 
+table Name | text: Str {
+  last     | "last.txt"
+  draft    | "draft.txt"
+  export   | "comparison.html"
+  other    | "other.txt"
+}
+
+fn Name.path(self) -> Path { system.any_path(@text) }
+
+// What becomes of a name during a sitting.
+type Fate = kept | removed | linked(Name)
+
+fn contents(name: Name) -> Text? {
+  main_host().run_function(() => some(io.read_text(name.path())) catch _ { none })
+}
+
+test "however the files are linked or removed, the last statement is never written" (
+  fates: [Fate; 4],
+) with scenarios {
+  scenarios.run(main, autostart: false, () => {
+    (program, _) = start_saved(false)
+    for name in Name.all {
+      if fates[Int(name)] is :kept { continue }
+      if read_file(name.text) is not none { remove_file(name.text) }
+      if fates[Int(name)] is :linked(target) { link(name.path(), target.path()) }
+    }
+
+    last = contents(:last)
+    for keys in ["Hi. ", ctrl_s, ctrl_s, ctrl_e] {
+      program.type_text(keys)
+      scenarios.wait(100ms)
+    }
+
+    expect contents(:last) == last
+  })
+}
+
 test "the draft is saved if the terminal goes away" with scenarios {
   scenarios.run(main, autostart: false, () => {
     program = start()
