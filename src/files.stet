@@ -1,4 +1,5 @@
 // Reads the statements and the scales, and saves the draft.
+import file_details
 import io
 
 // This says how a file is encoded, and isn't part of its wording.
@@ -10,7 +11,13 @@ pub fn read_wording(path: Path) -> Text { io.read_text(path).trim_prefix(byte_or
 pub fn is_same(first: Path, second: Path) -> Bool {
   claim if succeeds and not result { io.is_same_file(first, second) returned false }
 
-  io.is_same_file(first, second) or io.is_within(first, second)
+  io.is_same_file(first, second) or io.is_within(followed(first), followed(second))
+}
+
+// A save follows a link that leads to nothing yet, though `io.is_within` doesn't. Following one is
+// denied where no save could go, as for an input that's a link to a file elsewhere.
+fn followed(path: Path) -> Path {
+  file_details.resolve_link(path) catch io.Error { reason: :denied, .. } { path }
 }
 
 pub type DraftFile {

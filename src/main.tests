@@ -331,6 +331,18 @@ test "nothing is written through a link to a missing last statement" with scenar
   })
 }
 
+test "the statements may be links to files elsewhere" with scenarios {
+  scenarios.run(main, autostart: false, () => {
+    write_file("march.txt", "Pay was low.")
+    link("last.txt", "march.txt")
+    link("draft.txt", "may.txt")
+    program = start_command("last.txt draft.txt", has_terminal: true)
+    press(program, "", "no changes")
+    press(program, "Hi. {ctrl_e}", "Exported")
+    expect read_file("may.txt") == "Hi. Pay was low."
+  })
+}
+
 table Name | text: Str {
   last     | "last.txt"
   draft    | "draft.txt"
