@@ -343,6 +343,18 @@ test "the statements may be links to files elsewhere" with scenarios {
   })
 }
 
+test "the draft is saved after the last statement's folder is renamed" with scenarios {
+  scenarios.run(main, autostart: false, () => {
+    write_file("march/last.txt", "Pay was low.")
+    program = start_command("march/last.txt draft.txt", has_terminal: true)
+    press(program, "", "no changes")
+    main_host().run_function(() => io.rename("march", "archive") catch e { panic("{e}") })
+    if each(false, true) { write_file("march", "See the archive.") }
+    press(program, "Hi. {ctrl_s}", "Saved.")
+    expect read_file("draft.txt") == "Hi. Pay was low."
+  })
+}
+
 table Name | text: Str {
   last     | "last.txt"
   draft    | "draft.txt"
