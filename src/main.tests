@@ -367,15 +367,26 @@ fn Name.path(self) -> Path { system.any_path(@text) }
 // What becomes of a name during a sitting.
 type Fate = kept | removed | linked(Name)
 
+// Follows the links from a name. Returns none if they go round in a circle.
+fn destination(start: Name, fates: [Fate]) -> Name? {
+  var name = start
+  for _ in fates {
+    :linked(next) = fates[Int(name)] else return name
+    name = next
+  }
+
+  none
+}
+
 fn contents(name: Name) -> Text? {
   main_host().run_function(() => some(io.read_text(name.path())) catch _ { none })
 }
 
-test "however the files are linked or removed, the last statement is never written" (
+test "however files are linked or removed, the last statement stays and a separate draft is saved" (
   fates: [Fate; 4],
 ) with scenarios {
   scenarios.run(main, autostart: false, () => {
-    (program, _) = start_saved(false)
+    (program, text) = start_saved(false)
     for name in Name.all {
       if fates[Int(name)] is :kept { continue }
       if read_file(name.text) is not none { remove_file(name.text) }
@@ -389,6 +400,9 @@ test "however the files are linked or removed, the last statement is never writt
     }
 
     expect contents(:last) == last
+    if destination(:draft, fates) is some(own) and destination(:last, fates) != own {
+      expect contents(:draft) == "Hi. {text}"
+    }
   })
 }
 
