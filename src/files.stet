@@ -62,7 +62,9 @@ pub fn DraftFile.save(edit self, text: Str, overwrites: Bool) {
   claim never uses io.update except [DraftFile.write]
   claim before io.update(path) {
     path == old @path
-      and (last is_same(path, old @last_path) returned false or io.exists(old @last_path) failed _)
+      and (last is_same(path, old @last_path) returned false
+        or (is_same(path, old @last_path) failed _
+          and (io.stat(old @last_path) returned none or io.stat(old @last_path) failed _)))
   }
 
   // The draft only counts as saved if it was found in the file, or was written there.
@@ -89,8 +91,8 @@ fn holds(path: Path, text: Str) -> Bool {
 }
 
 fn is_in_reach(path: Path) -> Bool {
-  _ = io.exists(path) catch io.Error(_) { return false }
-  true
+  found = io.stat(path) catch io.Error(_) { return false }
+  found is not none
 }
 
 fn DraftFile.write(edit self, text: Str, overwrites: Bool) {
@@ -99,8 +101,13 @@ fn DraftFile.write(edit self, text: Str, overwrites: Bool) {
     version == @prefix + text or (old @own_versions).has(version)
   }
 
-  // The last statement may be on a drive that has gone, which mustn't stop the draft being saved.
-  if is_in_reach(@last_path) and is_same(@path, @last_path) { fail IsLastStatement {} }
+  // The last statement's folder or drive may have gone, which mustn't stop the draft being saved.
+  is_last = is_same(@path, @last_path) catch e {
+    if is_in_reach(@last_path) { fail e }
+    false
+  }
+
+  if is_last { fail IsLastStatement {} }
 
   @own_versions.push_unique(@prefix + text)
   io.update(@path, found => {
