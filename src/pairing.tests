@@ -51,6 +51,12 @@ test "a repeated sentence is paired with the copy in its own place" {
   expect paired("Pay was low.|We agree.", "We agree.|Pay was high.|We agree.") == "0=1 1=2"
 }
 
+test "copies don't make a pair of two sentences that have nothing in common" {
+  (hiring, output) = ("Hiring seems slight.", "Output looks strong.")
+  both = "Output looks strong, hiring seems slight."
+  expect paired("{hiring}|{output}|{output}", "{output}|{both}|{both}") == "1=1 2=2"
+}
+
 test "a sentence with no words is paired by its marks" { expect paired("* * *", "* *") == "0=0" }
 
 type Word = Int where 0 <= it < 5
