@@ -90,3 +90,27 @@ test "however sentences are reordered, each is paired with itself" (
   links = pairing.in_place + pairing.moved
   expect links.size == ranked.size and links.all(link => before[link.last] == after[link.draft])
 }
+
+// Each of these has four words, and shares three with the next. With so few, many are repeated.
+type Window = Int where 0 <= it < 7
+
+fn window_text(first: Window) -> Text { List.filled_by(4, n => "word{first + n}").join(" ") }
+
+fn share_half(one: Window, other: Window) -> Bool { (one - other).abs() <= 2 }
+
+test "every pair shares half of its words, and no two that do are both left out" (
+  last: List<Window>,
+  draft: List<Window>,
+) {
+  (before, after) = (last.map(window_text), draft.map(window_text))
+  pairing = pair(before.map(text => text[..]), after.map(text => text[..]))
+  links = pairing.in_place + pairing.moved
+  for link in links { expect share_half(last[link.last], draft[link.draft]) }
+
+  for i, removed in last {
+    if links.any(link => link.last == i) { continue }
+    for j, added in draft {
+      expect not share_half(removed, added) or links.any(link => link.draft == j)
+    }
+  }
+}
