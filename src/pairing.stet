@@ -29,10 +29,10 @@ pub fn pair(last: [Str], draft: [Str]) -> Pairing {
     }
   }
 
-  var links = equal_links(first_copies(last + draft), last.size)
-  unpaired = Singles(last, draft, links, longest_in_order(links))
-  links += uncrossed(unpaired.best_free(links, found => found.is_similar()), unpaired)
-  links = with_copies_in_place(links, last, draft)
+  (likest, _) = with_likest([], last, draft)
+
+  // Choosing other copies can free some sentences, which then look for a partner again.
+  (links, unpaired) = with_likest(with_copies_in_place(likest, last, draft), last, draft)
 
   anchors = longest_in_order(links)
   is_anchor = Set.of(anchors)
@@ -44,9 +44,22 @@ pub fn pair(last: [Str], draft: [Str]) -> Pairing {
   Pairing { in_place: in_place.sorted_by(link => link.draft), moved }
 }
 
+// Adds links between identical sentences, and then between similar ones.
+fn with_likest(settled: [Link], last: [Str], draft: [Str]) -> (List<Link>, Singles) {
+  // The ends of a settled link get an id that no other sentence has.
+  var ids = first_copies(last + draft)
+  for index, link in settled {
+    (ids[link.last], ids[last.size + link.draft]) = (ids.size + index, ids.size + index)
+  }
+
+  links = equal_links(ids, last.size)
+  unpaired = Singles(last, draft, links, longest_in_order(links))
+  (links + uncrossed(unpaired.best_free(links, found => found.is_similar()), unpaired), unpaired)
+}
+
 // A sentence that's repeated may have been linked by the wrong copy, which would look like a move.
 // So this puts the sentences that are linked, or are copies, in one family, and links the members
-// of each family again, in order.
+// of each family again, in order. Two members needn't be alike, and then they stay unlinked.
 fn with_copies_in_place(links: [Link], last: [Str], draft: [Str]) -> List<Link> {
   var families = graph.UnionFind()
   for link in links { _ = families.union(link.last, last.size + link.draft) }
@@ -55,7 +68,9 @@ fn with_copies_in_place(links: [Link], last: [Str], draft: [Str]) -> List<Link> 
     _ = families.union(last.size + position, last.size + first)
   }
 
+  was_linked = Set.of(links)
   equal_links(List.filled_by(last.size + draft.size, member => families.find(member)), last.size)
+    .filter(link => was_linked.has(link) or singles.are_similar(last[link.last], draft[link.draft]))
 }
 
 // For each sentence, returns the position of the first one that has the same text.

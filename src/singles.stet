@@ -10,6 +10,11 @@ pub data Candidate { link: Link, likeness: F64, passes_anchor: Bool }
 
 pub fn Candidate.is_similar(self) -> Bool { @likeness >= 0.5 }
 
+pub fn are_similar(last: Str, draft: Str) -> Bool {
+  found = Singles([last], [draft], [], []).weigh(Link { last: 0, draft: 0 }) else return false
+  found.is_similar()
+}
+
 // The likest come first. Of those that are equally alike, the ones that wouldn't pass an anchor
 // come first, and in order, so that no move is made up.
 fn Candidate.comes_before(self, other: Candidate) -> Bool {
