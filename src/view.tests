@@ -126,6 +126,11 @@ test "a weaker term points down, in the margin and in the panel" {
   expect shown.contains("Tone ▲1 ▼2") and shown.contains("▼ pace ·●───○·")
 }
 
+test "an arrow stands by its term, and not by a struck sentence before it" {
+  var screen = Screen("We met.\n\nPay fell.\n\nSome saw risks.", "We met.\n\nMany saw risks.")
+  expect screen.press("").text().contains("\n▲  Some Many saw risks.")
+}
+
 test "a long list of shifts follows the caret" {
   var screen = Screen(
     "Pay was low. ".repeat(20) + "Growth was solid.",
