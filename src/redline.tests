@@ -1,4 +1,5 @@
 import ./samples { Statement }
+import ./scales
 
 fn redline_of(last: Str, draft: Str) -> Redline { Redline(comparison.compare(last, draft)) }
 
@@ -38,5 +39,17 @@ test "each byte of the draft has its place" (last: Statement, draft: Statement) 
   for offset in 1..=text.size {
     place = redline.place_of(offset)
     expect redline.offset_at(place) == offset and redline.text[place - 1] == text[offset - 1]
+  }
+}
+
+test "each shift's place is where its new term is written" (last: Statement, draft: Statement) {
+  (passages, ours) = (comparison.compare(last.text(), draft.text()), scales.defaults())
+  shifts = tone.shifts(passages, ours)
+  redline = Redline(passages, shifts)
+  for index, shift in shifts {
+    place = redline.terms[index]
+    mark = try redline.mark_at(place)
+    expect mark.ink.is_in_draft and mark.passage == shift.passage
+    expect redline.text[place..].starts_with(ours[shift.scale].terms[shift.to].keys[0])
   }
 }
