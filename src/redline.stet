@@ -45,7 +45,7 @@ pub fn Redline.new(passages: [Passage], shifts: [Shift] = []) -> Redline {
 
   for shift in shifts {
     offset = offsets[shift.passage] + shift.offset_in(passages[shift.passage])
-    redline.terms.push(redline.place_of(offset))
+    redline.terms.push(redline.place_of_byte(offset))
   }
 
   redline.sites.sort_by(site => site.places.start)
@@ -143,6 +143,9 @@ pub fn Redline.place_of(self, offset: Size) -> Size {
   mark = @marks[@marks.partition_point(each => each.offset_at(each.places.end) < offset)]
   mark.places.start + offset - mark.offset
 }
+
+// Returns where a byte of the draft is written, which is past any struck text at its offset.
+pub fn Redline.place_of_byte(self, offset: Size) -> Size { @place_of(offset + 1) - 1 }
 
 // Returns the innermost change that a place is in, or else one that ends there.
 pub fn Redline.change_at(self, place: Size) -> Change? {
