@@ -166,6 +166,12 @@ test "a struck sentence can't be cut" {
   expect screen.app.draft.text == draft
 }
 
+test "nor is its neighbor cut from the struck sentence's end" {
+  var screen = Screen("One. Two.{each(" ", "\n\n")}Six.", "One. Two.")
+  _ = screen.press("{ctrl_end}{ctrl_x}")
+  expect screen.app.draft.text == "One. Two."
+}
+
 test "the help takes the keys until it's closed" {
   var screen = Screen("One.", "One.")
   expect screen.press("\x1bOPx").text().contains("put back the change at the caret")
