@@ -5,6 +5,7 @@ import ./draft { Draft }
 import ./redline { Ink }
 import ./samples { Statement }
 import ./scales
+import ./spans
 
 const up = "\x1b[A"
 const down = "\x1b[B"
@@ -217,4 +218,43 @@ test "any keys work on any screen, and can all be undone" (
 
   _ = screen.press(ctrl_z.repeat(presses.size))
   expect screen.app.draft.text == draft.text()
+}
+
+type Tiny = Statement where it.sentences.size <= 3
+
+test "from any place, Ctrl-X cuts just the sentence that the caret touches" (
+  last: Tiny,
+  draft: Tiny,
+) {
+  start = App(Draft(last.text(), draft.text(), []))
+  shown = start.redline.text
+  for place in 0..=shown.size {
+    // The caret can't stand inside a grapheme, and the middle of a word is like its ends.
+    if unicode.grapheme_start(shown, place) != place { continue }
+    if 0 < place < shown.size and shown.bytes[place - 1..=place].all(c => c.is_letter()) {
+      continue
+    }
+
+    var touched = List<Text>()
+    for index, passage in start.draft.passages.value {
+      if passage is :spacing(_) | :removed(..) | :moved_away(..) { continue }
+      marks = start.redline.marks.filter(mark => mark.passage == index)
+      (first, final) = (marks[0].places.start, marks[marks.size - 1].places.end)
+      padded = shown[first..final]
+      if final - padded.trim_start().size <= place <= first + padded.trim_end().size {
+        touched.push(
+          if passage is :added(text, _) { text } else { spans.draft_text(passage.spans()) }
+        )
+      }
+    }
+
+    var app = copy start
+    app.move_to(place)
+    app.cut()
+    if touched.first() is some(sentence) {
+      expect app.draft.text.count(sentence) == draft.text().count(sentence) - 1
+    } else {
+      expect app.draft.text == draft.text()
+    }
+  }
 }
