@@ -2,6 +2,7 @@
 import ./changes { Change }
 import ./clipboard
 import ./draft { Draft }
+import ./extent { Extent }
 import ./layout { Layout }
 import ./put_back_rule
 import ./redline { Redline }
@@ -98,7 +99,7 @@ pub fn App.put_back(edit self) {
 }
 
 pub fn App.cut(edit self) {
-  if @is_in_struck_sentence() { return @tell("That sentence isn't here in the draft.") }
+  if @is_in_struck_text() { return @tell("That isn't here in the draft.") }
 
   (revision, sentence) = clipboard.cut(@draft.text, @draft.caret())
     else return @tell("There's no sentence at the caret.")
@@ -107,12 +108,12 @@ pub fn App.cut(edit self) {
   @tell("Ctrl-V pastes the sentence that was cut.")
 }
 
-// There, the draft's own caret touches a neighbor that the user isn't pointing at.
-fn App.is_in_struck_sentence(self) -> Bool {
-  @redline.sites.any(site => {
-    site.landing <= @place < site.places.end
-      and @draft.passages.value[site.change.passage] is :removed(..) | :moved_away(..)
-  })
+// Whether struck text lies between the caret and the sentence that it touches in the draft.
+fn App.is_in_struck_text(self) -> Bool {
+  sentence = clipboard.sentence_at(@draft.text, @draft.caret()) else return false
+  start = @redline.place_of_byte(sentence.start)
+  marks = @redline.marks_in(Extent { start: min(@place, start), end: max(@place, start + 1) })
+  marks.any(mark => mark.passage != marks[0].passage)
 }
 
 pub fn App.paste(edit self) {

@@ -1,8 +1,13 @@
 // Cuts and pastes whole sentences, which is how one is moved.
 import ./changes { Revision }
 import ./comparison { Padding }
+import ./extent { Extent }
 import ./line_break { LineBreak }
 import ./sentences
+
+pub fn sentence_at(draft: Str, caret: Size) -> Extent? {
+  sentences.split(draft).first_where(sentence => sentence.start <= caret <= sentence.end)
+}
 
 // Returns the draft without the caret's sentence, and that sentence. Of the gaps around it, the
 // wider break stays, so that paragraphs don't run together.
@@ -27,8 +32,7 @@ pub fn cut(draft: Str, caret: Size) -> (Revision, Text)? {
 pub fn paste(draft: Str, caret: Size, sentence: Str, breaks: LineBreak) -> Revision {
   require sentences.is_one(sentence)
 
-  current = sentences.split(draft).first_where(other => other.start <= caret <= other.end)
-  (at, padding) = match current {
+  (at, padding) = match sentence_at(draft, caret) {
     some(other) if other.start == caret => (caret, Padding { before: "", after: " " })
     some(other) => (other.end, Padding { before: " ", after: "" })
     none => (caret, Padding { before: "", after: "" })
