@@ -31,6 +31,16 @@ test "a phrase counts as one term, even across lines" {
   expect reported("Growth was strong.", "Growth was very\nstrong.") == "strong → very strong 1"
 }
 
+test "a term matches as a word processor writes it" {
+  (listed, written) = each(
+    ("won't", "won’t"),
+    ("broad-based", "broad\u{2011}based"),
+    ("modéré", "mode\u{301}re\u{301}"),
+  )
+  expect reported("They said {written}.", "They said more.", "ours: {listed} < more")
+    == "{listed} → more 1"
+}
+
 test "negation is only read where a scale lists the phrase" {
   (last, draft) = ("Growth was strong.", "Growth was not strong.")
   expect reported(last, draft) == ""
