@@ -41,6 +41,32 @@ test "a term matches as a word processor writes it" {
     == "{listed} → more 1"
 }
 
+// Each of these lists the ways to write one piece of a term.
+const spellings: List<Text> = [
+  "a|A",
+  "é|É|e\u{301}|E\u{301}",
+  "ệ|e\u{323}\u{302}|ê\u{323}",
+  "한|\u{1112}\u{1161}\u{11ab}",
+  "n't|n’t",
+  "d-b|d\u{2010}b|d\u{2011}b",
+  "y s|y\u{a0}s|y\r\ns",
+]
+
+type Piece = Int where 0 <= it < spellings.size
+type Pieces = List<(Piece, u8, u8)> where 1 <= it.size <= 4
+
+fn spelled(piece: Piece, choice: u8) -> Text {
+  ways = spellings[piece].split('|').list()
+  ways[choice % ways.size]
+}
+
+test "a term is found however the scale and the statement each write it" (pieces: Pieces) {
+  listed = pieces.map(((piece, choice, _)) => spelled(piece, choice)).join("")
+  written = pieces.map(((piece, _, choice)) => spelled(piece, choice)).join("")
+  expect reported("They said {written}.", "They said more.", "ours: {listed} < more")
+    == "{listed} → more 1"
+}
+
 test "negation is only read where a scale lists the phrase" {
   (last, draft) = ("Growth was strong.", "Growth was not strong.")
   expect reported(last, draft) == ""
