@@ -49,7 +49,7 @@ const spellings: List<Text> = [
   "한|\u{1112}\u{1161}\u{11ab}",
   "n't|n’t",
   "d-b|d\u{2010}b|d\u{2011}b",
-  "y s|y\u{a0}s|y\r\ns",
+  "y s|y\u{a0}s|y\ts",
 ]
 
 type Piece = Int where 0 <= it < spellings.size

@@ -41,9 +41,15 @@ pub fn has_word(piece: Str) -> Bool {
 
 pub fn is_spacing(text: Str) -> Bool { unicode.trim(text).is_empty() }
 
-// Returns what `split` finds, in a form that ignores case.
-pub fn keys(text: Str) -> List<Text> {
-  split(text).map(word => unicode.fold_simple(word.text_in(text)))
+// Returns what `split` finds, in a form that ignores case and typography.
+pub fn keys(text: Str) -> List<Text> { split(text).map(word => key(word.text_in(text))) }
+
+fn key(word: Str) -> Text {
+  if word.is_ascii() { return word.lower_ascii() }
+  unicode.fold_simple(unicode.nfc(word))
+    .replace("’", "'")
+    .replace("\u{2010}", "-")
+    .replace("\u{2011}", "-")
 }
 
 // Makes white space visible, with ¶ for a line break and · for any other.
