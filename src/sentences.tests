@@ -29,6 +29,12 @@ test "each item of a list is one" {
   expect pieces("1. Buy bonds\n2. Hold rates") == "1. Buy bonds|2. Hold rates"
 }
 
+test "so is one whose number is followed by other white space" {
+  space = each("\t", "\u{a0}")
+  expect pieces("1.{space}Buy bonds\n2.{space}Hold rates")
+    == "1.{space}Buy bonds|2.{space}Hold rates"
+}
+
 test "sentences cover all but the white space" (text: Text) {
   found = split(text)
   for index in 0..=found.size {
