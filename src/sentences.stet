@@ -63,7 +63,8 @@ fn is_break(sentence: Str, previous: Str, gap: Str, next: Str) -> Bool {
 // A wrapped line may begin with a number too, so that only counts where a list is expected.
 fn starts_list_item(above: Str, chunk: Str) -> Bool {
   if chunk is "-" | "*" | "•" { return true }
-  is_item_number(chunk) and (above.ends_with(":") or is_item_number(above.cut(' ').0))
+  (opening, _) = unicode.split_prefix_where(above, char => not char.is_space())
+  is_item_number(chunk) and (above.ends_with(":") or is_item_number(opening))
 }
 
 fn is_item_number(chunk: Str) -> Bool {
