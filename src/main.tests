@@ -247,6 +247,17 @@ test "a draft that can't be saved is kept on the screen, and then printed" with 
   })
 }
 
+test "a printed draft doesn't erase itself" with scenarios {
+  scenarios.run(main, autostart: false, () => {
+    write_file("draft.txt", "Pay was high.{each("\r", "\x1b[2J")}Prices were flat.")
+    program = start()
+    write_file("draft.txt", "Other text.")
+    program.type_text(ctrl_c)
+    expect program.wait_for_exit(3s) == 1
+    expect_printed(program, "Pay was high.")
+  })
+}
+
 test "saving resumes when the disk has room again" with scenarios {
   scenarios.run(main, autostart: false, () => {
     program = start()
