@@ -258,6 +258,27 @@ test "a printed draft doesn't erase itself" with scenarios {
   })
 }
 
+type Control = u8 where it < 0x20 or 0x7f <= it < 0xa0
+type Controls = List<(Control, Bool)> where it.size <= 8
+
+test "whatever control characters a printed draft has, all of its words show" (controls: Controls)
+    with scenarios {
+  scenarios.run(main, autostart: false, () => {
+    var text = "Pay was low0"
+    for index, (control, has_code) in controls {
+      text += "{Char(control)}{if has_code { "[2K" } else { "" }}low{index + 1}"
+    }
+
+    for name in ["last.txt", "draft.txt"] { write_file(name, text) }
+    program = start_command("last.txt draft.txt", has_terminal: true)
+    press(program, "", "no changes")
+    write_file("draft.txt", "Other text.")
+    program.type_text(ctrl_c)
+    expect program.wait_for_exit(3s) == 1
+    for index in 0..=controls.size { expect_printed(program, "low{index}") }
+  })
+}
+
 test "saving resumes when the disk has room again" with scenarios {
   scenarios.run(main, autostart: false, () => {
     program = start()
