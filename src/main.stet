@@ -72,11 +72,26 @@ fn run_on_screen(edit desk: Desk) -> ui.Ending {
   ending
 }
 
+// A terminal would act on a control character, and could erase the words before it.
+fn printable(draft: Str) -> Text {
+  var shown = ""
+  for char in draft.replace("\r\n", "\n").chars {
+    shown.push_char(match char {
+      '\t' => char
+      '\n'..='\r' | '\u{85}' => '\n'
+      '\u{0}'..='\u{1f}' | '\u{7f}'..='\u{9f}' => '\u{fffd}'
+      else => char
+    })
+  }
+
+  shown
+}
+
 fn main() -> u8 {
   // However the editing ends, the draft is then saved, or else it's printed and the code is 1.
   claim after run_on_screen(ended) returned _ {
     DraftFile.save(text: ended.app.draft.text, overwrites: false) returned _
-      or (Console.print(ended.app.draft.text) called and result == 1)
+      or (Console.print(printable(ended.app.draft.text)) called and result == 1)
   }
 
   options = cli.read<Options>("againstlast") catch e { return cli.report(e) }
@@ -95,7 +110,7 @@ fn main() -> u8 {
 
   desk.save()
   if desk.failure is some(failure) {
-    Console.print(desk.app.draft.text)
+    Console.print(printable(desk.app.draft.text))
     reason = system.unquoted_line(failure.reason())
     return io.report(1, "againstlast: the draft isn't saved, so it's printed above: {reason}")
   }
