@@ -290,6 +290,18 @@ test "saving resumes when the disk has room again" with scenarios {
   })
 }
 
+test "the answer to Ctrl-Q's question isn't typed into the draft" with scenarios {
+  scenarios.run(main, autostart: false, () => {
+    program = start()
+    set_disk_fault(:full)
+    press(program, "Hi. {ctrl_q}", "The draft isn't saved")
+    set_disk_fault(:ok)
+    if program.wait_for_exit(2s) is none { program.type_text("y") }
+    code = program.wait_for_exit(3s)
+    expect read_file("draft.txt") == "Hi. Pay was low." and code == 0
+  })
+}
+
 test "Ctrl-E exports the comparison, by the economists' own scales" with scenarios {
   scenarios.run(main, autostart: false, () => {
     write_file("draft.txt", "Pay was lavish.")
