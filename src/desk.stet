@@ -49,6 +49,11 @@ pub fn Desk.show(edit self) {
     }
   }
 
+  // Only Esc withdraws Ctrl-Q's question, so its answer can't land in the draft.
+  claim if old @is_confirming_quit and not @is_confirming_quit {
+    ui.is_pressed(:escape) returned true
+  }
+
   is_saved = @file.last_held(@app.draft.text)
   if not is_saved and @app.notice == saved_notice { @app.tell("") }
   view.show(edit @app, if is_saved { @title } else { "{@title} *" }, @failure?.warning())
