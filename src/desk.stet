@@ -36,7 +36,7 @@ pub data Desk {
   // The files that an export mustn't replace.
   inputs: List<Path>,
   failure: SaveFailure? = none,
-  is_confirming_quit: Bool = false,
+  is_quitting: Bool = false,
 }
 
 pub fn Desk.show(edit self) {
@@ -50,9 +50,7 @@ pub fn Desk.show(edit self) {
   }
 
   // Only Esc withdraws Ctrl-Q's question, so its answer can't land in the draft.
-  claim if old @is_confirming_quit and not @is_confirming_quit {
-    ui.is_pressed(:escape) returned true
-  }
+  claim if old @is_quitting and not @is_quitting { ui.is_pressed(:escape) returned true }
 
   is_saved = @file.last_held(@app.draft.text)
   if not is_saved and @app.notice == saved_notice { @app.tell("") }
@@ -70,10 +68,13 @@ pub fn Desk.show(edit self) {
   if ui.is_pressed(:char('e'), mods: :ctrl) { @export() }
   if ui.is_pressed(:char('q'), mods: :ctrl) {
     @save()
-    if @failure is none { ui.quit() } else { @is_confirming_quit = true }
+    @is_quitting = true
   }
 
-  if @is_confirming_quit { @quit_dialog() }
+  // A save that works while the question shows leaves nothing to ask.
+  if @is_quitting {
+    if @failure is none { ui.quit() } else { @quit_dialog() }
+  }
 }
 
 fn Desk.save_and_tell(edit self) {
@@ -105,14 +106,14 @@ pub fn Desk.save(edit self, overwrites: Bool = false) {
     return
   }
 
-  (@failure, @is_confirming_quit) = (none, false)
+  @failure = none
 }
 
 fn Desk.quit_dialog(edit self) {
   ui.dialog("quit", "The draft isn't saved", () => {
     ui.text("If you quit now, it will be printed in the terminal.")
     if ui.is_pressed(:char('y'), help: "quit") { ui.quit() }
-    if ui.is_pressed(:escape, help: "keep editing") { @is_confirming_quit = false }
+    if ui.is_pressed(:escape, help: "keep editing") { @is_quitting = false }
     ui.key_help()
   })
 }
