@@ -43,6 +43,10 @@ pub fn DraftFile.open(path: Path, last_path: Path) -> (DraftFile, Text?) {
     every version in result.0.own_versions { io.read_text(path) returned version }
   }
 
+  claim if succeeds {
+    every io.read_text(_) returned held { result.1 == held.trim_prefix(byte_order_mark) }
+  }
+
   if is_same(path, last_path) { fail IsLastStatement {} }
   contents = io.read_text(path) catch io.Error { reason: :missing, .. } {
     return (DraftFile { path, last_path }, none)
@@ -73,8 +77,13 @@ pub fn DraftFile.save(edit self, text: Str, overwrites: Bool) {
     read_wording(@path) returned text or DraftFile.write(text: text) returned _
   }
 
-  claim before DraftFile.write(_, written, is_forced) {
-    written == text and is_forced == overwrites
+  claim before DraftFile.write(file, written, is_forced) {
+    written == text and is_forced == overwrites and file.own_versions == old @own_versions
+  }
+
+  // Nothing but this draft comes to count as the user's own text.
+  claim every version in @own_versions {
+    version == @prefix + text or (old @own_versions).has(version)
   }
 
   was_saved = @last_held(text)

@@ -41,6 +41,13 @@ fn open(options: Options) -> Desk {
       and any input in result.inputs { input == options.last.path() }
   }
 
+  // Editing starts from the draft in the file, which the first save would otherwise replace.
+  claim if succeeds {
+    files.read_wording(options.last.path()) returned result.app.draft.last
+      and last DraftFile.open returned opened
+      and result.app.draft.text == (opened.1 else result.app.draft.last)
+  }
+
   last = files.read_wording(options.last.path())
   (draft_file, saved) = DraftFile.open(options.draft.path(), options.last.path())
   ours = if options.scales is some(file) {
