@@ -1,9 +1,12 @@
 # Notes
 
 ## Open questions
-- Should a draft that can't be saved at the end also go to a file of its own? Now it's only printed, so it's lost if the terminal itself has been closed.
+- Should a draft that can't be saved at the end also go to a file of its own? Now it's only printed, so it's lost if the terminal itself has been closed. It's lost too if a signal comes while the draft's drive hangs, since a save has no time limit. These are exceptions to rule 6.
 - Is a qualifier still exchanged if another word comes between it and its term? Now it isn't, so "somewhat elevated" to "slightly more elevated" is a shift on both scales.
-- Should a lone term that went be set against a lone one that came in another clause? Now it is, so "Growth was strong and hiring was flat" to "Growth was uneven and hiring was moderate" gives ▼ strong → moderate.
+- Should terms only be set against each other within a clause? Now "Growth was strong and hiring was flat" to "Growth was uneven and hiring was moderate" gives ▼ strong → moderate. And just swapping the clauses of "Household spending has been strong, while business investment has been weak" gives both ▼ and ▲.
+- Should a range be graded end by end? Now "modest to moderate" to "moderate to strong" is one shift, ▲ modest → strong. And where two terms give way to one, the first is taken, so "low or elevated" to "somewhat elevated" gives ▲.
+- Should a capital inside a sentence mark a name? Now the month is a use of "may", so "met in May" to "will meet in June" gives ▲ may → will.
+- Should more things end a sentence? Now these don't: a stop with a footnote's number after it, "U.S." before a capital, "。", an item such as "(a)", and a "1." right under a heading with no colon. Moving such a sentence shows as other changes, which is an exception to rule 4. And "slight.1" is one word, so it isn't a use of "slight".
 
 ## Rules that must always hold
 1. **Nothing is lost in the comparison.** Both statements can be rebuilt from it, byte for byte.
@@ -22,17 +25,21 @@
 - Words joined by a hyphen or a slash are one word, so "low-income" isn't a use of "low".
 - Two sentences are a pair if they share half of their words, or if they're in the same place, half of the shorter one's. Words of up to three letters count half. A sentence that's split in two is paired with its likelier half.
 - As few sentences as possible count as moved. One that only changes paragraph, without passing another, shows as changed spacing.
-- Terms match whole words, in any case, and a scale's longest term wins. Two terms that share several scales make a shift on each.
+- Terms match whole words, in any case and whether an apostrophe is curly, a hyphen non-breaking or an accent a separate character, and a scale's longest term wins. Two terms that share several scales make a shift on each.
+- In the scales, a comment is a whole line that begins with #. After a term, # is part of that term.
 - A term is set against the one in its place in the sentence. Failing that, it's set against another only if just one term of the scale went and just one came.
 - Where one term is another with a qualifier in front, there's no shift between the two if the qualifier gave way to, or took the place of, another term of a scale that it's on. That's graded on the qualifier's scale alone. Adding or dropping it is still a shift, even beside a second qualifier that stays.
 - Putting back a move keeps the sentence's new wording, which goes back separately.
+- Ctrl-X only cuts a sentence of the draft that the caret touches on the screen.
 - A sentence that's put back or pasted gets a space or a blank line if it would run into its neighbor.
 - The texts are compared afresh after a change is put back. If that moved the end of a sentence, other changes can appear in its place.
 - New line breaks are CR LF if the last statement has any. A byte-order mark isn't compared, and the draft's is kept.
 - Ctrl-C, a hangup and SIGTERM save the draft too. There's no quitting without saving.
 - Ctrl-S, Ctrl-E and every way of ending go by what the draft's file holds at that moment, whether or not I've typed. If it's missing, the draft is written again. The file isn't watched in between, unless there's typing to save.
 - If it holds other text, saving stops and Ctrl-Q asks first. Only a Ctrl-S that's pressed once the warning shows overwrites it, and not one that was typed ahead.
+- The warning is about the file, so Ctrl-S also overwrites text that arrived after it. A window of one row has no room to show it.
+- While Ctrl-Q's question or the help shows, Ctrl-S does nothing. If the draft gets saved while the question shows, the editor quits.
 - "Saved." goes as soon as I change the draft or a save fails.
-- A draft that can't be saved at the end is printed with the reason. The exit code is 1, or after a signal, that signal's.
-- If a link makes the draft's file and the last statement's one file while I'm editing, saving stops with a warning, and Ctrl-S doesn't override that. Saving goes on if the last statement is merely out of reach.
-- An export replaces any file of its name, except the two statements and the scales. It doesn't take their names even while they're missing.
+- A draft that can't be saved at the end is printed with the reason, and with � for any control character but a tab or a line break. The exit code is 1, or after a signal, that signal's.
+- If a link makes the draft's file and the last statement's one file while I'm editing, saving stops with a warning, and Ctrl-S doesn't override that. Saving goes on if the last statement is merely gone or out of reach.
+- An export replaces any file of its name, except the two statements and the scales. It doesn't take their names even while they're missing, and it's refused if one of their folders can't be reached to check.

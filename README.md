@@ -50,16 +50,17 @@ These hold wherever the code doesn't panic. That it doesn't is only tested.
 - The draft gets that one change undone, and every other byte stays as it was. A sentence comes and goes with its own spacing, or gets a space or a blank line in place of that. A move keeps its new wording. Finding the change at the caret is only tested, and so is which spacing goes with a sentence.
 
 **Saving.** These are about the calls that the program makes. What the disk does with them is only tested, and another program could still change a file in the instant between a check and a write.
-- Nothing is written but by saving the draft and by exporting. Each first asks the system whether its file is the last statement's, and stops if so. If the last statement's can't be reached to ask, the draft is still saved. That the paths stay as the command line gave them is only tested.
+- Editing starts from the text that was read from the draft's file, if there was one.
+- Nothing is written but by saving the draft and by exporting. Each first asks the system whether its file is the last statement's, and stops if so. If that can't be answered and the last statement's can't be found, the draft may still be saved. That the paths stay as the command line gave them is only tested, and so is keeping off the name of a missing file, directly or through a link.
 - Ctrl-S only says "Saved." after the draft was written to its file or found there. Taking that off the screen again is only tested.
 - A save only replaces what the file held at the start, or a draft of this sitting, unless it's told to overwrite. It's only told to once the warning has been raised. That the warning is drawn by then, and that keys typed ahead don't count, is only tested.
-- When the editing ends and the screen has closed, the draft is saved, or else it's printed and the program returns 1. After a signal, the exit code is that signal's, which is only tested.
+- When the editing ends and the screen has closed, the draft is saved, or else it's printed and the program returns 1. That doesn't cover a save that hangs. That printing only replaces control characters is only tested, and so is that the exit code after a signal is that signal's.
 
 ## What's checked on every call
 That a comparison's pieces fit the texts and reach their ends, and that each move has just one end in each statement, with the same old sentence at both. It's proved that no comparison that breaks these is returned. That the checks always pass is only tested.
 
 ## What's only tested
-Besides the above: finding sentences, that a sentence that merely moved is shown as moved, reading the scales, cutting and pasting, the screen, saving through disk failures and power cuts, and the export. The tests rebuild both statements from the export with an HTML tokenizer, including quotation marks and CR LF.
+Besides the above: that a save isn't refused needlessly, finding sentences, that paired sentences are alike, that a sentence that merely moved is shown as moved, reading the scales, cutting and pasting, the screen, saving through disk failures and power cuts, and the export. The tests rebuild both statements from the export with an HTML tokenizer, including quotation marks and CR LF.
 
 ## Speed
 A key takes about a millisecond in a statement of 40 sentences, and 13 ms in one of 400 that are all reworded and shuffled. That grows with the square of the number of reworded sentences.
