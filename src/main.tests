@@ -462,6 +462,22 @@ test "the draft is saved if the terminal goes away" with scenarios {
   })
 }
 
+fn close_terminal(program: HostProcess) {
+  program.close_output()
+  program.close_input()
+  program.signal(:hup)
+}
+
+test "closing the terminal leaves a copy of the draft, if it can't be saved" with scenarios {
+  scenarios.run(main, autostart: false, () => {
+    (program, text) = start_saved(true)
+    write_file("draft.txt", "Other text.")
+    close_terminal(program)
+    expect program.wait_for_exit(3s) is some(code) and code != 0
+    expect read_file("draft.txt") == "Other text." and read_file("unsaved-drafts/1.txt") == text
+  })
+}
+
 // What I do, and what another program does to my draft's file.
 type Step = write | pause | save | save_twice | export | replace(is_empty: Bool) | delete
 type Steps = List<Step> where it.size <= 10
