@@ -481,7 +481,7 @@ test "closing the terminal leaves a copy of the draft, if it can't be saved" wit
 // What I do, and what another program does to my draft's file.
 type Step = write | pause | save | save_twice | export | replace(is_empty: Bool) | delete
 type Steps = List<Step> where it.size <= 10
-type Exit = quit | interrupt | hangup | terminate
+type Exit = quit | interrupt | hangup | terminate | close
 
 // `theirs` is another program's text, for as long as it has to stay in the file.
 type Sitting { program: HostProcess, mine: Text, theirs: Text? = none }
@@ -523,6 +523,10 @@ fn Sitting.play(edit self, step: Step) {
   }
 }
 
+fn has_unsaved_folder() -> Bool {
+  main_host().edit_disk(disk => disk.is_folder("unsaved-drafts"))
+}
+
 fn Sitting.end(self, exit: Exit) {
   match exit {
     :quit => {
@@ -533,12 +537,15 @@ fn Sitting.end(self, exit: Exit) {
     :interrupt => @press(ctrl_c)
     :hangup => @program.signal(:hup)
     :terminate => @program.signal(:term)
+    :close => close_terminal(@program)
   }
 
   code = @program.wait_for_exit(3s) else panic("it didn't end")
   expect (code == 0) == (exit is :quit and @theirs is none)
   expect read_file("draft.txt") == (@theirs else @mine)
-  if @theirs is not none { expect_printed(@program, @mine) }
+  expect read_file("unsaved-drafts/1.txt") == @theirs.map(_ => @mine)
+  expect has_unsaved_folder() == (@theirs is not none)
+  if @theirs is not none and exit is not :close { expect_printed(@program, @mine) }
 }
 
 test "whatever happens to the file, neither my text nor another's is lost unwarned" (
