@@ -1,7 +1,6 @@
 # Notes
 
 ## Open questions
-- Should a draft that can't be saved at the end also go to a file of its own? Now it's only printed, so it's lost if the terminal itself has been closed. It's lost too if a signal comes while the draft's drive hangs, since a save has no time limit. These are exceptions to rule 6.
 - Is a qualifier still exchanged if another word comes between it and its term? Now it isn't, so "somewhat elevated" to "slightly more elevated" is a shift on both scales.
 - Should terms only be set against each other within a clause? Now "Growth was strong and hiring was flat" to "Growth was uneven and hiring was moderate" gives ▼ strong → moderate. And just swapping the clauses of "Household spending has been strong, while business investment has been weak" gives both ▼ and ▲.
 - Should a range be graded end by end? Now "modest to moderate" to "moderate to strong" is one shift, ▲ modest → strong. And where two terms give way to one, the first is taken, so "low or elevated" to "somewhat elevated" gives ▲.
@@ -18,6 +17,8 @@
 7. **"Saved." is shown, and the editor ends with code 0, only when the file holds my draft.**
 8. **Another program's text is never overwritten before I've been warned.**
 9. **Exchanging one qualifier for another on its scale is never reported as if I had added or dropped it.**
+10. **When editing ends, my draft is in its file or, byte for byte, in unsaved-drafts,** unless neither can be written. A signal during a save that hangs is the one exception, to rule 6 too.
+11. **That copy never replaces any file.**
 
 ## Other rules
 - Case, punctuation and spacing are changes too. Changed spacing is drawn with · and ¶.
@@ -41,5 +42,6 @@
 - While Ctrl-Q's question or the help shows, Ctrl-S does nothing. If the draft gets saved while the question shows, the editor quits.
 - "Saved." goes as soon as I change the draft or a save fails.
 - A draft that can't be saved at the end is printed with the reason, and with � for any control character but a tab or a line break. The exit code is 1, or after a signal, that signal's.
+- Its copy keeps those characters, and the draft's byte-order mark. A folder or a link uses up a name, and so does the last statement, even while it's missing.
 - If a link makes the draft's file and the last statement's one file while I'm editing, saving stops with a warning, and Ctrl-S doesn't override that. Saving goes on if the last statement is merely gone or out of reach.
 - An export replaces any file of its name, except the two statements and the scales. It doesn't take their names even while they're missing, and it's refused if one of their folders can't be reached to check.

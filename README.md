@@ -6,7 +6,9 @@ A terminal editor for drafting a policy statement against its predecessor. As yo
     cp examples/draft.txt tmp/draft.txt
     tmp/againstlast examples/last.txt tmp/draft.txt
 
-Both files are plain UTF-8 text. The first is only read. The second starts as a copy of the first if it's missing, and is saved every second as you type. If another program has put other text in it, you're warned at the next save, and only a Ctrl-S after that overwrites it. If you end without doing so, your draft is printed.
+Both files are plain UTF-8 text. The first is only read. The second starts as a copy of the first if it's missing, and is saved every second as you type. If another program has put other text in it, you're warned at the next save, and only a Ctrl-S after that overwrites it.
+
+If editing ends and the draft can't be saved, it's printed, and copied into the folder unsaved-drafts, where you started the editor. That includes closing the terminal. The copy takes the first free name of 1.txt, 2.txt and so on, and only you can read it, unless the disk has no permissions. The closing message names it, or says why there's none. A signal during a save that hangs can still lose the draft.
 
 ## The screen
 Removed words are red and struck through, and added ones green and underlined. A moved sentence is cyan, with `[1→]` where it was and `[→1]` where it is. Struck words aren't part of the draft. The bottom panel has the last statement's version of the caret's sentence, and says what Ctrl-R would put back.
@@ -51,10 +53,11 @@ These hold wherever the code doesn't panic. That it doesn't is only tested.
 
 **Saving.** These are about the calls that the program makes. What the disk does with them is only tested, and another program could still change a file in the instant between a check and a write.
 - Editing starts from the text that was read from the draft's file, if there was one.
-- Nothing is written but by saving the draft and by exporting. Each first asks the system whether its file is the last statement's, and stops if so. If that can't be answered and the last statement's can't be found, the draft may still be saved. That the paths stay as the command line gave them is only tested, and so is keeping off the name of a missing file, directly or through a link.
+- Nothing is written but by saving the draft, copying it and exporting. A save or an export first asks the system whether its file is the last statement's, and stops if so. If that can't be answered and the last statement's can't be found, the draft may still be saved. That the paths stay as the command line gave them is only tested, and so is keeping off the name of a missing file, directly or through a link.
 - Ctrl-S only says "Saved." after the draft was written to its file or found there. Taking that off the screen again is only tested.
 - A save only replaces what the file held at the start, or a draft of this sitting, unless it's told to overwrite. It's only told to once the warning has been raised. That the warning is drawn by then, and that keys typed ahead don't count, is only tested.
-- When the editing ends and the screen has closed, the draft is saved, or else it's printed and the program returns 1. That doesn't cover a save that hangs. That printing only replaces control characters is only tested, and so is that the exit code after a signal is that signal's.
+- When the editing ends and the screen has closed, the draft is saved, or else a copy is tried, and then it's printed and the program returns 1. That doesn't cover a save that hangs. That printing only replaces control characters is only tested, and so is that the exit code after a signal is that signal's.
+- The copy has the draft's very bytes, and is only written by a call that makes a new, private file and replaces none. It's only given up once the disk has refused its folder or its file, and not for a name that's taken. That it takes the first free name, and that the message gives that, is only tested.
 
 ## What's checked on every call
 That a comparison's pieces fit the texts and reach their ends, and that each move has just one end in each statement, with the same old sentence at both. It's proved that no comparison that breaks these is returned. That the checks always pass is only tested.

@@ -112,6 +112,7 @@ pub fn Desk.save(edit self, overwrites: Bool = false) {
 fn Desk.quit_dialog(edit self) {
   ui.dialog("quit", "The draft isn't saved", () => {
     ui.text("If you quit now, it will be printed in the terminal.")
+    ui.text("A copy will go in the folder {files.unsaved_folder.display()}.")
     if ui.is_pressed(:char('y'), help: "quit") { ui.quit() }
     if ui.is_pressed(:escape, help: "keep editing") { @is_quitting = false }
     ui.key_help()

@@ -1,9 +1,12 @@
-// Reads the statements and the scales, and saves the draft.
+// Reads the statements and the scales, and saves the draft or a copy of it.
 import file_details
 import io
 
 // This says how a file is encoded, and isn't part of its wording.
 const byte_order_mark = "\u{feff}"
+
+// Where a draft goes that can't be saved when the editing ends.
+pub const unsaved_folder: Path = "unsaved-drafts"
 
 pub fn read_wording(path: Path) -> Text { io.read_text(path).trim_prefix(byte_order_mark) }
 
@@ -135,4 +138,37 @@ fn DraftFile.write(edit self, text: Str, overwrites: Bool) {
   })
 
   @own_versions = [@prefix + text]
+}
+
+// Writes what a save would have, under the first free name in `unsaved_folder`. Returns its path.
+pub fn DraftFile.save_copy(self, text: Str) -> Path {
+  // The copy is private and replaces nothing. Nor does it take a missing last statement's name.
+  claim never uses files except [files.read, io.make_folders, io.save_new_private]
+  claim before io.save_new_private(path) { is_name_of_missing(path, @last_path) returned false }
+
+  // It has the draft's very bytes, and only the disk's refusal stops it.
+  claim if succeeds {
+    io.save_new_private(result, @prefix.bytes + text.bytes) returned _
+  } else {
+    io.make_folders failed _ or io.save_new_private failed _
+  }
+
+  claim not fails io.Error { reason: :exists, .. } or io.make_folders failed _
+
+  io.make_folders(unsaved_folder)
+  var number = 0
+  loop {
+    number += 1
+    path: Path = "{unsaved_folder}/{number}.txt"
+    if is_name_of_missing(path, @last_path) { continue }
+    io.save_new_private(path, @prefix + text) catch io.Error { reason: :exists, .. } { continue }
+    return path
+  }
+}
+
+fn is_name_of_missing(path: Path, other: Path) -> Bool {
+  if is_in_reach(other) { return false }
+
+  // Its folder or drive may have gone too, which mustn't stop the draft being copied.
+  io.is_within(path, followed(other)) catch io.Error(_) { false }
 }

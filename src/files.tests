@@ -45,3 +45,59 @@ test "the draft is still saved if the last statement is out of reach" {
   file.save("New.", overwrites: false)
   expect io.read_text("draft.txt") == "New."
 }
+
+// What has a name already.
+type Holder = file | folder | link_to_file | link_to_nothing
+type Holders = List<Holder?> where it.size <= 5
+
+test "a copy is exact and private, and leaves whatever has the other names" (
+  holders: Holders,
+  text: Text,
+  has_mark: Bool,
+) {
+  mark = if has_mark { byte_order_mark } else { "" }
+  file = opened("{mark}Old.")
+  for index, holder in holders {
+    io.make_folders("unsaved-drafts")
+    path: Path = "unsaved-drafts/{index + 1}.txt"
+    match holder else continue {
+      :file => io.save(path, "Earlier.")
+      :folder => io.make_folders(path)
+      :link_to_file => file_details.make_symlink("../last.txt", path)
+      :link_to_nothing => file_details.make_symlink("../other.txt", path)
+    }
+  }
+
+  name = "unsaved-drafts/{(holders.find(none) else holders.size) + 1}.txt"
+  var expected = copy Fs.files
+  expected[name] = (mark + text).into_bytes()
+  written = file.save_copy(text)
+  expect written.display() == name and Fs.files == expected
+  expect file_details.metadata(written, follow: false)?.mode == 0o600
+}
+
+test "a copy doesn't take the name of a missing last statement" {
+  io.make_folders("unsaved-drafts")
+  (file, _) = DraftFile.open("draft.txt", "unsaved-drafts/1.txt")
+  if each(true, false) { io.remove("unsaved-drafts") }
+  expect file.save_copy("New.").display() == "unsaved-drafts/2.txt"
+  expect not io.exists("unsaved-drafts/1.txt")
+}
+
+test "a copy is made wherever the last statement has gone" {
+  file = opened("Old.")
+  io.remove("last.txt")
+  file_details.make_symlink(each(".", "unsaved-drafts", "last.txt", "march/last.txt"), "last.txt")
+  expect io.read_text(file.save_copy("New.")) == "New."
+}
+
+test "a power cut leaves a whole copy or none, and one if it counted as written" {
+  file = opened("Old.")
+  Disk.power_loss_after = each(0..12)
+  written = some(file.save_copy("New.")) catch _ { none }
+  Disk.restart(each(0..10))
+
+  if written is not none or io.exists("unsaved-drafts/1.txt") {
+    expect io.read_text("unsaved-drafts/1.txt") == "New."
+  }
+}

@@ -24,8 +24,8 @@ Options is cli.Cli { last as "LAST", draft as "DRAFT" }
 // How long the program has to finish after a signal such as SIGTERM.
 const time_to_stop = 5s
 
-// Nothing is written but the draft and the export, and those functions' own claims say when.
-claim never uses files except [files.read, DraftFile.save, Desk.write_export]
+// Nothing is written but the draft, its copy and the export, and their own claims say when.
+claim never uses files except [files.read, DraftFile.save, DraftFile.save_copy, Desk.write_export]
 claim never uses DraftFile.save except [Desk.save]
 
 // Another program's text is only overwritten while the warning is up.
@@ -94,12 +94,27 @@ fn printable(draft: Str) -> Text {
   shown
 }
 
+// Returns what the closing message says of the copy.
+fn copy_draft(desk: Desk) -> Text {
+  path = desk.file.save_copy(desk.app.draft.text) catch e {
+    return "No copy could be written: {e.unquoted()}"
+  }
+
+  "There's a copy in {path.display()}"
+}
+
 fn main() -> u8 {
-  // However the editing ends, the draft is then saved, or else it's printed and the code is 1.
+  // However the editing ends, the draft is then saved, or else it's copied and printed, and the
+  // code is 1.
   claim after run_on_screen(ended) returned _ {
     DraftFile.save(text: ended.app.draft.text, overwrites: false) returned _
-      or (Console.print(printable(ended.app.draft.text)) called and result == 1)
+      or (DraftFile.save_copy(text: ended.app.draft.text) called
+        and Console.print(printable(ended.app.draft.text)) called
+        and result == 1)
   }
+
+  // The copy comes first, since printing to a terminal that has closed can end the program.
+  claim before DraftFile.save_copy(_, _) { Console.print never called }
 
   options = cli.read<Options>("againstlast") catch e { return cli.report(e) }
   var desk = open(options) catch e {
@@ -117,8 +132,9 @@ fn main() -> u8 {
 
   desk.save()
   if desk.failure is some(failure) {
+    about_copy = copy_draft(desk)
     Console.print(printable(desk.app.draft.text))
-    reason = system.unquoted_line(failure.reason())
+    reason = system.unquoted_line("{failure.reason()}. {about_copy}")
     return io.report(1, "againstlast: the draft isn't saved, so it's printed above: {reason}")
   }
 
