@@ -67,6 +67,15 @@ test "a term is found however the scale and the statement each write it" (pieces
     == "{listed} → more 1"
 }
 
+test "the month isn't a use of “may”" {
+  expect reported("The Committee met in May.", "The Committee will meet in June.", built_in) == ""
+  (last, draft) = each(
+    ("The Committee may act in May.", "The Committee will act in June."),
+    ("RATES MAY RISE.", "RATES WILL RISE."),
+  )
+  expect reported(last, draft, built_in) == "may → will 3"
+}
+
 test "negation is only read where a scale lists the phrase" {
   (last, draft) = ("Growth was strong.", "Growth was not strong.")
   expect reported(last, draft) == ""
