@@ -1,3 +1,4 @@
+import unicode
 import ./samples { Grade, Subject }
 
 const usual = "pace: slight < moderate = fair < strong < very strong\nlevel: low < high"
@@ -74,6 +75,23 @@ test "the month isn't a use of “may”" {
     ("RATES MAY RISE.", "RATES WILL RISE."),
   )
   expect reported(last, draft, built_in) == "may → will 3"
+}
+
+// Writes a letter as a capital if its bit is set.
+fn cased(word: Str, capitals: Int) -> Text {
+  var written = ""
+  for at, char in word.char_list() {
+    written.push_char(if ((capitals >> at) & 1) == 1 { unicode.upper_char(char) } else { char })
+  }
+
+  written
+}
+
+test "a scale and a statement may differ in case, except that “May” only matches itself" {
+  word = each("may", "mays", "low")
+  (listed, written) = (cased(word, each(0..8)), cased(word, each(0..8)))
+  expect reported("They said {written}.", "They said more.", "ours: {listed} < more")
+    == if (listed == "May") == (written == "May") { "{listed} → more 1" } else { "" }
 }
 
 test "negation is only read where a scale lists the phrase" {
