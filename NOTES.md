@@ -4,7 +4,6 @@
 - Is a qualifier still exchanged if another word comes between it and its term? Now it isn't, so "somewhat elevated" to "slightly more elevated" is a shift on both scales.
 - Should terms only be set against each other within a clause? Now "Growth was strong and hiring was flat" to "Growth was uneven and hiring was moderate" gives ▼ strong → moderate. And just swapping the clauses of "Household spending has been strong, while business investment has been weak" gives both ▼ and ▲.
 - Should a range be graded end by end? Now "modest to moderate" to "moderate to strong" is one shift, ▲ modest → strong. And where two terms give way to one, the first is taken, so "low or elevated" to "somewhat elevated" gives ▲.
-- Should a capital inside a sentence mark a name? Now the month is a use of "may", so "met in May" to "will meet in June" gives ▲ may → will.
 - Should more things end a sentence? Now these don't: a stop with a footnote's number after it, "U.S." before a capital, "。", an item such as "(a)", and a "1." right under a heading with no colon. Moving such a sentence shows as other changes, which is an exception to rule 4. And "slight.1" is one word, so it isn't a use of "slight".
 
 ## Rules that must always hold
@@ -26,7 +25,7 @@
 - Words joined by a hyphen or a slash are one word, so "low-income" isn't a use of "low".
 - Two sentences are a pair if they share half of their words, or if they're in the same place, half of the shorter one's. Words of up to three letters count half. A sentence that's split in two is paired with its likelier half.
 - As few sentences as possible count as moved. One that only changes paragraph, without passing another, shows as changed spacing.
-- Terms match whole words, in any case and whether an apostrophe is curly, a hyphen non-breaking or an accent a separate character, and a scale's longest term wins. Two terms that share several scales make a shift on each.
+- Terms match whole words, whether an apostrophe is curly, a hyphen non-breaking or an accent a separate character, and a scale's longest term wins. Two terms that share several scales make a shift on each.
 - In the scales, a comment is a whole line that begins with #. After a term, # is part of that term.
 - A term is set against the one in its place in the sentence. Failing that, it's set against another only if just one term of the scale went and just one came.
 - Where one term is another with a qualifier in front, there's no shift between the two if the qualifier gave way to, or took the place of, another term of a scale that it's on. That's graded on the qualifier's scale alone. Adding or dropping it is still a shift, even beside a second qualifier that stays.

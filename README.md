@@ -31,6 +31,8 @@ Removed words are red and struck through, and added ones green and underlined. A
     pace: slight < modest = mild < moderate < strong < very strong
     commitment: may < is prepared to < will
 
+Terms match in any case, except that "May", written just so, is a different word from "may", in a statement and on a scale.
+
 Exchanging a qualifier for another on its scale is graded on that scale alone. With the built-in scales, "somewhat elevated" to "slightly elevated" is just ▼ somewhat → slightly.
 
 Negation isn't read, so "not strong" counts as "strong". To grade such a phrase, list it on a scale, as in `pace: weak < not strong < strong`.

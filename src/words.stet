@@ -45,6 +45,7 @@ pub fn is_spacing(text: Str) -> Bool { unicode.trim(text).is_empty() }
 pub fn keys(text: Str) -> List<Text> { split(text).map(word => key(word.text_in(text))) }
 
 fn key(word: Str) -> Text {
+  if word == "May" { return word }  // The month is another word than "may".
   if word.is_ascii() { return word.lower_ascii() }
   unicode.fold_simple(unicode.nfc(word))
     .replace("’", "'")
