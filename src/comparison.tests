@@ -49,6 +49,13 @@ test "a moved sentence appears at both ends, with any changed words" {
     == "(1-Growth was slight. )One. Two.(1+ Growth was [slight>strong].)"
 }
 
+test "a sentence moves with its footnote's mark" {
+  moved = "Prices rose.{each("¹", "[1]", "1")}"
+  expect marked("{moved} Hiring slowed. Output fell.", "Hiring slowed. Output fell. {moved}")
+    == "(1-{moved} )Hiring slowed. Output fell.(1+ {moved})"
+  expect marked("The rate is 2.1", "The rate is 2.5") == "The rate is [2.1>2.5]"
+}
+
 test "either statement may be empty" {
   expect marked("", "") == ""
     and marked("", "New.") == "(+New.)"

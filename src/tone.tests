@@ -94,6 +94,10 @@ test "a scale and a statement may differ in case, except that “May” only mat
     == if (listed == "May") == (written == "May") { "{listed} → more 1" } else { "" }
 }
 
+test "a footnote's mark doesn't hide the term before it" {
+  expect reported("Growth was slight.1", "Growth was strong.1") == "slight → strong 2"
+}
+
 test "negation is only read where a scale lists the phrase" {
   (last, draft) = ("Growth was strong.", "Growth was not strong.")
   expect reported(last, draft) == ""
