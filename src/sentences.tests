@@ -35,6 +35,23 @@ test "so is one whose number is followed by other white space" {
     == "1.{space}Buy bonds|2.{space}Hold rates"
 }
 
+test "a footnote's mark changes neither where sentences end, nor their other words" {
+  word = each("rose", "e\u{301}te\u{301}", "low-paid", "No", "U.S", "2", "2.5", "5%")
+  stop = each(".", "?", "!", ".”", ".)")
+  mark = each("¹", "²⁰", "[3]", "[104]", "5", "67")
+  next = each("", " Pay fell.", "\nPay fell.", " and fell.")
+  (plain, marked) = ("It {word}{stop}", "It {word}{stop}{mark}")
+  if mark[0].is_digit() and word[0].is_digit() {
+    expect pieces(marked + next) == marked + next
+    return
+  }
+
+  expect pieces(marked + next) == pieces(plain + next).replace(plain, marked)
+  if not is_one("{plain} Pay fell.") {
+    expect words.keys(marked) == words.keys(plain) + words.keys(mark)
+  }
+}
+
 test "sentences cover all but the white space" (text: Text) {
   found = split(text)
   for index in 0..=found.size {
