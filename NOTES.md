@@ -4,13 +4,13 @@
 - Is a qualifier still exchanged if another word comes between it and its term? Now it isn't, so "somewhat elevated" to "slightly more elevated" is a shift on both scales.
 - Should terms only be set against each other within a clause? Now "Growth was strong and hiring was flat" to "Growth was uneven and hiring was moderate" gives ▼ strong → moderate. And just swapping the clauses of "Household spending has been strong, while business investment has been weak" gives both ▼ and ▲.
 - Should a range be graded end by end? Now "modest to moderate" to "moderate to strong" is one shift, ▲ modest → strong. And where two terms give way to one, the first is taken, so "low or elevated" to "somewhat elevated" gives ▲.
-- Should more things end a sentence? Now these don't: a stop with a footnote's number after it, "U.S." before a capital, "。", an item such as "(a)", and a "1." right under a heading with no colon. Moving such a sentence shows as other changes, which is an exception to rule 4. And "slight.1" is one word, so it isn't a use of "slight".
+- Should an item such as "(a)" end a sentence? Now it doesn't.
 
 ## Rules that must always hold
 1. **Nothing is lost in the comparison.** Both statements can be rebuilt from it, byte for byte.
 2. **Only the two texts matter.** How I typed the draft makes no difference to the comparison, so deleting and retyping a word shows no change.
 3. **No shift in tone is made up.** One is reported only between paired sentences that use terms from the same scale.
-4. **A sentence that merely moved is shown as moved,** and not as one removed and another added.
+4. **A sentence that merely moved is shown as moved,** and not as one removed and another added. README.md gives the limits of finding sentences.
 5. **Any change can be put back at the caret,** and that leaves my other wording alone.
 6. **My work is safe.** The last statement's file is never written, and my draft is never dropped without a word.
 7. **"Saved." is shown, and the editor ends with code 0, only when the file holds my draft.**
@@ -22,6 +22,7 @@
 ## Other rules
 - Case, punctuation and spacing are changes too. Changed spacing is drawn with · and ¶.
 - A blank line or a list's item ends a sentence, and a single line break doesn't. Nor does the stop in a title, an initial or "U.S.", or one before a lower-case word.
+- A closing quote or bracket may come on either side of a footnote's mark. A lower-case word after the mark continues the sentence, and there "slight.1" is one word.
 - Words joined by a hyphen or a slash are one word, so "low-income" isn't a use of "low".
 - Two sentences are a pair if they share half of their words, or if they're in the same place, half of the shorter one's. Words of up to three letters count half. A sentence that's split in two is paired with its likelier half.
 - As few sentences as possible count as moved. One that only changes paragraph, without passing another, shows as changed spacing.

@@ -25,6 +25,11 @@ Removed words are red and struck through, and added ones green and underlined. A
 | Ctrl-Q | Saves and quits |
 | F1 | Lists the other keys |
 
+## Sentences
+A stop that would end a sentence still does with a footnote's mark straight after it: raised digits, digits in square brackets, or plain digits where a letter comes before the stop. The mark belongs to that sentence, but not to its last word.
+
+"U.S." before a capital, "。", and a label under a heading with no colon don't end a sentence, so moving a sentence there shows as other changes.
+
 ## Your own scales
 `--scales FILE` replaces the [built-in scales](src/default_scales.txt). Write one on each line, weakest first, with `=` between terms of the same grade.
 

@@ -42,7 +42,7 @@ fn parse_scale(line: Str) -> Scale {
   var terms = List<Term>()
   for grade, synonyms in grades.split('<').list() {
     for text in synonyms.split('=') {
-      keys = words.keys(text)
+      keys = words.keys(text, is_sentence: false)
       if keys.is_empty() { fail Problem.empty_term }
       if terms.any(term => term.keys == keys) { fail Problem.repeated_term }
       terms.push(Term { text: unicode.trim(text), keys, grade })

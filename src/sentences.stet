@@ -56,8 +56,9 @@ fn chunks(text: Str) -> List<Extent> {
 fn is_break(sentence: Str, previous: Str, gap: Str, next: Str) -> Bool {
   line_breaks = gap.count("\n")
   if line_breaks >= 2 or (line_breaks == 1 and starts_list_item(sentence, next)) { return true }
-  if is_item_number(sentence) { return false }
-  has_full_stop(previous) and not (next.chars.first() is some(char) and unicode.is_lower(char))
+  has_full_stop(without_mark(previous))
+    and not is_item_number(without_mark(sentence))
+    and not (next.chars.first() is some(char) and unicode.is_lower(char))
 }
 
 // A wrapped line may begin with a number too, so that only counts where a list is expected.
@@ -69,6 +70,32 @@ fn starts_list_item(above: Str, chunk: Str) -> Bool {
 
 fn is_item_number(chunk: Str) -> Bool {
   chunk.size <= 3 and chunk.strip_suffix(".") is some(number) and number.to_u64() is not none
+}
+
+// Returns a sentence up to the footnote's mark after its stop, or all of it if there's none.
+pub fn without_mark(sentence: Str) -> Str {
+  front = before_mark(sentence) else return sentence
+  (_, chunk) = unicode.split_suffix_where(front, char => not char.is_space())
+  if has_full_stop(chunk) { front } else { sentence }
+}
+
+// Quotes and brackets may close on either side of a mark.
+fn before_mark(text: Str) -> Str? {
+  (bare, closing) = unicode.split_suffix_where(text, is_quote_or_bracket)
+  (level, raised) =
+    unicode.split_suffix_where(bare, char => char is '⁰' | '¹' | '²' | '³' | '⁴'..='⁹')
+  if not raised.is_empty() { return level }
+
+  (front, digits) = unicode.split_suffix_where(bare, char => char.is_digit())
+  if digits.is_empty() { return none }
+  if closing.starts_with("]") and front.ends_with("[") { return front.strip_suffix("[") }
+
+  // Plain digits need a letter before the stop, since "2.1" is a number.
+  (stopped, _) =
+    unicode.split_suffix_where(front, char => is_quote_or_bracket(char) and char is not '(' | '[')
+  if stopped.size < 2 { return none }
+  before_stop = try stopped[unicode.grapheme_start(stopped, stopped.size - 2)..].chars.first()
+  if unicode.is_letter(before_stop) { front } else { none }
 }
 
 fn has_full_stop(chunk: Str) -> Bool {

@@ -27,6 +27,7 @@ test "a blank line ends one, but a wrapped line doesn't" {
 test "each item of a list is one" {
   expect pieces("We will:\n- buy bonds\n- hold rates") == "We will:|- buy bonds|- hold rates"
   expect pieces("1. Buy bonds\n2. Hold rates") == "1. Buy bonds|2. Hold rates"
+  expect pieces("1.¹ Buy bonds") == "1.¹ Buy bonds"
 }
 
 test "so is one whose number is followed by other white space" {
@@ -50,6 +51,12 @@ test "a footnote's mark changes neither where sentences end, nor their other wor
   if not is_one("{plain} Pay fell.") {
     expect words.keys(marked) == words.keys(plain) + words.keys(mark)
   }
+}
+
+test "nothing else after a stop is a footnote's mark" {
+  text =
+    "It {each("rose.(1)", "rose.[1", "rose.[a]", "rose.1a", "rose .1", "rose¹", "é1")} Pay fell."
+  expect pieces(text) == text
 }
 
 test "sentences cover all but the white space" (text: Text) {

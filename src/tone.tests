@@ -96,6 +96,8 @@ test "a scale and a statement may differ in case, except that “May” only mat
 
 test "a footnote's mark doesn't hide the term before it" {
   expect reported("Growth was slight.1", "Growth was strong.1") == "slight → strong 2"
+  expect reported("Use tier.1 now.", "Use tier.2 now.", "ours: tier.1 < tier.2")
+    == "tier.1 → tier.2 1"
 }
 
 test "negation is only read where a scale lists the phrase" {

@@ -1,15 +1,19 @@
 // Splits text into the words and punctuation marks that are compared.
 import unicode
 import ./extent { Extent }
+import ./sentences
 
 // Returns each word and each punctuation mark, in order. Only white space lies between them.
-// Words that are joined by hyphens or slashes count as one, so "5-1/4" changes as a whole.
-pub fn split(text: Str) -> List<Extent> {
+// Words that are joined by hyphens or slashes count as one, so "5-1/4" changes as a whole. Only a
+// sentence can end with a footnote's mark, which isn't part of its last word.
+pub fn split(text: Str, is_sentence: Bool = true) -> List<Extent> {
+  mark_start = if is_sentence { sentences.without_mark(text).size } else { text.size }
   var found = List<Extent>(), at: Size = 0, latest_word: Size? = none
   for grapheme in unicode.graphemes(text) {
     start = at
     at += grapheme.size
     if is_spacing(grapheme) { continue }
+    if start == mark_start { latest_word = none }
 
     // Wide scripts don't put spaces between words, so each of their characters stands alone.
     if not has_word(grapheme) or unicode.display_width(grapheme) > 1 {
@@ -42,7 +46,9 @@ pub fn has_word(piece: Str) -> Bool {
 pub fn is_spacing(text: Str) -> Bool { unicode.trim(text).is_empty() }
 
 // Returns what `split` finds, in a form that ignores case and typography.
-pub fn keys(text: Str) -> List<Text> { split(text).map(word => key(word.text_in(text))) }
+pub fn keys(text: Str, is_sentence: Bool = true) -> List<Text> {
+  split(text, is_sentence).map(word => key(word.text_in(text)))
+}
 
 fn key(word: Str) -> Text {
   if word == "May" { return word }  // The month is another word than "may".

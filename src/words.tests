@@ -11,6 +11,11 @@ test "numbers and compounds stay whole" {
   expect pieces("short- and long-term") == "short|-|and|long-term"
 }
 
+test "digits only leave a word as the footnote's mark that ends a sentence" {
+  expect pieces("Annex.2 is slight.1") == "Annex.2|is|slight|.|1"
+  expect pieces("See No.1") == "See|No.1"
+}
+
 test "white space of any kind is left out" {
   expect pieces(" 2\u{a0}percent\r\n\ta year ") == "2|percent|a|year"
   expect split("").is_empty()
