@@ -9,6 +9,14 @@ test "cutting leaves the paragraphs as they were" {
   expect after_cut(draft, 10) is none
 }
 
+test "cutting takes one item of a lettered list" {
+  (first, rest) = each(
+    ("a) Prices rose.", "b) Hiring slowed.\nc) Output fell."),
+    ("(i) prices rose;", "(ii) hiring slowed;\n(iii) output fell."),
+  )
+  expect after_cut("{first}\n{rest}", 0) == rest
+}
+
 test "pasting doesn't split a sentence" {
   expect paste("One. Two.", 0, "New.", :lf).text == "New. One. Two."
   expect paste("One. Two.", each(1..=5), "New.", :lf).text == "One. New. Two."
