@@ -36,6 +36,50 @@ test "so is one whose number is followed by other white space" {
     == "1.{space}Buy bonds|2.{space}Hold rates"
 }
 
+// Each # stands for an item's label.
+const list_scraps: List<Text> = [
+  "\n# Buy",
+  "\r\n  #\tbuy",
+  "\n\n# buy",
+  " it. # Buy",
+  " it. Then sell",
+  " it.¹",
+  " these:",
+  " it;",
+  "\n- hold",
+]
+
+type ListScrap = Int where 0 <= it < list_scraps.size
+type ListScraps = List<ListScrap> where it.size <= 8
+
+// Says of each label in turn whether it starts a sentence, as far as the first that doesn't. After
+// that one they can differ, since the stop of a "1." in the middle of a sentence may end it.
+fn item_starts(template: Str, label: Str) -> List<Bool> {
+  starts = split(template.replace("#", label)).map(sentence => sentence.start)
+  var found = List<Bool>()
+  for at, byte in template.bytes {
+    if byte == '#' and not found.has(false) {
+      found.push(starts.has(template[..at].replace("#", label).size))
+    }
+  }
+
+  found
+}
+
+test "any label starts an item just where “1.” does" (scraps: ListScraps) {
+  template = scraps.map(scrap => list_scraps[scrap]).join("")
+  for name in ["a", "Z", "é", "7", "12", "ii", "iii", "iv", "vi", "vii", "viii", "ix", "x", "IV"] {
+    for label in ["{name})", "({name})"] {
+      expect item_starts(template, label) == item_starts(template, "1.")
+    }
+  }
+}
+
+test "nothing else in brackets is a label" {
+  text = "We will:\n{each("ab)", "(xi)", "(2024)", "123)", "+1)", "()", "(a", "((a)", "(a),")} buy"
+  expect pieces(text) == text
+}
+
 test "a footnote's mark changes neither where sentences end, nor their other words" {
   word = each("rose", "e\u{301}te\u{301}", "low-paid", "No", "U.S", "2", "2.5", "5%")
   stop = each(".", "?", "!", ".”", ".)")
