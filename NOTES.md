@@ -4,7 +4,6 @@
 - Is a qualifier still exchanged if another word comes between it and its term? Now it isn't, so "somewhat elevated" to "slightly more elevated" is a shift on both scales.
 - Should terms only be set against each other within a clause? Now "Growth was strong and hiring was flat" to "Growth was uneven and hiring was moderate" gives ▼ strong → moderate. And just swapping the clauses of "Household spending has been strong, while business investment has been weak" gives both ▼ and ▲.
 - Should a range be graded end by end? Now "modest to moderate" to "moderate to strong" is one shift, ▲ modest → strong. And where two terms give way to one, the first is taken, so "low or elevated" to "somewhat elevated" gives ▲.
-- Should an item such as "(a)" end a sentence? Now it doesn't.
 
 ## Rules that must always hold
 1. **Nothing is lost in the comparison.** Both statements can be rebuilt from it, byte for byte.
@@ -22,6 +21,7 @@
 ## Other rules
 - Case, punctuation and spacing are changes too. Changed spacing is drawn with · and ¶.
 - A blank line or a list's item ends a sentence, and a single line break doesn't. Nor does the stop in a title, an initial or "U.S.", or one before a lower-case word.
+- A label, in either case, starts an item after a sentence's end, or at the start of a line if a colon or another labeled item comes before it.
 - A closing quote or bracket may come on either side of a footnote's mark. A lower-case word after the mark continues the sentence, and there "slight.1" is one word.
 - Words joined by a hyphen or a slash are one word, so "low-income" isn't a use of "low".
 - Two sentences are a pair if they share half of their words, or if they're in the same place, half of the shorter one's. Words of up to three letters count half. A sentence that's split in two is paired with its likelier half.

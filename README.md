@@ -28,6 +28,8 @@ Removed words are red and struck through, and added ones green and underlined. A
 ## Sentences
 A stop that would end a sentence still does with a footnote's mark straight after it: raised digits, digits in square brackets, or plain digits where a letter comes before the stop. The mark belongs to that sentence, but not to its last word.
 
+Each item of a list is a sentence. It starts with a bullet, a number such as "1.", or a label of one letter, one or two digits, or a Roman numeral up to x, written as "(a)" or "a)".
+
 "U.S." before a capital, "。", and a label under a heading with no colon don't end a sentence, so moving a sentence there shows as other changes.
 
 ## Your own scales

@@ -9,6 +9,8 @@ const abbreviations: List<Text> = [
   "Jan", "Feb", "Mar", "Apr", "Jun", "Jul", "Aug", "Sep", "Sept", "Oct", "Nov", "Dec",
 ]
 
+const roman_numerals: List<Text> = ["i", "ii", "iii", "iv", "v", "vi", "vii", "viii", "ix", "x"]
+
 // Returns the sentences in order. Only white space lies between them, and none begins or ends with
 // any. A heading or an item of a list counts as a sentence.
 pub fn split(text: Str) -> List<Extent> {
@@ -57,20 +59,30 @@ fn is_break(sentence: Str, previous: Str, gap: Str, next: Str) -> Bool {
   line_breaks = gap.count("\n")
   if line_breaks >= 2 or (line_breaks == 1 and starts_list_item(sentence, next)) { return true }
   has_full_stop(without_mark(previous))
-    and not is_item_number(without_mark(sentence))
-    and not (next.chars.first() is some(char) and unicode.is_lower(char))
+    and not is_label(without_mark(sentence))
+    and (is_label(next) or not (next.chars.first() is some(char) and unicode.is_lower(char)))
 }
 
-// A wrapped line may begin with a number too, so that only counts where a list is expected.
+// A wrapped line may seem to begin with a label too, so that only counts where a list is expected.
 fn starts_list_item(above: Str, chunk: Str) -> Bool {
   if chunk is "-" | "*" | "•" { return true }
   (opening, _) = unicode.split_prefix_where(above, char => not char.is_space())
-  is_item_number(chunk) and (above.ends_with(":") or is_item_number(opening))
+  is_label(chunk) and (above.ends_with(":") or is_label(opening))
 }
 
-fn is_item_number(chunk: Str) -> Bool {
-  chunk.size <= 3 and chunk.strip_suffix(".") is some(number) and number.to_u64() is not none
+// Whether this could label a list's item, as "1.", "a)" or "(iv)" does.
+fn is_label(chunk: Str) -> Bool {
+  if chunk.strip_suffix(".") is some(number) { return is_item_number(number) }
+  front = chunk.strip_suffix(")") else return false
+  name = front.trim_prefix("(")
+  is_item_number(name)
+    or is_one_letter(name)
+    or roman_numerals.any(numeral => numeral.equals_no_case_ascii(name))
 }
+
+fn is_item_number(text: Str) -> Bool { text.size <= 2 and text.to_u64() is not none }
+
+fn is_one_letter(text: Str) -> Bool { text.char_count() == 1 and text.chars.all(unicode.is_letter) }
 
 // Returns a sentence up to the footnote's mark after its stop, or all of it if there's none.
 pub fn without_mark(sentence: Str) -> Str {
@@ -110,6 +122,5 @@ fn is_quote_or_bracket(char: Char) -> Bool {
 
 // `word` comes without its last full stop, as in "Mr", "M" or "U.S".
 fn is_abbreviation(word: Str) -> Bool {
-  abbreviations.any(known => known == word)
-    or word.split('.').all(part => part.char_count() == 1 and part.chars.all(unicode.is_letter))
+  abbreviations.any(known => known == word) or word.split('.').all(is_one_letter)
 }
