@@ -120,11 +120,34 @@ test "a term is followed when its sentence is recast" {
   expect reported(last, "There was moderate growth in the north.") == ""
 }
 
-test "a lone term that went is set against a lone one that came, even in another clause" {
+test "a term that left one clause isn't set against one that came to another" {
+  (last, draft) = each(
+    ("Growth was strong and hiring was flat.", "Growth was uneven and hiring was moderate."),
+    (
+      "Job gains have slowed sharply, and the unemployment rate has risen.",
+      "Job gains have slowed, and the unemployment rate has risen slightly.",
+    ),
+  )
+  expect reported(last, draft, built_in) == ""
+}
+
+test "a clause is graded against its match, wherever that is" {
+  last = "Household spending has been strong, while business investment has been weak."
+  swapped = "Business investment has been weak, while household spending has been"
+  expect reported(last, "{swapped} strong.", built_in) == ""
+  expect reported(last, "{swapped} solid.", built_in) == "strong → solid -1"
+  regraded = "Household spending has been weak, while business investment has been strong."
+  expect reported(last, regraded, built_in) == "strong → weak -5, weak → strong 5"
+}
+
+test "a term is followed within its clause, and into one that has no match" {
+  draft = each("Prices slightly rose.", "Prices rose again, but only slightly.")
+  expect reported("Prices rose sharply.", draft, built_in) == "sharply → slightly -5"
   expect reported(
-    "Growth was strong and hiring was flat.",
-    "Growth was uneven and hiring was moderate.",
-  ) == "strong → moderate -1"
+    "Growth was strong, and hiring was flat.",
+    "Growth and hiring were solid.",
+    built_in,
+  ) == "strong → solid -1"
 }
 
 test "changing one term is reported just when both are on the scale" {
