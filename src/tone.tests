@@ -198,6 +198,34 @@ test "with several terms in a sentence, each shift is found and points the right
     == expected
 }
 
+const joints: List<Text> = [", ", "; ", " and ", " BUT ", " while ", ", and ", "; but while "]
+
+type Joint = Int where 0 <= it < joints.size
+
+// A clause about a subject of its own, whose `rank` places it in the draft.
+data Remark { from: Grade?, to: Grade?, rank: u8, old_joint: Joint, new_joint: Joint }
+type Remarks = List<Remark> where it.size <= 5
+
+test "however clauses are joined and reordered, each is only graded against itself" (
+  remarks: Remarks,
+) {
+  var last = "", draft = "", expected = List<Text>()
+  for index, one in remarks {
+    last += "a{index} b{index} c{index} was {one.from?.text else "flat"}{joints[one.old_joint]}"
+  }
+
+  for index in List.filled_by(remarks.size, at => at).sorted_by(at => remarks[at].rank) {
+    one = remarks[index]
+    draft += "a{index} b{index} c{index} was {one.to?.text else "flat"}{joints[one.new_joint]}"
+    (some(from), some(to)) = (one.from, one.to) else continue
+    if from != to and from != :high and to != :high {
+      expected.push("{from.text} → {to.text} {Int(to) - Int(from)}")
+    }
+  }
+
+  expect reported("{last}we met.", "{draft}we met.") == expected.join(", ")
+}
+
 fn inflation(last: Str, draft: Str) -> Text {
   reported("Inflation remains {last}.", "Inflation remains {draft}.", built_in)
 }
