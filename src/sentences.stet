@@ -66,8 +66,12 @@ fn is_break(sentence: Str, previous: Str, gap: Str, next: Str) -> Bool {
 // A wrapped line may seem to begin with a label too, so that only counts where a list is expected.
 fn starts_list_item(above: Str, chunk: Str) -> Bool {
   if chunk is "-" | "*" | "•" { return true }
-  (opening, _) = unicode.split_prefix_where(above, char => not char.is_space())
-  is_label(chunk) and (above.ends_with(":") or is_label(opening))
+  is_label(chunk) and (above.ends_with(":") or label(above) is not none)
+}
+
+pub fn label(sentence: Str) -> Str? {
+  (opening, _) = unicode.split_prefix_where(sentence, char => not char.is_space())
+  if is_label(opening) { opening } else { none }
 }
 
 // Whether this could label a list's item, as "1.", "a)" or "(iv)" does.
