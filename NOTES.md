@@ -1,9 +1,8 @@
 # Notes
 
 ## Open questions
-- Is a qualifier still exchanged if another word comes between it and its term? Now it isn't, so "somewhat elevated" to "slightly more elevated" is a shift on both scales.
-- Should terms only be set against each other within a clause? Now "Growth was strong and hiring was flat" to "Growth was uneven and hiring was moderate" gives ▼ strong → moderate. And just swapping the clauses of "Household spending has been strong, while business investment has been weak" gives both ▼ and ▲.
-- Should a range be graded end by end? Now "modest to moderate" to "moderate to strong" is one shift, ▲ modest → strong. And where two terms give way to one, the first is taken, so "low or elevated" to "somewhat elevated" gives ▲.
+- Which words are "used in a term", and so don't help to match clauses? Now it's those that form a term where they stand. So the "is" of "Growth is weak" counts, though a scale lists "is prepared to".
+- Should qualifiers help to match clauses? In "Somewhat elevated prices and elevated wages worry all members" to "All members worry about slightly elevated prices and elevated wages", the wrong clauses match, as if "somewhat" had been dropped. Rule 9 wins there, and that shift isn't reported. But in such a sentence, a qualifier that really was dropped can be missed.
 
 ## Rules that must always hold
 1. **Nothing is lost in the comparison.** Both statements can be rebuilt from it, byte for byte.
@@ -17,6 +16,7 @@
 9. **Exchanging one qualifier for another on its scale is never reported as if I had added or dropped it.**
 10. **When editing ends, my draft is in its file or, byte for byte, in unsaved-drafts,** unless neither can be written. A signal during a save that hangs is the one exception, to rule 6 too.
 11. **That copy never replaces any file.**
+12. **A term in a matched clause is never set against one in a clause that's matched with another.**
 
 ## Other rules
 - Case, punctuation and spacing are changes too. Changed spacing is drawn with · and ¶.
@@ -28,8 +28,11 @@
 - As few sentences as possible count as moved. One that only changes paragraph, without passing another, shows as changed spacing.
 - Terms match whole words, whether an apostrophe is curly, a hyphen non-breaking or an accent a separate character, and a scale's longest term wins. Two terms that share several scales make a shift on each.
 - In the scales, a comment is a whole line that begins with #. After a term, # is part of that term.
-- A term is set against the one in its place in the sentence. Failing that, it's set against another only if just one term of the scale went and just one came.
+- A term is set against the first one in its place in the clause or sentence. Failing that, it's set against another only if just one term of the scale went and just one came. One that only changed clause neither went nor came.
+- A term's words count towards a clause's three. Punctuation, an item's label and a footnote's mark don't count, and aren't shared.
+- A sentence's shifts on one scale are listed clause by clause, as the draft reads.
 - Where one term is another with a qualifier in front, there's no shift between the two if the qualifier gave way to, or took the place of, another term of a scale that it's on. That's graded on the qualifier's scale alone. Adding or dropping it is still a shift, even beside a second qualifier that stays.
+- If another use of the term could make it an exchange, and those two aren't both in matched clauses, a qualifier only counts as added or dropped where the whole sentences would show that too.
 - Putting back a move keeps the sentence's new wording, which goes back separately.
 - Ctrl-X only cuts a sentence of the draft that the caret touches on the screen.
 - A sentence that's put back or pasted gets a space or a blank line if it would run into its neighbor.

@@ -40,9 +40,14 @@ Each item of a list is a sentence. It starts with a bullet, a number such as "1.
 
 Terms match in any case, except that "May", written just so, is a different word from "may", in a statement and on a scale.
 
-Exchanging a qualifier for another on its scale is graded on that scale alone. With the built-in scales, "somewhat elevated" to "slightly elevated" is just ▼ somewhat → slightly.
+Each clause is graded against its match in the other sentence, so swapping two gives no shift. Clauses are matched by shared words, and not by grammar.
+- A clause ends at a comma, a semicolon, "and", "but" or "while" that's outside a term, once it has three words. Those joining words are never counted.
+- An old and a new clause match if they share a word, and share more than either does with any other clause of the opposite sentence. Each word counts once, in any case, and terms are left out.
+- Terms that are left over are then graded across the sentence, unless both are in matched clauses.
 
-Negation isn't read, so "not strong" counts as "strong". To grade such a phrase, list it on a scale, as in `pace: weak < not strong < strong`.
+Exchanging a qualifier for another on its scale is graded on that scale alone. With the built-in scales, "somewhat elevated" to "slightly elevated" is just ▼ somewhat → slightly. A qualifier has to stand right before its term, so "slightly more elevated" would be a shift on both scales.
+
+Negation isn't read, so "not strong" counts as "strong". To grade such a phrase, list it on a scale, as in `pace: weak < not strong < strong`. Ranges and comparatives aren't read either, but a phrase such as "modest to moderate" or "less elevated" can be listed too.
 
 ## What's proved
 These hold wherever the code doesn't panic. That it doesn't is only tested.
@@ -52,9 +57,10 @@ These hold wherever the code doesn't panic. That it doesn't is only tested.
 - It lists a change if the two texts differ, and none if they're equal.
 - After any edit, undo or putting back, the editor holds the comparison and the shifts that the two texts and the scales would give afresh.
 
-**Shifts in tone.** These start from the pairs and their words, so choosing the pairs and finding the words are only tested.
+**Shifts in tone.** These start from the pairs, their words and their clauses, so choosing the pairs, finding the words and the clauses, and counting the words that two clauses share are only tested.
 - A shift is only reported for two sentences that the comparison pairs, where the old one has the old term, the new one has the new term, and those are different grades of one scale.
-- Where each of the two uses a scale just once, and the grades differ, there's exactly one shift on that scale, from the old term to the new. It may only be left out where one term is the other with a qualifier, and a term of that qualifier's scale stands right before the shorter one. That case is only tested, and so is a sentence that uses a scale several times.
+- Two clauses match just if they share a word, and each shares fewer with any other. A term in a matched clause is never set against one in a clause that's matched with another.
+- Where each of the two uses a scale just once, and the grades differ, there's exactly one shift on that scale, from the old term to the new. It may only be left out where each is in a clause that's matched with another, or where one term is the other with a qualifier, and a term of that qualifier's scale stands right before the shorter one. That last case is only tested, and so is a sentence that uses a scale several times.
 - A shift's arrow is ▲ if the new grade is higher, and otherwise ▼. Drawing it is only tested.
 
 **Putting back**

@@ -1,11 +1,12 @@
 // Finds where a paired sentence has moved along a scale of wording.
 import diff
+import ./clauses { Clause, Match }
 import ./comparison { Passage }
 import ./extent { Extent }
 import ./qualifiers { Phrase }
 import ./scales { Scale }
 import ./spans
-import ./tone_rule { has_term, is_only_use, is_shift, must_shift }
+import ./tone_rule { are_apart, has_term, is_only_use, is_shift, must_shift }
 import ./words
 
 // Each field is a position. `from` and `to` are among the scale's terms, and `word` is where the
@@ -15,9 +16,13 @@ pub data Shift { passage: Size, scale: Size, from: Size, to: Size, word: Size }
 // A term in a sentence, with the words that it covers.
 pub data Use { term: Size, words: Extent }
 
+// The words of two paired sentences, and which of their clauses match.
+pub data Pair { last: List<Text>, draft: List<Text>, matches: List<Match> }
+
 // Returns the shifts, in the order of their sentences in the draft.
 pub fn shifts(passages: [Passage], scales: [Scale]) -> List<Shift> uses nothing {
-  // A shift is only between paired sentences, which use different grades of one scale.
+  // A shift is only between paired sentences, which use different grades of one scale, and never
+  // between clauses that are each matched with another.
   claim every shift in result {
     shift.passage < passages.size
       and shift.scale < scales.size
@@ -26,21 +31,17 @@ pub fn shifts(passages: [Passage], scales: [Scale]) -> List<Shift> uses nothing 
         scales[shift.scale],
         shift.from,
         shift.to,
-        last_keys(passages[shift.passage]),
-        draft_keys(passages[shift.passage]),
+        shift.word,
+        pair_of(passages[shift.passage], scales),
       )
   }
 
   // Where a pair uses a scale once on each side, a change of grade is reported, unless it may be an
-  // exchange of qualifiers. There's just one shift, and it goes from the old term to the new one.
+  // exchange of qualifiers or is between such clauses. There's just one shift, and it goes from the
+  // old term to the new one.
   claim every index, passage in passages {
-    if passage is :kept(_) | :moved_here(..) {
-      tone_rule.is_pair_right(
-        result.filter(shift => shift.passage == index),
-        scales,
-        last_keys(passage),
-        draft_keys(passage),
-      )
+    if passage is :kept(_) | :moved_here(..) and pair_of(passage, scales) returns pair {
+      tone_rule.is_pair_right(result.filter(shift => shift.passage == index), scales, pair)
     }
   }
 
@@ -48,13 +49,9 @@ pub fn shifts(passages: [Passage], scales: [Scale]) -> List<Shift> uses nothing 
   for index, passage in passages {
     invariant every shift in found { shift.passage < index }
     invariant every done in 0..index {
-      if passages[done] is :kept(_) | :moved_here(..) {
-        tone_rule.is_pair_right(
-          found.filter(shift => shift.passage == done),
-          scales,
-          last_keys(passages[done]),
-          draft_keys(passages[done]),
-        )
+      if passages[done] is :kept(_) | :moved_here(..)
+          and pair_of(passages[done], scales) returns pair {
+        tone_rule.is_pair_right(found.filter(shift => shift.passage == done), scales, pair)
       }
     }
 
@@ -62,27 +59,31 @@ pub fn shifts(passages: [Passage], scales: [Scale]) -> List<Shift> uses nothing 
     prove found.filter(shift => shift.passage == index) == []
     if not passage.spans().any(span => span.is_changed()) {
       prove spans.are_unchanged(passage.spans())
-      proof tone_rule.same_words_need_no_shift(scales, last_keys(passage))
       continue
     }
 
-    more = shifts_in(index, scales, last_keys(passage), draft_keys(passage))
+    more = shifts_in(index, scales, pair_of(passage, scales))
     prove more.filter(shift => shift.passage == index) == more
     prove every done in 0..index { more.filter(shift => shift.passage == done) == [] }
+    spec earlier = found
     found += more
+    prove found.filter(shift => shift.passage == index) == more
+    prove every done in 0..index {
+      found.filter(shift => shift.passage == done) == earlier.filter(shift => shift.passage == done)
+    }
   }
 
   found
 }
 
-fn shifts_in(passage: Size, scales: [Scale], last: [Text], draft: [Text]) -> List<Shift> {
+fn shifts_in(passage: Size, scales: [Scale], pair: Pair) -> List<Shift> {
   claim every shift in result {
     shift.passage == passage
       and shift.scale < scales.size
-      and is_shift(scales[shift.scale], shift.from, shift.to, last, draft)
+      and is_shift(scales[shift.scale], shift.from, shift.to, shift.word, pair)
   }
 
-  claim tone_rule.is_pair_right(result, scales, last, draft)
+  claim tone_rule.is_pair_right(result, scales, pair)
 
   var found = List<Shift>()
   for position, scale in scales {
@@ -92,12 +93,11 @@ fn shifts_in(passage: Size, scales: [Scale], last: [Text], draft: [Text]) -> Lis
         found.filter(shift => shift.scale == done),
         scales[done],
         scales,
-        last,
-        draft,
+        pair,
       )
     }
 
-    more = shifts_on(scale, scales, last, draft).map(((from, to)) => {
+    more = shifts_on(scale, scales, pair).map(((from, to)) => {
       Shift { passage, scale: position, from: from.term, to: to.term, word: to.words.start }
     })
 
@@ -107,39 +107,84 @@ fn shifts_in(passage: Size, scales: [Scale], last: [Text], draft: [Text]) -> Lis
   found
 }
 
-fn last_keys(passage: Passage) -> List<Text> { words.keys(spans.last_text(passage.spans())) }
-fn draft_keys(passage: Passage) -> List<Text> { words.keys(spans.draft_text(passage.spans())) }
+fn pair_of(passage: Passage, scales: [Scale]) -> Pair {
+  claim if spans.are_unchanged(passage.spans()) { tone_rule.is_pair_right([], scales, result) } by {
+    tone_rule.same_words_need_no_shift(scales, result)
+  }
+
+  (last, old_clauses) = keys_and_clauses(spans.last_text(passage.spans()), scales)
+  (draft, new_clauses) = keys_and_clauses(spans.draft_text(passage.spans()), scales)
+  Pair { last, draft, matches: clauses.matches(old_clauses, new_clauses) }
+}
+
+fn keys_and_clauses(sentence: Str, scales: [Scale]) -> (List<Text>, List<Clause>) {
+  keys = words.keys(sentence)
+  terms = scales.flat_map(scale => uses_of(scale, keys)).map(use => use.words)
+  found = clauses.split(sentence, keys, terms)
+  (keys, found)
+}
 
 // Returns each term that gave way to one of another grade, with that term.
-fn shifts_on(scale: Scale, scales: [Scale], last: [Text], draft: [Text]) -> List<(Use, Use)> {
-  claim every pair in result { is_shift(scale, pair.0.term, pair.1.term, last, draft) }
+fn shifts_on(scale: Scale, scales: [Scale], pair: Pair) -> List<(Use, Use)> {
+  claim every step in result {
+    is_shift(scale, step.0.term, step.1.term, step.1.words.start, pair)
+  }
+
   claim every from: Use {
     every to: Use {
-      if is_only_use(last, scale, from) and is_only_use(draft, scale, to) {
+      if is_only_use(pair.last, scale, from) and is_only_use(pair.draft, scale, to) {
         result == [(from, to)]
-          or (result.is_empty() and not must_shift(scale, scales, from, to, last, draft))
+          or (result.is_empty() and not must_shift(scale, scales, from, to, pair))
       }
     }
   }
 
-  (before, after) = (uses_of(scale, last), uses_of(scale, draft))
+  before = uses_of(scale, pair.last)
+  if before.is_empty() { return [] }
+
+  after = uses_of(scale, pair.draft)
   var found = List<(Use, Use)>()
-  if before.is_empty() or after.is_empty() { return found }
-
-  for (i, j) in counterparts(before, after, scales, last, draft) {
-    (from, to) = (before[i], after[j])
+  for (from, to) in counterparts(before, after, scales, pair) {
     if scale.terms[from.term].grade == scale.terms[to.term].grade { continue }
-
-    (old_phrase, new_phrase) = (from.phrase(last), to.phrase(draft))
-    if not qualifiers.is_exchange(scales, old_phrase, new_phrase) { found.push((from, to)) }
+    if not pair.is_exchange(from, to, scales) { found.push((from, to)) }
   }
 
-  found
+  // Matching clauses can part a term from the use that has its new qualifier, as if that had been
+  // dropped. So where an exchange is possible, the sentences as wholes have to give the shift too.
+  doubtful = found.filter(((from, to)) => may_hide_exchange(from, to, before, after, scales, pair))
+  if doubtful.is_empty() { return found }
+
+  as_wholes = counterparts(before, after, scales, Pair { ..pair, matches: [] })
+  found.filter(step => as_wholes.has(step) or not doubtful.has(step))
+}
+
+// Whether another use of either term would make this an exchange of qualifiers.
+fn may_hide_exchange(
+  from: Use,
+  to: Use,
+  before: [Use],
+  after: [Use],
+  scales: [Scale],
+  pair: Pair,
+) -> Bool {
+  rivals = before.filter(use => use.term == from.term).map(use => (use, to))
+    + after.filter(use => use.term == to.term).map(use => (from, use))
+  rivals.any(((gone, come)) => {
+    pair.is_exchange(gone, come, scales) and not pair.are_both_matched(gone, come)
+  })
+}
+
+fn Pair.is_exchange(self, from: Use, to: Use, scales: [Scale]) -> Bool {
+  qualifiers.is_exchange(scales, from.phrase(@last), to.phrase(@draft))
+}
+
+fn Pair.are_both_matched(self, from: Use, to: Use) -> Bool {
+  @matches.any(both => from.is_in(both.last)) and @matches.any(both => to.is_in(both.draft))
 }
 
 // The longest term wins, so "very strong" isn't also a use of "strong".
 fn uses_of(scale: Scale, keys: [Text]) -> List<Use> {
-  claim every use in result { has_term(keys, scale, use.term) }
+  claim every use in result { has_term(keys, scale, use.term, use.words.start) }
   claim every use: Use {
     if is_only_use(keys, scale, use) { result == [use] }
   }
@@ -192,64 +237,144 @@ fn longest_term(scale: Scale, keys: [Text]) -> Size? {
   best
 }
 
-// Says which use became which, by their positions in the two lists. Uses go together if they stand
-// in the same place. Of the rest, those whose term is on both sides were only reordered, and if
-// that leaves one on each side, the sentence was recast around it.
-fn counterparts(
-  before: [Use],
-  after: [Use],
-  scales: [Scale],
-  last: [Text],
-  draft: [Text],
-) -> List<(Size, Size)> {
+// Says which use became which. Matched clauses go first, and then whatever is left over.
+fn counterparts(before: [Use], after: [Use], scales: [Scale], pair: Pair) -> List<(Use, Use)> {
+  claim every step in result {
+    before.has(step.0)
+      and after.has(step.1)
+      and not are_apart(pair, step.0.words.start, step.1.words.start)
+  }
+
   claim if before is [from] and after is [to] {
-    result == [(0, 0)] or (result.is_empty() and from.term == to.term)
+    result == [(from, to)]
+      or (result.is_empty()
+        and (from.term == to.term or are_apart(pair, from.words.start, to.words.start)))
   }
 
-  (last_places, draft_places) = places(last, draft)
-  var matched = List<(Size, Size)>(), lost = List<Size>()
-  var free: List<Size> = List.filled_by(after.size, j => j)
-  for i, use in before {
-    invariant if i == 0 {
-      matched.is_empty() and lost.is_empty() and (after.size != 1 or free == [0])
+  var found = List<(Use, Use)>(), lost = copy before, free = copy after
+  for index, both in pair.matches {
+    invariant every use in lost { before.has(use) }
+    invariant every use in free { after.has(use) }
+    invariant every step in found {
+      before.has(step.0)
+        and after.has(step.1)
+        and not are_apart(pair, step.0.words.start, step.1.words.start)
     }
 
-    invariant if i == 1 and after.size == 1 {
-      (matched == [(0, 0)] and lost.is_empty())
-        or (matched.is_empty() and lost == [0] and free == [0])
+    invariant if before is [from] and after is [to] {
+      if pair.matches[..index].any(done => from.is_in(done.last) and to.is_in(done.draft)) {
+        lost.is_empty()
+          and free.is_empty()
+          and (found == [(from, to)] or (found.is_empty() and from.term == to.term))
+      } else {
+        lost == [from] and free == [to] and found.is_empty()
+      }
     }
 
-    place = use.place(last_places)
-    if free.find_where(j => after[j].place(draft_places).overlaps(place)) is some(found) {
-      matched.push((i, free.remove(found)))
-    } else {
-      lost.push(i)
-    }
+    var gone = lost.filter(use => use.is_in(both.last))
+    var come = free.filter(use => use.is_in(both.draft))
+    found += pair_off(edit gone, edit come, both, scales, pair, (_, _) => true)
+    lost.retain(use => not use.is_in(both.last) or gone.has(use))
+    free.retain(use => not use.is_in(both.draft) or come.has(use))
   }
 
-  // Where a term is used several times, its qualifiers tell which use is which.
-  old_qualifiers = before.map(use => use.phrase(last).qualifiers(scales))
-  new_qualifiers = after.map(use => use.phrase(draft).qualifiers(scales))
-  cancel(edit lost, edit free, (i, j) => {
-    before[i].term == after[j].term and old_qualifiers[i] == new_qualifiers[j]
-  })
+  whole = Match {
+    last: Extent { start: 0, end: pair.last.size },
+    draft: Extent { start: 0, end: pair.draft.size },
+  }
 
-  cancel(edit lost, edit free, (i, j) => before[i].term == after[j].term)
-  if lost is [i] and free is [j] { matched.push((i, j)) }
-  matched
+  found += pair_off(
+    edit lost,
+    edit free,
+    whole,
+    scales,
+    pair,
+    (from, to) => not pair.are_both_matched(from, to),
+  )
+
+  // They're listed clause by clause, as the draft reads.
+  found.sorted_by(((_, to)) => pair.matches.count(both => both.draft.start <= to.words.start))
 }
 
-// Takes out each of `lost` together with the first of `free` that's the same.
-fn cancel(edit lost: List<Size>, edit free: List<Size>, is_same: fn(Size, Size) -> Bool) {
-  claim if old lost is [i] and old free is [j] and not is_same(i, j) {
-    lost == old lost and free == old free
+// Takes out the uses that go together, all of which lie in `scope`. They do if they stand in the
+// same place. Of the rest, those whose term is on both sides were only reordered, and if that
+// leaves one on each side, the wording was recast around it.
+fn pair_off(
+  edit lost: List<Use>,
+  edit free: List<Use>,
+  scope: Match,
+  scales: [Scale],
+  pair: Pair,
+  is_allowed: fn(Use, Use) -> Bool,
+) -> List<(Use, Use)> {
+  claim every use in lost { (old lost).has(use) }
+  claim every use in free { (old free).has(use) }
+  claim every step in result {
+    (old lost).has(step.0) and (old free).has(step.1) and is_allowed(step.0, step.1)
   }
 
-  lost.retain(i => {
-    found = free.find_where(j => is_same(i, j)) else return true
-    _ = free.remove(found)
-    false
+  claim if (old lost).is_empty() or (old free).is_empty() {
+    result.is_empty() and lost == old lost and free == old free
+  }
+
+  claim if old lost is [from] and old free is [to] and is_allowed(from, to) {
+    lost.is_empty()
+      and free.is_empty()
+      and (result == [(from, to)] or (result.is_empty() and from.term == to.term))
+  }
+
+  if lost.is_empty() or free.is_empty() { return [] }
+
+  (last_places, draft_places) = places(
+    pair.last[scope.last.start..scope.last.end],
+    pair.draft[scope.draft.start..scope.draft.end],
+  )
+  var found = cancel(edit lost, edit free, (from, to) => {
+    from.place(last_places, scope.last).overlaps(to.place(draft_places, scope.draft))
+      and is_allowed(from, to)
   })
+
+  // Where a term is used several times, its qualifiers tell which use is which.
+  _ = cancel(edit lost, edit free, (from, to) => {
+    from.term == to.term
+      and from.phrase(pair.last).qualifiers(scales) == to.phrase(pair.draft).qualifiers(scales)
+  })
+
+  _ = cancel(edit lost, edit free, (from, to) => from.term == to.term)
+  if lost.size == 1 and free.size == 1 { found += cancel(edit lost, edit free, is_allowed) }
+  found
+}
+
+// Takes out each of `lost` together with the first of `free` that goes with it, and returns them.
+fn cancel(
+  edit lost: List<Use>,
+  edit free: List<Use>,
+  go_together: fn(Use, Use) -> Bool,
+) -> List<(Use, Use)> {
+  claim every use in lost { (old lost).has(use) }
+  claim every use in free { (old free).has(use) }
+  claim every step in result {
+    (old lost).has(step.0) and (old free).has(step.1) and go_together(step.0, step.1)
+  }
+
+  claim if old lost is [from] and old free is [to] {
+    if go_together(from, to) {
+      result == [(from, to)] and lost.is_empty() and free.is_empty()
+    } else {
+      result.is_empty() and lost == [from] and free == [to]
+    }
+  }
+
+  var found = List<(Use, Use)>()
+  for from in replace(edit lost, []) {
+    if free.find_where(to => go_together(from, to)) is some(at) {
+      found.push((from, free.remove(at)))
+    } else {
+      lost.push(from)
+    }
+  }
+
+  found
 }
 
 // Numbers the words of both versions, so that a kept word has the same number in each, and so do
@@ -277,8 +402,14 @@ fn Use.phrase(self, keys: [Text]) -> Phrase {
   Phrase { front: keys[..@words.start], term: keys[@words.start..@words.end] }
 }
 
-fn Use.place(self, numbers: [Size]) -> Extent {
-  Extent { start: numbers[@words.start], end: numbers[@words.end - 1] + 1 }
+fn Use.is_in(self, clause: Extent) -> Bool { clause.start <= @words.start < clause.end }
+
+// `numbers` are those of the words in `scope`.
+fn Use.place(self, numbers: [Size], scope: Extent) -> Extent {
+  Extent {
+    start: numbers[@words.start - scope.start],
+    end: numbers[@words.end - scope.start - 1] + 1,
+  }
 }
 
 fn Shift.grades(self, scales: [Scale]) -> (Size, Size) {

@@ -150,6 +150,21 @@ test "a term is followed within its clause, and into one that has no match" {
   ) == "strong → solid -1"
 }
 
+test "no scale's terms end a clause or help to match one" {
+  ours = "pace: weak < strong\nmanner: slow and steady < brisk"
+  last = "Our growth was slow and steady if weak, while hiring looks brisk if strong."
+  draft = "Hiring looks slow and steady if strong, while our growth was brisk if weak."
+  expect reported(last, draft, ours) == "brisk → slow and steady -1, slow and steady → brisk 1"
+}
+
+test "a label or a footnote doesn't keep swapped clauses from matching" {
+  (label, mark) = (each("", "1. ", "a) "), each("", "[1]", "1"))
+  expect reported(
+    "{label}Growth was strong and hiring was slight.{mark}",
+    "{label}Hiring was slight and growth was strong.{mark}",
+  ) == ""
+}
+
 test "changing one term is reported just when both are on the scale" {
   (subject, from, to) = (each(Subject.all), each(Grade.all), each(Grade.all))
   is_on_scale = from != to and from != :high and to != :high
@@ -262,10 +277,27 @@ test "a qualifier stays with its own term when the sentence is recast" {
   expect reported(last, exchanged, built_in) == "somewhat → slightly -1"
   expect reported(exchanged, last, built_in) == "slightly → somewhat 1"
   expect reported(
-    last.replace("and", "and slightly"),
-    "{start} elevated prices and slightly elevated wages.",
+    "Elevated wages rose and somewhat elevated prices worry all of the members in the north.",
+    "{start} elevated wages and slightly elevated prices.",
     built_in,
-  ) == "somewhat elevated → elevated 1"
+  ) == "somewhat → slightly -1"
+}
+
+test "so does a dropped one, unless matched clauses part it from its term" {
+  last =
+    "Somewhat elevated prices or slightly elevated wages worry all of the members in the north."
+  draft = "All of the members in the north worry about elevated prices or slightly elevated wages."
+  expect reported(last, draft, built_in) == "somewhat elevated → elevated 1"
+
+  // The two clauses with the members match, which leaves what reads as an exchange.
+  expect reported(last.replace(" or ", " and "), draft.replace(" or ", " and "), built_in) == ""
+}
+
+test "each clause keeps its own qualifier when they're swapped" {
+  last = "Inflation remains somewhat elevated, while wages look slightly elevated."
+  swapped = "Wages look slightly elevated, while inflation remains"
+  expect reported(last, "{swapped} elevated.", built_in) == "somewhat elevated → elevated 1"
+  expect reported(last, "{swapped} slightly elevated.", built_in) == "somewhat → slightly -1"
 }
 
 table Qualifier | text: Str  | scales: Str {

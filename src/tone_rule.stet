@@ -1,40 +1,47 @@
 // When a shift in tone may be reported, and when one has to be. Only claims use this.
 import ./scales { Scale }
-import ./tone { Shift, Use }
+import ./tone { Pair, Shift, Use }
 
-pub spec fn is_shift(scale: Scale, from: Int, to: Int, last: [Text], draft: [Text]) -> Bool {
-  has_term(last, scale, from)
-    and has_term(draft, scale, to)
-    and scale.terms[from].grade != scale.terms[to].grade
-}
-
-pub spec fn has_term(keys: [Text], scale: Scale, term: Int) -> Bool {
-  0 <= term < scale.terms.size
-    and any at in 0..keys.size { scale.terms[term].keys.is_prefix_of(keys[at..]) }
-}
-
-// Whether these are the right shifts for a pair of sentences, on each scale that both use once.
-pub spec fn is_pair_right(found: [Shift], scales: [Scale], last: [Text], draft: [Text]) -> Bool {
-  every position, scale in scales {
-    is_scale_right(found.filter(shift => shift.scale == position), scale, scales, last, draft)
+// The new term starts at the draft's `word`.
+pub spec fn is_shift(scale: Scale, from: Int, to: Int, word: Int, pair: Pair) -> Bool {
+  has_term(pair.draft, scale, to, word) and any at in 0..pair.last.size {
+    has_term(pair.last, scale, from, at)
+      and scale.terms[from].grade != scale.terms[to].grade
+      and not are_apart(pair, at, word)
   }
 }
 
-pub spec fn is_scale_right(
-  found: [Shift],
-  scale: Scale,
-  scales: [Scale],
-  last: [Text],
-  draft: [Text],
-) -> Bool {
+pub spec fn has_term(keys: [Text], scale: Scale, term: Int, at: Int) -> Bool {
+  0 <= term < scale.terms.size
+    and 0 <= at < keys.size
+    and scale.terms[term].keys.is_prefix_of(keys[at..])
+}
+
+// An old word and a new one are both in matched clauses, which aren't matched with each other.
+pub spec fn are_apart(pair: Pair, from: Int, to: Int) -> Bool {
+  (any both in pair.matches { both.last.start <= from < both.last.end })
+    and (any both in pair.matches { both.draft.start <= to < both.draft.end })
+    and not any both in pair.matches {
+      both.last.start <= from < both.last.end and both.draft.start <= to < both.draft.end
+    }
+}
+
+// Whether these are the right shifts for a pair of sentences, on each scale that both use once.
+pub spec fn is_pair_right(found: [Shift], scales: [Scale], pair: Pair) -> Bool {
+  every position, scale in scales {
+    is_scale_right(found.filter(shift => shift.scale == position), scale, scales, pair)
+  }
+}
+
+pub spec fn is_scale_right(found: [Shift], scale: Scale, scales: [Scale], pair: Pair) -> Bool {
   every from: Use {
     every to: Use {
-      if is_only_use(last, scale, from) and is_only_use(draft, scale, to) {
+      if is_only_use(pair.last, scale, from) and is_only_use(pair.draft, scale, to) {
         (found is [shift]
             and shift.from == from.term
             and shift.to == to.term
             and shift.word == to.words.start)
-          or (found.is_empty() and not must_shift(scale, scales, from, to, last, draft))
+          or (found.is_empty() and not must_shift(scale, scales, from, to, pair))
       }
     }
   }
@@ -57,20 +64,20 @@ pub spec fn is_only_use(keys: [Text], scale: Scale, use: Use) -> Bool {
     }
 }
 
-// The term has given way to one of another grade, and not by an exchange of qualifiers.
-pub spec fn must_shift(
-  scale: Scale,
-  scales: [Scale],
-  from: Use,
-  to: Use,
-  last: [Text],
-  draft: [Text],
-) -> Bool {
+// The term has given way to one of another grade, and not in a clause that's matched with another,
+// or by an exchange of qualifiers.
+pub spec fn must_shift(scale: Scale, scales: [Scale], from: Use, to: Use, pair: Pair) -> Bool {
   (some(before), some(after)) =
     (scale.terms.get(from.term), scale.terms.get(to.term)) else return false
   before.grade != after.grade
-    and not may_be_exchange(scales, last.first_items(from.words.start), before.keys, after.keys)
-    and not may_be_exchange(scales, draft.first_items(to.words.start), after.keys, before.keys)
+    and not are_apart(pair, from.words.start, to.words.start)
+    and not may_be_exchange(
+      scales,
+      pair.last.first_items(from.words.start),
+      before.keys,
+      after.keys,
+    )
+    and not may_be_exchange(scales, pair.draft.first_items(to.words.start), after.keys, before.keys)
 }
 
 // `long` is `short` with a qualifier, and the words in front of `short` end with a term of that
@@ -82,6 +89,7 @@ pub spec fn may_be_exchange(scales: [Scale], front: [Text], short: [Text], long:
   }
 }
 
-pub proof fn same_words_need_no_shift(scales: [Scale], keys: [Text]) {
-  claim is_pair_right([], scales, keys, keys)
+pub proof fn same_words_need_no_shift(scales: [Scale], pair: Pair) {
+  require pair.last == pair.draft
+  claim is_pair_right([], scales, pair)
 }
