@@ -48,6 +48,10 @@ const scraps: List<Text> = [
   "\r\n",
   "- ",
   "1. ",
+  "a) ",
+  "1",
+  "¹",
+  "[1]",
   "\u{301}",
   "Mr",
   "\"",

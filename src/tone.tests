@@ -1,5 +1,5 @@
 import unicode
-import ./samples { Grade, Subject }
+import ./samples { Grade, Jumble, Subject }
 
 const usual = "pace: slight < moderate = fair < strong < very strong\nlevel: low < high"
 const built_in: Str = embed "default_scales.txt"
@@ -345,6 +345,15 @@ test "on any scales, an exchanged qualifier is never taken for one added or drop
 
   on_level = shifts(comparison.compare(last, draft), ours).filter(shift => shift.scale == 0)
   expect on_level.map(shift => shift.wording(ours)) == expected
+}
+
+// The claims cover the calls that return, so this looks for one that doesn't.
+test "any texts can be graded, even by terms that hold joints, labels and marks" (
+  parts: [Jumble; 3],
+) {
+  [first, second, third] = parts.map(part => part.text()) else panic("there are three")
+  ours = "odd: b < pay and b < rose, a < a) < 1 < and\nodder: . 1 < b, < , pay < rose"
+  _ = reported("{first}, {second} and {third}", "{second} and {first}, {third}", ours)
 }
 
 test "a ladder shows the step" {
