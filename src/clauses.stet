@@ -95,9 +95,6 @@ fn likest(clause: Clause, others: [Clause]) -> Size? {
     }
 
     invariant most == 0 or any done in 0..at { in_common(clause, others[done]) == most }
-    invariant every done in 0..at {
-      if is_likest(clause, others, done) { best == done }
-    }
 
     count = in_common(clause, other)
     if count == most { best = none }

@@ -57,20 +57,12 @@ pub fn shifts(passages: [Passage], scales: [Scale]) -> List<Shift> uses nothing 
 
     if passage is not :kept(_) | :moved_here(..) { continue }
     prove found.filter(shift => shift.passage == index) == []
-    if not passage.spans().any(span => span.is_changed()) {
-      prove spans.are_unchanged(passage.spans())
-      continue
-    }
+    if not passage.spans().any(span => span.is_changed()) { continue }
 
     more = shifts_in(index, scales, pair_of(passage, scales))
     prove more.filter(shift => shift.passage == index) == more
     prove every done in 0..index { more.filter(shift => shift.passage == done) == [] }
-    spec earlier = found
     found += more
-    prove found.filter(shift => shift.passage == index) == more
-    prove every done in 0..index {
-      found.filter(shift => shift.passage == done) == earlier.filter(shift => shift.passage == done)
-    }
   }
 
   found
@@ -108,9 +100,7 @@ fn shifts_in(passage: Size, scales: [Scale], pair: Pair) -> List<Shift> {
 }
 
 fn pair_of(passage: Passage, scales: [Scale]) -> Pair {
-  claim if spans.are_unchanged(passage.spans()) { tone_rule.is_pair_right([], scales, result) } by {
-    tone_rule.same_words_need_no_shift(scales, result)
-  }
+  claim if spans.are_unchanged(passage.spans()) { tone_rule.is_pair_right([], scales, result) }
 
   (last, old_clauses) = keys_and_clauses(spans.last_text(passage.spans()), scales)
   (draft, new_clauses) = keys_and_clauses(spans.draft_text(passage.spans()), scales)

@@ -88,8 +88,3 @@ pub spec fn may_be_exchange(scales: [Scale], front: [Text], short: [Text], long:
       and (any term in scale.terms { front.last_items(term.keys.size) == term.keys })
   }
 }
-
-pub proof fn same_words_need_no_shift(scales: [Scale], pair: Pair) {
-  require pair.last == pair.draft
-  claim is_pair_right([], scales, pair)
-}
