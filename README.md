@@ -40,7 +40,7 @@ Each item of a list is a sentence. It starts with a bullet, a number such as "1.
 
 Terms match in any case, except that "May", written just so, is a different word from "may", in a statement and on a scale.
 
-Each clause is graded against its match in the other sentence, so swapping two gives no shift. Clauses are matched by shared words, and not by grammar.
+Each clause is graded against its match in the other sentence, so swapping two that have matches gives no shift. Clauses are matched by shared words, and not by grammar.
 - A clause ends at a comma, a semicolon, "and", "but" or "while" that's outside a term, once it has three words. Those joining words are never counted.
 - An old and a new clause match if they share a word, and share more than either does with any other clause of the opposite sentence. Each word counts once, in any case, and terms are left out.
 - Terms that are left over are then graded across the sentence, unless both are in matched clauses.
@@ -72,7 +72,7 @@ These hold wherever the code doesn't panic. That it doesn't is only tested.
 - Ctrl-S only says "Saved." after the draft was written to its file or found there. Taking that off the screen again is only tested.
 - A save only replaces what the file held at the start, or a draft of this sitting, unless it's told to overwrite. It's only told to once the warning has been raised. That the warning is drawn by then, and that keys typed ahead don't count, is only tested.
 - When the editing ends and the screen has closed, the draft is saved, or else a copy is tried, and then it's printed and the program returns 1. That doesn't cover a save that hangs. That printing only replaces control characters is only tested, and so is that the exit code after a signal is that signal's.
-- The copy has the draft's very bytes, and is only written by a call that makes a new, private file and replaces none. It's only given up once the disk has refused its folder or its file, and not for a name that's taken. That it takes the first free name, and that the message gives that, is only tested.
+- The copy has the draft's very bytes, and is only written by a call that makes a new, private file and replaces none. It's only given up once the disk has refused its folder or its file, and not for a name that's taken. That it takes the first free name in unsaved-drafts, and that the message gives that, is only tested.
 
 ## What's checked on every call
 That a comparison's pieces fit the texts and reach their ends, and that each move has just one end in each statement, with the same old sentence at both. It's proved that no comparison that breaks these is returned. That the checks always pass is only tested.
@@ -81,7 +81,7 @@ That a comparison's pieces fit the texts and reach their ends, and that each mov
 Besides the above: that a save isn't refused needlessly, finding sentences, that paired sentences are alike, that a sentence that merely moved is shown as moved, reading the scales, cutting and pasting, the screen, saving through disk failures and power cuts, and the export. The tests rebuild both statements from the export with an HTML tokenizer, including quotation marks and CR LF.
 
 ## Speed
-A key takes about a millisecond in a statement of 40 sentences, and 13 ms in one of 400 that are all reworded and shuffled. That grows with the square of the number of reworded sentences.
+A key takes about a millisecond in a statement of 40 sentences, and 14 ms in one of 400 that are all reworded and shuffled. That grows with the square of the number of reworded sentences.
 
 | 4,000 sentences, all reworded | A key takes about |
 |-|-|
