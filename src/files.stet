@@ -144,7 +144,7 @@ fn DraftFile.write(edit self, text: Str, overwrites: Bool) {
 pub fn DraftFile.save_copy(self, text: Str) -> Path {
   // The copy is private and replaces nothing. Nor does it take a missing last statement's name.
   claim never uses files except [files.read, io.make_folders, io.save_new_private]
-  claim before io.save_new_private(path) { is_name_of(path, @last_path) returned false }
+  claim before io.save_new_private(path) { is_name_of_missing(path, @last_path) returned false }
 
   // It has the draft's very bytes, and only the disk's refusal stops it.
   claim if succeeds {
@@ -160,14 +160,16 @@ pub fn DraftFile.save_copy(self, text: Str) -> Path {
   loop {
     number += 1
     path: Path = "{unsaved_folder}/{number}.txt"
-    if is_name_of(path, @last_path) { continue }
+    if is_name_of_missing(path, @last_path) { continue }
     io.save_new_private(path, @prefix + text) catch io.Error { reason: :exists, .. } { continue }
     return path
   }
 }
 
-// Whether `other` leads to this very name. Its folder or drive may have gone, and then it doesn't.
-fn is_name_of(path: Path, other: Path) -> Bool {
+// Whether `other` is missing, and leads to this very name. If its folder has gone too, it doesn't.
+fn is_name_of_missing(path: Path, other: Path) -> Bool {
+  if is_in_reach(other) { return false }
+
   {
     target = followed(other)
     io.is_within(path, target) and io.is_within(target, path)
