@@ -1,8 +1,7 @@
 # Notes
 
 ## Open questions
-- Which words are "used in a term", and so don't help to match clauses? Now it's those that form a term where they stand. So the "is" of "Growth is weak" counts, though a scale lists "is prepared to".
-- Should qualifiers help to match clauses? In "Somewhat elevated prices and elevated wages worry all members" to "All members worry about slightly elevated prices and elevated wages", the wrong clauses match, as if "somewhat" had been dropped. Rule 9 wins there, and that shift isn't reported. But in such a sentence, a qualifier that really was dropped can be missed.
+None.
 
 ## Rules that must always hold
 1. **Nothing is lost in the comparison.** Both statements can be rebuilt from it, byte for byte.
@@ -17,6 +16,9 @@
 10. **When editing ends, my draft is in its file or, byte for byte, in unsaved-drafts,** unless neither can be written. A signal during a save that hangs is the one exception, to rule 6 too.
 11. **That copy never replaces any file.**
 12. **A term in a matched clause is never set against one in a clause that's matched with another.**
+13. **Merely splitting or joining sentences, with every term left as it was, never gives a shift in tone.**
+14. **Taking in parts never undoes a pair, and no sentence is in two pairs.**
+15. **Putting back a break that's a change of its own keeps the rewording beside it, and the reverse.**
 
 ## Other rules
 - Case, punctuation and spacing are changes too. Changed spacing is drawn with · and ¶.
@@ -24,17 +26,19 @@
 - A label, in either case, starts an item after a sentence's end, or at the start of a line if a colon or another labeled item comes before it.
 - A closing quote or bracket may come on either side of a footnote's mark. A lower-case word after the mark continues the sentence, and there "slight.1" is one word.
 - Words joined by a hyphen or a slash are one word, so "low-income" isn't a use of "low".
-- Two sentences are a pair if they share half of their words, or if they're in the same place, half of the shorter one's. Words of up to three letters count half. A sentence that's split in two is paired with its likelier half.
+- Two sentences are a pair if they share half of their words, or if they're in the same place, half of the shorter one's. Words of up to three letters count half. A pair then takes in the other parts of a split or a join, as README.md says.
+- Where there's a choice of parts, the sentence that brings most is taken first, then a split before a join, then the earlier sentence, and then it goes to the pair before it.
 - As few sentences as possible count as moved. One that only changes paragraph, without passing another, shows as changed spacing.
 - Terms match whole words, whether an apostrophe is curly, a hyphen non-breaking or an accent a separate character, and a scale's longest term wins. Two terms that share several scales make a shift on each.
 - In the scales, a comment is a whole line that begins with #. After a term, # is part of that term.
 - A term is set against the first one in its place in the clause or sentence. Failing that, it's set against another only if just one term of the scale went and just one came. One that only changed clause neither went nor came.
+- Words are only left out of matching clauses where they form a term. So the "is" of "Growth is weak" counts, though a scale lists "is prepared to".
 - A term's words count towards a clause's three. Punctuation, an item's label and a footnote's mark don't count, and aren't shared.
 - A sentence's shifts on one scale are listed clause by clause, as the draft reads.
 - Where one term is another with a qualifier in front, there's no shift between the two if the qualifier gave way to, or took the place of, another term of a scale that it's on. That's graded on the qualifier's scale alone. Adding or dropping it is still a shift, even beside a second qualifier that stays.
 - If another use of the term could make it an exchange, and those two aren't both in matched clauses, a qualifier only counts as added or dropped where the whole sentences would show that too.
-- Putting back a move keeps the sentence's new wording, which goes back separately.
-- Ctrl-X only cuts a sentence of the draft that the caret touches on the screen.
+- Putting back a move keeps the sentence's new wording, which goes back separately. A pair's parts make one move, and go back together, still split or joined.
+- Ctrl-X only cuts a sentence of the draft that the caret touches on the screen, and just one part of a split.
 - A sentence that's put back or pasted gets a space or a blank line if it would run into its neighbor.
 - The texts are compared afresh after a change is put back. If that moved the end of a sentence, other changes can appear in its place.
 - New line breaks are CR LF if the last statement has any. A byte-order mark isn't compared, and the draft's is kept.

@@ -45,7 +45,7 @@ Each clause is graded against its match in the other sentence, so swapping two t
 - An old and a new clause match if they share a word, and share more than either does with any other clause of the opposite sentence. Each word counts once, in any case, and terms are left out.
 - Terms that are left over are then graded across the sentence, unless both are in matched clauses.
 
-Exchanging a qualifier for another on its scale is graded on that scale alone. With the built-in scales, "somewhat elevated" to "slightly elevated" is just ▼ somewhat → slightly. A qualifier has to stand right before its term, so "slightly more elevated" would be a shift on both scales.
+Exchanging a qualifier for another on its scale is graded on that scale alone. With the built-in scales, "somewhat elevated" to "slightly elevated" is just ▼ somewhat → slightly. A qualifier has to stand right before its term, so "slightly more elevated" would be a shift on both scales. This rule wins over matched clauses: where they part a term from a use of it that has another qualifier, that reads as an exchange, so a qualifier that really was dropped can be missed.
 
 Negation isn't read, so "not strong" counts as "strong". To grade such a phrase, list it on a scale, as in `pace: weak < not strong < strong`. Ranges and comparatives aren't read either, but a phrase such as "modest to moderate" or "less elevated" can be listed too.
 
