@@ -65,14 +65,26 @@ fn is_break(sentence: Str, previous: Str, gap: Str, next: Str) -> Bool {
 
 // A wrapped line may seem to begin with a label too, so that only counts where a list is expected.
 fn starts_list_item(above: Str, chunk: Str) -> Bool {
-  if chunk is "-" | "*" | "•" { return true }
+  if is_bullet(chunk) { return true }
   is_label(chunk) and (above.ends_with(":") or label(above) is not none)
 }
 
+// Whether a blank line or the start of a list's item parts a sentence from the one before its
+// `gap`.
+pub fn is_set_apart(gap: Str, sentence: Str) -> Bool {
+  gap.count("\n") >= 2 or is_bullet(first_chunk(sentence)) or label(sentence) is not none
+}
+
 pub fn label(sentence: Str) -> Str? {
-  (opening, _) = unicode.split_prefix_where(sentence, char => not char.is_space())
+  opening = first_chunk(sentence)
   if is_label(opening) { opening } else { none }
 }
+
+fn first_chunk(sentence: Str) -> Str {
+  unicode.split_prefix_where(sentence, char => not char.is_space()).0
+}
+
+fn is_bullet(chunk: Str) -> Bool { chunk is "-" | "*" | "•" }
 
 // Whether this could label a list's item, as "1.", "a)" or "(iv)" does.
 fn is_label(chunk: Str) -> Bool {

@@ -85,10 +85,13 @@ fn Singles.position_of(edit self, key: Str) -> Size {
   position
 }
 
+pub const full_weight = 100
+
 // Short words, such as "the" and "of", say less about which sentence this is. Punctuation matters
 // only where there's nothing else, as in "* * *".
-fn word_weight(word: Str) -> Int {
-  if not words.has_word(word) { 1 } else if word.char_count() <= 3 { 50 } else { 100 }
+pub fn word_weight(word: Str) -> Int {
+  if not words.has_word(word) { return 1 }
+  if word.char_count() <= 3 { full_weight / 2 } else { full_weight }
 }
 
 // Takes each allowed candidate in turn, best first, if its sentences are both still without a

@@ -1,0 +1,139 @@
+// Finds the sentences that were split or joined. One sentence of a pair, the *whole*, may go with
+// several in a row in the other statement, its *parts*.
+import ./extent { Extent }
+import ./pairing { Link }
+import ./sentences
+import ./singles { full_weight, word_weight }
+import ./words
+
+// The parts of a split are in the draft, and those of a join are in the last statement.
+pub type Way = split | joined
+
+// `gap` is the white space before it.
+pub data Sentence { gap: Str, text: Str }
+
+// The positions of a pair's sentences in each statement.
+pub data Group { last: Extent, draft: Extent }
+
+// An unpaired sentence that qualifies as a further part of the pair at `index`, for as long as that
+// is still `group`.
+type Offer { index: Size, group: Group, way: Way, position: Size, brings: Int }
+
+// Returns each link's pair, with the unpaired sentences that it takes in as further parts.
+pub fn gather(links: [Link], last: [Sentence], draft: [Sentence]) -> List<Group> {
+  var groups = links.map(link => Group { last: only(link.last), draft: only(link.draft) })
+  var taken = Taken {
+    last: Set.of(links.map(link => link.last)),
+    draft: Set.of(links.map(link => link.draft)),
+  }
+
+  var offers = Offers { last, draft }
+  for index, group in groups { offers.add_neighbors(index, group, taken) }
+
+  while offers.queue.pop(comes_before) is some(offer) {
+    if groups[offer.index] != offer.group or taken.has(offer.way, offer.position) { continue }
+
+    groups[offer.index] = offer.group.with_part(offer.way, offer.position)
+    taken.add(offer.way, offer.position)
+    offers.count_as_brought(offer)
+    offers.add_neighbors(offer.index, groups[offer.index], taken)
+  }
+
+  groups
+}
+
+fn only(position: Size) -> Extent { Extent { start: position, end: position + 1 } }
+
+// Returns the side that would be the whole, and the side that would have the parts.
+fn Group.sides(self, way: Way) -> (Extent, Extent) {
+  if way is :split { (@last, @draft) } else { (@draft, @last) }
+}
+
+fn Group.with_part(self, way: Way, position: Size) -> Group {
+  (whole, parts) = @sides(way)
+  grown = Extent { start: min(parts.start, position), end: max(parts.end, position + 1) }
+  if way is :split {
+    Group { last: whole, draft: grown }
+  } else {
+    Group { last: grown, draft: whole }
+  }
+}
+
+// The sentences of each statement that are in a pair.
+type Taken { last: Set<Size>, draft: Set<Size> }
+
+fn Taken.has(self, way: Way, position: Size) -> Bool {
+  if way is :split { @draft.has(position) } else { @last.has(position) }
+}
+
+fn Taken.add(edit self, way: Way, position: Size) {
+  if way is :split { @draft.add(position) } else { @last.add(position) }
+}
+
+fn comes_before(one: Offer, other: Offer) -> Bool { one.rank() < other.rank() }
+
+fn Offer.rank(self) -> (Int, Bool, Size, Size) {
+  (-@brings, @way is :joined, @position, @group.sides(@way).1.start)
+}
+
+// A pair's whole is only read once an unpaired sentence is found beside its parts.
+type Offers {
+  last: [Sentence],
+  draft: [Sentence],
+  wholes: Map<(Size, Way), Whole> = Map(),
+  queue: Heap<Offer> = Heap(),
+}
+
+fn Offers.add_neighbors(edit self, index: Size, group: Group, taken: Taken) {
+  for way in Way.all {
+    (whole, parts) = group.sides(way)
+    if whole.size() > 1 { continue }
+
+    (here, there) = if way is :split { (@last, @draft) } else { (@draft, @last) }
+    for position in [parts.start - 1, parts.end] {
+      if not 0 <= position < there.size or taken.has(way, position) { continue }
+      later = there[max(position, parts.start)]
+      if sentences.is_set_apart(later.gap, later.text) { continue }
+
+      brings = @wholes
+          .get_or_insert_by(
+            (index, way),
+            () => Whole(here[whole.start].text, there[parts.start].text),
+          )
+          .gain_from(there[position].text)
+        else continue
+      @queue.push(Offer { index, group, way, position, brings }, comes_before)
+    }
+  }
+}
+
+fn Offers.count_as_brought(edit self, offer: Offer) {
+  part = if offer.way is :split { @draft[offer.position] } else { @last[offer.position] }
+  edit whole = @wholes.get((offer.index, offer.way)) else panic("an offer's whole has been read")
+  whole.in_parts.add_all(words_of(part.text))
+}
+
+type Whole { words: Set<Text>, in_parts: Set<Text> }
+
+fn Whole.new(text: Str, first_part: Str) -> Whole {
+  Whole { words: words_of(text), in_parts: words_of(first_part) }
+}
+
+// Returns the weight of the words that a sentence would bring, or none if it doesn't qualify.
+fn Whole.gain_from(self, sentence: Str) -> Int? {
+  own = words_of(sentence).keys()
+  common = own.filter(word => @words.has(word))
+  if 2 * weight(common) < weight(own) { return none }
+
+  brings = weight(common.filter(word => not @in_parts.has(word)))
+  too_little = if common.size == own.size { 0 } else { full_weight }
+  if brings > too_little { brings } else { none }
+}
+
+fn weight(keys: [Text]) -> Int { keys.sum(key => word_weight(key)) }
+
+// Punctuation, an item's label and a footnote's mark aren't words.
+fn words_of(sentence: Str) -> Set<Text> {
+  bare = sentences.without_mark(sentence).trim_prefix(sentences.label(sentence) else "")
+  Set.of(words.keys(bare).filter(key => words.has_word(key)))
+}
