@@ -154,8 +154,8 @@ fn move_back(passages: [Passage], draft: Str, from: Size, to: Size, breaks: Line
   )
 }
 
-// Inserts a sentence, with wider gaps if it would otherwise run into a neighbor, as a heading
-// would.
+// Inserts a sentence, or the parts of one, with wider gaps if it would otherwise run into a
+// neighbor, as a heading would.
 pub fn insert_sentence(
   draft: Str,
   at: Size,
@@ -163,7 +163,7 @@ pub fn insert_sentence(
   padding: Padding,
   breaks: LineBreak,
 ) -> Revision {
-  require sentences.is_one(sentence) and at <= draft.size
+  require sentences.is_row(sentence) and at <= draft.size
   claim put_back_rule.is_inserted(
     result.text,
     draft.bytes[..at],
@@ -177,7 +177,9 @@ pub fn insert_sentence(
     for after in [padding.after[..], " ", breaks.blank_line] {
       text = draft[..at] + before + sentence + after + draft[at..]
       start = at + before.size
-      if sentences.split(text).has(Extent { start, end: start + sentence.size }) {
+      found = sentences.split(text)
+      if found.any(first => first.start == start)
+          and found.any(final => final.end == start + sentence.size) {
         return Revision { text, caret: start }
       }
     }

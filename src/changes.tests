@@ -1,5 +1,5 @@
 import unicode
-import ./samples { Jumble, Statement }
+import ./samples { Jumble, Regrouped, Statement, jobs_joined, jobs_split }
 
 fn without_change(last: Str, draft: Str, index: Size) -> Text {
   passages = comparison.compare(last, draft)
@@ -38,6 +38,29 @@ test "a move goes back from the place that it left" {
     == Revision { text: last, caret: 10 }
 }
 
+test "a pair's parts make one move, and go back together from either end" {
+  (before, after) = each((jobs_joined, jobs_split), (jobs_split, jobs_joined))
+  draft = "Prices rose. Output fell. {after}"
+  passages = comparison.compare("{before} Prices rose. Output fell.", draft)
+  ends = List
+    .filled_by(passages.size, at => at)
+    .filter(at => passages[at] is :moved_away(..) | :moved_here(..))
+  expect ends.size == 2
+  expect put_back(passages, draft, Change { passage: each(ends) }, :lf).text
+    == "{after} Prices rose. Output fell."
+}
+
+fn counted(last: Str, draft: Str) -> Text { summary(comparison.compare(last, draft)) }
+
+test "a sentence isn't a part if it brings one word, is set apart or has a pair of its own" {
+  expect counted(
+    "Household spending has been strong.",
+    "Household spending has been solid. Business spending has been strong.",
+  ) == "1 reworded, 1 added"
+  expect counted(jobs_joined, jobs_split.replace(". ", ".\n\n")) == "1 reworded, 1 added"
+  expect counted("Job gains have been modest. {jobs_joined}", jobs_split) == "1 reworded"
+}
+
 expect without_change("One. Two.", "One.\n\nTwo.", 0) == "One. Two."
 
 // Words come first, then sentences, and then the spacing between them.
@@ -68,6 +91,10 @@ test "putting every change back, in any order, gives the last statement" (
   seed: u8,
 ) {
   expect with_all_put_back(last.text(), draft.text(), seed) == last.text()
+}
+
+test "so it does where sentences were split and joined" (both: Regrouped, seed: u8) {
+  expect with_all_put_back(both.last(), both.draft(), seed) == both.last()
 }
 
 // A plain model: reads the draft out of the comparison, but takes one change from the last

@@ -10,6 +10,7 @@ pub data Padding { before: Text, after: Text }
 pub fn Padding.around(self, text: Str) -> Text { @before + text + @after }
 
 // A moved sentence appears twice, with the same number. Its words are compared where it is now.
+// The parts of a split or a join are in one passage, with the spacing between them.
 pub type Passage =
   | spacing(List<Span>)
   | kept(List<Span>)

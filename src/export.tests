@@ -1,5 +1,5 @@
 import html as tokenizer
-import ./samples { Jumble, Statement }
+import ./samples { Jumble, Regrouped, Statement }
 import ./scales
 
 fn exported(last: Str, draft: Str) -> Text {
@@ -42,6 +42,10 @@ fn expect_rebuilt(last: Str, draft: Str) {
 
 test "both statements can be rebuilt from the page" (last: Statement, draft: Statement) {
   expect_rebuilt(last.text(), draft.text())
+}
+
+test "so can split and joined sentences" (both: Regrouped) {
+  expect_rebuilt(both.last(), both.draft())
 }
 
 test "so can any jumble of quotation marks, line breaks and markup" (last: Jumble, draft: Jumble) {

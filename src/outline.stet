@@ -1,9 +1,11 @@
 // Merges the sentences of both statements, and the gaps between them, into one reading order.
 import ./extent { Extent }
+import ./grouping { Group, Sentence }
 import ./pairing { Link }
 import ./sentences
 
-// A move has a step at each end. Moves are numbered from 1, in the draft's order.
+// A pair's parts make one step. A move has a step at each end. Moves are numbered from 1, in the
+// draft's order.
 pub type Role =
   | spacing
   | kept
@@ -15,8 +17,13 @@ pub type Role =
 // Takes this many bytes from each statement, starting where the step before it stopped.
 pub data Step { role: Role, last_size: Size = 0, draft_size: Size = 0 }
 
-// One statement. `roles` says what each sentence is if it isn't kept in place.
-type Side { text: Str, sentences: List<Extent>, roles: List<Role> }
+// One statement. `moves` has each move's role and the end of its sentences, by the first of them.
+type Side {
+  text: Str,
+  sentences: List<Extent>,
+  unpaired: Role,
+  moves: Map<Size, (Role, Size)> = Map(),
+}
 
 // What one statement has between two kept sentences: other sentences, each with its size, and a gap
 // on each side of each.
@@ -34,42 +41,58 @@ pub fn steps(last_text: Str, draft_text: Str) -> List<Step> {
 
   var last = Side(last_text, :removed), draft = Side(draft_text, :added)
   paired = pairing.pair(last.texts(), draft.texts())
-  for index, link in paired.moved {
-    last.roles[link.last] = :moved_away(index + 1)
-    draft.roles[link.draft] = :moved_here(index + 1, last.sentences[link.last])
+  groups = grouping.gather(paired.in_place + paired.moved, last.with_gaps(), draft.with_gaps())
+  for index, group in groups[paired.in_place.size..] {
+    last.moves[group.last.start] = (:moved_away(index + 1), group.last.end)
+    draft.moves[group.draft.start] =
+      (:moved_here(index + 1, last.extent_of(group.last)), group.draft.end)
   }
 
   var found = List<Step>(), next = Link { last: 0, draft: 0 }
-  end = Link { last: last.sentences.size, draft: draft.sentences.size }
-  for index, link in paired.in_place + [end] {
+  end = Group { last: last.end(), draft: draft.end() }
+  for index, group in groups[..paired.in_place.size] + [end] {
     invariant if last_text == draft_text {
       next.last == index and next.draft == index and are_level(found)
     }
 
-    (before, after) = (last.stretch(next.last, link.last), draft.stretch(next.draft, link.draft))
-    found.append(merge(before, after, is_first: index == 0, is_final: link == end))
-    if link == end { break }
+    before = last.stretch(next.last, group.last.start)
+    after = draft.stretch(next.draft, group.draft.start)
+    found.append(merge(before, after, is_first: index == 0, is_final: group == end))
+    if group == end { break }
 
     found.push(Step {
       role: :kept,
-      last_size: last.sentences[link.last].size(),
-      draft_size: draft.sentences[link.draft].size(),
+      last_size: last.extent_of(group.last).size(),
+      draft_size: draft.extent_of(group.draft).size(),
     })
 
-    next = Link { last: link.last + 1, draft: link.draft + 1 }
+    next = Link { last: group.last.end, draft: group.draft.end }
   }
 
   found
 }
 
-fn Side.new(text: Str, role: Role) -> Side {
+fn Side.new(text: Str, unpaired: Role) -> Side {
   from text
 
-  found = sentences.split(text)
-  Side { text, roles: List.filled(found.size, role), sentences: found }
+  Side { text, sentences: sentences.split(text), unpaired }
 }
 
 fn Side.texts(self) -> List<Str> { @sentences.map(sentence => sentence.text_in(@text)) }
+
+fn Side.with_gaps(self) -> List<Sentence> {
+  List.filled_by(@sentences.size, index => Sentence {
+    gap: sentences.gap_before(@text, @sentences, index).text_in(@text),
+    text: @sentences[index].text_in(@text),
+  })
+}
+
+fn Side.end(self) -> Extent { Extent { start: @sentences.size, end: @sentences.size } }
+
+// Returns the bytes that the sentences at these positions cover.
+fn Side.extent_of(self, positions: Extent) -> Extent {
+  Extent { start: @sentences[positions.start].start, end: @sentences[positions.end - 1].end }
+}
 
 fn Side.stretch(self, first: Size, end: Size) -> Stretch {
   claim if first == end {
@@ -77,15 +100,15 @@ fn Side.stretch(self, first: Size, end: Size) -> Stretch {
       and result.gaps == [sentences.gap_before(@text, @sentences, first).text_in(@text)]
   }
 
-  var stretch = Stretch { gaps: [], sentences: [] }
-  for index in first..=end {
-    stretch.gaps.push(sentences.gap_before(@text, @sentences, index).text_in(@text))
-    if index < end {
-      stretch.sentences.push((@roles[index], @sentences[index].size()))
-    }
-  }
+  var stretch = Stretch { gaps: [], sentences: [] }, start = first
+  loop {
+    stretch.gaps.push(sentences.gap_before(@text, @sentences, start).text_in(@text))
+    if start == end { return stretch }
 
-  stretch
+    (role, next) = @moves.get(start) else (@unpaired, start + 1)
+    stretch.sentences.push((role, @extent_of(Extent { start, end: next }).size()))
+    start = next
+  }
 }
 
 // One gap of each stretch is the pivot, which both statements have. Each other gap goes with the

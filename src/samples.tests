@@ -69,3 +69,54 @@ pub type Scrap = Int where 0 <= it < scraps.size
 pub data Jumble { pieces: List<Scrap> } where pieces.size <= 40
 
 pub fn Jumble.text(self) -> Text { @pieces.map(piece => scraps[piece]).join("") }
+
+// What comes between two clauses. A stop gives the next one a capital.
+pub table Seam  | text: Str {
+  comma         | ", "
+  semicolon     | "; "
+  comma_and     | ", and "
+  but           | " but "
+  stop          | ". "
+  stop_and_line | ".\n"
+}
+
+const clause_subjects: List<Text> = [
+  "growth",
+  "hiring by firms seems",
+  "household spending has been",
+  "business spending has been",
+  "risks, on balance, look",
+  "pay and prices",
+  "China's demand stays",
+]
+
+pub type ClauseSubject = Int where 0 <= it < clause_subjects.size
+
+// A clause in both statements, and what comes before it in each.
+pub data Remark { subject: ClauseSubject, grades: [Grade; 2], seams: [Seam; 2] }
+
+// Two statements that have the same clauses, in sentences that end at different places.
+pub data Regrouped { remarks: List<Remark> } where 1 <= remarks.size <= 8
+
+pub fn Regrouped.last(self) -> Text { @written(grades: 0, seams: 0) }
+pub fn Regrouped.draft(self) -> Text { @written(grades: 1, seams: 1) }
+
+fn Regrouped.written(self, grades: Size, seams: Size) -> Text {
+  var text = ""
+  for index, remark in @remarks {
+    clause = "{clause_subjects[remark.subject]} {remark.grades[grades].text}"
+    seam = if index == 0 { "" } else { remark.seams[seams].text }
+    initial: Text = if index == 0 or seam.has('.') {
+      clause[..1].upper_ascii()
+    } else {
+      clause[..1]
+    }
+
+    text.add("{seam}{initial}{clause[1..]}")
+  }
+
+  text + "."
+}
+
+pub const jobs_joined = "Job gains have been strong, and the unemployment rate has remained low."
+pub const jobs_split = "Job gains have been modest. The unemployment rate has remained low."

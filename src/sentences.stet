@@ -32,6 +32,12 @@ pub fn split(text: Str) -> List<Extent> {
 
 pub fn is_one(text: Str) -> Bool { split(text) == [Extent { start: 0, end: text.size }] }
 
+// Whether this is one or more sentences, with nothing before or after them.
+pub fn is_row(text: Str) -> Bool {
+  found = split(text)
+  found.first()?.start == 0 and found.last()?.end == text.size
+}
+
 // Returns the white space before the sentence at `index`. One past the last sentence, that's the
 // white space that ends the text.
 pub fn gap_before(text: Str, sentences: [Extent], index: Size) -> Extent {
