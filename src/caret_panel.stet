@@ -24,9 +24,11 @@ fn effect(change: Change, passages: [Passage]) -> Text {
     :added => "takes out this sentence"
     :removed => "puts back this sentence"
     :respaced => "puts back the spacing"
-    :reworded => {
+    :reworded | :split | :joined => {
       span = passages[change.passage].spans()[change.span else panic("a rewording is a span")]
-      if span.last.is_blank() {
+      if span.regrouping is some(regrouping) and regrouping.is_alone {
+        if regrouping.way is :split { "joins these sentences" } else { "splits this sentence" }
+      } else if span.last.is_blank() {
         "takes out “{one_line(span.draft).trim()}”"
       } else {
         "puts back “{one_line(span.last).trim()}”"

@@ -10,12 +10,17 @@ import ./spans
 // A changed span of a passage, or with no span, a sentence that was added, removed or moved.
 pub data Change { passage: Size, span: Size? = none }
 
-pub type Kind = reworded | moved | added | removed | respaced
+pub type Kind = reworded | moved | split | joined | added | removed | respaced
 
 pub fn Change.kind(self, passages: [Passage]) -> Kind {
   passage = passages[@passage]
   if @span is some(position) {
-    return if passage.spans()[position].is_spacing() { :respaced } else { :reworded }
+    span = passage.spans()[position]
+    return match span.regrouping?.way {
+      some(:split) => :split
+      some(:joined) => :joined
+      none => if span.is_spacing() { :respaced } else { :reworded }
+    }
   }
 
   if passage is :added(..) { :added } else if passage is :removed(..) { :removed } else { :moved }

@@ -1,5 +1,6 @@
 import unicode
 import ./samples { Jumble, Regrouped, Statement, jobs_joined, jobs_split }
+import ./words
 
 fn without_change(last: Str, draft: Str, index: Size) -> Text {
   passages = comparison.compare(last, draft)
@@ -52,6 +53,38 @@ test "a pair's parts make one move, and go back together from either end" {
 
 fn counted(last: Str, draft: Str) -> Text { summary(comparison.compare(last, draft)) }
 
+test "splits and joins are counted after moves" {
+  expect counted(jobs_joined, jobs_split) == "1 reworded, 1 split"
+  expect counted(jobs_split, jobs_joined) == "1 reworded, 1 joined"
+  expect counted(
+    "{jobs_joined} Prices rose. Output fell.",
+    "Prices rose. Output fell. {jobs_split}",
+  ) == "1 reworded, 1 moved, 1 split"
+  expect counted(
+    "Prices rose. Output fell. {jobs_joined}",
+    "Prices rose, output fell. {jobs_split} New.",
+  ) == "1 reworded, 1 split, 1 joined, 1 added"
+  expect counted(
+    "Growth was strong, and hiring was strong.",
+    "Growth was strong. Hiring was strong.",
+  ) == "1 split"
+}
+
+test "a break and the rewording beside it go back separately" {
+  last = "Inflation has eased, but it remains elevated."
+  draft = "Inflation has fallen. But it remains elevated."
+  expect counted(last, draft) == "1 reworded, 1 split"
+  expect without_change(last, draft, 0) == "Inflation has eased. But it remains elevated."
+  expect without_change(last, draft, 1) == "Inflation has fallen, but it remains elevated."
+}
+
+test "a reworded word after a break keeps its case when either goes back" {
+  last = "Inflation has eased. Prices remain too high."
+  draft = "Inflation has eased, but wages remain too high."
+  expect without_change(last, draft, 0) == "Inflation has eased. wages remain too high."
+  expect without_change(last, draft, 1) == "Inflation has eased, but Prices remain too high."
+}
+
 test "a sentence isn't a part if it brings one word, is set apart or has a pair of its own" {
   expect counted(
     "Household spending has been strong.",
@@ -95,6 +128,24 @@ test "putting every change back, in any order, gives the last statement" (
 
 test "so it does where sentences were split and joined" (both: Regrouped, seed: u8) {
   expect with_all_put_back(both.last(), both.draft(), seed) == both.last()
+}
+
+fn plain_words(text: Str) -> List<Text> {
+  words.keys(text).filter(key => key is not "." | "," | ";" | "and" | "but")
+}
+
+test "putting back a lone break changes no word, and a rewording no stop" (both: Regrouped) {
+  draft = both.draft()
+  passages = comparison.compare(both.last(), draft)
+  for change in list(passages) {
+    span = passages[change.passage].spans()[change.span else continue]
+    revised = put_back(passages, draft, change, :lf).text
+    if span.regrouping is none { expect revised.count(".") == draft.count(".") }
+    if span.regrouping is some(one) and one.is_alone {
+      expect plain_words(revised) == plain_words(draft)
+      expect revised.count(".") - draft.count(".") == if one.way is :split { -1 } else { 1 }
+    }
+  }
 }
 
 // A plain model: reads the draft out of the comparison, but takes one change from the last

@@ -24,7 +24,7 @@ pub fn split(sentence: Str, keys: [Text], terms: [Extent]) -> List<Clause> {
 
   var found = List<Clause>(), start: Size = 0, count = 0, topic = Set<Text>()
   for at in label_size..keys.size - mark_size {
-    if keys[at] is "," | ";" | "and" | "but" | "while" {
+    if words.is_joint(keys[at]) {
       if is_in_term[at] or count < min_words { continue }
       found.push(Clause { words: Extent { start, end: at + 1 }, topic })
       (start, count, topic) = (at + 1, 0, Set())

@@ -11,3 +11,7 @@ pub fn Extent.text_in(self, text: Str) -> Str {
 pub fn Extent.size(self) -> Size { @end - @start }
 
 pub fn Extent.overlaps(self, other: Extent) -> Bool { @start < other.end and other.start < @end }
+
+pub fn Extent.moved_by(self, offset: Size) -> Extent {
+  Extent { start: @start + offset, end: @end + offset }
+}

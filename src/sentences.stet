@@ -113,6 +113,13 @@ pub fn without_mark(sentence: Str) -> Str {
   if has_full_stop(chunk) { front } else { sentence }
 }
 
+// Returns the stop that ends a sentence, before any quotes, brackets and footnote's mark.
+pub fn stop(sentence: Str) -> Extent {
+  (stopped, _) = unicode.split_suffix_where(without_mark(sentence), is_quote_or_bracket)
+  (front, _) = unicode.split_suffix_where(stopped, char => char is '.' | '?' | '!')
+  Extent { start: front.size, end: stopped.size }
+}
+
 // Quotes and brackets may close on either side of a mark.
 fn before_mark(text: Str) -> Str? {
   (bare, closing) = unicode.split_suffix_where(text, is_quote_or_bracket)

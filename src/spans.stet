@@ -1,10 +1,16 @@
-// Compares two versions of a sentence, word by word.
+// Compares two versions of a sentence, word by word. One of them may be in several parts.
 import diff
+import unicode
+import ./breaks { Wording }
 import ./extent { Extent }
+import ./grouping { Way }
 import ./words
 
+// Says that a change has a break between two parts, and whether that's a change of its own.
+pub data Regrouping { way: Way, is_alone: Bool }
+
 // The same stretch of both statements. Either side may be empty.
-pub data Span { last: Text, draft: Text }
+pub data Span { last: Text, draft: Text, regrouping: Regrouping? = none }
 
 pub fn Span.is_changed(self) -> Bool { @last != @draft }
 pub fn Span.is_spacing(self) -> Bool { words.is_spacing(@last) and words.is_spacing(@draft) }
@@ -31,7 +37,7 @@ pub spec fn are_unchanged(spans: [Span]) -> Bool {
 }
 
 // Where the two versions differ.
-type Difference { last: Extent, draft: Extent }
+type Difference { last: Extent, draft: Extent, regrouping: Regrouping? = none }
 
 // Returns unchanged and changed spans by turns. The first and the last are unchanged, and may be
 // empty.
@@ -49,7 +55,12 @@ pub fn compare(last: Str, draft: Str) -> List<Span> {
       draft: draft[draft_at..found.draft.start],
     })
 
-    spans.push(Span { last: found.last.text_in(last), draft: found.draft.text_in(draft) })
+    spans.push(Span {
+      last: found.last.text_in(last),
+      draft: found.draft.text_in(draft),
+      regrouping: found.regrouping,
+    })
+
     (last_at, draft_at) = (found.last.end, found.draft.end)
   }
 
@@ -62,9 +73,10 @@ fn differences(last: Str, draft: Str) -> List<Difference> {
   var found = List<Difference>(), last_at: Size = 0, draft_at: Size = 0
   if last == draft { return found }
 
+  (before, after) = (Wording(last), Wording(draft))
   ends =
     (Extent { start: last.size, end: last.size }, Extent { start: draft.size, end: draft.size })
-  for (in_last, in_draft) in common_words(last, draft) + [ends] {
+  for (in_last, in_draft) in common_words(before, after) + [ends] {
     between = Difference {
       last: Extent { start: last_at, end: in_last.start },
       draft: Extent { start: draft_at, end: in_draft.start },
@@ -74,7 +86,54 @@ fn differences(last: Str, draft: Str) -> List<Difference> {
     (last_at, draft_at) = (in_last.end, in_draft.end)
   }
 
-  found
+  // A break's stop is kept out of the diff too, though the whole may have one just there.
+  found.retain(difference => difference.last.text_in(last) != difference.draft.text_in(draft))
+  found.flat_map(difference => {
+    if before.breaks.is_empty() { return difference.around_break(last, after, :split) }
+    difference.flipped().around_break(draft, before, :joined).map(piece => piece.flipped())
+  })
+}
+
+// Parts a lone break and its joint from the rewording on each side. The difference has the whole as
+// its `last`, so a join's has to be flipped.
+fn Difference.around_break(self, whole: Str, parts: Wording, way: Way) -> List<Difference> {
+  inside = parts.breaks_in(@draft)
+  if inside.is_empty() { return [self] }
+
+  larger = Difference { ..self, regrouping: Regrouping { way, is_alone: false } }
+  [lone] = inside else return [larger]
+  (in_whole, in_parts) = (with_spacing(@last, whole), with_spacing(@draft, parts.text))
+  joint = lone.joint_in(in_whole.text_in(whole), parts.text[lone.extent.end..in_parts.end])
+    else return [larger]
+  if joint.could_run_on(in_whole.text_in(whole)) { return [larger] }
+
+  own = Difference {
+    last: joint.extent.moved_by(in_whole.start),
+    draft: Extent { start: lone.extent.start, end: lone.extent.end + joint.next_size },
+    regrouping: Regrouping { way, is_alone: joint.has_closing },
+  }
+
+  front = Difference {
+    last: Extent { start: in_whole.start, end: own.last.start },
+    draft: Extent { start: in_parts.start, end: own.draft.start },
+  }
+
+  back = Difference {
+    last: Extent { start: own.last.end, end: in_whole.end },
+    draft: Extent { start: own.draft.end, end: in_parts.end },
+  }
+
+  [front.narrowed(whole, parts.text), own, back.narrowed(whole, parts.text)].filter_map(
+    piece => piece
+  )
+}
+
+fn Difference.flipped(self) -> Difference { Difference { ..self, last: @draft, draft: @last } }
+
+fn with_spacing(extent: Extent, text: Str) -> Extent {
+  (front, _) = unicode.split_suffix_where(text[..extent.start], char => char.is_space())
+  (spacing, _) = unicode.split_prefix_where(text[extent.end..], char => char.is_space())
+  Extent { start: front.size, end: extent.end + spacing.size }
 }
 
 // Joins two differences if there's only punctuation between them, since that matches by chance.
@@ -89,15 +148,15 @@ fn add(edit found: List<Difference>, next: Difference, last: Str) {
   }
 }
 
-fn common_words(last: Str, draft: Str) -> List<(Extent, Extent)> {
-  (last_words, draft_words) = (words.split(last), words.split(draft))
-  changes = diff.items(
-    last_words.map(word => word.text_in(last)),
-    draft_words.map(word => word.text_in(draft)),
-  )
-  changes.filter_map(change => {
-    if change is :same(before, after) { (last_words[before], draft_words[after]) } else { none }
-  })
+fn common_words(last: Wording, draft: Wording) -> List<(Extent, Extent)> {
+  // A word that opens a part lines up in either case. Otherwise the joint of ", and pay and prices"
+  // could be taken for the "and" of ". Pay and prices".
+  openers = Set.of(last.openers() + draft.openers())
+  diff.items(last.folding(openers), draft.folding(openers))
+    .filter_map(change => {
+      if change is :same(before, after) { (last.words[before], draft.words[after]) } else { none }
+    })
+    .filter(((before, after)) => before.text_in(last.text) == after.text_in(draft.text))
 }
 
 // Leaves out the white space that both sides begin or end with. Returns none if they're equal.

@@ -59,6 +59,8 @@ fn key(word: Str) -> Text {
     .replace("\u{2011}", "-")
 }
 
+pub fn is_joint(word_key: Str) -> Bool { word_key is "," | ";" | "and" | "but" | "while" }
+
 // Makes white space visible, with ¶ for a line break and · for any other.
 pub fn spacing_signs(spacing: Str) -> Text {
   spacing.replace("\r\n", "\n")
