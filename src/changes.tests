@@ -70,6 +70,23 @@ test "splits and joins are counted after moves" {
   ) == "1 split"
 }
 
+test "each break is counted, apart from the rewording beside it" {
+  expect counted(
+    "Household spending has been strong, business investment has been weak, and inflation remains elevated.",
+    "Household spending has been solid. Business investment has been modest. Inflation remains elevated.",
+  ) == "2 reworded, 2 split"
+  expect counted(
+    "Export growth was strong and factory hiring was flat.",
+    "Export growth was uneven. Factory hiring was moderate.",
+  ) == "2 reworded, 1 split"
+
+  progress = "further progress toward the 2 percent objective"
+  expect counted(
+    "Inflation has eased but remains somewhat elevated. There has been {progress}.",
+    "Inflation has made {progress} but remains elevated.",
+  ) == "1 reworded, 1 joined"
+}
+
 test "a break and the rewording beside it go back separately" {
   last = "Inflation has eased, but it remains elevated."
   draft = "Inflation has fallen. But it remains elevated."

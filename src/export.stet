@@ -72,7 +72,7 @@ fn shift_table(draft: Draft) -> Html {
     rows.push("""
       <tr><td>{scales[shift.scale].name}<br>{shift.ladder(scales)}</td>
       <td>{shift.arrow(scales)} {shift.wording(scales)}</td>
-      <td>{spans.draft_text(draft.passages.value[shift.passage].spans())}</td></tr>
+      <td>{shift.sentence_in(draft.passages.value[shift.passage])}</td></tr>
       """)
   }
 

@@ -1,5 +1,5 @@
 import html as tokenizer
-import ./samples { Jumble, Regrouped, Statement }
+import ./samples { Jumble, Regrouped, Statement, jobs_joined, jobs_split }
 import ./scales
 
 fn exported(last: Str, draft: Str) -> Text {
@@ -11,6 +11,14 @@ test "the page marks words and moves, and lists the shifts" {
   expect html.contains("<del class='moved' data-move='1'>Growth was slight.</del>")
   expect html.contains("data-move='1'>Growth was <del>slight</del><ins>strong</ins>.</ins>")
   expect html.contains("1 reworded, 1 moved") and html.contains("▲ slight → strong")
+}
+
+test "it marks a break, and quotes only the part that has the new term" {
+  html = exported(jobs_joined, jobs_split)
+  expect html.contains("<del>strong</del><ins>modest</ins><del>, and the</del><ins>. The</ins>")
+  expect html.contains("<td>Job gains have been modest.</td>")
+  expect exported(jobs_joined, jobs_split.replace("low", "high"))
+    .contains("▲ low → high</td>\n<td>The unemployment rate has remained high.</td>")
 }
 
 expect exported("Growth was strong.", "Growth was slight.").contains("▼ strong → slight")

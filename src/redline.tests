@@ -1,4 +1,4 @@
-import ./samples { Statement }
+import ./samples { Regrouped, Statement }
 import ./scales
 
 fn redline_of(last: Str, draft: Str) -> Redline { Redline(comparison.compare(last, draft)) }
@@ -42,14 +42,22 @@ test "each byte of the draft has its place" (last: Statement, draft: Statement) 
   }
 }
 
-test "each shift's place is where its new term is written" (last: Statement, draft: Statement) {
-  (passages, ours) = (comparison.compare(last.text(), draft.text()), scales.defaults())
+fn expect_terms_placed(last: Str, draft: Str) {
+  (passages, ours) = (comparison.compare(last, draft), scales.defaults())
   shifts = tone.shifts(passages, ours)
   redline = Redline(passages, shifts)
   for index, shift in shifts {
     place = redline.terms[index]
-    mark = try redline.mark_at(place)
+    mark = redline.mark_at(place) else panic("a term is in a mark")
     expect mark.ink.is_in_draft and mark.passage == shift.passage
     expect redline.text[place..].starts_with(ours[shift.scale].terms[shift.to].keys[0])
   }
+}
+
+test "each shift's place is where its new term is written" (last: Statement, draft: Statement) {
+  expect_terms_placed(last.text(), draft.text())
+}
+
+test "so it is in any part, even after a footnote's mark" (both: Regrouped) {
+  expect_terms_placed(both.last(), both.draft().replace(". ", ".1 "))
 }

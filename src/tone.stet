@@ -5,18 +5,22 @@ import ./comparison { Passage }
 import ./extent { Extent }
 import ./qualifiers { Phrase }
 import ./scales { Scale }
+import ./sentences
 import ./spans
 import ./tone_rule { are_apart, has_term, is_only_use, is_shift, must_shift }
 import ./words
 
 // Each field is a position. `from` and `to` are among the scale's terms, and `word` is where the
-// new term starts among the words of the draft's sentence.
+// new term starts among the draft's words in its `Pair`.
 pub data Shift { passage: Size, scale: Size, from: Size, to: Size, word: Size }
 
 // A term in a sentence, with the words that it covers.
 pub data Use { term: Size, words: Extent }
 
-// The words of two paired sentences, and which of their clauses match.
+const break_key = " "
+
+// The words of both sides of a pair, with `break_key` between parts, and which of their clauses
+// match.
 pub data Pair { last: List<Text>, draft: List<Text>, matches: List<Match> }
 
 // Returns the shifts, in the order of their sentences in the draft.
@@ -107,10 +111,22 @@ fn pair_of(passage: Passage, scales: [Scale]) -> Pair {
   Pair { last, draft, matches: clauses.matches(old_clauses, new_clauses) }
 }
 
-fn keys_and_clauses(sentence: Str, scales: [Scale]) -> (List<Text>, List<Clause>) {
-  keys = words.keys(sentence)
-  terms = scales.flat_map(scale => uses_of(scale, keys)).map(use => use.words)
-  found = clauses.split(sentence, keys, terms)
+// Each part has clauses of its own. No term has `break_key`, so none runs from one part into the
+// next.
+fn keys_and_clauses(side: Str, scales: [Scale]) -> (List<Text>, List<Clause>) {
+  var keys = List<Text>(), found = List<Clause>()
+  for index, part in sentences.split(side) {
+    if index > 0 { keys.push(break_key) }
+
+    own = words.keys(part.text_in(side))
+    terms = scales.flat_map(scale => uses_of(scale, own)).map(use => use.words)
+    for clause in take clauses.split(part.text_in(side), own, terms) {
+      found.push(Clause { words: clause.words.moved_by(keys.size), topic: clause.topic })
+    }
+
+    keys += own
+  }
+
   (keys, found)
 }
 
@@ -442,5 +458,23 @@ pub fn Shift.wording(self, scales: [Scale]) -> Text {
 
 // Returns how far into its passage's part of the draft the new term starts, in bytes.
 pub fn Shift.offset_in(self, passage: Passage) -> Size {
-  passage.indent() + words.split(spans.draft_text(passage.spans()))[@word].start
+  passage.indent() + @locate(spans.draft_text(passage.spans())).1
+}
+
+// Returns the one sentence of the draft that has the new term.
+pub fn Shift.sentence_in(self, passage: Passage) -> Text {
+  side = spans.draft_text(passage.spans())
+  @locate(side).0.text_in(side)
+}
+
+// Returns the part that has the new term, and where that term starts.
+fn Shift.locate(self, side: Str) -> (Extent, Size) {
+  var position = @word
+  for part in sentences.split(side) {
+    own = words.split(part.text_in(side))
+    if own.get(position) is some(term) { return (part, part.start + term.start) }
+    position -= own.size + 1  // The break has a key too.
+  }
+
+  panic("a shift's term is in its passage")
 }

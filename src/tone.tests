@@ -1,5 +1,5 @@
 import unicode
-import ./samples { Grade, Jumble, Subject }
+import ./samples { Grade, Jumble, Subject, jobs_joined, jobs_split }
 
 const usual = "pace: slight < moderate = fair < strong < very strong\nlevel: low < high"
 const built_in: Str = embed "default_scales.txt"
@@ -239,6 +239,56 @@ test "however clauses are joined and reordered, each is only graded against itse
   }
 
   expect reported("{last}we met.", "{draft}we met.") == expected.join(", ")
+}
+
+test "the parts are graded together against the whole" {
+  parts = each(jobs_split, "The unemployment rate has remained low. Job gains have been modest.")
+  marked = parts.replace(". ", each(". ", ".1 ", ".[1] "))
+  expect reported(jobs_joined, marked, built_in) == "strong → modest -3"
+  expect reported(marked, jobs_joined, built_in) == "modest → strong 3"
+  expect reported(
+    "{jobs_joined} Prices rose. Output fell.",
+    "Prices rose. Output fell. {marked}",
+    built_in,
+  ) == "strong → modest -3"
+}
+
+test "each part is graded against its own clause" {
+  expect reported(
+    "Household spending has been strong, business investment has been weak, and inflation remains elevated.",
+    "Household spending has been solid. Business investment has been modest. Inflation remains elevated.",
+    built_in,
+  ) == "strong → solid -1, weak → modest 2"
+  expect reported(
+    "Export growth was strong and factory hiring was flat.",
+    "Export growth was uneven. Factory hiring was moderate.",
+    built_in,
+  ) == ""
+
+  progress = "further progress toward the 2 percent objective"
+  expect reported(
+    "Inflation has eased but remains somewhat elevated. There has been {progress}.",
+    "Inflation has made {progress} but remains elevated.",
+    built_in,
+  ) == "somewhat elevated → elevated 1"
+}
+
+test "a sentence that isn't a part isn't graded against the whole" {
+  expect reported(jobs_joined, jobs_split.replace(". ", ".\n\n"), built_in) == ""
+  expect reported("Job gains have been modest. {jobs_joined}", jobs_split, built_in) == ""
+}
+
+test "a break ends a clause, however short, and no term runs across one" {
+  // As one clause, the draft would match neither, and "strong" would be set against "fair".
+  expect reported(
+    "Export demand was strong, and new hiring is flat.",
+    "Export demand? New hiring looks fair.",
+  ) == ""
+  expect reported(
+    "Wages rose, output fell.",
+    "Wages rose. Output fell.",
+    "odd: rose < rose. output",
+  ) == ""
 }
 
 fn inflation(last: Str, draft: Str) -> Text {
