@@ -8,6 +8,7 @@ import ./scales { Scale }
 import ./sentences
 import ./spans
 import ./tone_rule { are_apart, has_term, is_only_use, is_shift, must_shift }
+import ./verbatim
 import ./words
 
 // Each field is a position. `from` and `to` are among the scale's terms, and `word` is where the
@@ -149,6 +150,8 @@ fn shifts_on(scale: Scale, scales: [Scale], pair: Pair) -> List<(Use, Use)> {
   if before.is_empty() { return [] }
 
   after = uses_of(scale, pair.draft)
+  if terms_of(before) == terms_of(after) and pair.is_regrouped_in_order() { return [] }
+
   var found = List<(Use, Use)>()
   for (from, to) in counterparts(before, after, scales, pair) {
     if scale.terms[from.term].grade == scale.terms[to.term].grade { continue }
@@ -162,6 +165,13 @@ fn shifts_on(scale: Scale, scales: [Scale], pair: Pair) -> List<(Use, Use)> {
 
   as_wholes = counterparts(before, after, scales, Pair { ..pair, matches: [] })
   found.filter(step => as_wholes.has(step) or not doubtful.has(step))
+}
+
+fn terms_of(found: [Use]) -> List<Size> { found.map(use => use.term) }
+
+fn Pair.is_regrouped_in_order(self) -> Bool {
+  if @draft.has(break_key) { return verbatim.keeps_order(@last, @draft) }
+  @last.has(break_key) and verbatim.keeps_order(@draft, @last)
 }
 
 // Whether another use of either term would make this an exchange of qualifiers.

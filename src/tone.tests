@@ -291,6 +291,23 @@ test "a break ends a clause, however short, and no term runs across one" {
   ) == ""
 }
 
+test "a mere split or join gives no shift, though its clauses may end elsewhere" {
+  whole = "Growth slight, exports faltered but strong."
+  parts = "Growth slight. Exports faltered but {each("", "they are ")}strong."
+  expect reported(whole, parts) == "" and reported(parts, whole) == ""
+}
+
+test "the same terms still give shifts if they changed clause, or a break cut one short" {
+  last = "Household spending has been strong, while business investment has been slight."
+  expect reported(last, "Business investment has been strong. Household spending has been slight.")
+    == "slight → strong 2, strong → slight -2"
+  expect reported(
+    "Growth was slow and steady gains were made.",
+    "Growth was slow. Steady gains were made.",
+    "pace: slow < slow and steady",
+  ) == "slow and steady → slow -1"
+}
+
 fn inflation(last: Str, draft: Str) -> Text {
   reported("Inflation remains {last}.", "Inflation remains {draft}.", built_in)
 }
