@@ -101,6 +101,15 @@ pub data Regrouped { remarks: List<Remark> } where 1 <= remarks.size <= 8
 pub fn Regrouped.last(self) -> Text { @written(grades: 0, seams: 0) }
 pub fn Regrouped.draft(self) -> Text { @written(grades: 1, seams: 1) }
 
+// The draft with only its splits and joins, which exchanging one joint for another isn't.
+pub fn Regrouped.merely_regrouped(take self) -> Text {
+  for edit remark in @remarks {
+    if not remark.seams.any(seam => seam.text.has('.')) { remark.seams[1] = remark.seams[0] }
+  }
+
+  @written(grades: 0, seams: 1)
+}
+
 fn Regrouped.written(self, grades: Size, seams: Size) -> Text {
   var text = ""
   for index, remark in @remarks {

@@ -42,19 +42,23 @@ pub fn shifts(passages: [Passage], scales: [Scale]) -> List<Shift> uses nothing 
   }
 
   // Where a pair uses a scale once on each side, a change of grade is reported, unless it may be an
-  // exchange of qualifiers or is between such clauses. There's just one shift, and it goes from the
-  // old term to the new one.
+  // exchange of qualifiers, is between such clauses or is among sentences that were only split and
+  // joined. There's just one shift, and it goes from the old term to the new one.
   claim every index, passage in passages {
-    if passage is :kept(_) | :moved_here(..) and pair_of(passage, scales) returns pair {
+    if passage is :kept(_) | :moved_here(..)
+        and not verbatim.find(passages)[index]
+        and pair_of(passage, scales) returns pair {
       tone_rule.is_pair_right(result.filter(shift => shift.passage == index), scales, pair)
     }
   }
 
+  is_verbatim = verbatim.find(passages)
   var found = List<Shift>()
   for index, passage in passages {
     invariant every shift in found { shift.passage < index }
     invariant every done in 0..index {
       if passages[done] is :kept(_) | :moved_here(..)
+          and not is_verbatim[done]
           and pair_of(passages[done], scales) returns pair {
         tone_rule.is_pair_right(found.filter(shift => shift.passage == done), scales, pair)
       }
@@ -62,7 +66,7 @@ pub fn shifts(passages: [Passage], scales: [Scale]) -> List<Shift> uses nothing 
 
     if passage is not :kept(_) | :moved_here(..) { continue }
     prove found.filter(shift => shift.passage == index) == []
-    if not passage.spans().any(span => span.is_changed()) { continue }
+    if is_verbatim[index] or not passage.spans().any(span => span.is_changed()) { continue }
 
     more = shifts_in(index, scales, pair_of(passage, scales))
     prove more.filter(shift => shift.passage == index) == more

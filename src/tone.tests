@@ -1,5 +1,5 @@
 import unicode
-import ./samples { Grade, Jumble, Subject, jobs_joined, jobs_split }
+import ./samples { Grade, Jumble, Regrouped, Subject, jobs_joined, jobs_split }
 
 const usual = "pace: slight < moderate = fair < strong < very strong\nlevel: low < high"
 const built_in: Str = embed "default_scales.txt"
@@ -306,6 +306,19 @@ test "the same terms still give shifts if they changed clause, or a break cut on
     "Growth was slow. Steady gains were made.",
     "pace: slow < slow and steady",
   ) == "slow and steady → slow -1"
+}
+
+test "a clause that merely passed to another pair gives no shift, whatever changes around it" {
+  demand = "China's demand held up through the spring"
+  expect reported(
+    "Pay was strong, and {demand}. Hiring looks slight. Risks are low.",
+    "We met. Pay was strong. {demand}, and hiring looks slight. Risks are high.",
+  ) == "low → high 1"
+}
+
+test "merely splitting and joining sentences never gives a shift" (both: Regrouped) {
+  expect reported(both.last(), both.merely_regrouped()) == ""
+  expect reported(both.last(), both.merely_regrouped().replace("\n", "\n\n")) == ""
 }
 
 fn inflation(last: Str, draft: Str) -> Text {

@@ -1,5 +1,8 @@
 // Finds wording that was only split or joined. That moves the ends of clauses, and can pass one to
 // another pair, so grading it would set terms against each other that both stayed as they were.
+import unicode
+import ./comparison { Passage }
+import ./spans
 import ./words
 
 // Whether the words of the whole that the parts still have, apart from joints, are in the same
@@ -17,4 +20,63 @@ pub fn keeps_order(whole: [Text], parts: [Text]) -> Bool {
 
 pub fn without_joints(keys: [Text]) -> List<Text> {
   keys.filter(key => words.has_word(key) and not words.is_joint(key)).map(key => key.lower_ascii())
+}
+
+// Says, for each passage, whether it's one of several in a row that together have the same words in
+// both statements, so that only the ends of their sentences moved.
+pub fn find(passages: [Passage]) -> List<Bool> {
+  in_equal_runs(passages.map(last_wording), passages.map(draft_wording))
+}
+
+fn in_equal_runs(last: [Text], draft: [Text]) -> List<Bool> {
+  require last.size == draft.size
+
+  var found = List.filled(last.size, false), before = List<u8>(), after = List<u8>()
+
+  // A run ends where the draft is as far ahead as it was at the start. So for each lead, this has
+  // the latest passage that started with it, and how much of `before` there was by then.
+  var starts = Map<Int, (Size, Size)>()
+  for index in 0..last.size {
+    starts[after.size - before.size] = (index, before.size)
+    before.extend(last[index])
+    after.extend(draft[index])
+
+    lead = after.size - before.size
+    (start, offset) = starts.get(lead) else continue
+    if start < index and before[offset..] == after[offset + lead..] {
+      for at in start..index + 1 { found[at] = true }
+    }
+  }
+
+  found
+}
+
+fn last_wording(passage: Passage) -> Text {
+  match passage {
+    :kept(parts) => wording(spans.last_text(parts))
+    :removed(text, _) | :moved_away(text, ..) => wording(text)
+    :spacing(_) | :added(..) | :moved_here(..) => ""
+  }
+}
+
+fn draft_wording(passage: Passage) -> Text {
+  match passage {
+    :kept(parts) | :moved_here(parts, ..) => wording(spans.draft_text(parts))
+    :added(text, _) => wording(text)
+    :spacing(_) | :removed(..) | :moved_away(..) => ""
+  }
+}
+
+// Leaves out case, punctuation and joints. This reads every sentence for each key, which
+// `words.keys` would be too slow for.
+fn wording(text: Str) -> Text {
+  folded = unicode.fold_simple(text) + " "
+  var found = "", start: Size = 0
+  for (at, char) in unicode.char_indices(folded) {
+    if unicode.is_letter(char) or unicode.is_digit(char) { continue }
+    if start < at and not words.is_joint(folded[start..at]) { found.add("{folded[start..at]} ") }
+    start = at + char.utf8_size()
+  }
+
+  found
 }
