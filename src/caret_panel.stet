@@ -4,8 +4,14 @@ import extra/tui { Run, Style }
 import ./app { App }
 import ./changes { Change }
 import ./comparison { Passage }
+import ./sentences
+import ./spans
 
-pub fn show(app: App, rows: Size) {
+const frame_rows = 2
+const frame_columns = 4
+
+// For a split or a join, the panel grows towards `most_rows`, to show all of the pair's old side.
+pub fn show(app: App, columns: Size, usual_rows: Size, most_rows: Size) {
   passages = app.draft.passages.value
   offer = if app.change_at_caret() is some(change) {
     " · Ctrl-R {effect(change, passages)}"
@@ -13,9 +19,24 @@ pub fn show(app: App, rows: Size) {
     ""
   }
 
+  var runs = List<Run>(), rows = usual_rows
+  if app.passage_at_caret() is some(index) {
+    runs = last_wording(passages[index])
+    if has_parts(passages[index]) {
+      needed = tui.wrap(runs, max(columns - frame_columns, 1)).size + frame_rows
+      rows = needed.clamp(usual_rows, most_rows)
+    }
+  }
+
   ui.panel("Last statement{offer}", height: :fixed(rows), padding: (1, 0), () => {
-    if app.passage_at_caret() is some(index) { ui.styled_text(last_wording(passages[index])) }
+    ui.styled_text(runs)
   })
+}
+
+fn has_parts(passage: Passage) -> Bool {
+  [spans.last_text(passage.spans()), spans.draft_text(passage.spans())].any(
+    side => sentences.split(side).size > 1
+  )
 }
 
 fn effect(change: Change, passages: [Passage]) -> Text {

@@ -19,9 +19,11 @@ test "the caret finds a change from inside it or just after it" {
 test "jumps reach every change, in both directions" (
   last: Statement,
   draft: Statement,
+  both: Regrouped,
   is_forward: Bool,
 ) {
-  passages = comparison.compare(last.text(), draft.text())
+  (before, after) = each((last.text(), draft.text()), (both.last(), both.draft()))
+  passages = comparison.compare(before, after)
   redline = Redline(passages)
   var place: Size = 0, reached = Set<Change>()
   for _ in redline.sites {

@@ -14,6 +14,7 @@ const notice_time = 4s
 // A smaller screen leaves out a panel, to make room for the draft.
 const min_rows_for_caret_panel = 12
 const min_columns_for_tone_panel = 60
+const min_rows_for_page = 8
 
 pub fn show(edit app: App, title: Str, warning: Text? = none) {
   ui.row(gap: 2, padding: (1, 0), style: Style { reverse: true }, () => {
@@ -27,7 +28,9 @@ pub fn show(edit app: App, title: Str, warning: Text? = none) {
       if columns >= min_columns_for_tone_panel { tone_panel.show(app, min(columns / 3, 36)) }
     })
 
-    if rows >= min_rows_for_caret_panel { caret_panel.show(app, (rows / 4).clamp(4, 6)) }
+    if rows >= min_rows_for_caret_panel {
+      caret_panel.show(app, columns, (rows / 4).clamp(4, 6), rows - min_rows_for_page)
+    }
   })
 
   if warning is some(text) { ui.text(text, style: Style { color: :red, bold: true }) }

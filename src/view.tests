@@ -3,8 +3,9 @@ import unicode
 import extra/tui { Frame }
 import ./draft { Draft }
 import ./redline { Ink }
-import ./samples { Statement }
+import ./samples { Regrouped, Statement, jobs_joined, jobs_split }
 import ./scales
+import ./sentences
 import ./spans
 
 const up = "\x1b[A"
@@ -171,6 +172,59 @@ test "nor is its neighbor cut from the struck sentence's end" {
   var screen = Screen("One. Two.{each(" ", "\n\n")}Six.", "One. Two.")
   _ = screen.press("{ctrl_end}{ctrl_x}")
   expect screen.app.draft.text == "One. Two."
+}
+
+test "Tab stops at a rewording and at the break beside it, and each goes back alone" {
+  var screen = Screen(jobs_joined, jobs_split)
+  shown = screen.press("\t\t").text()
+  expect shown.contains("1 reworded, 1 split") and shown.contains("Ctrl-R joins these sentences")
+  _ = screen.press(ctrl_r)
+  expect screen.app.draft.text == jobs_joined.replace("strong", "modest")
+
+  screen = Screen(jobs_joined, jobs_split)
+  after = screen.press("\t{ctrl_r}").text()
+  expect screen.app.draft.text == jobs_split.replace("modest", "strong")
+  expect after.contains("  1 split") and after.contains("No shifts.")
+}
+
+test "the panel has both sentences of a join, which Ctrl-R splits in one step" {
+  var screen = Screen(jobs_split, jobs_joined)
+  shown = screen.press("\t\t").text()
+  expect shown.contains(jobs_split) and shown.contains("Ctrl-R splits this sentence")
+  _ = screen.press(ctrl_r)
+  expect screen.app.draft.text == jobs_split.replace("modest", "strong")
+  _ = screen.press(ctrl_z)
+  expect screen.app.draft.text == jobs_joined
+}
+
+test "the panel grows to show all of a long join" {
+  parts = List.filled_by(9, n => "Prices of goods{n} and crops{n} rose in the town")
+  var screen = Screen("{parts.join(". ")} at last.", "{parts.join("; ")}.", (each(50, 80), 24))
+  (_, panel) = screen.press("\t").text().cut_text("Last statement")
+  expect (try panel).contains("goods0") and (try panel).contains("last.")
+}
+
+test "Ctrl-X cuts just one part of a split" {
+  var screen = Screen(jobs_joined, jobs_split)
+  _ = screen.press(ctrl_x)
+  expect screen.app.draft.text == "The unemployment rate has remained low."
+  _ = screen.press("{ctrl_z}{ctrl_end}{ctrl_x}")
+  expect screen.app.draft.text == "Job gains have been modest."
+}
+
+test "so it does from either end of any part" (both: Regrouped) {
+  text = both.draft()
+  start = App(Draft(both.last(), text, []))
+  all = sentences.split(text)
+  for index, part in all {
+    for place in [start.redline.place_of_byte(part.start), start.redline.place_of(part.end)] {
+      var app = copy start
+      app.move_to(place)
+      app.cut()
+      expect sentences.split(app.draft.text).map(one => one.text_in(app.draft.text))
+        == (all[..index] + all[index + 1..]).map(one => one.text_in(text))
+    }
+  }
 }
 
 test "the help takes the keys until it's closed" {
