@@ -33,6 +33,8 @@ pub fn Wording.new(text: Str) -> Wording {
   wording
 }
 
+pub fn Wording.pieces(self) -> List<Str> { @words.map(word => word.text_in(@text)) }
+
 // Returns the word after each break, with its case folded.
 pub fn Wording.openers(self) -> List<Text> {
   @breaks.filter_map(one => {
@@ -43,9 +45,9 @@ pub fn Wording.openers(self) -> List<Text> {
 
 // Returns the words, with the case folded in those that are among `openers`.
 pub fn Wording.folding(self, openers: Set<Text>) -> List<Text> {
-  @words.map(word => {
-    folded = unicode.fold_simple(word.text_in(@text))
-    if openers.has(folded) { folded } else { word.text_in(@text) }
+  @pieces().map(word => {
+    folded = unicode.fold_simple(word)
+    if openers.has(folded) { folded } else { word }
   })
 }
 

@@ -5,6 +5,7 @@ import ./changes
 import ./comparison { Passage }
 import ./draft { Draft }
 import ./spans { Span }
+import ./tone
 import ./words
 
 const style: Html = embed "export_style.html"
@@ -66,13 +67,15 @@ fn inserted(text: Str) -> Html {
 fn shift_table(draft: Draft) -> Html {
   if draft.shifts.is_empty() { return "<p>None.</p>" }
 
-  scales = draft.scales.value
+  (scales, passages) = (draft.scales.value, draft.passages.value)
+  terms = tone.locations(draft.shifts, passages)
   var rows = List<Html>()
-  for shift in draft.shifts {
+  for index, shift in draft.shifts {
+    side = spans.draft_text(passages[shift.passage].spans())
     rows.push("""
       <tr><td>{scales[shift.scale].name}<br>{shift.ladder(scales)}</td>
       <td>{shift.arrow(scales)} {shift.wording(scales)}</td>
-      <td>{shift.sentence_in(draft.passages.value[shift.passage])}</td></tr>
+      <td>{terms[index].sentence.text_in(side)}</td></tr>
       """)
   }
 

@@ -43,8 +43,9 @@ pub fn Redline.new(passages: [Passage], shifts: [Shift] = []) -> Redline {
     redline.write_passage(passage, index)
   }
 
-  for shift in shifts {
-    offset = offsets[shift.passage] + shift.offset_in(passages[shift.passage])
+  for index, term in tone.locations(shifts, passages) {
+    passage = shifts[index].passage
+    offset = offsets[passage] + passages[passage].indent() + term.offset
     redline.terms.push(redline.place_of_byte(offset))
   }
 

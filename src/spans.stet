@@ -152,7 +152,13 @@ fn common_words(last: Wording, draft: Wording) -> List<(Extent, Extent)> {
   // A word that opens a part lines up in either case. Otherwise the joint of ", and pay and prices"
   // could be taken for the "and" of ". Pay and prices".
   openers = Set.of(last.openers() + draft.openers())
-  diff.items(last.folding(openers), draft.folding(openers))
+  changes = if openers.is_empty() {
+    diff.items(last.pieces(), draft.pieces())
+  } else {
+    diff.items(last.folding(openers), draft.folding(openers))
+  }
+
+  changes
     .filter_map(change => {
       if change is :same(before, after) { (last.words[before], draft.words[after]) } else { none }
     })

@@ -470,25 +470,30 @@ pub fn Shift.wording(self, scales: [Scale]) -> Text {
   "{scales[@scale].terms[@from].text} → {scales[@scale].terms[@to].text}"
 }
 
-// Returns how far into its passage's part of the draft the new term starts, in bytes.
-pub fn Shift.offset_in(self, passage: Passage) -> Size {
-  passage.indent() + @locate(spans.draft_text(passage.spans())).1
-}
+// Where a word starts among the draft's side of its passage's spans, and the part that has it.
+pub data Location { offset: Size, sentence: Extent }
 
-// Returns the one sentence of the draft that has the new term.
-pub fn Shift.sentence_in(self, passage: Passage) -> Text {
-  side = spans.draft_text(passage.spans())
-  @locate(side).0.text_in(side)
-}
-
-// Returns the part that has the new term, and where that term starts.
-fn Shift.locate(self, side: Str) -> (Extent, Size) {
-  var position = @word
-  for part in sentences.split(side) {
-    own = words.split(part.text_in(side))
-    if own.get(position) is some(term) { return (part, part.start + term.start) }
-    position -= own.size + 1  // The break has a key too.
+// Returns where each shift's new term is.
+pub fn locations(found: [Shift], passages: [Passage]) -> List<Location> {
+  var located = List<Location>()
+  for in_passage in found.chunks_by(shift => shift.passage) {
+    of_keys = key_locations(spans.draft_text(passages[in_passage[0].passage].spans()))
+    located += in_passage.map(shift => of_keys[shift.word])
   }
 
-  panic("a shift's term is in its passage")
+  located
+}
+
+// Returns a location for each key that `keys_and_clauses` gives, including each break's.
+fn key_locations(side: Str) -> List<Location> {
+  var found = List<Location>()
+  for index, sentence in sentences.split(side) {
+    if index > 0 { found.push(Location { offset: sentence.start, sentence }) }
+
+    for word in words.split(sentence.text_in(side)) {
+      found.push(Location { offset: sentence.start + word.start, sentence })
+    }
+  }
+
+  found
 }

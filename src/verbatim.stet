@@ -74,7 +74,11 @@ fn wording(text: Str) -> Text {
   var found = "", start: Size = 0
   for (at, char) in unicode.char_indices(folded) {
     if unicode.is_letter(char) or unicode.is_digit(char) { continue }
-    if start < at and not words.is_joint(folded[start..at]) { found.add("{folded[start..at]} ") }
+    if start < at and not words.is_joint(folded[start..at]) {
+      found.add(folded[start..at])
+      found.push(' ')
+    }
+
     start = at + char.utf8_size()
   }
 
