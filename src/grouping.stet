@@ -21,17 +21,46 @@ type Offer { index: Size, group: Group, way: Way, position: Size, brings: Int }
 
 // Returns each link's pair, with the unpaired sentences that it takes in as further parts.
 pub fn gather(links: [Link], last: [Sentence], draft: [Sentence]) -> List<Group> {
+  // Each pair keeps its two sentences, and has parts in one statement at most.
+  claim are_grown_from(result, links)
+
+  // No sentence is in two pairs, if none was before.
+  claim if are_apart(links) { share_nothing(result) }
+
+  // Where every sentence is paired in its own place, there's nothing to take in.
+  spec is_complete = links.size == last.size
+    and links.size == draft.size
+    and every at, link in links { link.last == at and link.draft == at }
+  claim if is_complete {
+    every group in result { group.last.size() == 1 and group.draft.size() == 1 }
+  }
+
   var groups = links.map(link => Group { last: only(link.last), draft: only(link.draft) })
-  var taken = Taken {
-    last: Set.of(links.map(link => link.last)),
-    draft: Set.of(links.map(link => link.draft)),
+  var taken = Taken { last: List.filled(last.size, false), draft: List.filled(draft.size, false) }
+  for link in links {
+    (taken.last[link.last], taken.draft[link.draft]) = (true, true)
   }
 
   var offers = Offers { last, draft }
   for index, group in groups { offers.add_neighbors(index, group, taken) }
 
   while offers.queue.pop(comes_before) is some(offer) {
-    if groups[offer.index] != offer.group or taken.has(offer.way, offer.position) { continue }
+    invariant are_grown_from(groups, links)
+    invariant if are_apart(links) { share_nothing(groups) }
+    invariant if is_complete {
+      (every group in groups { group.last.size() == 1 and group.draft.size() == 1 })
+        and every at in 0..links.size { taken.last[at] and taken.draft[at] }
+    }
+
+    invariant taken.last.size == last.size and taken.draft.size == draft.size
+    invariant every group in groups {
+      covers(taken.last, group.last) and covers(taken.draft, group.draft)
+    }
+
+    if groups[offer.index] != offer.group
+        or not taken.allows(offer.group, offer.way, offer.position) {
+      continue
+    }
 
     groups[offer.index] = offer.group.with_part(offer.way, offer.position)
     taken.add(offer.way, offer.position)
@@ -40,6 +69,34 @@ pub fn gather(links: [Link], last: [Sentence], draft: [Sentence]) -> List<Group>
   }
 
   groups
+}
+
+spec fn are_grown_from(groups: [Group], links: [Link]) -> Bool {
+  groups.size == links.size and every index, group in groups {
+    group.last.start <= links[index].last < group.last.end
+      and group.draft.start <= links[index].draft < group.draft.end
+      and (group.last.size() == 1 or group.draft.size() == 1)
+  }
+}
+
+spec fn are_apart(links: [Link]) -> Bool {
+  every i, one in links {
+    every j, other in links {
+      i == j or (one.last != other.last and one.draft != other.draft)
+    }
+  }
+}
+
+spec fn share_nothing(groups: [Group]) -> Bool {
+  every i, one in groups {
+    every j, other in groups {
+      i == j or not (one.last.overlaps(other.last) or one.draft.overlaps(other.draft))
+    }
+  }
+}
+
+spec fn covers(is_taken: [Bool], positions: Extent) -> Bool {
+  positions.end <= is_taken.size and every at in positions.start..positions.end { is_taken[at] }
 }
 
 fn only(position: Size) -> Extent { Extent { start: position, end: position + 1 } }
@@ -59,15 +116,20 @@ fn Group.with_part(self, way: Way, position: Size) -> Group {
   }
 }
 
-// The sentences of each statement that are in a pair.
-type Taken { last: Set<Size>, draft: Set<Size> }
+// Whether each sentence of each statement is in a pair.
+type Taken { last: List<Bool>, draft: List<Bool> }
 
-fn Taken.has(self, way: Way, position: Size) -> Bool {
-  if way is :split { @draft.has(position) } else { @last.has(position) }
+// Whether this is an unpaired sentence next to the pair's parts, with just one on the other side.
+fn Taken.allows(self, group: Group, way: Way, position: Int) -> Bool {
+  (whole, parts) = group.sides(way)
+  is_taken = if way is :split { @draft } else { @last }
+  whole.size() == 1
+    and (position == parts.start - 1 or position == parts.end)
+    and is_taken.get(position) == false
 }
 
 fn Taken.add(edit self, way: Way, position: Size) {
-  if way is :split { @draft.add(position) } else { @last.add(position) }
+  if way is :split { @draft[position] = true } else { @last[position] = true }
 }
 
 fn comes_before(one: Offer, other: Offer) -> Bool { one.rank() < other.rank() }
@@ -87,11 +149,9 @@ type Offers {
 fn Offers.add_neighbors(edit self, index: Size, group: Group, taken: Taken) {
   for way in Way.all {
     (whole, parts) = group.sides(way)
-    if whole.size() > 1 { continue }
-
     (here, there) = if way is :split { (@last, @draft) } else { (@draft, @last) }
     for position in [parts.start - 1, parts.end] {
-      if not 0 <= position < there.size or taken.has(way, position) { continue }
+      if not taken.allows(group, way, position) { continue }
       later = there[max(position, parts.start)]
       if sentences.is_set_apart(later.gap, later.text) { continue }
 
