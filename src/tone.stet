@@ -7,7 +7,9 @@ import ./qualifiers { Phrase }
 import ./scales { Scale }
 import ./sentences
 import ./spans
-import ./tone_rule { are_apart, has_term, is_only_use, is_shift, must_shift }
+import ./tone_rule {
+  are_apart, has_term, is_more_than_regrouped, is_only_use, is_shift, must_shift,
+}
 import ./verbatim
 import ./words
 
@@ -18,7 +20,7 @@ pub data Shift { passage: Size, scale: Size, from: Size, to: Size, word: Size }
 // A term in a sentence, with the words that it covers.
 pub data Use { term: Size, words: Extent }
 
-const break_key = " "
+pub const break_key = " "
 
 // The words of both sides of a pair, with `break_key` between parts, and which of their clauses
 // match.
@@ -49,6 +51,13 @@ pub fn shifts(passages: [Passage], scales: [Scale]) -> List<Shift> uses nothing 
         and not verbatim.find(passages)[index]
         and pair_of(passage, scales) returns pair {
       tone_rule.is_pair_right(result.filter(shift => shift.passage == index), scales, pair)
+    }
+  }
+
+  // A split or a join that keeps its words and a scale's terms gives no shift on that scale.
+  claim every shift in result {
+    if pair_of(passages[shift.passage], scales) returns pair {
+      is_more_than_regrouped(scales[shift.scale], pair)
     }
   }
 
@@ -85,6 +94,7 @@ fn shifts_in(passage: Size, scales: [Scale], pair: Pair) -> List<Shift> {
   }
 
   claim tone_rule.is_pair_right(result, scales, pair)
+  claim every shift in result { is_more_than_regrouped(scales[shift.scale], pair) }
 
   var found = List<Shift>()
   for position, scale in scales {
@@ -150,6 +160,8 @@ fn shifts_on(scale: Scale, scales: [Scale], pair: Pair) -> List<(Use, Use)> {
     }
   }
 
+  claim result.is_empty() or is_more_than_regrouped(scale, pair)
+
   before = uses_of(scale, pair.last)
   if before.is_empty() { return [] }
 
@@ -203,7 +215,7 @@ fn Pair.are_both_matched(self, from: Use, to: Use) -> Bool {
 }
 
 // The longest term wins, so "very strong" isn't also a use of "strong".
-fn uses_of(scale: Scale, keys: [Text]) -> List<Use> {
+pub fn uses_of(scale: Scale, keys: [Text]) -> List<Use> {
   claim every use in result { has_term(keys, scale, use.term, use.words.start) }
   claim every use: Use {
     if is_only_use(keys, scale, use) { result == [use] }

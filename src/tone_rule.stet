@@ -1,6 +1,7 @@
 // When a shift in tone may be reported, and when one has to be. Only claims use this.
 import ./scales { Scale }
 import ./tone { Pair, Shift, Use }
+import ./verbatim
 
 // The new term starts at the draft's `word`.
 pub spec fn is_shift(scale: Scale, from: Int, to: Int, word: Int, pair: Pair) -> Bool {
@@ -24,6 +25,17 @@ pub spec fn are_apart(pair: Pair, from: Int, to: Int) -> Bool {
     and not any both in pair.matches {
       both.last.start <= from < both.last.end and both.draft.start <= to < both.draft.end
     }
+}
+
+// If one side is in parts, the two differ in a word other than a joint, or in this scale's terms.
+pub spec fn is_more_than_regrouped(scale: Scale, pair: Pair) -> Bool {
+  if (pair.last.has(tone.break_key) or pair.draft.has(tone.break_key))
+      and verbatim.without_joints(pair.last) returns old_words
+      and verbatim.without_joints(pair.draft) returns new_words
+      and tone.uses_of(scale, pair.last) returns before
+      and tone.uses_of(scale, pair.draft) returns after {
+    old_words != new_words or before.map(use => use.term) != after.map(use => use.term)
+  }
 }
 
 // Whether these are the right shifts for a pair of sentences, on each scale that both use once.

@@ -8,10 +8,14 @@ import ./words
 // Whether the words of the whole that the parts still have, apart from joints, are in the same
 // order there. So a part may have gained a subject, or lost a word such as "whereas".
 pub fn keeps_order(whole: [Text], parts: [Text]) -> Bool {
+  claim if without_joints(whole) == without_joints(parts) { result }
+
   in_parts = without_joints(parts)
   present = Set.of(in_parts)
   var at: Size = 0
-  for word in without_joints(whole) {
+  for index, word in without_joints(whole) {
+    invariant if without_joints(whole) == in_parts { at == index }
+
     if present.has(word) { at += (in_parts[at..].find(word) else return false) + 1 }
   }
 
@@ -30,6 +34,10 @@ pub fn find(passages: [Passage]) -> List<Bool> {
 
 fn in_equal_runs(last: [Text], draft: [Text]) -> List<Bool> {
   require last.size == draft.size
+  claim result.size == last.size
+  claim every at, is_found in result {
+    if is_found { is_in_equal_run(last, draft, at) }
+  }
 
   var found = List.filled(last.size, false), before = List<u8>(), after = List<u8>()
 
@@ -37,6 +45,18 @@ fn in_equal_runs(last: [Text], draft: [Text]) -> List<Bool> {
   // the latest passage that started with it, and how much of `before` there was by then.
   var starts = Map<Int, (Size, Size)>()
   for index in 0..last.size {
+    invariant before == joined(last[..index]) and after == joined(draft[..index])
+    invariant found.size == last.size
+    invariant every at, is_found in found {
+      if is_found { is_in_equal_run(last, draft, at) }
+    }
+
+    invariant every ahead, place in starts {
+      place.0 < index
+        and place.1 == joined(last[..place.0]).size
+        and place.1 + ahead == joined(draft[..place.0]).size
+    }
+
     starts[after.size - before.size] = (index, before.size)
     before.extend(last[index])
     after.extend(draft[index])
@@ -44,12 +64,35 @@ fn in_equal_runs(last: [Text], draft: [Text]) -> List<Bool> {
     lead = after.size - before.size
     (start, offset) = starts.get(lead) else continue
     if start < index and before[offset..] == after[offset + lead..] {
-      for at in start..index + 1 { found[at] = true }
+      prove before == joined(last[..start]) + joined(last[start..index + 1])
+      prove after == joined(draft[..start]) + joined(draft[start..index + 1])
+      prove is_equal_run(last, draft, start, index + 1)
+      for inside in start..index + 1 {
+        invariant every at, is_found in found {
+          if is_found { is_in_equal_run(last, draft, at) }
+        }
+
+        found[inside] = true
+      }
     }
   }
 
   found
 }
+
+spec fn is_in_equal_run(last: [Text], draft: [Text], at: Int) -> Bool {
+  any start in 0..at + 1 {
+    any end in at + 1..last.size + 1 { is_equal_run(last, draft, start, end) }
+  }
+}
+
+spec fn is_equal_run(last: [Text], draft: [Text], start: Int, end: Int) -> Bool {
+  0 <= start < end - 1
+    and end <= min(last.size, draft.size)
+    and joined(last[start..end]) == joined(draft[start..end])
+}
+
+spec fn joined(texts: [Text]) -> [u8] { texts.flat_map(text => text.bytes) }
 
 fn last_wording(passage: Passage) -> Text {
   match passage {
