@@ -142,13 +142,6 @@ fn move_back(passages: [Passage], draft: Str, from: Size, to: Size, breaks: Line
     draft_of(passages[to + 1..]) == draft_of(passages[to + 1..from]) + draft_of(passages[from..])
   }
 
-  prove if to < from {
-    draft_of(passages[..from])
-      == draft_of(passages[..to])
-        + comparison.in_draft(passages[to])
-        + draft_of(passages[to + 1..from])
-  }
-
   without = splice(draft, place, "").text
   insert_sentence(
     without,

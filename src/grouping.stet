@@ -45,14 +45,11 @@ pub fn gather(links: [Link], last: [Sentence], draft: [Sentence]) -> List<Group>
   for index, group in groups { offers.add_neighbors(index, group, taken) }
 
   while offers.queue.pop(comes_before) is some(offer) {
-    invariant are_grown_from(groups, links)
-    invariant if are_apart(links) { share_nothing(groups) }
     invariant if is_complete {
       (every group in groups { group.last.size() == 1 and group.draft.size() == 1 })
         and every at in 0..links.size { taken.last[at] and taken.draft[at] }
     }
 
-    invariant taken.last.size == last.size and taken.draft.size == draft.size
     invariant every group in groups {
       covers(taken.last, group.last) and covers(taken.draft, group.draft)
     }

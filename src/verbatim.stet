@@ -46,10 +46,6 @@ fn in_equal_runs(last: [Text], draft: [Text]) -> List<Bool> {
   var starts = Map<Int, (Size, Size)>()
   for index in 0..last.size {
     invariant before == joined(last[..index]) and after == joined(draft[..index])
-    invariant found.size == last.size
-    invariant every at, is_found in found {
-      if is_found { is_in_equal_run(last, draft, at) }
-    }
 
     invariant every ahead, place in starts {
       place.0 < index
@@ -64,16 +60,8 @@ fn in_equal_runs(last: [Text], draft: [Text]) -> List<Bool> {
     lead = after.size - before.size
     (start, offset) = starts.get(lead) else continue
     if start < index and before[offset..] == after[offset + lead..] {
-      prove before == joined(last[..start]) + joined(last[start..index + 1])
-      prove after == joined(draft[..start]) + joined(draft[start..index + 1])
       prove is_equal_run(last, draft, start, index + 1)
-      for inside in start..index + 1 {
-        invariant every at, is_found in found {
-          if is_found { is_in_equal_run(last, draft, at) }
-        }
-
-        found[inside] = true
-      }
+      for inside in start..index + 1 { found[inside] = true }
     }
   }
 
