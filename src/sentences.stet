@@ -64,6 +64,9 @@ fn chunks(text: Str) -> List<Extent> {
 fn is_break(sentence: Str, previous: Str, gap: Str, next: Str) -> Bool {
   line_breaks = gap.count("\n")
   if line_breaks >= 2 or (line_breaks == 1 and starts_list_item(sentence, next)) { return true }
+
+  // Nearly every word ends with a letter, and that's quicker to see than that it has no stop.
+  if previous[previous.size - 1].is_letter() { return false }
   has_full_stop(without_mark(previous))
     and not is_label(without_mark(sentence))
     and (is_label(next) or not (next.chars.first() is some(char) and unicode.is_lower(char)))
