@@ -1,7 +1,8 @@
 # Notes
 
 ## Open questions
-None.
+- Should putting back a break change the case of a reworded word after it? Now it doesn't, by rules 5 and 15. From "eased. Prices" to "eased, but wages", Ctrl-R at the break gives "eased. wages", which reads as one sentence until I type the capital.
+- Should a new footnote's mark or closing quote after a break's stop be a change apart from the break? Now it goes back with the break. So that isn't a change of its own, by rule 15, and the panel says "Ctrl-R puts back", unless the joint has the same mark or quote.
 
 ## Rules that must always hold
 1. **Nothing is lost in the comparison.** Both statements can be rebuilt from it, byte for byte.
@@ -27,7 +28,10 @@ None.
 - A closing quote or bracket may come on either side of a footnote's mark. A lower-case word after the mark continues the sentence, and there "slight.1" is one word.
 - Words joined by a hyphen or a slash are one word, so "low-income" isn't a use of "low".
 - Two sentences are a pair if they share half of their words, or if they're in the same place, half of the shorter one's. Words of up to three letters count half. A pair then takes in the other parts of a split or a join, as README.md says.
-- Where there's a choice of parts, the sentence that brings most is taken first, then a split before a join, then the earlier sentence, and then it goes to the pair before it.
+- In finding parts, punctuation, an item's label and a footnote's mark aren't words, and "May" isn't "may".
+- A break stays in its larger change if its joint would run into a word on going back alone, as the "but" of "strong—but" would, or a "While" that opens the whole.
+- For a split or a join, the bottom panel grows to fit the last statement's side, so long as the draft keeps eight rows.
+- For rule 13, a split or a join has no shift on a scale if both sides have the same terms of it in the same order, and the whole's words that remain are in order too. Nor is there any in a row of sentences whose words are unchanged and only end at other places, however those are paired.
 - As few sentences as possible count as moved. One that only changes paragraph, without passing another, shows as changed spacing.
 - Terms match whole words, whether an apostrophe is curly, a hyphen non-breaking or an accent a separate character, and a scale's longest term wins. Two terms that share several scales make a shift on each.
 - In the scales, a comment is a whole line that begins with #. After a term, # is part of that term.

@@ -1,6 +1,6 @@
 # This Statement Against Last
 
-A terminal editor for drafting a policy statement against its predecessor. As you type, it pairs old and new sentences, marks changed words, recognizes sentences that moved, and shows where the tone has shifted on your own scales of wording.
+A terminal editor for drafting a policy statement against its predecessor. As you type, it pairs old and new sentences, marks changed words, recognizes sentences that were moved, split or joined, and shows where the tone has shifted on your own scales of wording.
 
     stet build -o tmp/againstlast
     cp examples/draft.txt tmp/draft.txt
@@ -32,6 +32,18 @@ Each item of a list is a sentence. It starts with a bullet, a number such as "1.
 
 "U.S." before a capital, "。", and a label under a heading with no colon don't end a sentence, so moving a sentence there shows as other changes.
 
+## Split and joined sentences
+One sentence, the *whole*, may be paired with several in a row in the other statement, its *parts*. That's a split if the parts are in the draft, and otherwise a join. Sentences are first paired one to one. A pair then takes in unpaired sentences, one at a time and in one statement only. A sentence qualifies if:
+- it stands next to a part, with no blank line or start of a list's item between them;
+- at least half of its words are in the whole; and
+- it brings more than one word of the whole that no part has yet. If all of its words are in the whole, bringing any is enough.
+
+Each word counts once, in any case, and one of up to three letters counts half. The sentence that brings most is taken first, then a split before a join, then the earlier sentence, and then it goes to the pair before it.
+
+The parts are compared and graded together against the whole, and make one move. Ctrl-X still cuts just one. A clause that passes from one pair to another isn't followed, so it shows as removed and added, and its own shift is missed.
+
+A *break* is the stop and spacing between two parts, and a change that has one is counted as "split" or "joined". A *joint* is a run of commas, semicolons, "and", "but" or "while". Where a change has just one break, and just one joint on its other side, those are a change of their own, with the next word if that only changed case. Ctrl-R there joins or splits the sentences, and keeps the rewording beside them. It doesn't change the case of a next word that was reworded.
+
 ## Your own scales
 `--scales FILE` replaces the [built-in scales](src/default_scales.txt). Write one on each line, weakest first, with `=` between terms of the same grade.
 
@@ -41,7 +53,7 @@ Each item of a list is a sentence. It starts with a bullet, a number such as "1.
 Terms match in any case, except that "May", written just so, is a different word from "may", in a statement and on a scale.
 
 Each clause is graded against its match in the other sentence, so swapping two that have matches gives no shift. Clauses are matched by shared words, and not by grammar.
-- A clause ends at a comma, a semicolon, "and", "but" or "while" that's outside a term, once it has three words. Those joining words are never counted.
+- A clause ends at a comma, a semicolon, "and", "but" or "while" that's outside a term, once it has three words. Those joining words are never counted. A break always ends one.
 - An old and a new clause match if they share a word, and share more than either does with any other clause of the opposite sentence. Each word counts once, in any case, and terms are left out.
 - Terms that are left over are then graded across the sentence, unless both are in matched clauses.
 
@@ -55,16 +67,18 @@ These hold wherever the code doesn't panic. That it doesn't is only tested.
 **The comparison**
 - It gives back both statements, byte for byte.
 - It lists a change if the two texts differ, and none if they're equal.
+- Taking in parts leaves each pair its two sentences, gives it parts in one statement at most, and puts no sentence in two pairs if none was before. That none was is only tested, and so is which parts are taken.
 - After any edit, undo or putting back, the editor holds the comparison and the shifts that the two texts and the scales would give afresh.
 
-**Shifts in tone.** These start from the pairs, their words and their clauses, so choosing the pairs, finding the words and the clauses, and counting the words that two clauses share are only tested.
+**Shifts in tone.** These start from the pairs, their words and their clauses, so choosing the pairs, finding the words and the clauses, and counting the words that two clauses share are only tested. Here a pair's parts count as one sentence.
 - A shift is only reported for two sentences that the comparison pairs, where the old one has the old term, the new one has the new term, and those are different grades of one scale.
 - Two clauses match just if they share a word, and each shares fewer with any other. A term in a matched clause is never set against one in a clause that's matched with another.
-- Where each of the two uses a scale just once, and the grades differ, there's exactly one shift on that scale, from the old term to the new. It may only be left out where each is in a clause that's matched with another, or where one term is the other with a qualifier, and a term of that qualifier's scale stands right before the shorter one. That last case is only tested, and so is a sentence that uses a scale several times.
+- Where each of the two uses a scale just once, and the grades differ, there's exactly one shift on that scale, from the old term to the new. It may only be left out where each is in a clause that's matched with another, where the pair is in a row of sentences that has the same words in both statements, apart from case, punctuation and joints, or where one term is the other with a qualifier, and a term of that qualifier's scale stands right before the shorter one. That last case is only tested, and so is a sentence that uses a scale several times.
+- If a whole and its parts have the same words in the same order, apart from joints, there's no shift on a scale whose terms are the same in both. That there's none where a part gained or lost a word, or wasn't paired with its whole, is only tested.
 - A shift's arrow is ▲ if the new grade is higher, and otherwise ▼. Drawing it is only tested.
 
 **Putting back**
-- The draft gets that one change undone, and every other byte stays as it was. A sentence comes and goes with its own spacing, or gets a space or a blank line in place of that. A move keeps its new wording. Finding the change at the caret is only tested, and so is which spacing goes with a sentence.
+- The draft gets that one change undone, and every other byte stays as it was. A sentence comes and goes with its own spacing, or gets a space or a blank line in place of that. A move keeps its new wording. Finding the change at the caret is only tested, and so are which spacing goes with a sentence, and parting a break from the rewording beside it.
 
 **Saving.** These are about the calls that the program makes. What the disk does with them is only tested, and another program could still change a file in the instant between a check and a write.
 - Editing starts from the text that was read from the draft's file, if there was one.
@@ -88,3 +102,5 @@ A key takes about a millisecond in a statement of 40 sentences, and 14 ms in one
 | Distinct, or differing only by a number | 0.3 s |
 | Differing only by a number, and shuffled | 0.5 s |
 | Drawn at random from the same 20 words | 2 s |
+
+Splits and joins add little: a key takes about 0.1 s with 2,000 sentences split in two. One sentence of 4,000 clauses takes about 4 s, whether or not it's split at each.
