@@ -29,7 +29,13 @@ pub fn without_joints(keys: [Text]) -> List<Text> {
 // Says, for each passage, whether it's one of several in a row that together have the same words in
 // both statements, so that only the ends of their sentences moved.
 pub fn find(passages: [Passage]) -> List<Bool> {
-  in_equal_runs(passages.map(last_wording), passages.map(draft_wording))
+  claim every at, is_found in result {
+    if is_found {
+      is_in_equal_run(last_wordings(passages), draft_wordings(passages), at)
+    }
+  }
+
+  in_equal_runs(last_wordings(passages), draft_wordings(passages))
 }
 
 fn in_equal_runs(last: [Text], draft: [Text]) -> List<Bool> {
@@ -82,20 +88,20 @@ spec fn is_equal_run(last: [Text], draft: [Text], start: Int, end: Int) -> Bool 
 
 spec fn joined(texts: [Text]) -> [u8] { texts.flat_map(text => text.bytes) }
 
-fn last_wording(passage: Passage) -> Text {
-  match passage {
+fn last_wordings(passages: [Passage]) -> List<Text> {
+  passages.map(passage => match passage {
     :kept(parts) => wording(spans.last_text(parts))
     :removed(text, _) | :moved_away(text, ..) => wording(text)
     :spacing(_) | :added(..) | :moved_here(..) => ""
-  }
+  })
 }
 
-fn draft_wording(passage: Passage) -> Text {
-  match passage {
+fn draft_wordings(passages: [Passage]) -> List<Text> {
+  passages.map(passage => match passage {
     :kept(parts) | :moved_here(parts, ..) => wording(spans.draft_text(parts))
     :added(text, _) => wording(text)
     :spacing(_) | :removed(..) | :moved_away(..) => ""
-  }
+  })
 }
 
 // Leaves out case, punctuation and joints. This reads every sentence for each key, which
