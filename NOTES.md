@@ -1,8 +1,7 @@
 # Notes
 
 ## Open questions
-- Should putting back a break change the case of a reworded word after it? Now it doesn't, by rules 5 and 15. From "eased. Prices" to "eased, but wages", Ctrl-R at the break gives "eased. wages", which reads as one sentence until I type the capital.
-- Should a new footnote's mark or closing quote after a break's stop be a change apart from the break? Now it goes back with the break. So that isn't a change of its own, by rule 15, and the panel says "Ctrl-R puts back", unless the joint has the same mark or quote.
+None.
 
 ## Rules that must always hold
 1. **Nothing is lost in the comparison.** Both statements can be rebuilt from it, byte for byte.
@@ -20,9 +19,13 @@
 13. **Merely splitting or joining sentences, with every term left as it was, never gives a shift in tone.**
 14. **Taking in parts never undoes a pair, and no sentence is in two pairs.**
 15. **Putting back a break that's a change of its own keeps the rewording beside it, and the reverse.**
+16. **A mark's style alone is never shown or counted as a change.** ' and ‘ and ’ are one mark, and " and “ and ” are another.
+17. **Every other difference still is.**
 
 ## Other rules
 - Case, punctuation and spacing are changes too. Changed spacing is drawn with · and ¶.
+- A change begins and ends where it would if all marks were straight. So a mark inside one, as between two changed words, is struck and put back with it, and a mark beside one stays as I typed it.
+- The place that a moved sentence left shows the last statement's wording, with its marks. Moving it back keeps the draft's.
 - A blank line or a list's item ends a sentence, and a single line break doesn't. Nor does the stop in a title, an initial or "U.S.", or one before a lower-case word.
 - A label, in either case, starts an item after a sentence's end, or at the start of a line if a colon or another labeled item comes before it.
 - A closing quote or bracket may come on either side of a footnote's mark. A lower-case word after the mark continues the sentence, and there "slight.1" is one word.
@@ -30,10 +33,12 @@
 - Two sentences are a pair if they share half of their words, or if they're in the same place, half of the shorter one's. Words of up to three letters count half. A pair then takes in the other parts of a split or a join, as README.md says.
 - In finding parts, punctuation, an item's label and a footnote's mark aren't words, and "May" isn't "may".
 - A break stays in its larger change if its joint would run into a word on going back alone, as the "but" of "strong—but" would, or a "While" that opens the whole.
+- A break with a new footnote's mark or closing quote isn't a change of its own, and the panel says "Ctrl-R puts back", unless the joint has the same mark or quote, in any style.
 - For a split or a join, the bottom panel grows to fit the last statement's side, so long as the draft keeps eight rows.
 - For rule 13, a split or a join has no shift on a scale if both sides have the same terms of it in the same order, and the whole's words that remain are in order too. Nor is there any in a row of sentences whose words are unchanged and only end at other places, however those are paired.
 - As few sentences as possible count as moved. One that only changes paragraph, without passing another, shows as changed spacing.
-- Terms match whole words, whether an apostrophe is curly, a hyphen non-breaking or an accent a separate character, and a scale's longest term wins. Two terms that share several scales make a shift on each.
+- Terms match whole words, whether an apostrophe or a quotation mark is curly, a hyphen non-breaking or an accent a separate character, and a scale's longest term wins. Two terms that share several scales make a shift on each.
+- A scale may repeat a term with its marks in another style, but only at the same grade. Shifts show the first form.
 - In the scales, a comment is a whole line that begins with #. After a term, # is part of that term.
 - A term is set against the first one in its place in the clause or sentence. Failing that, it's set against another only if just one term of the scale went and just one came. One that only changed clause neither went nor came.
 - Words are only left out of matching clauses where they form a term. So the "is" of "Growth is weak" counts, though a scale lists "is prepared to".
