@@ -127,5 +127,24 @@ fn Regrouped.written(self, grades: Size, seams: Size) -> Text {
   text + "."
 }
 
+// Picks a style for each apostrophe and quotation mark in turn.
+pub type Styles = [u8; 7]
+
+pub fn restyled(text: Str, styles: Styles) -> Text {
+  var written = "", count = 0
+  for char in text.chars {
+    if [['\'', '‘', '’'], ['"', '“', '”']].first_where(forms => forms.has(char)) is some(forms) {
+      written.push_char(forms[styles[count % styles.size] % 3])
+      count += 1
+    } else {
+      written.push_char(char)
+    }
+  }
+
+  written
+}
+
+pub fn with_straight_marks(text: Str) -> Text { restyled(text, [0; 7]) }
+
 pub const jobs_joined = "Job gains have been strong, and the unemployment rate has remained low."
 pub const jobs_split = "Job gains have been modest. The unemployment rate has remained low."

@@ -1,0 +1,61 @@
+// Reads curly apostrophes and quotation marks as straight ones, since their style isn't compared.
+import ./extent { Extent }
+
+const curly_size = 3
+
+pub spec fn straight(text: [u8]) -> [u8] {
+  if text.is_empty() { return [] }
+  if text.starts_with("‘") or text.starts_with("’") { return ['\''] + straight(text[3..]) }
+  if text.starts_with("“") or text.starts_with("”") { return ['"'] + straight(text[3..]) }
+  [text[0]] + straight(text[1..])
+}
+
+// `text` is `original` with straight marks. Those are shorter, so `offsets` says where each of its
+// bytes, and then its end, is in the original.
+pub type Straightened {
+  pub readonly original: Str,
+  pub readonly text: Text,
+  pub readonly offsets: List<Size>,
+}
+  claim @text == straight(@original)
+
+pub fn Straightened.new(original: Str) -> Straightened {
+  from original
+
+  var bytes = List<u8>(), offsets = List<Size>(), at: Size = 0
+  bytes.reserve(original.size)
+  offsets.reserve(original.size + 1)
+  while at < original.size {
+    (byte, size) = first_straight(original.bytes[at..])
+    bytes.push(byte)
+    offsets.push(at)
+    at += size
+  }
+
+  offsets.push(at)
+  text = bytes.into_text() else panic("only whole characters were replaced")
+  Straightened { original, text, offsets }
+}
+
+// Returns the first byte of a text's straight form, and how many bytes that stands for.
+fn first_straight(text: [u8]) -> (u8, Size) {
+  match text {
+    [0xe2, 0x80, 0x98 | 0x99, ..] => ('\'', curly_size)  // ‘ and ’
+    [0xe2, 0x80, 0x9c | 0x9d, ..] => ('"', curly_size)   // “ and ”
+    else => (text[0], 1)
+  }
+}
+
+// Returns a stretch of the straight text, with the marks that it had.
+pub fn Straightened.as_written(self, extent: Extent) -> Str {
+  @original[@offsets[extent.start]..@offsets[extent.end]]
+}
+
+pub fn straighten(text: Str) -> Text { Straightened(text).text }
+
+// Whether two texts differ in nothing but the style of their marks.
+pub fn are_alike(one: Str, other: Str) -> Bool {
+  claim result == (straight(one) == straight(other))
+
+  one == other or straighten(one) == straighten(other)
+}
