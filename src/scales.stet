@@ -1,5 +1,6 @@
 // The economists' scales of wording, such as `pace: slight < modest = mild < strong`.
 import unicode
+import ./quotes
 import ./words
 
 // `keys` are the term's words, as they're matched. A higher grade is stronger.
@@ -44,10 +45,18 @@ fn parse_scale(line: Str) -> Scale {
     for text in synonyms.split('=') {
       keys = words.keys(text, is_sentence: false)
       if keys.is_empty() { fail Problem.empty_term }
-      if terms.any(term => term.keys == keys) { fail Problem.repeated_term }
-      terms.push(Term { text: unicode.trim(text), keys, grade })
+
+      term = Term { text: unicode.trim(text), keys, grade }
+      if terms.any(earlier => term.only_restyles(earlier)) { continue }
+      if terms.any(earlier => earlier.keys == keys) { fail Problem.repeated_term }
+      terms.push(term)
     }
   }
 
   Scale { name: unicode.trim(name), terms }
+}
+
+// A scale once had to list a term in each style of quotation marks, and such a file still opens.
+fn Term.only_restyles(self, other: Term) -> Bool {
+  @grade == other.grade and @text != other.text and quotes.are_alike(@text, other.text)
 }

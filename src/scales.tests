@@ -14,4 +14,10 @@ test "a mistake is reported with its line" {
   expect parse("level: low < high < Low") fails Invalid { problem: :repeated_term, .. }
 }
 
+test "a term may be listed again with its marks in another style, but not at another grade" {
+  expect parse(`stance: "patient" = “patient” < firm`) == parse(`stance: "patient" < firm`)
+  expect parse(`stance: "patient" < “patient”`) fails Invalid { problem: :repeated_term, .. }
+  expect parse("stance: “patient” = “patient” < firm") fails Invalid { problem: :repeated_term, .. }
+}
+
 expect defaults()[0].name == "pace"

@@ -35,6 +35,8 @@ test "a phrase counts as one term, even across lines" {
 test "a term matches as a word processor writes it" {
   (listed, written) = each(
     ("won't", "won’t"),
+    ("\"patient\"", "“patient”"),
+    ("‘neutral’", "'neutral'"),
     ("broad-based", "broad\u{2011}based"),
     ("modéré", "mode\u{301}re\u{301}"),
   )
@@ -48,7 +50,7 @@ const spellings: List<Text> = [
   "é|É|e\u{301}|E\u{301}",
   "ệ|e\u{323}\u{302}|ê\u{323}",
   "한|\u{1112}\u{1161}\u{11ab}",
-  "n't|n’t",
+  "n't|n’t|n‘t",
   "d-b|d\u{2010}b|d\u{2011}b",
   "y s|y\u{a0}s|y\ts",
 ]

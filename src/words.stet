@@ -1,6 +1,7 @@
 // Splits text into the words and punctuation marks that are compared.
 import unicode
 import ./extent { Extent }
+import ./quotes
 import ./sentences
 
 // Returns each word and each punctuation mark, in order. Only white space lies between them.
@@ -33,7 +34,7 @@ pub fn split(text: Str, is_sentence: Bool = true) -> List<Extent> {
 // Whether the letter or digit at `at` belongs to an earlier word.
 fn continues(text: Str, word: Extent, at: Size) -> Bool {
   match text[word.end..at] {
-    "" | "-" | "\u{2010}" | "\u{2011}" | "/" | "'" | "’" | "." => true
+    "" | "-" | "\u{2010}" | "\u{2011}" | "/" | "'" | "‘" | "’" | "." => true
     "," => text[word.end - 1].is_digit() and text[at].is_digit()
     else => false
   }
@@ -53,8 +54,7 @@ pub fn keys(text: Str, is_sentence: Bool = true) -> List<Text> {
 fn key(word: Str) -> Text {
   if word == "May" { return word }  // The month is another word than "may".
   if word.is_ascii() { return word.lower_ascii() }
-  unicode.fold_simple(unicode.nfc(word))
-    .replace("’", "'")
+  unicode.fold_simple(unicode.nfc(quotes.straighten(word)))
     .replace("\u{2010}", "-")
     .replace("\u{2011}", "-")
 }

@@ -1,3 +1,5 @@
+import ./samples { Jumble, Styles, restyled }
+
 fn pieces(text: Str) -> Text { split(text).map(word => word.text_in(text)).join("|") }
 
 test "punctuation is apart from words" {
@@ -19,6 +21,11 @@ test "digits only leave a word as the footnote's mark that ends a sentence" {
 test "white space of any kind is left out" {
   expect pieces(" 2\u{a0}percent\r\n\ta year ") == "2|percent|a|year"
   expect split("").is_empty()
+}
+
+test "a text has the same words in any style of marks" (jumble: Jumble, styles: Styles) {
+  text = "Bank's {jumble.text()}"
+  expect keys(restyled(text, styles)) == keys(text)
 }
 
 expect keys("Très STRONG") == ["très", "strong"]
