@@ -4,6 +4,7 @@ import ./extent { Extent }
 import ./line_break { LineBreak }
 import ./moves
 import ./put_back_rule
+import ./quotes { straight }
 import ./sentences
 import ./spans
 
@@ -54,9 +55,9 @@ pub fn list(passages: [Passage]) -> List<Change> {
   found
 }
 
-pub proof fn lists_a_change_just_when_the_texts_differ(last: Str, draft: Str) {
+pub proof fn lists_a_change_just_when_more_than_style_differs(last: Str, draft: Str) {
   claim if comparison.compare(last, draft) returns passages and list(passages) returns found {
-    found.is_empty() == (last == draft)
+    found.is_empty() == (straight(last) == straight(draft))
   }
 }
 

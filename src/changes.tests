@@ -111,6 +111,25 @@ test "a sentence isn't a part if it brings one word, is set apart or has a pair 
   expect counted("Job gains have been modest. {jobs_joined}", jobs_split) == "1 reworded"
 }
 
+test "a mark's style isn't counted" {
+  expect counted("The Bank's 'neutral' rate is low.", "The Bank’s ‘neutral’ rate is low.")
+    == "no changes"
+  expect counted(
+    "The Bank’s target stands. Prices rose. Output fell.",
+    "Prices rose. Output fell. The Bank's target stands.",
+  ) == "1 moved"
+  expect counted(
+    "Job gains have been strong, and the Committee’s outlook has improved.",
+    "Job gains have been strong. The Committee's outlook has improved.",
+  ) == "1 split"
+}
+
+test "exchanging one mark for another is counted, and so is dropping one" {
+  expect counted("Policy is “patient” for now.", "Policy is 'patient' for now.") == "2 reworded"
+  expect counted("Policy is «patient» for now.", `Policy is "patient" for now.`) == "2 reworded"
+  expect counted("The bank’s reserves rose.", "The banks reserves rose.") == "1 reworded"
+}
+
 expect without_change("One. Two.", "One.\n\nTwo.", 0) == "One. Two."
 
 // Words come first, then sentences, and then the spacing between them.

@@ -1,7 +1,9 @@
 // The comparison of two statements, which the screen, the export and the shifts in tone all read.
 import unicode
+import ./extent { Extent }
 import ./moves
 import ./outline
+import ./quotes { Straightened, straight }
 import ./spans { Span }
 
 // The white space that comes and goes with a sentence.
@@ -72,7 +74,7 @@ pub spec fn padded(text: [u8], padding: Padding) -> [u8] {
 }
 
 pub spec fn shows_no_change(passages: [Passage]) -> Bool {
-  claim if result { last_of(passages) == draft_of(passages) }
+  claim if result { straight(last_of(passages)) == straight(draft_of(passages)) }
 
   every passage in passages {
     passage is :spacing(_) | :kept(_) and spans.are_unchanged(passage.spans())
@@ -84,56 +86,59 @@ pub fn compare(last: Str, draft: Str) -> List<Passage> uses nothing {
   // Both statements can be rebuilt exactly.
   claim last_of(result) == last and draft_of(result) == draft
 
-  // It shows a change just when the texts differ.
-  claim shows_no_change(result) == (last == draft)
+  // It shows a change just when the texts differ in more than the style of their marks.
+  claim shows_no_change(result) == (straight(last) == straight(draft))
 
   // A moved sentence is compared with the one that left. That's checked on every call, since the
   // pairing rests on a diff that isn't proved.
   claim moves.are_whole(result)
 
+  // The outline is of the straight texts, so its sizes and these positions count their bytes.
+  (before, after) = (Straightened(last), Straightened(draft))
   var passages = List<Passage>(), last_at: Size = 0, draft_at: Size = 0
-  for step in outline.steps(last, draft) {
-    invariant last_at <= last.size and last_of(passages) == last.bytes[..last_at]
-    invariant draft_at <= draft.size and draft_of(passages) == draft.bytes[..draft_at]
-    invariant if last == draft { last_at == draft_at and shows_no_change(passages) }
+  for step in outline.steps(before.text, after.text) {
+    invariant last_at <= before.text.size and draft_at <= after.text.size
+    invariant last_of(passages) == last.bytes[..before.offsets[last_at]]
+    invariant draft_of(passages) == draft.bytes[..after.offsets[draft_at]]
+    invariant if before.text == after.text { last_at == draft_at and shows_no_change(passages) }
 
     passages.push(match step.role {
       :spacing | :kept => {
         parts = spans.compare(
-          advance(last, edit last_at, step.last_size),
-          advance(draft, edit draft_at, step.draft_size),
+          advance(before, edit last_at, step.last_size),
+          advance(after, edit draft_at, step.draft_size),
         )
         if step.role is :kept { :kept(parts) } else { :spacing(parts) }
       }
       :removed => {
-        (text, padding) = unpad(advance(last, edit last_at, step.last_size))
+        (text, padding) = unpad(advance(before, edit last_at, step.last_size))
         :removed(text, padding)
       }
       :added => {
-        (text, padding) = unpad(advance(draft, edit draft_at, step.draft_size))
+        (text, padding) = unpad(advance(after, edit draft_at, step.draft_size))
         :added(text, padding)
       }
       :moved_away(number) => {
-        (text, padding) = unpad(advance(last, edit last_at, step.last_size))
+        (text, padding) = unpad(advance(before, edit last_at, step.last_size))
         :moved_away(text, padding, number)
       }
       :moved_here(number, original) => {
-        (text, padding) = unpad(advance(draft, edit draft_at, step.draft_size))
-        :moved_here(spans.compare(original.text_in(last), text), padding, number)
+        (text, padding) = unpad(advance(after, edit draft_at, step.draft_size))
+        :moved_here(spans.compare(before.as_written(original), text), padding, number)
       }
     })
   }
 
-  if last_at < last.size or draft_at < draft.size { panic("the outline stops short") }
+  if last_at < before.text.size or draft_at < after.text.size { panic("the outline stops short") }
   if not moves.check(passages) { panic("the ends of a move don't match") }
   passages
 }
 
-fn advance(text: Str, edit at: Size, size: Size) -> Str {
-  from text
+fn advance(statement: Straightened, edit at: Size, size: Size) -> Str {
+  from statement
 
   at += size
-  text[at - size..at]
+  statement.as_written(Extent { start: at - size, end: at })
 }
 
 fn unpad(text: Str) -> (Text, Padding) {

@@ -1,5 +1,8 @@
 // Writes the comparison as a web page. The text of its <main> is the last statement if every <ins>
 // is left out, and the draft if every <del> is, so signs and numbers there come from the styles.
+// Wording that differs only in the style of its marks is in neither, since a viewer that ignores
+// the styles would show it as a change. It's in a <span> whose data-last has the last statement's
+// form.
 import markup
 import ./changes
 import ./comparison { Passage }
@@ -45,7 +48,11 @@ fn marked_passage(passage: Passage) -> Html {
 }
 
 fn marked_span(span: Span) -> Html {
-  if not span.is_changed() { return "{span.draft}" }
+  if span.last == span.draft { return "{span.draft}" }
+  if not span.is_changed() {
+    return "<span data-last='{markup.attribute_text(span.last)}'>{span.draft}</span>"
+  }
+
   if not span.is_spacing() { return "{deleted(span.last)}{inserted(span.draft)}" }
 
   removed: Html = "<del class='spacing' data-sign='{signs(span.last)}'>{span.last}</del>"

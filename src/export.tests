@@ -1,5 +1,5 @@
 import html as tokenizer
-import ./samples { Jumble, Regrouped, Statement, jobs_joined, jobs_split }
+import ./samples { Jumble, Regrouped, Statement, Styles, jobs_joined, jobs_split, restyled }
 import ./scales
 
 fn exported(last: Str, draft: Str) -> Text {
@@ -21,10 +21,19 @@ test "it marks a break, and quotes only the part that has the new term" {
     .contains("▲ low → high</td>\n<td>The unemployment rate has remained high.</td>")
 }
 
+test "a mark's style isn't marked, and the page reads as the draft does" {
+  html = exported("The Bank's rate is low.", "The Bank’s rate is low.")
+  expect html.contains("<p>no changes</p>")
+  expect html.contains(
+    "<main><span data-last='The Bank&#39;s rate is low.'>The Bank’s rate is low.</span></main>"
+  )
+}
+
 expect exported("Growth was strong.", "Growth was slight.").contains("▼ strong → slight")
 expect not exported("", "<script>alert(1)</script>").contains("<script")
 
 // Reads the text of <main> as a browser does, leaving out all that's inside one kind of element.
+// Without <ins>, a <span> is read in the last statement's form.
 fn text_without(html: Str, element: Str) -> Text {
   var text = "", is_in_main = false, depth = 0
 
@@ -33,6 +42,14 @@ fn text_without(html: Str, element: Str) -> Text {
     match token {
       :start(tag) if tag.name == "main" => is_in_main = true
       :end("main") => return text
+      :start(tag) if tag.name == "span" and element == "ins" => {
+        if depth == 0 {
+          text.add(tag.get("data-last") else panic("it has no old form"))
+        }
+
+        depth += 1
+      }
+      :end("span") if element == "ins" => depth -= 1
       :start(tag) => if tag.name == element { depth += 1 }
       :end(name) => if name == element { depth -= 1 }
       :text(content) => if is_in_main and depth == 0 { text.add(content) }
@@ -58,6 +75,18 @@ test "so can split and joined sentences" (both: Regrouped) {
 
 test "so can any jumble of quotation marks, line breaks and markup" (last: Jumble, draft: Jumble) {
   expect_rebuilt(last.text(), draft.text())
+}
+
+test "so can each statement's own style of marks" (
+  last: Statement,
+  draft: Statement,
+  jumble: Jumble,
+  styles: [Styles; 2],
+) {
+  expect_rebuilt(
+    restyled(last.text() + jumble.text(), styles[0]),
+    restyled(draft.text() + jumble.text(), styles[1]),
+  )
 }
 
 test "each kind of passage keeps its quotation marks and its CR LF" {

@@ -46,9 +46,14 @@ fn first_straight(text: [u8]) -> (u8, Size) {
   }
 }
 
+// Returns where a stretch of the straight text is in the original.
+pub fn Straightened.in_original(self, extent: Extent) -> Extent {
+  Extent { start: @offsets[extent.start], end: @offsets[extent.end] }
+}
+
 // Returns a stretch of the straight text, with the marks that it had.
 pub fn Straightened.as_written(self, extent: Extent) -> Str {
-  @original[@offsets[extent.start]..@offsets[extent.end]]
+  @in_original(extent).text_in(@original)
 }
 
 pub fn straighten(text: Str) -> Text { Straightened(text).text }

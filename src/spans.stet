@@ -4,15 +4,17 @@ import unicode
 import ./breaks { Wording }
 import ./extent { Extent }
 import ./grouping { Way }
+import ./quotes { Straightened, straight }
 import ./words
 
 // Says that a change has a break between two parts, and whether that's a change of its own.
 pub data Regrouping { way: Way, is_alone: Bool }
 
-// The same stretch of both statements. Either side may be empty.
+// The same stretch of both statements. Either side may be empty. Even an unchanged span's sides
+// can differ, in the style of their marks.
 pub data Span { last: Text, draft: Text, regrouping: Regrouping? = none }
 
-pub fn Span.is_changed(self) -> Bool { @last != @draft }
+pub fn Span.is_changed(self) -> Bool { not quotes.are_alike(@last, @draft) }
 pub fn Span.is_spacing(self) -> Bool { words.is_spacing(@last) and words.is_spacing(@draft) }
 
 pub fn last_text(spans: [Span]) -> Text {
@@ -31,9 +33,9 @@ pub spec fn last_of(spans: [Span]) -> [u8] { spans.flat_map(span => span.last.by
 pub spec fn draft_of(spans: [Span]) -> [u8] { spans.flat_map(span => span.draft.bytes) }
 
 pub spec fn are_unchanged(spans: [Span]) -> Bool {
-  claim if result { last_of(spans) == draft_of(spans) }
+  claim if result { straight(last_of(spans)) == straight(draft_of(spans)) }
 
-  every span in spans { span.last == span.draft }
+  every span in spans { straight(span.last) == straight(span.draft) }
 }
 
 // Where the two versions differ.
@@ -43,10 +45,10 @@ type Difference { last: Extent, draft: Extent, regrouping: Regrouping? = none }
 // empty.
 pub fn compare(last: Str, draft: Str) -> List<Span> {
   claim last_of(result) == last and draft_of(result) == draft
-  claim if last == draft { are_unchanged(result) }
+  claim if straight(last) == straight(draft) { are_unchanged(result) }
 
   var spans = List<Span>(), last_at: Size = 0, draft_at: Size = 0
-  for found in differences(last, draft) {
+  for found in differences_as_written(last, draft) {
     invariant last_at <= last.size and last_of(spans) == last.bytes[..last_at]
     invariant draft_at <= draft.size and draft_of(spans) == draft.bytes[..draft_at]
 
@@ -68,11 +70,23 @@ pub fn compare(last: Str, draft: Str) -> List<Span> {
   spans
 }
 
+// Finds the differences as if all marks were straight, and places them in the texts as they are.
+fn differences_as_written(last: Str, draft: Str) -> List<Difference> {
+  if quotes.are_alike(last, draft) { return [] }
+
+  (before, after) = (Straightened(last), Straightened(draft))
+  differences(before.text, after.text).map(found => {
+    Difference {
+      ..found,
+      last: before.in_original(found.last),
+      draft: after.in_original(found.draft),
+    }
+  })
+}
+
 // White space is kept out of the diff, so that neighboring changed words make one difference.
 fn differences(last: Str, draft: Str) -> List<Difference> {
   var found = List<Difference>(), last_at: Size = 0, draft_at: Size = 0
-  if last == draft { return found }
-
   (before, after) = (Wording(last), Wording(draft))
   ends =
     (Extent { start: last.size, end: last.size }, Extent { start: draft.size, end: draft.size })

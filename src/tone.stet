@@ -4,6 +4,7 @@ import ./clauses { Clause, Match }
 import ./comparison { Passage }
 import ./extent { Extent }
 import ./qualifiers { Phrase }
+import ./quotes
 import ./scales { Scale }
 import ./sentences
 import ./spans
@@ -121,8 +122,10 @@ fn shifts_in(passage: Size, scales: [Scale], pair: Pair) -> List<Shift> {
 fn pair_of(passage: Passage, scales: [Scale]) -> Pair {
   claim if spans.are_unchanged(passage.spans()) { tone_rule.is_pair_right([], scales, result) }
 
-  (last, old_clauses) = keys_and_clauses(spans.last_text(passage.spans()), scales)
-  (draft, new_clauses) = keys_and_clauses(spans.draft_text(passage.spans()), scales)
+  before = quotes.straighten(spans.last_text(passage.spans()))
+  after = quotes.straighten(spans.draft_text(passage.spans()))
+  (last, old_clauses) = keys_and_clauses(before, scales)
+  (draft, new_clauses) = keys_and_clauses(after, scales)
   Pair { last, draft, matches: clauses.matches(old_clauses, new_clauses) }
 }
 
