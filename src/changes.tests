@@ -1,5 +1,7 @@
 import unicode
-import ./samples { Jumble, Regrouped, Statement, jobs_joined, jobs_split }
+import ./samples {
+  Jumble, Regrouped, Statement, Styles, jobs_joined, jobs_split, restyled, with_straight_marks,
+}
 import ./words
 
 fn without_change(last: Str, draft: Str, index: Size) -> Text {
@@ -130,6 +132,24 @@ test "exchanging one mark for another is counted, and so is dropping one" {
   expect counted("The bank’s reserves rose.", "The banks reserves rose.") == "1 reworded"
 }
 
+test "a mark inside a change goes back with it, and one beside it stays" {
+  last = "The Bank’s growth was “strong” in May."
+  expect without_change(last, `The Bank's growth was "flat" in May.`, 0)
+    == `The Bank's growth was "strong" in May.`
+  expect without_change(last, `The Bank's growth is "flat" for May.`, 0)
+    == "The Bank's growth was “strong” in May."
+}
+
+test "a sentence that's moved back keeps the draft's marks" {
+  expect without_change("It’s low. One. Two.", "One. Two. It's low.", 0) == "It's low. One. Two."
+}
+
+test "a new footnote's mark or closing quote goes back with its break" {
+  draft = "Job gains have been strong.{each("¹", "”")} The unemployment rate has remained low."
+  expect counted(jobs_joined, draft) == "1 split"
+  expect without_change(jobs_joined, draft, 0) == jobs_joined
+}
+
 expect without_change("One. Two.", "One.\n\nTwo.", 0) == "One. Two."
 
 // Words come first, then sentences, and then the spacing between them.
@@ -164,6 +184,15 @@ test "putting every change back, in any order, gives the last statement" (
 
 test "so it does where sentences were split and joined" (both: Regrouped, seed: u8) {
   expect with_all_put_back(both.last(), both.draft(), seed) == both.last()
+}
+
+test "in any style of marks, that leaves only their style to differ" (
+  both: Regrouped,
+  styles: [Styles; 2],
+  seed: u8,
+) {
+  (last, draft) = (restyled(both.last(), styles[0]), restyled(both.draft(), styles[1]))
+  expect with_straight_marks(with_all_put_back(last, draft, seed)) == both.last()
 }
 
 fn plain_words(text: Str) -> List<Text> {

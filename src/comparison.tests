@@ -1,4 +1,4 @@
-import ./samples { Jumble, Statement }
+import ./samples { Jumble, Regrouped, Statement, Styles, restyled, with_straight_marks }
 
 fn marked_words(parts: [Span]) -> Text {
   parts
@@ -93,4 +93,46 @@ test "a moved sentence is compared with the one that left" (last: Statement, dra
   }
 
   expect left.sorted() == arrived
+}
+
+fn straight_spans(parts: [Span]) -> List<Span> {
+  parts.map(span => {
+    Span { ..span, last: with_straight_marks(span.last), draft: with_straight_marks(span.draft) }
+  })
+}
+
+fn straight_passage(passage: Passage) -> Passage {
+  match passage {
+    :spacing(_) => passage
+    :kept(parts) => :kept(straight_spans(parts))
+    :removed(text, pad) => :removed(with_straight_marks(text), pad)
+    :added(text, pad) => :added(with_straight_marks(text), pad)
+    :moved_away(text, pad, number) => :moved_away(with_straight_marks(text), pad, number)
+    :moved_here(parts, pad, number) => :moved_here(straight_spans(parts), pad, number)
+  }
+}
+
+fn expect_as_if_straight(last: Str, draft: Str, styles: [Styles; 2]) {
+  found = compare(restyled(last, styles[0]), restyled(draft, styles[1]))
+  expect found.map(straight_passage)
+    == compare(with_straight_marks(last), with_straight_marks(draft))
+}
+
+test "sentences are paired, moved and reworded as if their marks were straight" (
+  last: Statement,
+  draft: Statement,
+  jumbles: [Jumble; 2],
+  styles: [Styles; 2],
+) {
+  expect_as_if_straight(last.text() + jumbles[0].text(), draft.text() + jumbles[1].text(), styles)
+}
+
+test "so they're split and joined, even where a quotation closes at the break" (
+  both: Regrouped,
+  styles: [Styles; 2],
+) {
+  [last, draft] = [both.last(), both.draft()].map(
+    text => text.replace(",", ",”").replace(".", ".”")
+  ) else panic("there are two")
+  expect_as_if_straight(last, draft, styles)
 }

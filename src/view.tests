@@ -227,6 +227,44 @@ test "so it does from either end of any part" (both: Regrouped) {
   }
 }
 
+test "a mark's style isn't marked, and Tab and Ctrl-R find nothing there" {
+  last = "The Committee’s goal is “price stability” over time."
+  draft = `The Committee's goal is "price stability" over time.`
+  var screen = Screen(last, draft, (100, 24))
+  frame = screen.press("")
+  (top, panel) = frame.text().cut_text("Last statement")
+  expect top.contains("no changes") and top.count("Committee") == 1 and top.contains(draft)
+  expect (try panel).contains(last)
+  expect inked(frame, :same).contains(draft) and inked(frame, :same).contains(last)
+
+  expect screen.press("\t").text().contains("There are no changes.") and screen.app.place == 0
+  screen.app.move_to(each(0, "The Committee".size))
+  expect screen.press(ctrl_r).text().contains("no change at the caret")
+  expect screen.app.draft.text == draft
+}
+
+test "Tab passes a mark's style, and putting back another word leaves it" {
+  var screen = Screen(
+    "The Committee’s view is that growth is strong.",
+    "The Committee's view is that growth is modest.",
+  )
+  frame = screen.press("\t")
+  expect inked(frame, :removed) == "strong" and inked(frame, :added) == "modest"
+  shown = frame.text()
+  expect shown.contains("1 reworded") and shown.contains("Ctrl-R puts back “strong”")
+  expect shown.contains("Tone ▲0 ▼1") and shown.contains("strong → modest")
+  expect screen.press(ctrl_r).text().contains("no changes")
+  expect screen.app.draft.text == "The Committee's view is that growth is strong."
+}
+
+test "a word that's put back has the last statement's own mark" {
+  last = "The Committee’s goal is unchanged."
+  var screen = Screen(last, "The Board's goal is unchanged.")
+  expect screen.press("\t").text().contains("1 reworded")
+  _ = screen.press(ctrl_r)
+  expect screen.app.draft.text == last
+}
+
 test "the help takes the keys until it's closed" {
   var screen = Screen("One.", "One.")
   expect screen.press("\x1bOPx").text().contains("put back the change at the caret")
