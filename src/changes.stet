@@ -34,6 +34,22 @@ pub data Revision { text: Text, caret: Size }
 pub fn list(passages: [Passage]) -> List<Change> {
   claim if moves.are_whole(passages) { result.is_empty() == comparison.shows_no_change(passages) }
 
+  // Whatever else changed, a mark's style alone is never listed, and any other difference is.
+  claim every change in result {
+    if change.span is some(position) {
+      passages.get(change.passage) is some(passage)
+        and passage.spans().get(position) is some(span)
+        and straight(span.last) != straight(span.draft)
+    }
+  }
+
+  claim every index, passage in passages {
+    every position, span in passage.spans() {
+      straight(span.last) == straight(span.draft)
+        or result.has(Change { passage: index, span: position })
+    }
+  }
+
   var found = List<Change>()
   for index, passage in passages {
     invariant found.is_empty() == every done in passages[..index] {

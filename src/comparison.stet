@@ -74,11 +74,20 @@ pub spec fn padded(text: [u8], padding: Padding) -> [u8] {
 }
 
 pub spec fn shows_no_change(passages: [Passage]) -> Bool {
-  claim if result { straight(last_of(passages)) == straight(draft_of(passages)) }
-
   every passage in passages {
     passage is :spacing(_) | :kept(_) and spans.are_unchanged(passage.spans())
   }
+}
+
+proof fn only_style_goes_unshown(passages: [Passage]) {
+  claim if shows_no_change(passages) { straight(last_of(passages)) == straight(draft_of(passages)) }
+
+  final = passages.last() else return
+  front = passages[..passages.size - 1]
+  only_style_goes_unshown(front)
+  spans.unchanged_sides_are_alike(final.spans())
+  quotes.straight_join(last_of(front), spans.last_of(final.spans()))
+  quotes.straight_join(draft_of(front), spans.draft_of(final.spans()))
 }
 
 // Returns the passages of both statements, in reading order.
@@ -131,6 +140,7 @@ pub fn compare(last: Str, draft: Str) -> List<Passage> uses nothing {
 
   if last_at < before.text.size or draft_at < after.text.size { panic("the outline stops short") }
   if not moves.check(passages) { panic("the ends of a move don't match") }
+  proof only_style_goes_unshown(passages)
   passages
 }
 

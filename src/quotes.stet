@@ -10,6 +10,15 @@ pub spec fn straight(text: [u8]) -> [u8] {
   [text[0]] + straight(text[1..])
 }
 
+// Texts can be straightened one by one, unless they meet inside a character.
+pub proof fn straight_join(front: [u8], back: [u8]) {
+  require not is_continuation_byte(back, 0)
+  claim straight(front + back) == straight(front) + straight(back)
+
+  if front.size >= 1 { straight_join(front[1..], back) }
+  if front.size >= 3 { straight_join(front[3..], back) }
+}
+
 // `text` is `original` with straight marks. Those are shorter, so `offsets` says where each of its
 // bytes, and then its end, is in the original.
 pub type Straightened {
@@ -18,14 +27,27 @@ pub type Straightened {
   pub readonly offsets: List<Size>,
 }
   claim @text == straight(@original)
+  claim @offsets.size == @text.size + 1
+    and @offsets[0] == 0
+    and @offsets[@text.size] == @original.size
+  claim every at, offset in @offsets {
+    offset <= @original.size and straight(@original.bytes[offset..]) == @text.bytes[at..]
+  }
 
 pub fn Straightened.new(original: Str) -> Straightened {
   from original
+  claim result.original == original
 
   var bytes = List<u8>(), offsets = List<Size>(), at: Size = 0
   bytes.reserve(original.size)
   offsets.reserve(original.size + 1)
   while at < original.size {
+    invariant at <= original.size and bytes + straight(original.bytes[at..]) == straight(original)
+    invariant offsets.size == bytes.size and (offsets.first() else at) == 0
+    invariant every done, offset in offsets {
+      offset <= original.size and straight(original.bytes[offset..]) == straight(original)[done..]
+    }
+
     (byte, size) = first_straight(original.bytes[at..])
     bytes.push(byte)
     offsets.push(at)
@@ -39,6 +61,9 @@ pub fn Straightened.new(original: Str) -> Straightened {
 
 // Returns the first byte of a text's straight form, and how many bytes that stands for.
 fn first_straight(text: [u8]) -> (u8, Size) {
+  require not text.is_empty()
+  claim result.1 <= text.size and straight(text) == [result.0] + straight(text[result.1..])
+
   match text {
     [0xe2, 0x80, 0x98 | 0x99, ..] => ('\'', curly_size)  // ‘ and ’
     [0xe2, 0x80, 0x9c | 0x9d, ..] => ('"', curly_size)   // “ and ”
@@ -53,7 +78,12 @@ pub fn Straightened.in_original(self, extent: Extent) -> Extent {
 
 // Returns a stretch of the straight text, with the marks that it had.
 pub fn Straightened.as_written(self, extent: Extent) -> Str {
-  @in_original(extent).text_in(@original)
+  claim extent.end <= @text.size and straight(result) == @text.bytes[extent.start..extent.end]
+
+  place = @in_original(extent)
+  written = place.text_in(@original)
+  proof straight_join(written, @original.bytes[place.end..])
+  written
 }
 
 pub fn straighten(text: Str) -> Text { Straightened(text).text }

@@ -33,9 +33,18 @@ pub spec fn last_of(spans: [Span]) -> [u8] { spans.flat_map(span => span.last.by
 pub spec fn draft_of(spans: [Span]) -> [u8] { spans.flat_map(span => span.draft.bytes) }
 
 pub spec fn are_unchanged(spans: [Span]) -> Bool {
-  claim if result { straight(last_of(spans)) == straight(draft_of(spans)) }
-
   every span in spans { straight(span.last) == straight(span.draft) }
+}
+
+pub proof fn unchanged_sides_are_alike(spans: [Span]) {
+  claim not is_continuation_byte(last_of(spans), 0) and not is_continuation_byte(draft_of(spans), 0)
+  claim if are_unchanged(spans) { straight(last_of(spans)) == straight(draft_of(spans)) }
+
+  final = spans.last() else return
+  front = spans[..spans.size - 1]
+  unchanged_sides_are_alike(front)
+  quotes.straight_join(last_of(front), final.last)
+  quotes.straight_join(draft_of(front), final.draft)
 }
 
 // Where the two versions differ.

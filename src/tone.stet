@@ -122,6 +122,7 @@ fn shifts_in(passage: Size, scales: [Scale], pair: Pair) -> List<Shift> {
 fn pair_of(passage: Passage, scales: [Scale]) -> Pair {
   claim if spans.are_unchanged(passage.spans()) { tone_rule.is_pair_right([], scales, result) }
 
+  proof spans.unchanged_sides_are_alike(passage.spans())
   before = quotes.straighten(spans.last_text(passage.spans()))
   after = quotes.straighten(spans.draft_text(passage.spans()))
   (last, old_clauses) = keys_and_clauses(before, scales)
