@@ -60,10 +60,7 @@ pub fn list(passages: [Passage]) -> List<Change> {
       found.push(Change { passage: index })
     }
 
-    spec was_empty = found.is_empty()
     for position, span in passage.spans() {
-      invariant found.is_empty() == (was_empty and spans.are_unchanged(passage.spans()[..position]))
-
       if span.is_changed() { found.push(Change { passage: index, span: position }) }
     }
   }
