@@ -25,6 +25,13 @@ Removed words are red and struck through, and added ones green and underlined. A
 | Ctrl-Q | Saves and quits |
 | F1 | Lists the other keys |
 
+## Curly and straight quotes
+`'`, `‘` and `’` are one mark, and `"`, `“` and `”` are another. The statements are compared as if all of these were straight, so a mark's style alone is no change. It isn't marked or counted, Tab passes it, and Ctrl-R finds nothing there. The screen and the exported page show the draft's form, and the bottom panel has the last statement's.
+
+Exchanging a single mark for a double one is still a change, and so is adding or dropping one. Other marks, such as « „ ′ and \`, only match themselves.
+
+Putting back a change brings the last statement's wording for it, with the marks that it had there. The editor never restyles a mark of its own accord.
+
 ## Sentences
 A stop that would end a sentence still does with a footnote's mark straight after it: raised digits, digits in square brackets, or plain digits where a letter comes before the stop. The mark belongs to that sentence, but not to its last word.
 
@@ -42,7 +49,7 @@ Each word counts once, in any case, and one of up to three letters counts half. 
 
 The parts are compared and graded together against the whole, and make one move. Ctrl-X still cuts just one. A clause that passes from one pair to another isn't followed, so it shows as removed and added, and its own shift is missed.
 
-A *break* is the stop and spacing between two parts, and a change that has one is counted as "split" or "joined". A *joint* is a run of commas, semicolons, "and", "but" or "while". Where a change has just one break, and just one joint on its other side, those are a change of their own, with the next word if that only changed case. Ctrl-R there joins or splits the sentences, and keeps the rewording beside them. It doesn't change the case of a next word that was reworded.
+A *break* is the stop and spacing between two parts, and a change that has one is counted as "split" or "joined". A *joint* is a run of commas, semicolons, "and", "but" or "while". Where a change has just one break, and just one joint on its other side, those are a change of their own, with the next word if that only changed case. Ctrl-R there joins or splits the sentences, and keeps the rewording beside them. It doesn't change the case of a next word that was reworded. A new footnote's mark or closing quote after a break's stop goes back with the break.
 
 ## Your own scales
 `--scales FILE` replaces the [built-in scales](src/default_scales.txt). Write one on each line, weakest first, with `=` between terms of the same grade.
@@ -66,7 +73,8 @@ These hold wherever the code doesn't panic. That it doesn't is only tested.
 
 **The comparison**
 - It gives back both statements, byte for byte.
-- It lists a change if the two texts differ, and none if they're equal.
+- It lists a change if the two texts differ in more than their marks' style, and none otherwise.
+- Within a pair, it lists a stretch of wording as changed just if its two sides differ in more than that. That style makes no difference to where a stretch ends, or to which sentences are paired, moved, split or joined, is only tested.
 - Taking in parts leaves each pair its two sentences, gives it parts in one statement at most, and puts no sentence in two pairs if none was before. That none was is only tested, and so is which parts are taken.
 - After any edit, undo or putting back, the editor holds the comparison and the shifts that the two texts and the scales would give afresh.
 
@@ -92,7 +100,7 @@ These hold wherever the code doesn't panic. That it doesn't is only tested.
 That a comparison's pieces fit the texts and reach their ends, and that each move has just one end in each statement, with the same old sentence at both. It's proved that no comparison that breaks these is returned. That the checks always pass is only tested.
 
 ## What's only tested
-Besides the above: that a save isn't refused needlessly, finding sentences, that paired sentences are alike, that a sentence that merely moved is shown as moved, reading the scales, cutting and pasting, the screen, saving through disk failures and power cuts, and the export. The tests rebuild both statements from the export with an HTML tokenizer, including quotation marks and CR LF.
+Besides the above: that a save isn't refused needlessly, finding sentences, that paired sentences are alike, that a sentence that merely moved is shown as moved, reading the scales, cutting and pasting, the screen, saving through disk failures and power cuts, and the export. The tests rebuild both statements from the export with an HTML tokenizer, including quotation marks and CR LF. Where only a mark's style differs, the page keeps the last statement's form unseen, in a `data-last` attribute.
 
 ## Speed
 A key takes about a millisecond in a statement of 40 sentences, and 14 ms in one of 400 that are all reworded and shuffled. That grows with the square of the number of reworded sentences.
