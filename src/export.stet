@@ -1,8 +1,8 @@
 // Writes the comparison as a web page. The text of its <main> is the last statement if every <ins>
 // is left out, and the draft if every <del> is, so signs and numbers there come from the styles.
-// Wording that differs only in the style of its marks is in neither, since a viewer that ignores
-// the styles would show it as a change. It's in a <span> whose data-last has the last statement's
-// form.
+//
+// Wording that differs only in the style of its marks is in a <span>, and the last statement has
+// that span's data-last there. A hidden <del> would show in a viewer that ignores the styles.
 import markup
 import ./changes
 import ./comparison { Passage }
