@@ -69,31 +69,36 @@ Exchanging a qualifier for another on its scale is graded on that scale alone. W
 Negation isn't read, so "not strong" counts as "strong". To grade such a phrase, list it on a scale, as in `pace: weak < not strong < strong`. Ranges and comparatives aren't read either, but a phrase such as "modest to moderate" or "less elevated" can be listed too.
 
 ## What's proved
-These hold wherever the code doesn't panic. That it doesn't is only tested.
+These hold wherever the code doesn't panic. That it doesn't is only tested, and so is drawing the results on the screen and in the export. [REVIEWS.md](REVIEWS.md) has the known failures, all of which are outside what's proved.
 
 **The comparison**
 - It gives back both statements, byte for byte.
 - It lists a change if the two texts differ in more than their marks' style, and none otherwise.
-- Within a pair, it lists a stretch of wording as changed just if its two sides differ in more than that. That style makes no difference to where a stretch ends, or to which sentences are paired, moved, split or joined, is only tested.
-- Taking in parts leaves each pair its two sentences, gives it parts in one statement at most, and puts no sentence in two pairs if none was before. That none was is only tested, and so is which parts are taken.
+- Within a pair, a stretch of wording is listed as changed just if its two sides differ in more than style. It's only tested that style doesn't affect where a stretch ends, or which sentences are paired, moved, split or joined.
+- When a pair takes in parts, it keeps its two sentences, gains parts in one statement at most, and takes no sentence from another pair. Pairing sentences one to one beforehand is only tested, and so is choosing the parts.
 - After any edit, undo or putting back, the editor holds the comparison and the shifts that the two texts and the scales would give afresh.
 
-**Shifts in tone.** These start from the pairs, their words and their clauses, so choosing the pairs, finding the words and the clauses, and counting the words that two clauses share are only tested. Here a pair's parts count as one sentence.
+**Shifts in tone.** These take the pairs as given, so wrongly paired sentences can still give a false shift, or hide a real one. Choosing the pairs, finding words and clauses, and counting the words that two clauses share are only tested. Here a pair's parts count as one sentence.
 - A shift is only reported for two sentences that the comparison pairs, where the old one has the old term, the new one has the new term, and those are different grades of one scale.
 - Two clauses match just if they share a word, and each shares fewer with any other. A term in a matched clause is never set against one in a clause that's matched with another.
-- Where each of the two uses a scale just once, and the grades differ, there's exactly one shift on that scale, from the old term to the new. It may only be left out where each is in a clause that's matched with another, where the pair is in a row of sentences that has the same words in both statements, apart from case, punctuation and joints, or where one term is the other with a qualifier, and a term of that qualifier's scale stands right before the shorter one. That last case is only tested, and so is a sentence that uses a scale several times.
-- If a whole and its parts have the same words in the same order, apart from joints, there's no shift on a scale whose terms are the same in both. That there's none where a part gained or lost a word, or wasn't paired with its whole, is only tested.
-- A shift's arrow is ▲ if the new grade is higher, and otherwise ▼. Drawing it is only tested.
+- If both sentences use a scale just once, at different grades, there's exactly one shift on it, from the old term to the new. Sentences that use a scale several times are only tested. The shift may be left out in three cases:
+  - The two terms are in clauses that each match some other clause.
+  - The pair is in a row of sentences that has the same words in both statements, apart from case, punctuation and joints.
+  - One term is the other with a qualifier, and a term of that qualifier's scale stands right before the shorter one. What's reported then is only tested.
+- Merely splitting or joining sentences should give no shift. That's proved for one pair whose whole and parts have the same terms, and the same words in the same order, apart from joints. It's only tested where a part gained or lost a word. Where a part isn't paired with its whole, a false shift is known to be possible.
+- A shift's arrow is ▲ if the new grade is higher, and otherwise ▼.
 
 **Putting back**
-- The draft gets that one change undone, and every other byte stays as it was. A sentence comes and goes with its own spacing, or gets a space or a blank line in place of that. A move keeps its new wording. Finding the change at the caret is only tested, and so are which spacing goes with a sentence, and parting a break from the rewording beside it.
+- The change's stretch of the draft is replaced by the last statement's, and every other byte stays as it was. A sentence comes and goes with its own spacing, or gets a space or a blank line in place of that. A move keeps its new wording.
+- It isn't proved that the change is gone once the texts are compared again, and after a split at "etc." it isn't. Finding the change at the caret is only tested, and so are which spacing goes with a sentence, and parting a break from the rewording beside it.
 
 **Saving.** These are about the calls that the program makes. What the disk does with them is only tested, and another program could still change a file in the instant between a check and a write.
 - Editing starts from the text that was read from the draft's file, if there was one.
 - Nothing is written but by saving the draft, copying it and exporting. A save or an export first asks the system whether its file is the last statement's, and stops if so. If that can't be answered and the last statement's can't be found, the draft may still be saved. That the paths stay as the command line gave them is only tested, and so is keeping off the name of a missing file, directly or through a link.
 - Ctrl-S only says "Saved." after the draft was written to its file or found there. Taking that off the screen again is only tested.
 - A save only replaces what the file held at the start, or a draft of this sitting, unless it's told to overwrite. It's only told to once the warning has been raised. That the warning is drawn by then, and that keys typed ahead don't count, is only tested.
-- When the editing ends and the screen has closed, the draft is saved, or else a copy is tried, and then it's printed and the program returns 1. That doesn't cover a save that hangs. That printing only replaces control characters is only tested, and so is that the exit code after a signal is that signal's.
+- Once the screen has closed, the draft is saved. Failing that, a copy is tried, the draft is printed, and the program returns 1. It's only tested that printing just replaces control characters, and that the exit code after a signal is that signal's.
+- It isn't proved that the editor gets that far. After a signal, or closing the terminal, it has five seconds. If a save hangs, or it's still working through a long run of keys, whatever wasn't yet saved is lost.
 - The copy has the draft's very bytes, and is only written by a call that makes a new, private file and replaces none. It's only given up once the disk has refused its folder or its file, and not for a name that's taken. That it takes the first free name in unsaved-drafts, and that the message gives that, is only tested.
 
 ## What's checked on every call
