@@ -53,3 +53,52 @@ These follow the rules as they're written, or a gap that's already named, but co
 - **Should a phrase that's not on a scale be graded by its last word?** "very strong" to "extremely strong" is ▼, and so is "highly likely" to "highly probable". "strong" to "not strong" has no shift.
 - **Should Ctrl-R leave mismatched quotes?** `Growth was “strong” today.` to `Growth is "flat" today.` goes back as `Growth was “strong" today.`. That reads "no changes", so nothing points it out before publication. The opening mark is also struck, though only its style changed.
 - **Should a pasted item or paragraph keep its own line?** Ctrl-X and then Ctrl-V on a list's item gives `- Rates stay at 4 percent. - Bond holdings run down.` on one line. A paragraph of one sentence likewise joins the next.
+
+## 2027-01-08, a second review, at 4a26fe4
+I looked at what the review above left out: headings, paragraphs, numbered and bulleted lists, hard-wrapped text, and sections that repeat stock sentences. On a terminal I tried the mouse, the help, tiny windows, undo, tabs and control characters, a slow paste and one of 1 MB, files that aren't UTF-8, pipes, a missing folder, a limit on file size and 300 scales. In about 280,000 generated pairs, half of them of odd Unicode, Tab reached every change and Ctrl-R never panicked. I didn't try files without permissions, or see the export in a browser.
+
+Each bug was seen in the built program, with the built-in scales. Examples give the last statement, and then the draft. **Here ¶ stands for a blank line, with no spaces around it.** The numbers go on from the review above.
+
+### Bugs, worst first
+**5. Where sections use the same stock sentence, shifts are reported between sections, and can point the wrong way.**
+
+    Boston ¶ Growth was modest. ¶ Dallas ¶ Growth was strong.
+    Boston ¶ Growth was strong. ¶ Dallas ¶ Growth was moderate.
+
+- Right: "2 reworded", with ▲ modest → strong for Boston and ▼ strong → moderate for Dallas. Two words changed and nothing moved. With "solid" for Boston's new word, both are graded rightly.
+- Seen: "1 reworded, 2 moved", and one of the moves is the heading "Dallas". The only shift, on the screen and in the export, is ▲ modest → moderate, on Dallas's sentence, which got weaker. The first question above is about shifts that are missed, but here a false one is shown.
+
+Moving a section can give shifts in sentences that nobody edited:
+
+    Boston ¶ Growth was strong. Prices rose slightly. ¶ Dallas ¶ Growth was weak. Prices rose slightly. ¶ Atlanta ¶ Growth was weak. Prices rose sharply.
+    Boston ¶ Growth was strong. Prices rose sharply. ¶ Atlanta ¶ Growth was weak. Prices rose sharply. ¶ Dallas ¶ Growth was weak. Prices rose slightly.
+
+- Right: one rewording and one shift, Boston's. Dallas and Atlanta merely changed places, word for word (rule 4).
+- Seen: "3 reworded, 2 moved", with a further ▲ slightly → sharply for Atlanta and ▼ sharply → slightly for Dallas.
+
+**6. Ctrl-R on one sentence of a new paragraph deletes the paragraph's break, and runs a heading into the text.**
+
+    Prices rose. ¶ Decision ¶ Rates stay.
+    Prices rose. ¶ Jobs grew. Output fell. ¶ Decision ¶ Rates stay.
+
+Press Tab twice, and Ctrl-R, to take out "Output fell."
+
+- Right: `Prices rose. ¶ Jobs grew. ¶ Decision ¶ Rates stay.`, as Ctrl-X gives there. Putting back leaves the rest alone (rule 5).
+- Seen: `Prices rose. ¶ Jobs grew. Decision ¶ Rates stay.` is saved. The count reads just "1 added", so the lost break isn't a change that Tab could find.
+
+With those two texts exchanged, Tab and Ctrl-R puts "Jobs grew." back and gives the same `Jobs grew. Decision`. At the end of a statement it's the break before the sentence that goes: from `Prices rose.` to `Prices rose. ¶ Outlook ¶ Jobs grew. Output fell.`, taking out "Jobs grew." gives `Outlook Output fell.`. So does moving it back, if it came from the top.
+
+**7. A list's item that merely moved isn't shown as moved if its bullet is ●, ▪ or –.**
+
+The last statement has the three lines `We decided:`, `● Rates stay` and `● Bonds run down`, and the draft exchanges the two items.
+
+- Right: "1 moved", as with • (rule 4). README.md says that an item starts with "a bullet", and neither it nor NOTES.md limits which.
+- Seen: "2 reworded", with one item struck and added again. Lists of three items with ▪ or – give the same.
+
+### For the owner to decide
+- **Should a paragraph's number belong to its first sentence?** `1. Prices rose. Output fell. Jobs grew.` to `1. Output fell. Jobs grew. Prices rose.` is "2 reworded, 1 moved", and putting the move back gives `Prices rose. 1. Output fell. Jobs grew.`. Ctrl-X and Ctrl-V carry the number into the paragraph too.
+- **Should the export be as private as the draft?** With a draft of mode 600 and the usual umask, Ctrl-E makes comparison.html with mode 644. It has the whole unpublished text.
+- **Should a term be set against the first one in its place?** `The data show moderate growth.` to `The data show weak exports but strong growth.` is ▼ moderate → weak, though growth got stronger.
+- **Should terms match through ligatures and soft hyphens?** Text from a published page or a PDF can have them. "signiﬁcantly", with U+FB01, to "slightly" has no shift. Nor has "moderate", with U+00AD inside it, to "strong". Both look like the plain terms.
+- **Should a range change as a whole?** `5 to 5-1/4 percent` to `5-1/4 to 5-1/2 percent` strikes "5 to" and adds "to 5-1/2", so one Ctrl-R gives `5 to 5-1/4 to 5-1/2 percent`. Likewise "modest to moderate" to "moderate to strong" is the single shift modest → strong.
+- **Should the bottom panel follow the caret in a long sentence?** At 80 by 24 it cuts a vote of twelve names off after three rows, even when the changed name is in the part that's hidden.
