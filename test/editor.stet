@@ -43,3 +43,19 @@ pub fn Editor.quit(take self) {
   while tasks.limit_waits(10s, () => terminal.next()) is not none {}
   if not exec.wait_for_end(@child) is :exited(0) { panic("it didn't end cleanly") }
 }
+
+pub type Ending = close | terminate | hangup | interrupt
+
+// Ends the program from outside, and expects it to stop by that signal.
+pub fn Editor.end(take self, ending: Ending) {
+  terminal = Exec.stream(@child, :input) else panic("it has no terminal")
+  match ending {
+    :close => _ = terminal.into_owner()
+    :terminate => _ = Exec.signal(@child, :term, false)
+    :hangup => _ = Exec.signal(@child, :hup, false)
+    :interrupt => _ = Exec.signal(@child, :int, false)
+  }
+
+  while ending is not :close and tasks.limit_waits(10s, () => terminal.next()) is not none {}
+  if not exec.wait_for_end(@child) is :killed(_) { panic("it didn't end by the signal") }
+}
