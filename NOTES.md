@@ -13,7 +13,7 @@ None.
 7. **"Saved." is shown, and the editor ends with code 0, only when the file holds my draft.**
 8. **Another program's text is never overwritten before I've been warned.**
 9. **Exchanging one qualifier for another on its scale is never reported as if I had added or dropped it.**
-10. **When editing ends, my draft is in its file or, byte for byte, in unsaved-drafts,** unless neither can be written. A signal during a save that hangs is the one exception, to rule 6 too.
+10. **However editing ends, all that the screen had shown of my draft is in its file or, byte for byte, in unsaved-drafts,** unless neither can be written. A signal during a save that hangs is the one exception, to rule 6 too.
 11. **That copy never replaces any file.**
 12. **A term in a matched clause is never set against one in a clause that's matched with another.**
 13. **Merely splitting or joining sentences, with every term left as it was, never gives a shift in tone.**
@@ -52,8 +52,9 @@ None.
 - The texts are compared afresh after a change is put back. If that moved the end of a sentence, other changes can appear in its place.
 - New line breaks are CR LF if the last statement has any. A byte-order mark isn't compared, and the draft's is kept.
 - Ctrl-C, a hangup and SIGTERM save the draft too. There's no quitting without saving.
+- A signal drops the keys that are still waiting, but Ctrl-C and Ctrl-Q wait their turn behind them. Saving every second goes on while the editor catches up.
 - Ctrl-S, Ctrl-E and every way of ending go by what the draft's file holds at that moment, whether or not I've typed. If it's missing, the draft is written again. The file isn't watched in between, unless there's typing to save.
-- If it holds other text, saving stops and Ctrl-Q asks first. Only a Ctrl-S that's pressed once the warning shows overwrites it, and not one that was typed ahead.
+- If it holds other text, saving stops and Ctrl-Q asks first. Only a Ctrl-S that's pressed once the warning shows overwrites it, and not one that was typed ahead. So the warning waits until the editor has caught up.
 - The warning is about the file, so Ctrl-S also overwrites text that arrived after it. A window of one row has no room to show it.
 - While Ctrl-Q's question or the help shows, Ctrl-S does nothing. If the draft gets saved while the question shows, the editor quits.
 - "Saved." goes as soon as I change the draft or a save fails.

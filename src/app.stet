@@ -1,7 +1,7 @@
 // The draft as it's shown: its marked text in rows, the caret, and how far it's scrolled.
 import ./changes { Change }
 import ./clipboard
-import ./draft { Draft }
+import ./draft { Draft, compared_unless_signaled }
 import ./extent { Extent }
 import ./layout { Layout }
 import ./put_back_rule
@@ -89,6 +89,7 @@ pub fn App.put_back(edit self) {
   // It's the change at the caret that goes back. With none there, the draft stays as it is.
   claim if (old self).change_at_caret() is some(change) {
     put_back_rule.holds(old @draft.passages.value, change, @draft.line_break(), @draft.text)
+      or compared_unless_signaled returned none
   } else {
     @draft.text == old @draft.text
   }

@@ -1,5 +1,6 @@
 // The editor together with its files: saving, exporting, and quitting only once the draft is safe.
 import io
+import tasks
 import extra/term_ui as ui
 import ./app { App }
 import ./export
@@ -9,11 +10,11 @@ import ./view
 const save_interval = 1s
 const saved_notice = "Saved."
 
-// The warning that lets Ctrl-S overwrite is held back this long, so that keys which were typed
-// ahead, as during a slow save, are handled first and can't pass for an answer to it.
+// The warning that lets Ctrl-S overwrite is held back until no key has come for this long, so that
+// keys which were typed ahead, as during a slow save, can't pass for an answer to it.
 const type_ahead_time = 10ms
 
-pub type Warning = due(MonotonicTime) | shown(since: Duration)
+pub type Warning = behind_keys | due(MonotonicTime) | shown(since: Duration)
 pub type SaveFailure = changed_elsewhere(Warning) | disk(reason: Text)
 
 pub fn SaveFailure.reason(self) -> Str {
@@ -22,9 +23,26 @@ pub fn SaveFailure.reason(self) -> Str {
 
 fn SaveFailure.warning(self) -> Text? {
   match self {
-    :changed_elsewhere(:due(_)) => none
+    :changed_elsewhere(:behind_keys | :due(_)) => none
     :changed_elsewhere(:shown(_)) => "Not saved: {@reason()}. Ctrl-S overwrites it."
     :disk(_) => "Not saved: {@reason()}."
+  }
+}
+
+// Takes a warning that isn't shown yet through this pass.
+fn Warning.advanced(self) -> Warning {
+  var has_key = false
+  ui.intercept_keys(_ => {
+    has_key = true
+    false
+  })
+
+  is_beat = ui.every("warn", type_ahead_time)
+  match self {
+    _ if has_key => :behind_keys
+    :behind_keys if is_beat => :due(Clock.monotonic() + type_ahead_time)
+    :due(time) if is_beat and Clock.monotonic() >= time => :shown(ui.elapsed())
+    else => self
   }
 }
 
@@ -37,6 +55,7 @@ pub data Desk {
   inputs: List<Path>,
   failure: SaveFailure? = none,
   is_quitting: Bool = false,
+  save_by: MonotonicTime? = none,
 }
 
 pub fn Desk.show(edit self) {
@@ -52,15 +71,17 @@ pub fn Desk.show(edit self) {
   // Only Esc withdraws Ctrl-Q's question, so its answer can't land in the draft.
   claim if old @is_quitting and not @is_quitting { ui.is_pressed(:escape) returned true }
 
+  // A signal only arrives at a wait, and there's none between the keys of one frame.
+  if not tasks.yield_now() { return ui.quit() }
+
   is_saved = @file.last_held(@app.draft.text)
+  if is_saved { @save_by = none }
   if not is_saved and @app.notice == saved_notice { @app.tell("") }
   view.show(edit @app, if is_saved { @title } else { "{@title} *" }, @failure?.warning())
 
-  if @failure is :changed_elsewhere(:due(time)) {
-    if ui.every("warn", type_ahead_time) and Clock.monotonic() >= time {
-      @failure = :changed_elsewhere(:shown(ui.elapsed()))
-    }
-  } else if not is_saved and ui.every("save", save_interval) {
+  if @failure is :changed_elsewhere(warning) and warning is not :shown(_) {
+    @failure = :changed_elsewhere(warning.advanced())
+  } else if not is_saved and @is_save_due() {
     @save()
   }
 
@@ -75,6 +96,14 @@ pub fn Desk.show(edit self) {
   if @is_quitting {
     if @failure is none { ui.quit() } else { @quit_dialog() }
   }
+}
+
+// The timer only fires between frames, so this goes by the clock too.
+fn Desk.is_save_due(edit self) -> Bool {
+  now = Clock.monotonic()
+  deadline = @save_by else (now + save_interval)
+  @save_by = deadline
+  ui.every("save", save_interval) or now >= deadline
 }
 
 fn Desk.save_and_tell(edit self) {
@@ -95,6 +124,7 @@ pub fn Desk.save(edit self, overwrites: Bool = false) {
     text == old @app.draft.text and is_forced == overwrites
   }
 
+  @save_by = none
   @file.save(@app.draft.text, overwrites) catch e {
     @failure = match e {
       ChangedElsewhere(_) if @failure is :changed_elsewhere(:shown(_)) => return

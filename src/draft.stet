@@ -1,4 +1,5 @@
 // The draft that's being edited, with its comparison against the last statement.
+import cores
 import extra/tui { Editor }
 import ./changes { Change, Revision }
 import ./comparison { Passage }
@@ -7,6 +8,9 @@ import ./moves
 import ./put_back_rule
 import ./scales { Scale }
 import ./tone { Shift }
+
+// Longer texts are compared on another thread, which is slower, but lets a signal interrupt it.
+const max_quick_bytes = 50_000
 
 // The screen's loop copies its state for each key, so the large parts are frozen.
 pub type Draft {
@@ -28,9 +32,8 @@ pub type Draft {
 pub fn Draft.new(last: Str, text: Str, take scales: List<Scale>) -> Draft {
   var editor = Editor.with_text(text, [])
   editor.set_cursor(0)
-  passages = comparison.compare(last, text)
-  shifts = tone.shifts(passages, scales)
-  Draft { last, scales: Frozen.of(scales), editor, text, passages: Frozen.of(passages), shifts }
+  (passages, shifts) = compared(last, text, scales)
+  Draft { last, scales: Frozen.of(scales), editor, text, passages, shifts }
 }
 
 pub fn Draft.caret(self) -> Size { @editor.before_cursor.size }
@@ -69,13 +72,15 @@ pub fn Draft.redo(edit self) {
 
 pub fn Draft.put_back(edit self, change: Change) {
   claim put_back_rule.holds(old @passages.value, change, @line_break(), @text)
+    or compared_unless_signaled returned none
 
   @revise(changes.put_back(@passages.value, @text, change, @line_break()))
 }
 
 // This replaces the whole text, since the editor would round a smaller range to whole graphemes.
 pub fn Draft.revise(edit self, revision: Revision) {
-  claim @text == revision.text and @last == old @last
+  claim @text == revision.text or compared_unless_signaled returned none
+  claim @last == old @last
 
   size = @text.size
   @apply((edit editor) => {
@@ -90,7 +95,26 @@ fn Draft.apply(edit self, action: fn(edit Editor)) {
   text = @editor.text()
   if text == @text { return }
 
-  @text = text
-  @passages = Frozen.of(comparison.compare(@last, @text))
-  @shifts = tone.shifts(@passages.value, @scales.value)
+  // A signal drops this edit, which the screen hasn't shown, so that there's time to save the rest.
+  (passages, shifts) = compared_unless_signaled(@last, text, @scales.value) else {
+    @editor = Editor.with_text(@text, [])
+    return
+  }
+
+  (@text, @passages, @shifts) = (text, passages, shifts)
+}
+
+pub type Compared = (Frozen<List<Passage>>, List<Shift>)
+
+pub fn compared_unless_signaled(last: Str, text: Str, scales: [Scale]) -> Compared? {
+  claim if result is some(found) { found == compared(last, text, scales) }
+  claim if result is none { last.size + text.size > max_quick_bytes }
+
+  if last.size + text.size <= max_quick_bytes { return compared(last, text, scales) }
+  cores.compute(() => compared(last, text, scales))
+}
+
+fn compared(last: Str, text: Str, scales: [Scale]) -> Compared {
+  passages = Frozen.of(comparison.compare(last, text))
+  (passages, tone.shifts(passages.value, scales))
 }
