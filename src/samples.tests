@@ -148,3 +148,6 @@ pub fn with_straight_marks(text: Str) -> Text { restyled(text, [0; 7]) }
 
 pub const jobs_joined = "Job gains have been strong, and the unemployment rate has remained low."
 pub const jobs_split = "Job gains have been modest. The unemployment rate has remained low."
+
+// ¶ stands for a blank line, and ⏎ for one line break.
+pub fn laid_out(text: Str) -> Text { text.replace(" ¶ ", "\n\n").replace(" ⏎ ", "\n") }

@@ -1,5 +1,6 @@
 import unicode
-import ./samples { Grade, Jumble, Regrouped, Subject, jobs_joined, jobs_split }
+import ./changes
+import ./samples { Grade, Jumble, Regrouped, Subject, jobs_joined, jobs_split, laid_out }
 
 const usual = "pace: slight < moderate = fair < strong < very strong\nlevel: low < high"
 const built_in: Str = embed "default_scales.txt"
@@ -241,6 +242,47 @@ test "however clauses are joined and reordered, each is only graded against itse
   }
 
   expect reported("{last}we met.", "{draft}we met.") == expected.join(", ")
+}
+
+// Returns the count of changes, and then the shifts on the built-in scales.
+fn shown(last: Str, draft: Str) -> Text {
+  (passages, ours) = (comparison.compare(laid_out(last), laid_out(draft)), scales.defaults())
+  steps = shifts(passages, ours).map(shift => " {shift.arrow(ours)} {shift.wording(ours)}")
+  changes.summary(passages) + steps.join("")
+}
+
+test "a stock sentence is graded within its section" {
+  last = "Boston ¶ Growth was modest. ¶ Dallas ¶ Growth was strong."
+  expect shown(last, "Boston ¶ Growth was strong. ¶ Dallas ¶ Growth was moderate.")
+    == "2 reworded ▲ modest → strong ▼ strong → moderate"
+  expect shown(last, "Boston ¶ Growth was strong. ¶ Dallas ¶ Growth was modest.")
+    == "2 reworded ▲ modest → strong ▼ strong → modest"
+  expect shown(last, "Dallas ¶ Growth was strong. ¶ Boston ¶ Growth was modest.") == "2 moved"
+}
+
+test "a section that moved keeps its stock sentences" {
+  dallas = "Dallas ¶ Growth was weak. Prices rose slightly."
+  atlanta = "Atlanta ¶ Growth was weak. Prices rose sharply."
+  expect shown(
+    "Boston ¶ Growth was strong. Prices rose slightly. ¶ {dallas} ¶ {atlanta}",
+    "Boston ¶ Growth was strong. Prices rose sharply. ¶ {atlanta} ¶ {dallas}",
+  ) == "1 reworded, 3 moved ▲ slightly → sharply"
+}
+
+test "a sentence can still move to another section" {
+  expect shown(
+    "Boston ¶ Growth was modest. Exports fell sharply. ¶ Dallas ¶ Growth was strong.",
+    "Boston ¶ Growth was modest. ¶ Dallas ¶ Growth was strong. Exports fell sharply.",
+  ) == "1 moved"
+}
+
+test "like neighbors show their shifts, whether they exchange terms or places" {
+  last = "Job gains have been strong. Wage gains have been modest."
+  expect shown(last, "Job gains have been modest. Wage gains have been strong.")
+    == "2 reworded ▼ strong → modest ▲ modest → strong"
+  expect shown(last, "Wage gains have been modest. Job gains have been strong.") == "1 moved"
+  expect shown(last, "Wage gains have been slight. Job gains have been solid.")
+    == "2 reworded, 1 moved ▼ modest → slight ▼ strong → solid"
 }
 
 test "the parts are graded together against the whole" {
