@@ -95,6 +95,59 @@ test "a moved sentence is compared with the one that left" (last: Statement, dra
   expect left.sorted() == arrived
 }
 
+// A sentence of four words, which shares half of them with the two before it and the two after.
+type Stock = Int where 0 <= it < 8
+type Stocks = List<Stock> where it.size <= 4
+data Section { last: Stocks, draft: Stocks, rank: u8 }
+
+// What comes before the first heading is section 0.
+fn section_text(number: Int, stocks: Stocks) -> Text {
+  body = stocks.map(first => "{List.filled_by(4, n => "Word{first + n}").join(" ")}.\n\n").join("")
+  if number == 0 { body } else { "Part{number}\n\n{body}" }
+}
+
+// Each sentence's stock, and its section's number.
+data Placed { stock: Int, section: Int }
+
+fn placed(sentence: Str, edit section: Int) -> Placed? {
+  number = try sentence[4..5].to_int()
+  if sentence.starts_with("Word") { return Placed { stock: number, section } }
+  section = number
+  none
+}
+
+test "a section's old and new sentence, if alike, are never both paired into other sections" (
+  parts: [Section; 4],
+) {
+  order = [0] + [1, 2, 3].sorted_by(at => parts[at].rank)
+  last = [0, 1, 2, 3].map(at => section_text(at, parts[at].last)).join("")
+  draft = order.map(at => section_text(at, parts[at].draft)).join("")
+
+  // Both ends of a pair have one key.
+  var before = Map<Int, Placed?>(), after = Map<Int, Placed?>(), old_section = 0, new_section = 0
+  for index, passage in compare(last, draft) {
+    match passage {
+      :kept(pair) => {
+        before[index] = placed(spans.last_text(pair), edit old_section)
+        after[index] = placed(spans.draft_text(pair), edit new_section)
+      }
+      :moved_away(text, _, number) => before[-number] = placed(text, edit old_section)
+      :moved_here(pair, _, number) =>
+        after[-number] = placed(spans.draft_text(pair), edit new_section)
+      :spacing(_) | :removed(..) | :added(..) => {}
+    }
+  }
+
+  strays = before
+    .filter_map((key, from) => (try from, try try after.get(key)))
+    .filter(((from, to)) => from.section != to.section)
+  for (gone, _) in strays {
+    for (_, come) in strays {
+      expect gone.section != come.section or (gone.stock - come.stock).abs() > 2
+    }
+  }
+}
+
 fn straight_spans(parts: [Span]) -> List<Span> {
   parts.map(span => {
     Span { ..span, last: with_straight_marks(span.last), draft: with_straight_marks(span.draft) }

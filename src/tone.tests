@@ -285,6 +285,35 @@ test "like neighbors show their shifts, whether they exchange terms or places" {
     == "2 reworded, 1 moved ▼ modest → slight ▼ strong → solid"
 }
 
+// Each is one word, as the two subjects differ by.
+type Pace = Grade where it is :slight | :moderate | :strong
+
+// A section of two like sentences, with their old and new grades. `rank` places it in the draft.
+data District { jobs: (Pace, Pace), wages: (Pace, Pace), rank: u8 }
+type Districts = List<District> where it.size <= 6
+
+fn district(number: Int, jobs: Pace, wages: Pace) -> Text {
+  "Town {number} ¶ Job gains were {jobs.text}. Wage gains were {wages.text}. ¶ "
+}
+
+test "however sections are regraded and reordered, each sentence is graded against itself" (
+  districts: Districts,
+) {
+  var last = "", draft = "", expected = List<Text>()
+  for index, one in districts { last += district(index, one.jobs.0, one.wages.0) }
+  for index in List.filled_by(districts.size, at => at).sorted_by(at => districts[at].rank) {
+    one = districts[index]
+    draft += district(index, one.jobs.1, one.wages.1)
+    for (from, to) in [one.jobs, one.wages] {
+      if from != to {
+        expected.push("{from.text} → {to.text} {Int(to) - Int(from)}")
+      }
+    }
+  }
+
+  expect reported(laid_out(last), laid_out(draft)) == expected.join(", ")
+}
+
 test "the parts are graded together against the whole" {
   parts = each(jobs_split, "The unemployment rate has remained low. Job gains have been modest.")
   marked = parts.replace(". ", each(". ", ".1 ", ".[1] "))
