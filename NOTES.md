@@ -21,6 +21,7 @@ None.
 15. **Putting back a break that's a change of its own keeps the rewording beside it, and the reverse.**
 16. **A mark's style alone is never shown or counted as a change.** ' and ‘ and ’ are one mark, and " and “ and ” are another.
 17. **Every other difference still is.**
+18. **A section's old and new sentence, if alike, are never both paired into other sections.** That wins over rule 4.
 
 ## Other rules
 - Case, punctuation and spacing are changes too. Changed spacing is drawn with · and ¶.
@@ -31,6 +32,7 @@ None.
 - A closing quote or bracket may come on either side of a footnote's mark. A lower-case word after the mark continues the sentence, and there "slight.1" is one word.
 - Words joined by a hyphen or a slash are one word, so "low-income" isn't a use of "low".
 - Two sentences are a pair if they share half of their words, or if they're in the same place, half of the shorter one's. Words of up to three letters count half. A pair then takes in the other parts of a split or a join, as README.md says.
+- A heading has to be a paragraph by itself in both statements, and any other sentence with its text counts as a second copy. One that ends in "U.S." has a stop.
 - In finding parts, punctuation, an item's label and a footnote's mark aren't words, and "May" isn't "may".
 - A break stays in its larger change if its joint would run into a word on going back alone, as the "but" of "strong—but" would, or a "While" that opens the whole.
 - A break with a new footnote's mark or closing quote isn't a change of its own, and the panel says "Ctrl-R puts back", unless the joint has the same mark or quote, in any style.

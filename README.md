@@ -39,6 +39,11 @@ Each item of a list is a sentence. It starts with a bullet, a number such as "1.
 
 "U.S." before a capital, "。", and a label under a heading with no colon don't end a sentence, so moving a sentence there shows as other changes.
 
+## Sections and stock sentences
+A *heading* is a sentence with no stop that's a paragraph by itself, and is in each statement just once. Its section runs to the next heading, and what comes before the first is a section too. Sentences that are the same, or share half of their words, are first paired within their section, and only those left over are paired across sections.
+
+So a sentence that moved to another section isn't shown as moved if it finds a like partner there, or a like sentence took its place. A heading that's reworded no longer starts a section.
+
 ## Split and joined sentences
 One sentence, the *whole*, may be paired with several in a row in the other statement, its *parts*. That's a split if the parts are in the draft, and otherwise a join. Sentences are first paired one to one. A pair then takes in unpaired sentences, one at a time and in one statement only. A sentence qualifies if:
 - it stands next to a part, with no blank line or start of a list's item between them;

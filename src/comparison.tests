@@ -1,4 +1,6 @@
 import ./samples { Jumble, Regrouped, Statement, Styles, restyled, with_straight_marks }
+import ./sections
+import ./sentences
 
 fn marked_words(parts: [Span]) -> Text {
   parts
@@ -76,9 +78,17 @@ test "any two texts can be compared" (last: Text, draft: Text) { _ = compare(las
 
 type Paragraphs = List<(Jumble, u8)> where it.size <= 6
 
+// A paragraph that passes a heading may find a like partner, so one that could be a heading comes
+// twice.
+fn without_heading(paragraph: Jumble) -> Text {
+  text = paragraph.text()
+  all = sentences.with_gaps(text, sentences.split(text))
+  if sections.find(all, all).size == 1 { text } else { "{text}\n\n{text}" }
+}
+
 test "reordered paragraphs show as nothing but moves and spacing" (ranked: Paragraphs) {
-  last = ranked.map(item => item.0.text()).join("\n\n")
-  draft = ranked.sorted_by(item => item.1).map(item => item.0.text()).join("\n\n")
+  last = ranked.map(item => without_heading(item.0)).join("\n\n")
+  draft = ranked.sorted_by(item => item.1).map(item => without_heading(item.0)).join("\n\n")
   for passage in compare(last, draft) {
     expect passage is not :removed(..) | :added(..)
     expect passage is :spacing(_) or not passage.spans().any(span => span.is_changed())

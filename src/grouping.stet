@@ -2,15 +2,12 @@
 // several in a row in the other statement, its *parts*.
 import ./extent { Extent }
 import ./pairing { Link }
-import ./sentences
+import ./sentences { Sentence }
 import ./singles { full_weight, word_weight }
 import ./words
 
 // The parts of a split are in the draft, and those of a join are in the last statement.
 pub type Way = split | joined
-
-// `gap` is the white space before it.
-pub data Sentence { gap: Str, text: Str }
 
 // The positions of a pair's sentences in each statement.
 pub data Group { last: Extent, draft: Extent }

@@ -1,8 +1,9 @@
 // Merges the sentences of both statements, and the gaps between them, into one reading order.
 import ./extent { Extent }
-import ./grouping { Group, Sentence }
+import ./grouping { Group }
 import ./pairing { Link }
-import ./sentences
+import ./sections
+import ./sentences { Sentence }
 
 // A pair's parts make one step. A move has a step at each end. Moves are numbered from 1, in the
 // draft's order.
@@ -40,8 +41,9 @@ pub fn steps(last_text: Str, draft_text: Str) -> List<Step> {
   claim if last_text == draft_text { are_level(result) }
 
   var last = Side(last_text, :removed), draft = Side(draft_text, :added)
-  paired = pairing.pair(last.texts(), draft.texts())
-  groups = grouping.gather(paired.in_place + paired.moved, last.with_gaps(), draft.with_gaps())
+  (in_last, in_draft) = (last.with_gaps(), draft.with_gaps())
+  paired = pairing.pair(last.texts(), draft.texts(), sections.find(in_last, in_draft))
+  groups = grouping.gather(paired.in_place + paired.moved, in_last, in_draft)
   for index, group in groups[paired.in_place.size..] {
     last.moves[group.last.start] = (:moved_away(index + 1), group.last.end)
     draft.moves[group.draft.start] =
@@ -80,12 +82,7 @@ fn Side.new(text: Str, unpaired: Role) -> Side {
 
 fn Side.texts(self) -> List<Str> { @sentences.map(sentence => sentence.text_in(@text)) }
 
-fn Side.with_gaps(self) -> List<Sentence> {
-  List.filled_by(@sentences.size, index => Sentence {
-    gap: sentences.gap_before(@text, @sentences, index).text_in(@text),
-    text: @sentences[index].text_in(@text),
-  })
-}
+fn Side.with_gaps(self) -> List<Sentence> { sentences.with_gaps(@text, @sentences) }
 
 fn Side.end(self) -> Extent { Extent { start: @sentences.size, end: @sentences.size } }
 

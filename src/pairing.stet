@@ -1,6 +1,7 @@
 // Decides which sentence of the last statement became which sentence of the draft.
 import diff
 import graph
+import ./sections { Section }
 import ./singles { Candidate, Singles }
 
 // A sentence's position in each statement.
@@ -10,9 +11,9 @@ pub data Link { last: Size, draft: Size }
 // statement's order too.
 pub data Pairing { in_place: List<Link>, moved: List<Link> }
 
-// Pairs the surest matches first: identical sentences, then similar ones wherever they are, and
+// Pairs the surest matches first: like sentences in one section, then those wherever they are, and
 // last those that were greatly lengthened or shortened, which count only if they stayed in place.
-pub fn pair(last: [Str], draft: [Str]) -> Pairing {
+pub fn pair(last: [Str], draft: [Str], sections: [Section]) -> Pairing {
   claim if last == draft {
     result.moved.is_empty()
       and result.in_place.size == last.size
@@ -29,10 +30,13 @@ pub fn pair(last: [Str], draft: [Str]) -> Pairing {
     }
   }
 
-  (likest, _) = with_likest([], last, draft)
+  settled = if sections.size > 1 {
+    sections.flat_map(one => links_in(one, last, draft))
+  } else {
+    []
+  }
 
-  // Choosing other copies can free some sentences, which then look for a partner again.
-  (links, unpaired) = with_likest(with_copies_in_place(likest, last, draft), last, draft)
+  (links, unpaired) = with_all_alike(settled, last, draft)
 
   anchors = longest_in_order(links)
   is_anchor = Set.of(anchors)
@@ -44,15 +48,23 @@ pub fn pair(last: [Str], draft: [Str]) -> Pairing {
   Pairing { in_place: in_place.sorted_by(link => link.draft), moved }
 }
 
+fn links_in(section: Section, last: [Str], draft: [Str]) -> List<Link> {
+  (before, after) = (section.last, section.draft)
+  (links, _) = with_all_alike([], last[before.start..before.end], draft[after.start..after.end])
+  links.map(link => Link { last: before.start + link.last, draft: after.start + link.draft })
+}
+
+// Keeps the settled links, and adds others until no two like sentences are both without one.
+fn with_all_alike(settled: [Link], last: [Str], draft: [Str]) -> (List<Link>, Singles) {
+  (likest, _) = with_likest(settled, last, draft)
+
+  // Choosing other copies can free some sentences, which then look for a partner again.
+  with_likest(with_copies_in_place(likest, settled, last, draft), last, draft)
+}
+
 // Adds links between identical sentences, and then between similar ones.
 fn with_likest(settled: [Link], last: [Str], draft: [Str]) -> (List<Link>, Singles) {
-  // The ends of a settled link get an id that no other sentence has.
-  var ids = first_copies(last + draft)
-  for index, link in settled {
-    (ids[link.last], ids[last.size + link.draft]) = (ids.size + index, ids.size + index)
-  }
-
-  links = equal_links(ids, last.size)
+  links = equal_links(ids_of(settled, last, draft), last.size)
   unpaired = Singles(last, draft, links, longest_in_order(links))
   (links + uncrossed(unpaired.best_free(links, found => found.is_similar()), unpaired), unpaired)
 }
@@ -60,23 +72,28 @@ fn with_likest(settled: [Link], last: [Str], draft: [Str]) -> (List<Link>, Singl
 // A sentence that's repeated may have been linked by the wrong copy, which would look like a move.
 // So this puts the sentences that are linked, or are copies, in one family, and links the members
 // of each family again, in order. Two members needn't be alike, and then they stay unlinked.
-fn with_copies_in_place(links: [Link], last: [Str], draft: [Str]) -> List<Link> {
+fn with_copies_in_place(links: [Link], settled: [Link], last: [Str], draft: [Str]) -> List<Link> {
   var families = graph.UnionFind()
   for link in links { _ = families.union(link.last, last.size + link.draft) }
-  for position, first in first_copies(last) { _ = families.union(position, first) }
-  for position, first in first_copies(draft) {
-    _ = families.union(last.size + position, last.size + first)
-  }
+  ids = ids_of(settled, last, draft)
+  for member, id in ids { _ = families.union(member, ids.size + id) }
 
   was_linked = Set.of(links)
-  equal_links(List.filled_by(last.size + draft.size, member => families.find(member)), last.size)
+  equal_links(List.filled_by(ids.size, member => families.find(member)), last.size)
     .filter(link => was_linked.has(link) or singles.are_similar(last[link.last], draft[link.draft]))
 }
 
-// For each sentence, returns the position of the first one that has the same text.
-fn first_copies(sentences: [Str]) -> List<Size> {
+// Gives each sentence an id, with the draft's last. Those with the same text have the same one,
+// except that the ends of a settled link have one that no other sentence has.
+fn ids_of(settled: [Link], last: [Str], draft: [Str]) -> List<Size> {
+  all = last + draft
   var firsts = Map<Text, Size>()
-  List.filled_by(sentences.size, position => firsts.get_or_insert(sentences[position], position))
+  var ids = List.filled_by(all.size, position => firsts.get_or_insert(all[position], position))
+  for index, link in settled {
+    (ids[link.last], ids[last.size + link.draft]) = (ids.size + index, ids.size + index)
+  }
+
+  ids
 }
 
 // Links sentences with equal ids, keeping as many as possible in order. The draft's ids come after

@@ -1,6 +1,6 @@
 // Sentences are separated by |. In the answer, "0=1" is a link in place and "0>1" is a move.
 fn paired(last: Str, draft: Str) -> Text {
-  pairing = pair(last.split('|').list(), draft.split('|').list())
+  pairing = pair(last.split('|').list(), draft.split('|').list(), [])
   in_place = pairing.in_place.map(link => "{link.last}={link.draft}")
   (in_place + pairing.moved.map(link => "{link.last}>{link.draft}")).join(" ")
 }
@@ -68,7 +68,7 @@ test "no sentence has two partners, and those in place are in order" (
   draft: List<(Word, Word, Word)>,
 ) {
   (before, after) = (last.map(sentence), draft.map(sentence))
-  pairing = pair(before.map(text => text[..]), after.map(text => text[..]))
+  pairing = pair(before.map(text => text[..]), after.map(text => text[..]), [])
   links = pairing.in_place + pairing.moved
   expect Set.of(links.map(link => link.last)).size == links.size
   expect Set.of(links.map(link => link.draft)).size == links.size
@@ -86,7 +86,7 @@ test "however sentences are reordered, each is paired with itself" (
 ) {
   before = ranked.map(item => sentence(item.0))
   after = ranked.sorted_by(item => item.1).map(item => sentence(item.0))
-  pairing = pair(before.map(text => text[..]), after.map(text => text[..]))
+  pairing = pair(before.map(text => text[..]), after.map(text => text[..]), [])
   links = pairing.in_place + pairing.moved
   expect links.size == ranked.size and links.all(link => before[link.last] == after[link.draft])
 }
@@ -103,7 +103,7 @@ test "every pair shares half of its words, and no two that do are both left out"
   draft: List<Window>,
 ) {
   (before, after) = (last.map(window_text), draft.map(window_text))
-  pairing = pair(before.map(text => text[..]), after.map(text => text[..]))
+  pairing = pair(before.map(text => text[..]), after.map(text => text[..]), [])
   links = pairing.in_place + pairing.moved
   for link in links { expect share_half(last[link.last], draft[link.draft]) }
 

@@ -47,6 +47,18 @@ pub fn gap_before(text: Str, sentences: [Extent], index: Size) -> Extent {
   }
 }
 
+// `gap` is the white space before it.
+pub data Sentence { gap: Str, text: Str }
+
+pub fn with_gaps(text: Str, sentences: [Extent]) -> List<Sentence> {
+  from text
+
+  List.filled_by(sentences.size, index => Sentence {
+    gap: gap_before(text, sentences, index).text_in(text),
+    text: sentences[index].text_in(text),
+  })
+}
+
 // Returns the runs of characters between white space.
 fn chunks(text: Str) -> List<Extent> {
   var found = List<Extent>(), start: Size = 0

@@ -276,6 +276,13 @@ test "a sentence can still move to another section" {
   ) == "1 moved"
 }
 
+test "but a like partner there wins over showing the move" {
+  expect shown(
+    "Boston ¶ Exports fell sharply. ¶ Dallas ¶ Exports fell slightly.",
+    "Boston ¶ Dallas ¶ Exports fell sharply.",
+  ) == "1 reworded, 1 removed ▲ slightly → sharply"
+}
+
 test "like neighbors show their shifts, whether they exchange terms or places" {
   last = "Job gains have been strong. Wage gains have been modest."
   expect shown(last, "Job gains have been modest. Wage gains have been strong.")
