@@ -32,6 +32,7 @@ None.
 - A closing quote or bracket may come on either side of a footnote's mark. A lower-case word after the mark continues the sentence, and there "slight.1" is one word.
 - Words joined by a hyphen or a slash are one word, so "low-income" isn't a use of "low".
 - Two sentences are a pair if they share half of their words, or if they're in the same place, half of the shorter one's. Words of up to three letters count half. A pair then takes in the other parts of a split or a join, as README.md says.
+- Neighbors that are paired in place, and not crosswise, need only be as alike as any pair in their position. Two that merely changed places, word for word, still show as a move.
 - A heading has to be a paragraph by itself in both statements, and any other sentence with its text counts as a second copy. One that ends in "U.S." has a stop.
 - In finding parts, punctuation, an item's label and a footnote's mark aren't words, and "May" isn't "may".
 - A break stays in its larger change if its joint would run into a word on going back alone, as the "but" of "strong—but" would, or a "While" that opens the whole.

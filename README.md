@@ -44,6 +44,8 @@ A *heading* is a sentence with no stop that's a paragraph by itself, and is in e
 
 So a sentence that moved to another section isn't shown as moved if it finds a like partner there, or a like sentence took its place. A heading that's reworded no longer starts a section.
 
+Where two neighbors would be paired crosswise, they're paired in place if they're alike enough, and that strikes and adds no more words. So exchanging their terms shows two shifts. It can still hide them if the two aren't side by side, or if the terms have more words than the rest differs by.
+
 ## Split and joined sentences
 One sentence, the *whole*, may be paired with several in a row in the other statement, its *parts*. That's a split if the parts are in the draft, and otherwise a join. Sentences are first paired one to one. A pair then takes in unpaired sentences, one at a time and in one statement only. A sentence qualifies if:
 - it stands next to a part, with no blank line or start of a list's item between them;

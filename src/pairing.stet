@@ -3,6 +3,7 @@ import diff
 import graph
 import ./sections { Section }
 import ./singles { Candidate, Singles }
+import ./spans
 
 // A sentence's position in each statement.
 pub data Link { last: Size, draft: Size }
@@ -36,9 +37,9 @@ pub fn pair(last: [Str], draft: [Str], sections: [Section]) -> Pairing {
     []
   }
 
-  (links, unpaired) = with_all_alike(settled, last, draft)
+  (alike, unpaired) = with_all_alike(settled, last, draft)
 
-  anchors = longest_in_order(links)
+  (links, anchors) = with_neighbors_in_place(alike, last, draft, sections)
   is_anchor = Set.of(anchors)
   moved = links.filter(link => not is_anchor.has(link)).sorted_by(link => link.draft)
 
@@ -141,6 +142,57 @@ fn uncrossed(take chosen: List<Candidate>, unpaired: Singles) -> List<Link> {
 
     if not has_swapped { return chosen.map(found => found.link) }
   }
+}
+
+// Where two neighbors are linked crosswise, links them in place if that marks no more words. Also
+// returns the anchors, which are the links that haven't moved.
+fn with_neighbors_in_place(
+  found: [Link],
+  last: [Str],
+  draft: [Str],
+  sections: [Section],
+) -> (List<Link>, List<Link>) {
+  // A heading keeps its partner, and so no link leaves its section.
+  (last_starts, draft_starts) =
+    (Set.of(sections.map(one => one.last.start)), Set.of(sections.map(one => one.draft.start)))
+  var links = found.sorted_by(link => link.draft), loosely_alike = List<Size>()
+  for at in 1..links.size {
+    (one, other) = (links[at - 1], links[at])
+    if one.last != other.last + 1 or other.draft != one.draft + 1 { continue }
+    if last_starts.has(one.last) or draft_starts.has(other.draft) { continue }
+
+    // Two that merely changed places have moved, even if only punctuation tells them apart.
+    if [one, other].all(link => last[link.last] == draft[link.draft]) { continue }
+
+    in_place = exchanged(one, other)
+    weighed = in_place.filter_map(link => singles.weigh_alone(last[link.last], draft[link.draft]))
+    if weighed.size < 2
+        or marked_words(in_place, last, draft) > marked_words([one, other], last, draft) {
+      continue
+    }
+
+    (links[at - 1], links[at]) = (in_place[0], in_place[1])
+    if not weighed.all(candidate => candidate.is_similar()) { loosely_alike.push(at) }
+  }
+
+  // Half of the shorter one's words isn't enough for two that have moved together.
+  anchors = longest_in_order(links)
+  is_anchor = Set.of(anchors)
+  for at in loosely_alike {
+    if is_anchor.has(links[at]) { continue }
+    crosswise = exchanged(links[at - 1], links[at])
+    (links[at - 1], links[at]) = (crosswise[0], crosswise[1])
+  }
+
+  (links, anchors)
+}
+
+fn exchanged(one: Link, other: Link) -> [Link; 2] {
+  [Link { ..one, last: other.last }, Link { ..other, last: one.last }]
+}
+
+fn marked_words(links: [Link], last: [Str], draft: [Str]) -> Int {
+  links.sum(link => spans.marked_words(last[link.last], draft[link.draft]))
 }
 
 // Whether a link lies between the same two anchors in both statements.

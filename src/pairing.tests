@@ -57,6 +57,32 @@ test "copies don't make a pair of two sentences that have nothing in common" {
   expect paired("{hiring}|{output}|{output}", "{output}|{both}|{both}") == "1=1 2=2"
 }
 
+test "neighbors are paired in place if that marks no more words, short or long" {
+  expect paired(
+    "Job gains were low.|Pay gains were high.",
+    "Job gains were high.|Pay gains were low.",
+  ) == "0=0 1=1"
+  expect paired(
+    "Factory gains were so low.|Service gains were up a bit.",
+    "Factory gains were up a bit.|Service gains were so low.",
+  ) == "0=1 1>0"
+}
+
+test "so are two that moved together, but not two that merely changed places" {
+  expect paired(
+    "Job gains were low.|Pay gains were high.|One.|Two.|Six.",
+    "One.|Two.|Six.|Job gains were high.|Pay gains were low.",
+  ) == "2=0 3=1 4=2 0>3 1>4"
+  expect paired("Pay rose, again.|Pay rose again.", "Pay rose again.|Pay rose, again.") == "0=1 1>0"
+}
+
+test "half of the shorter one's words is enough for neighbors, unless they moved" {
+  last = "Growth was strong.|Job gains were modest, while wage growth was moderate."
+  draft = "Growth was strong, but job gains were modest.|Wage growth was solid."
+  expect paired(last, draft) == "0=0 1=1"
+  expect paired("{last}|One.|Two.|Six.", "One.|Two.|Six.|{draft}") == "2=0 3=1 4=2 1>3 0>4"
+}
+
 test "a sentence with no words is paired by its marks" { expect paired("* * *", "* *") == "0=0" }
 
 type Word = Int where 0 <= it < 5

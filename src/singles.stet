@@ -11,8 +11,11 @@ pub data Candidate { link: Link, likeness: F64, passes_anchor: Bool }
 pub fn Candidate.is_similar(self) -> Bool { @likeness >= 0.5 }
 
 pub fn are_similar(last: Str, draft: Str) -> Bool {
-  found = Singles([last], [draft], [], []).weigh(Link { last: 0, draft: 0 }) else return false
-  found.is_similar()
+  weigh_alone(last, draft) is some(found) and found.is_similar()
+}
+
+pub fn weigh_alone(last: Str, draft: Str) -> Candidate? {
+  Singles([last], [draft], [], []).weigh(Link { last: 0, draft: 0 })
 }
 
 // The likest come first. Of those that are equally alike, the ones that wouldn't pass an anchor

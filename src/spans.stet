@@ -79,6 +79,13 @@ pub fn compare(last: Str, draft: Str) -> List<Span> {
   spans
 }
 
+// Counts the words that a comparison strikes or adds. Punctuation isn't counted.
+pub fn marked_words(last: Str, draft: Str) -> Int {
+  differences_as_written(last, draft).sum(found => {
+    words.count(found.last.text_in(last)) + words.count(found.draft.text_in(draft))
+  })
+}
+
 // Finds the differences as if all marks were straight, and places them in the texts as they are.
 fn differences_as_written(last: Str, draft: Str) -> List<Difference> {
   if quotes.are_alike(last, draft) { return [] }

@@ -44,6 +44,10 @@ pub fn has_word(piece: Str) -> Bool {
   piece.chars.any(char => unicode.is_letter(char) or unicode.is_digit(char))
 }
 
+pub fn count(text: Str) -> Size {
+  split(text, is_sentence: false).count(piece => has_word(piece.text_in(text)))
+}
+
 pub fn is_spacing(text: Str) -> Bool { unicode.trim(text).is_empty() }
 
 // Returns what `split` finds, in a form that ignores case and typography.
