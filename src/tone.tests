@@ -401,6 +401,41 @@ test "merely splitting and joining sentences never gives a shift" (both: Regroup
   expect reported(both.last(), both.merely_regrouped().replace("\n", "\n\n")) == ""
 }
 
+test "nor does it beside a sentence that moved or came, a new word or other joints" {
+  (last, draft) = each(
+    (
+      "The vote was unanimous. Output fell. Unemployment is high, and inflation is low.",
+      "Output fell, and unemployment is high. Inflation is low. The vote was unanimous.",
+    ),
+    (
+      "Output fell. Growth was strong. Exports were weak, and wage growth was moderate.",
+      "The vote was unanimous. Output fell, and growth was strong, and exports were weak. Wage growth was moderate.",
+    ),
+    (
+      "Growth was strong. Job gains were modest, while wage growth was moderate.",
+      "Growth was strong, but job gains were modest overall. Wage growth was moderate.",
+    ),
+    (
+      "Growth slight, growth slight but growth strong, and growth slight.",
+      "Growth slight but growth slight, and growth strong; growth slight.",
+    ),
+  )
+  expect reported(last, draft, built_in) == "" and reported(draft, last, built_in) == ""
+}
+
+test "a real regrading still shows" {
+  expect reported(
+    "Job gains were modest, while wage growth was moderate.",
+    "The vote was unanimous. Job gains were modest. Wage growth was strong.",
+    built_in,
+  ) == "moderate → strong 2"
+  expect reported(
+    "In the Boston district, growth was modest. In the Dallas district, growth was strong.",
+    "In the Boston district, growth was strong. In the Dallas district, growth was moderate.",
+    built_in,
+  ) == "modest → strong 3, strong → moderate -2"
+}
+
 fn inflation(last: Str, draft: Str) -> Text {
   reported("Inflation remains {last}.", "Inflation remains {draft}.", built_in)
 }
