@@ -100,6 +100,7 @@ pub data Regrouped { remarks: List<Remark> } where 1 <= remarks.size <= 8
 
 pub fn Regrouped.last(self) -> Text { @written(grades: 0, seams: 0) }
 pub fn Regrouped.draft(self) -> Text { @written(grades: 1, seams: 1) }
+pub fn Regrouped.with_old_grades(self) -> Text { @written(grades: 0, seams: 1) }
 
 // The draft with only its splits and joins, which exchanging one joint for another isn't.
 pub fn Regrouped.merely_regrouped(take self) -> Text {

@@ -423,6 +423,37 @@ test "nor does it beside a sentence that moved or came, a new word or other join
   expect reported(last, draft, built_in) == "" and reported(draft, last, built_in) == ""
 }
 
+const unrelated: List<Text> = [
+  "The vote was unanimous.",
+  "Our own reserves are very high today.",
+  "Members will meet again on the third of next month, in the old hall by the river, to hear what it has been like for those of us who work there.",
+]
+
+type Unrelated = Int where 0 <= it < unrelated.size
+
+fn with_sentence(text: Str, sentence: Str, place: u8?) -> Text {
+  var all = sentences.split(text).map(one => one.text_in(text))
+  if place is some(at) { all.insert(at % (all.size + 1), sentence) }
+  all.join(" ")
+}
+
+fn with_word(text: Str, place: u8?) -> Text {
+  choice = place else return text
+  ends = words.split(text).filter(word => word.text_in(text) is not "very" | "." | "," | ";")
+  at = ends[choice % ends.size].end
+  "{text[..at]} overall{text[at..]}"
+}
+
+test "regrouping gives no shift, though another sentence comes, goes or moves, or a word comes or goes" (
+  both: Regrouped,
+  other: Unrelated,
+  places: [u8?; 3],
+) {
+  last = with_sentence(both.last(), unrelated[other], places[0])
+  draft = with_sentence(with_word(both.with_old_grades(), places[2]), unrelated[other], places[1])
+  expect reported(last, draft) == "" and reported(draft, last) == ""
+}
+
 test "a real regrading still shows" {
   expect reported(
     "Job gains were modest, while wage growth was moderate.",
