@@ -13,11 +13,14 @@ pub fn split(text: Str, is_sentence: Bool = true) -> List<Extent> {
   for grapheme in unicode.graphemes(text) {
     start = at
     at += grapheme.size
-    if is_spacing(grapheme) { continue }
+
+    // Nearly all are plain letters, and that's quicker to see than what Unicode says of them.
+    is_plain = grapheme.size == 1 and grapheme[0].is_letter()
+    if not is_plain and is_spacing(grapheme) { continue }
     if start == mark_start { latest_word = none }
 
     // Wide scripts don't put spaces between words, so each of their characters stands alone.
-    if not has_word(grapheme) or unicode.display_width(grapheme) > 1 {
+    if not is_plain and (not has_word(grapheme) or unicode.display_width(grapheme) > 1) {
       found.push(Extent { start, end: at })
     } else if latest_word is some(index) and continues(text, found[index], start) {
       found.truncate(index + 1)
