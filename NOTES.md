@@ -16,7 +16,7 @@ None.
 10. **However editing ends, all that the screen had shown of my draft is in its file or, byte for byte, in unsaved-drafts,** unless neither can be written. A signal during a save that hangs is the one exception, to rule 6 too.
 11. **That copy never replaces any file.**
 12. **A term in a matched clause is never set against one in a clause that's matched with another.**
-13. **Merely splitting or joining sentences, with every term left as it was, never gives a shift in tone.**
+13. **Merely splitting or joining sentences, with every term left as it was, never gives a shift in tone.** That holds too when I move, add or remove an unrelated sentence, or add or drop a word. README.md gives the limits.
 14. **Taking in parts never undoes a pair, and no sentence is in two pairs.**
 15. **Putting back a break that's a change of its own keeps the rewording beside it, and the reverse.**
 16. **A mark's style alone is never shown or counted as a change.** ' and ‘ and ’ are one mark, and " and “ and ” are another.
@@ -38,7 +38,7 @@ None.
 - A break stays in its larger change if its joint would run into a word on going back alone, as the "but" of "strong—but" would, or a "While" that opens the whole.
 - A break with a new footnote's mark or closing quote isn't a change of its own, and the panel says "Ctrl-R puts back", unless the joint has the same mark or quote, in any style.
 - For a split or a join, the bottom panel grows to fit the last statement's side, so long as the draft keeps eight rows.
-- For rule 13, a split or a join has no shift on a scale if both sides have the same terms of it in the same order, and the whole's words that remain are in order too. Nor is there any in a row of sentences whose words are unchanged and only end at other places, however those are paired.
+- For rule 13, a pair has no shift on a scale if both sides have the same terms of it in the same order, and the words of one side that the other still has are in order too. It needn't be a split or a join.
 - As few sentences as possible count as moved. One that only changes paragraph, without passing another, shows as changed spacing.
 - Terms match whole words, whether an apostrophe or a quotation mark is curly, a hyphen non-breaking or an accent a separate character, and a scale's longest term wins. Two terms that share several scales make a shift on each.
 - A scale may repeat a term with its marks in another style, but only at the same grade. Shifts show the first form.

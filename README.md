@@ -56,6 +56,14 @@ Each word counts once, in any case, and one of up to three letters counts half. 
 
 The parts are compared and graded together against the whole, and make one move. Ctrl-X still cuts just one. A clause that passes from one pair to another isn't followed, so it shows as removed and added, and its own shift is missed.
 
+Where a row of sentences keeps its words in order, and only their ends or joints differ, a term that stayed is in no shift, however those sentences are paired. Other sentences may come, go or move, even into the row, and it may gain or lose words, or have another term regraded. A false shift is still possible if, in the same row:
+- a word changes place, as when "whereas" goes from one break and comes at another;
+- a word is replaced by one that went from somewhere else, or the reverse;
+- a term comes or goes together with other words; or
+- two or more words, making half of a sentence, come or go.
+
+It's also possible where most of the changed sentences were shuffled too. And a real shift in such a row can stand by another clause that has the same term.
+
 A *break* is the stop and spacing between two parts, and a change that has one is counted as "split" or "joined". A *joint* is a run of commas, semicolons, "and", "but" or "while". Where a change has just one break, and just one joint on its other side, those are a change of their own, with the next word if that only changed case. Ctrl-R there joins or splits the sentences, and keeps the rewording beside them. It doesn't change the case of a next word that was reworded. A new footnote's mark or closing quote after a break's stop goes back with the break.
 
 ## Your own scales
@@ -90,9 +98,9 @@ These hold wherever the code doesn't panic. That it doesn't is only tested, and 
 - Two clauses match just if they share a word, and each shares fewer with any other. A term in a matched clause is never set against one in a clause that's matched with another.
 - If both sentences use a scale just once, at different grades, there's exactly one shift on it, from the old term to the new. Sentences that use a scale several times are only tested. The shift may be left out in three cases:
   - The two terms are in clauses that each match some other clause.
-  - The pair is in a row of sentences that has the same words in both statements, apart from case, punctuation and joints.
+  - One of the two was found to have stayed as it was, in a row of sentences with other ends or joints. Finding those is only tested.
   - One term is the other with a qualifier, and a term of that qualifier's scale stands right before the shorter one. What's reported then is only tested.
-- Merely splitting or joining sentences should give no shift. That's proved for one pair whose whole and parts have the same terms, and the same words in the same order, apart from joints. It's only tested where a part gained or lost a word. Where a part isn't paired with its whole, a false shift is known to be possible.
+- Merely splitting or joining sentences should give no shift. That's proved for one pair whose sides have the same terms, and the same words in the same order, apart from joints. It's only tested where a word came or went, or a clause passed to another pair.
 - A shift's arrow is ▲ if the new grade is higher, and otherwise ▼.
 
 **Putting back**

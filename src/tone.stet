@@ -5,6 +5,7 @@ import ./comparison { Passage }
 import ./extent { Extent }
 import ./qualifiers { Phrase }
 import ./quotes
+import ./rows { Stayed }
 import ./scales { Scale }
 import ./sentences
 import ./spans
@@ -23,9 +24,9 @@ pub data Use { term: Size, words: Extent }
 
 pub const break_key = " "
 
-// The words of both sides of a pair, with `break_key` between parts, and which of their clauses
-// match.
-pub data Pair { last: List<Text>, draft: List<Text>, matches: List<Match> }
+// The words of both sides of a pair, with `break_key` between parts, which of their clauses
+// match, and which of their terms stayed as they were in a row that was split and joined.
+pub data Pair { last: List<Text>, draft: List<Text>, matches: List<Match>, stayed: Stayed }
 
 // Returns the shifts, in the order of their sentences in the draft.
 pub fn shifts(passages: [Passage], scales: [Scale]) -> List<Shift> uses nothing {
@@ -40,45 +41,48 @@ pub fn shifts(passages: [Passage], scales: [Scale]) -> List<Shift> uses nothing 
         shift.from,
         shift.to,
         shift.word,
-        pair_of(passages[shift.passage], scales),
+        pair_of(passages[shift.passage], scales, rows.find(passages, scales)[shift.passage]),
       )
   }
 
   // Where a pair uses a scale once on each side, a change of grade is reported, unless it may be an
-  // exchange of qualifiers, is between such clauses or is among sentences that were only split and
-  // joined. There's just one shift, and it goes from the old term to the new one.
+  // exchange of qualifiers, is between such clauses or has a term that stayed in a regrouped
+  // row. There's just one shift, and it goes from the old term to the new one.
   claim every index, passage in passages {
     if passage is :kept(_) | :moved_here(..)
-        and not verbatim.find(passages)[index]
-        and pair_of(passage, scales) returns pair {
+        and pair_of(passage, scales, rows.find(passages, scales)[index]) returns pair {
       tone_rule.is_pair_right(result.filter(shift => shift.passage == index), scales, pair)
     }
   }
 
-  // A split or a join that keeps its words and a scale's terms gives no shift on that scale.
+  // A pair that keeps its words, apart from joints, and a scale's terms gives no shift on that
+  // scale.
   claim every shift in result {
-    if pair_of(passages[shift.passage], scales) returns pair {
+    if pair_of(
+      passages[shift.passage],
+      scales,
+      rows.find(passages, scales)[shift.passage],
+    ) returns pair {
       is_more_than_regrouped(scales[shift.scale], pair)
     }
   }
 
-  is_verbatim = verbatim.find(passages)
+  stayed = rows.find(passages, scales)
   var found = List<Shift>()
   for index, passage in passages {
     invariant every shift in found { shift.passage < index }
     invariant every done in 0..index {
       if passages[done] is :kept(_) | :moved_here(..)
-          and not is_verbatim[done]
-          and pair_of(passages[done], scales) returns pair {
+          and pair_of(passages[done], scales, stayed[done]) returns pair {
         tone_rule.is_pair_right(found.filter(shift => shift.passage == done), scales, pair)
       }
     }
 
     if passage is not :kept(_) | :moved_here(..) { continue }
     prove found.filter(shift => shift.passage == index) == []
-    if is_verbatim[index] or not passage.spans().any(span => span.is_changed()) { continue }
+    if not passage.spans().any(span => span.is_changed()) { continue }
 
-    more = shifts_in(index, scales, pair_of(passage, scales))
+    more = shifts_in(index, scales, pair_of(passage, scales, stayed[index]))
     prove more.filter(shift => shift.passage == index) == more
     prove every done in 0..index { more.filter(shift => shift.passage == done) == [] }
     found += more
@@ -119,7 +123,7 @@ fn shifts_in(passage: Size, scales: [Scale], pair: Pair) -> List<Shift> {
   found
 }
 
-fn pair_of(passage: Passage, scales: [Scale]) -> Pair {
+fn pair_of(passage: Passage, scales: [Scale], stayed: Stayed) -> Pair {
   claim if spans.are_unchanged(passage.spans()) { tone_rule.is_pair_right([], scales, result) }
 
   proof spans.unchanged_sides_are_alike(passage.spans())
@@ -127,7 +131,7 @@ fn pair_of(passage: Passage, scales: [Scale]) -> Pair {
   after = quotes.straighten(spans.draft_text(passage.spans()))
   (last, old_clauses) = keys_and_clauses(before, scales)
   (draft, new_clauses) = keys_and_clauses(after, scales)
-  Pair { last, draft, matches: clauses.matches(old_clauses, new_clauses) }
+  Pair { last, draft, matches: clauses.matches(old_clauses, new_clauses), stayed }
 }
 
 // Each part has clauses of its own. No term has `break_key`, so none runs from one part into the
@@ -170,11 +174,12 @@ fn shifts_on(scale: Scale, scales: [Scale], pair: Pair) -> List<(Use, Use)> {
   if before.is_empty() { return [] }
 
   after = uses_of(scale, pair.draft)
-  if terms_of(before) == terms_of(after) and pair.is_regrouped_in_order() { return [] }
+  if terms_of(before) == terms_of(after) and pair.keeps_order() { return [] }
 
   var found = List<(Use, Use)>()
   for (from, to) in counterparts(before, after, scales, pair) {
     if scale.terms[from.term].grade == scale.terms[to.term].grade { continue }
+    if pair.has_stayed(scale, from, to) { continue }
     if not pair.is_exchange(from, to, scales) { found.push((from, to)) }
   }
 
@@ -189,9 +194,24 @@ fn shifts_on(scale: Scale, scales: [Scale], pair: Pair) -> List<(Use, Use)> {
 
 fn terms_of(found: [Use]) -> List<Size> { found.map(use => use.term) }
 
-fn Pair.is_regrouped_in_order(self) -> Bool {
-  if @draft.has(break_key) { return verbatim.keeps_order(@last, @draft) }
-  @last.has(break_key) and verbatim.keeps_order(@draft, @last)
+// Other joints move the ends of clauses too, so this needn't be a split or a join.
+fn Pair.keeps_order(self) -> Bool {
+  verbatim.keeps_order(@last, @draft) or verbatim.keeps_order(@draft, @last)
+}
+
+// Whether one of the two stayed as it was. Even then the step is a real one, if the other's clause
+// was regraded in just that way.
+pub fn Pair.has_stayed(self, scale: Scale, from: Use, to: Use) -> Bool {
+  (from.has_any(@stayed.last) or to.has_any(@stayed.draft))
+    and not @stayed.regradings.has((scale.terms[from.term].text, scale.terms[to.term].text))
+}
+
+fn Use.has_any(self, positions: Set<Size>) -> Bool {
+  for at in @words.start..@words.end {
+    if positions.has(at) { return true }
+  }
+
+  false
 }
 
 // Whether another use of either term would make this an exchange of qualifiers.

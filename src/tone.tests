@@ -1,6 +1,6 @@
 import unicode
 import ./changes
-import ./samples { Grade, Jumble, Regrouped, Subject, jobs_joined, jobs_split, laid_out }
+import ./samples { Grade, Jumble, Regrouped, Seam, Subject, jobs_joined, jobs_split, laid_out }
 
 const usual = "pace: slight < moderate = fair < strong < very strong\nlevel: low < high"
 const built_in: Str = embed "default_scales.txt"
@@ -423,9 +423,31 @@ test "nor does it beside a sentence that moved or came, a new word or other join
   expect reported(last, draft, built_in) == "" and reported(draft, last, built_in) == ""
 }
 
+test "nor does it where new joints make other sentences likest" {
+  expect reported(
+    "Growth was strong, and pay was slight. We met. Growth was slight, but pay was strong.",
+    "Growth was strong, but pay was slight. We met. Growth was slight, and pay was strong.",
+  ) == ""
+}
+
+test "nor beside a new sentence that has some of the row's words" {
+  last = "Output fell. Unemployment is high, and inflation is low."
+  draft = "Output fell, and unemployment is high. Inflation is low."
+  other = each("Our stock of gold is high.", "Inflation targets were set in 1992.")
+  expect reported(last, with_sentence(draft, other, each(0, 1, 2))) == ""
+}
+
+test "nor in repeated sentences beside those that were regrouped" {
+  rest = "Hiring seems slight. Hiring seems moderate."
+  expect reported(
+    "Growth high. The vote was unanimous. Output fell. Hiring seems slight but overall inflation is low, while growth very strong. Hiring seems moderate. {rest}",
+    "Growth high, while output fell. Hiring seems slight. Inflation is low. Growth very strong, hiring seems moderate. {rest}",
+  ) == ""
+}
+
 const unrelated: List<Text> = [
   "The vote was unanimous.",
-  "Our own reserves are very high today.",
+  "Our own reserves are low today.",
   "Members will meet again on the third of next month, in the old hall by the river, to hear what it has been like for those of us who work there.",
 ]
 
@@ -465,6 +487,52 @@ test "a real regrading still shows" {
     "In the Boston district, growth was strong. In the Dallas district, growth was moderate.",
     built_in,
   ) == "modest → strong 3, strong → moderate -2"
+}
+
+test "so it does in a regrouped row, without any other" {
+  expect reported(
+    "Output fell. Growth was strong. Exports were weak, and wage growth was moderate.",
+    "Output fell, and growth was strong, and exports were weak. Wage growth was solid.",
+    built_in,
+  ) == "moderate → solid 1"
+}
+
+test "a term hasn't stayed if it lines up with one about something else" {
+  (last, draft) = each(
+    (
+      "Growth in the whole district was strong, and hiring was modest. Prices rose.",
+      "Growth in the whole district was modest, and prices rose.",
+    ),
+    (
+      "Job gains were modest, and output fell. Wage gains were strong.",
+      "Wage gains were modest. Output fell.",
+    ),
+    (
+      "Boston ¶ Growth was strong. Prices rose again in May. ¶ Dallas ¶ Growth was modest, and prices rose again in May.",
+      "Dallas ¶ Growth was modest, and prices rose. ¶ Boston ¶ Growth was modest. Prices rose again in May.",
+    ),
+  )
+  expect reported(laid_out(last), laid_out(draft), built_in) == "strong → modest -3"
+}
+
+test "in a regrouped row, a shift is only ever the one that was written" (
+  seams: [[Seam; 2]; 5],
+  grades: [Pace; 6],
+  regraded: u8,
+) {
+  at = Int(regraded) % 5
+  both = Regrouped {
+    remarks: List.filled_by(5, index => samples.Remark {
+      subject: index + 1,
+      grades: [grades[index], grades[if index == at { 5 } else { index }]],
+      seams: seams[index],
+    }),
+  }
+
+  written = "{grades[at].text} → {grades[5].text} {Int(grades[5]) - Int(grades[at])}"
+  for shift in reported(both.last(), both.draft()).split_text(", ") {
+    expect shift == "" or shift == written
+  }
 }
 
 fn inflation(last: Str, draft: Str) -> Text {

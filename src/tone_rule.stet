@@ -27,10 +27,9 @@ pub spec fn are_apart(pair: Pair, from: Int, to: Int) -> Bool {
     }
 }
 
-// If one side is in parts, the two differ in a word other than a joint, or in this scale's terms.
+// The two sides differ in a word other than a joint, or in this scale's terms.
 pub spec fn is_more_than_regrouped(scale: Scale, pair: Pair) -> Bool {
-  if (pair.last.has(tone.break_key) or pair.draft.has(tone.break_key))
-      and verbatim.without_joints(pair.last) returns old_words
+  if verbatim.without_joints(pair.last) returns old_words
       and verbatim.without_joints(pair.draft) returns new_words
       and tone.uses_of(scale, pair.last) returns before
       and tone.uses_of(scale, pair.draft) returns after {
@@ -83,6 +82,7 @@ pub spec fn must_shift(scale: Scale, scales: [Scale], from: Use, to: Use, pair: 
     (scale.terms.get(from.term), scale.terms.get(to.term)) else return false
   before.grade != after.grade
     and not are_apart(pair, from.words.start, to.words.start)
+    and not pair.has_stayed(scale, from, to)
     and not may_be_exchange(
       scales,
       pair.last.first_items(from.words.start),

@@ -1,0 +1,264 @@
+// Finds the terms that stayed as they were while the sentences around them were split and joined.
+// That can pass a clause to another pair, where its term would be set against a stranger.
+//
+// A row is *regrouped* if its sentences end at other places, or have other joints.
+import ./alignment { Run }
+import ./comparison { Passage }
+import ./extent { Extent }
+import ./quotes
+import ./scales { Scale }
+import ./sections { Section }
+import ./sentences { Sentence }
+import ./spans
+import ./tone
+import ./verbatim
+import ./words
+
+// What a pair's regrouped rows say of its terms. `last` and `draft` have the words of those that
+// stayed, as positions among each side's keys. `regradings` has each old term with its new one.
+pub data Stayed {
+  last: Set<Size> = Set(),
+  draft: Set<Size> = Set(),
+  regradings: Set<(Text, Text)> = Set(),
+}
+
+// Returns one for each passage.
+pub fn find(passages: [Passage], scales: [Scale]) -> List<Stayed> {
+  nothing = List.filled(passages.size, Stayed {})
+  (before, after) = changed_wordings(passages)
+  if not verbatim.may_be_regrouped(before, after) { return nothing }
+
+  var (last, draft) = sides_of(passages)
+  var changed_words = Set<Text>(), ids = Map<Text, Size>()
+  for wording in before + after {
+    for word in wording.words() { changed_words.add(word) }
+  }
+
+  last.read(changed_words, scales, edit ids)
+  draft.read(changed_words, scales, edit ids)
+
+  var search = Search { last, draft, found: nothing }
+  search.run()
+  search.found
+}
+
+fn has_change(passage: Passage) -> Bool {
+  passage is :added(..) | :removed(..) or passage.spans().any(span => span.is_changed())
+}
+
+// Returns the wording of each statement's sentences that changed.
+fn changed_wordings(passages: [Passage]) -> (List<Text>, List<Text>) {
+  var before = List<Text>(), after = List<Text>()
+  for passage in passages {
+    if not has_change(passage) { continue }
+    before += wordings(
+      if passage is :removed(text, _) { text } else { spans.last_text(passage.spans()) }
+    )
+    after += wordings(
+      if passage is :added(text, _) { text } else { spans.draft_text(passage.spans()) }
+    )
+  }
+
+  (before, after)
+}
+
+fn wordings(side: Str) -> List<Text> {
+  sentences.split(side).map(part => verbatim.wording(part.text_in(side)))
+}
+
+// One statement, with a line for each of its sentences.
+type Side { text: Text = "", sentences: List<Extent> = [], lines: List<Line> = [] }
+
+// `passage` is where the sentence is compared. It only has `words` while it waits to be lined up.
+type Line { passage: Size, is_changed: Bool, words: List<Word> = [] }
+
+// `terms` are those that the word is in. It has another `id` than the same word in other terms.
+// `joint` is the one before it, if any.
+type Word { id: Size, terms: List<Text>, joint: Text, passage: Size, position: Size }
+
+fn sides_of(passages: [Passage]) -> (Side, Side) {
+  var arrivals = Map<Int, Size>()
+  for index, passage in passages {
+    if passage is :moved_here(_, _, number) { arrivals[number] = index }
+  }
+
+  var last = Side {}, draft = Side {}
+  for index, passage in passages {
+    own = if passage is :moved_away(_, _, number) {
+      arrivals.get(number) else panic("a move has two ends")
+    } else {
+      index
+    }
+
+    line = Line { passage: own, is_changed: has_change(passages[own]) }
+    match passage {
+      :spacing(parts) | :kept(parts) => {
+        last.add(spans.last_text(parts), line)
+        draft.add(spans.draft_text(parts), line)
+      }
+      :removed(text, padding) | :moved_away(text, padding, _) =>
+        last.add(padding.around(text), line)
+      :added(text, padding) => draft.add(padding.around(text), line)
+      :moved_here(parts, padding, _) => draft.add(padding.around(spans.draft_text(parts)), line)
+    }
+  }
+
+  (last, draft)
+}
+
+fn Side.add(edit self, take written: Text, line: Line) {
+  text = if written.is_ascii() { written } else { quotes.straighten(written) }
+  for sentence in sentences.split(text) {
+    @sentences.push(sentence.moved_by(@text.size))
+    @lines.push(line)
+  }
+
+  @text += text
+}
+
+fn Side.with_gaps(self) -> List<Sentence> { sentences.with_gaps(@text, @sentences) }
+fn Side.all(self) -> Extent { Extent { start: 0, end: @lines.size } }
+fn Side.words_waiting(self) -> Int { @lines.sum(line => line.words.size) }
+
+// An unchanged sentence is only read if it could be a copy of a clause in a changed one.
+fn Side.read(edit self, changed_words: Set<Text>, scales: [Scale], edit ids: Map<Text, Size>) {
+  var start: Size = 0, passage: Size? = none
+  for at, edit line in @lines {
+    text = @sentences[at].text_in(@text)
+    if not (line.is_changed
+        or verbatim.wording(text).words().all(word => changed_words.has(word))) {
+      continue
+    }
+
+    if replace(edit passage, line.passage) != line.passage { start = 0 }
+    keys = words.keys(text)
+    var joint = ""
+    for position, terms in take terms_by_word(keys, scales) {
+      key = keys[position]
+      if words.is_joint(key) { joint += key }
+      if not words.has_word(key) or words.is_joint(key) { continue }
+      id = ids.get_or_insert("{key} {terms.join("<")}", ids.size)
+      line.words.push(Word {
+        id,
+        terms,
+        joint: replace(edit joint, ""),
+        passage: line.passage,
+        position: start + position,
+      })
+    }
+
+    start += keys.size + 1  // A break between parts has a key too.
+  }
+}
+
+fn terms_by_word(keys: [Text], scales: [Scale]) -> List<List<Text>> {
+  var found = List.filled(keys.size, List<Text>())
+  for scale in scales {
+    for use in tone.uses_of(scale, keys) {
+      for at in use.words.start..use.words.end { found[at].push(scale.terms[use.term].text) }
+    }
+  }
+
+  found
+}
+
+fn Side.waiting_in(self, scope: Extent) -> (Run, List<Word>) {
+  var run = Run {}, all = List<Word>()
+  for sentence in scope.start..scope.end {
+    for word in @lines[sentence].words {
+      run.words.push(word.id)
+      run.sentences.push(sentence)
+      all.push(word)
+    }
+  }
+
+  (run, all)
+}
+
+type Search { last: Side, draft: Side, found: List<Stayed> }
+
+fn Search.run(edit self) {
+  for section in sections.find(@last.with_gaps(), @draft.with_gaps()) { @line_up(section) }
+
+  // A row that's left may have been passed by a longer sentence, or have changed section. Stopping
+  // once a round places under a quarter of the words keeps a shuffled statement quick.
+  loop {
+    waiting = @last.words_waiting()
+    @line_up(Section { last: @last.all(), draft: @draft.all() })
+    if 4 * @last.words_waiting() >= 3 * waiting { return }
+  }
+}
+
+fn Search.line_up(edit self, section: Section) {
+  (before, old_words) = @last.waiting_in(section.last)
+  (after, new_words) = @draft.waiting_in(section.draft)
+  aligned = alignment.align(before, after)
+
+  // Regrouping one row can leave the sentences of others wrongly paired too.
+  is_regrouped = aligned.rows.any(row => {
+    row.has_new_end or row.ties.any(tie => old_words[tie.last].joint != new_words[tie.draft].joint)
+  })
+
+  for row in aligned.rows {
+    for tie in row.ties {
+      @last.lines[before.sentences[tie.last]].words.clear()
+      @draft.lines[after.sentences[tie.draft]].words.clear()
+    }
+
+    if not is_regrouped { continue }
+
+    gaps = row.gaps(before, after).map(((gone, come)) => {
+      Gap { gone: gone.map(at => copy old_words[at]), come: come.map(at => copy new_words[at]) }
+    })
+
+    if gaps.any(gap => gap.has_a_graded_clause())
+        or is_reordered(gaps)
+        or gaps.any(gap => gap.trades_with(aligned.gone, aligned.come)) {
+      continue
+    }
+
+    for tie in row.ties { @note_kept(old_words[tie.last], new_words[tie.draft]) }
+    for gap in gaps { @note_regradings(gap) }
+  }
+}
+
+fn Search.note_kept(edit self, before: Word, after: Word) {
+  if before.terms.is_empty() { return }
+  @found[before.passage].last.add(before.position)
+  @found[after.passage].draft.add(after.position)
+}
+
+fn Search.note_regradings(edit self, gap: Gap) {
+  (gone, come) = (terms_in(gap.gone), terms_in(gap.come))
+  for passage in Set.of((gap.gone + gap.come).map(word => word.passage)) {
+    for from in gone {
+      for to in come { @found[passage].regradings.add((from, to)) }
+    }
+  }
+}
+
+fn terms_in(all: [Word]) -> Set<Text> { Set.of(all.flat_map(word => word.terms)) }
+
+fn plain_ids(all: [Word]) -> Set<Size> {
+  Set.of(all.filter_map(word => if word.terms.is_empty() { word.id } else { none }))
+}
+
+// What a row has in each statement between two of its kept words, or at one of its ends. The three
+// tests below find rows where a term that lines up may now be about something else.
+type Gap { gone: List<Word>, come: List<Word> }
+
+// Whether a term came or went with other words, and not in exchange for a term.
+fn Gap.has_a_graded_clause(self) -> Bool {
+  terms_in(@gone).is_empty() != terms_in(@come).is_empty()
+    and not plain_ids(@gone + @come).is_empty()
+}
+
+fn is_reordered(gaps: [Gap]) -> Bool {
+  plain_ids(gaps.flat_map(gap => gap.gone)).has_any(plain_ids(gaps.flat_map(gap => gap.come)))
+}
+
+// Whether one word replaced another, and either of them also went or came somewhere else.
+fn Gap.trades_with(self, all_gone: Set<Size>, all_come: Set<Size>) -> Bool {
+  (gone, come) = (plain_ids(@gone), plain_ids(@come))
+  not gone.is_empty() and not come.is_empty() and (all_come.has_any(gone) or all_gone.has_any(come))
+}
