@@ -1,6 +1,7 @@
 import unicode
 import ./samples {
-  Jumble, Regrouped, Statement, Styles, jobs_joined, jobs_split, restyled, with_straight_marks,
+  Jumble, Regrouped, Statement, Styles, jobs_joined, jobs_split, laid_out, restyled,
+  with_straight_marks,
 }
 import ./words
 
@@ -25,6 +26,52 @@ test "a removed sentence and an added one go back separately" {
 test "a sentence that's put back doesn't run into its neighbor" {
   expect without_change("Old.", "New.", 0) == "Old. New."
   expect without_change("Heading", "New.", 0) == "Heading\n\nNew."
+}
+
+fn expect_put_back(last: Str, draft: Str, index: Size, expected: Str) {
+  expect without_change(laid_out(last), laid_out(draft), index) == laid_out(expected)
+}
+
+test "taking out a sentence leaves the rest of its paragraph apart" {
+  expect_put_back(
+    "Prices rose. ¶ Decision ¶ Rates stay.",
+    "Prices rose. ¶ Jobs grew. Output fell. ¶ Decision ¶ Rates stay.",
+    1,
+    "Prices rose. ¶ Jobs grew. ¶ Decision ¶ Rates stay.",
+  )
+  expect_put_back(
+    "Prices rose.",
+    "Prices rose. ¶ Outlook ¶ Jobs grew. Output fell.",
+    1,
+    "Prices rose. ¶ Outlook ¶ Output fell.",
+  )
+}
+
+test "so does moving one back" {
+  expect_put_back(
+    "Jobs grew. Prices rose. Wages fell.",
+    "Prices rose. Wages fell. ¶ Outlook ¶ Jobs grew. Output fell.",
+    1,
+    "Jobs grew. Prices rose. Wages fell. ¶ Outlook ¶ Output fell.",
+  )
+}
+
+test "the rest of a list's item stays apart too" {
+  expect_put_back(
+    "- Rates stay. ⏎ - Bonds run down.",
+    "- Rates stay. ⏎ - Jobs grew. Output fell. ⏎ - Bonds run down.",
+    1,
+    "- Rates stay. ⏎ - Jobs grew. ⏎ - Bonds run down.",
+  )
+}
+
+test "a sentence that comes back stays apart from the next paragraph" {
+  expect_put_back(
+    "Prices rose. ¶ Jobs grew. Output fell. ¶ Decision ¶ Rates stay.",
+    "Prices rose. ¶ Decision ¶ Rates stay.",
+    0,
+    "Prices rose. ¶ Jobs grew. ¶ Decision ¶ Rates stay.",
+  )
 }
 
 test "a move and a word in the moved sentence go back separately" {
