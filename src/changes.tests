@@ -74,6 +74,63 @@ test "a sentence that comes back stays apart from the next paragraph" {
   )
 }
 
+// Where a statement has a sentence, and whether a paragraph starts there.
+data Spot { rank: u8, starts_paragraph: Bool }
+
+// A sentence that's like no other, and may be in either statement.
+data Line { has_bullet: Bool, spots: [Spot?; 2] }
+type Lines = List<Line> where it.size <= 8
+
+fn line_text(number: Int) -> Text { "Line{number} goes{number}." }
+
+fn lines_text(lines: Lines, side: Size) -> Text {
+  var text = ""
+  for at in List
+      .filled_by(lines.size, at => at)
+      .sorted_by(at => lines[at].spots[side]?.rank else 0) {
+    spot = lines[at].spots[side] else continue
+    gap = if spot.starts_paragraph { "\n\n" } else if lines[at].has_bullet { "\n" } else { " " }
+    text += "{gap}{if lines[at].has_bullet { "- " } else { "" }}{line_text(at)}"
+  }
+
+  text.trim()
+}
+
+// Returns the text from the start of the earlier sentence to that of the later.
+fn between(text: Str, one: Int, other: Int) -> Str? {
+  (first, second) = (try text.find_bytes(line_text(one)), try text.find_bytes(line_text(other)))
+  text[min(first, second)..max(first, second)]
+}
+
+fn parting(text: Str) -> Int {
+  if text.contains("\n\n") { 2 } else if text.contains("\n") { 1 } else { 0 }
+}
+
+test "putting back a sentence runs no paragraph or item into another" (lines: Lines) {
+  (last, draft) = (lines_text(lines, 0), lines_text(lines, 1))
+  passages = comparison.compare(last, draft)
+  for change in list(passages).filter(change => change.span is none) {
+    passage = passages[change.passage]
+    sentence = if passage is :added(text, _) | :removed(text, _) {
+      text
+    } else {
+      spans.draft_text(passage.spans())
+    }
+
+    revised = put_back(passages, draft, change, :lf).text
+    for one in 0..lines.size {
+      for other in 0..one {
+        now = between(revised, one, other) else continue
+        if not [one, other].any(number => sentence.contains(line_text(number))) {
+          expect parting(now) >= parting(try between(draft, one, other))
+        } else if passage is :removed(..) and now.count("Line") == 1 {
+          expect parting(now) >= parting(between(last, one, other) else continue)
+        }
+      }
+    }
+  }
+}
+
 test "a move and a word in the moved sentence go back separately" {
   (last, draft) = ("Growth was slight. One.\n\nTwo.", "One.\n\nTwo. Growth was strong.")
   expect without_change(last, draft, 0) == "Growth was strong. One.\n\nTwo."
