@@ -1,7 +1,8 @@
 # Notes
 
 ## Open questions
-None.
+- **Should an item keep its bullet when Ctrl-R takes out its first sentence?** The bullet goes with that sentence, as it does with Ctrl-X. The rest stays on a line of its own, or after a blank line if the item above has no stop.
+- **Should a removed sentence come back apart from one that I moved into its paragraph?** It does, since a break parted the two in the last statement. That puts a break in the paragraph.
 
 ## Rules that must always hold
 1. **Nothing is lost in the comparison.** Both statements can be rebuilt from it, byte for byte.
@@ -22,6 +23,7 @@ None.
 16. **A mark's style alone is never shown or counted as a change.** ' and ‘ and ’ are one mark, and " and “ and ” are another.
 17. **Every other difference still is.**
 18. **A section's old and new sentence, if alike, are never both paired into other sections.** That wins over rule 4.
+19. **Ctrl-R never runs the rest of a paragraph into another.** Putting back a change of spacing still takes out a new break.
 
 ## Other rules
 - Case, punctuation and spacing are changes too. Changed spacing is drawn with · and ¶.
@@ -52,6 +54,9 @@ None.
 - Putting back a move keeps the sentence's new wording, which goes back separately. A pair's parts make one move, and go back together, still split or joined.
 - Ctrl-X only cuts a sentence of the draft that the caret touches on the screen, and just one part of a split.
 - A sentence that's put back or pasted gets a space or a blank line if it would run into its neighbor.
+- When Ctrl-R takes out a sentence or moves it back, the rest of its paragraph or item stays apart from those before and after. A break that the last statement lacks then shows as a change of its own.
+- A removed sentence that comes back stays apart from a neighbor that a paragraph's break or an item's start parted it from in the last statement. One that's moved back does too, unless that neighbor has also moved. Neither runs into a heading or an item, nor takes the new end of a paragraph into its own.
+- A sentence that had a line to itself goes back on it, if erasing it left that line empty.
 - The texts are compared afresh after a change is put back. If that moved the end of a sentence, other changes can appear in its place.
 - New line breaks are CR LF if the last statement has any. A byte-order mark isn't compared, and the draft's is kept.
 - Ctrl-C, a hangup and SIGTERM save the draft too. There's no quitting without saving.

@@ -104,7 +104,7 @@ These hold wherever the code doesn't panic. That it doesn't is only tested, and 
 - A shift's arrow is ▲ if the new grade is higher, and otherwise ▼.
 
 **Putting back**
-- The change's stretch of the draft is replaced by the last statement's, and every other byte stays as it was. A sentence comes and goes with its own spacing, or gets a space or a blank line in place of that. A move keeps its new wording.
+- The change's stretch of the draft is replaced by the last statement's, and every other byte stays as it was. A sentence comes and goes with its own spacing, or gets a space or a blank line in place of that. Up to three gaps may then be respaced, to keep paragraphs and items apart. That those only hold white space is checked on every call, and choosing them is only tested. A move keeps its new wording.
 - It isn't proved that the change is gone once the texts are compared again, and after a split at "etc." it isn't. Finding the change at the caret is only tested, and so are which spacing goes with a sentence, and parting a break from the rewording beside it.
 
 **Saving.** These are about the calls that the program makes. What the disk does with them is only tested, and another program could still change a file in the instant between a check and a write.

@@ -3,6 +3,7 @@ import ./comparison { Padding, Passage, draft_of }
 import ./extent { Extent }
 import ./line_break { LineBreak }
 import ./moves
+import ./partings
 import ./put_back_rule
 import ./quotes { straight }
 import ./sentences
@@ -82,6 +83,15 @@ pub fn put_back(passages: [Passage], draft: Str, change: Change, breaks: LineBre
   // That change goes back, and all the other wording stays as it is.
   claim if draft_of(passages) == draft and moves.are_whole(passages) {
     put_back_rule.holds(passages, change, breaks, result.text)
+  }
+
+  plain = undone(passages, draft, change, breaks)
+  if change.span is none { partings.kept(passages, change, plain, breaks) } else { plain }
+}
+
+fn undone(passages: [Passage], draft: Str, change: Change, breaks: LineBreak) -> Revision {
+  claim if draft_of(passages) == draft and moves.are_whole(passages) {
+    put_back_rule.is_undone(passages, change, breaks, result.text)
   }
 
   passage = passages[change.passage]

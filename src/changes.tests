@@ -74,6 +74,23 @@ test "a sentence that comes back stays apart from the next paragraph" {
   )
 }
 
+test "the rest of an item that loses its label keeps a line of its own" {
+  expect_put_back("- One.", "- One. ⏎ - Jobs grew. Pay fell.", 0, "- One. ⏎ Pay fell.")
+  expect_put_back("1. One.", "1. One. 2. Jobs grew. Pay fell.", 0, "1. One. ⏎ Pay fell.")
+  expect_put_back("- One", "- One ⏎ - Jobs grew. Pay fell.", 0, "- One ¶ Pay fell.")
+}
+
+test "one that comes back doesn't run into a new heading, item or end of a paragraph" {
+  expect_put_back("Old. One.", "Outlook ¶ One.", 0, "Old. ¶ Outlook ¶ One.")
+  expect_put_back("- Old. Older. ⏎ - One.", "- New. ⏎ - One.", 0, "- Old. ⏎ - New. ⏎ - One.")
+  expect_put_back("One. ¶ Old.", "One. New.", 0, "One. ¶ Old. ¶ New.")
+  expect_put_back("One. ¶ Old. Older. ¶ Two.", "One. ¶ New. ¶ Two.", 0, "One. ¶ Old. New. ¶ Two.")
+}
+
+test "an item goes back on the line that erasing it left empty" {
+  expect_put_back("- One. ⏎ - Old. ⏎ - Two.", "- One. ¶ - Two.", 0, "- One. ⏎ - Old. ⏎ - Two.")
+}
+
 // Where a statement has a sentence, and whether a paragraph starts there.
 data Spot { rank: u8, starts_paragraph: Bool }
 
@@ -122,7 +139,8 @@ test "putting back a sentence runs no paragraph or item into another" (lines: Li
       for other in 0..one {
         now = between(revised, one, other) else continue
         if not [one, other].any(number => sentence.contains(line_text(number))) {
-          expect parting(now) >= parting(try between(draft, one, other))
+          // A sentence may fill the line that erasing it left empty.
+          expect parting(now.replace(sentence, "")) >= parting(try between(draft, one, other))
         } else if passage is :removed(..) and now.count("Line") == 1 {
           expect parting(now) >= parting(between(last, one, other) else continue)
         }

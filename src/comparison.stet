@@ -29,6 +29,16 @@ pub fn Passage.spans(self) -> [Span] {
   }
 }
 
+// Returns all that this passage has of the last statement, and of the draft.
+pub fn Passage.texts(self) -> (Text, Text) {
+  match self {
+    :spacing(parts) | :kept(parts) => (spans.last_text(parts), spans.draft_text(parts))
+    :removed(text, padding) | :moved_away(text, padding, _) => (padding.around(text), "")
+    :added(text, padding) => ("", padding.around(text))
+    :moved_here(parts, padding, _) => ("", padding.around(spans.draft_text(parts)))
+  }
+}
+
 // Returns how many bytes of the draft this passage has before its spans.
 pub fn Passage.indent(self) -> Size {
   if self is :moved_here(_, padding, _) { padding.before.size } else { 0 }
@@ -151,7 +161,7 @@ fn advance(statement: Straightened, edit at: Size, size: Size) -> Str {
   statement.as_written(Extent { start: at - size, end: at })
 }
 
-fn unpad(text: Str) -> (Text, Padding) {
+pub fn unpad(text: Str) -> (Text, Padding) {
   claim padded(result.0, result.1) == text
 
   start = unicode.split_prefix_where(text, char => char.is_space()).0.size

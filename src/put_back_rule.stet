@@ -4,9 +4,43 @@ import ./comparison { Padding, Passage, draft_of }
 import ./line_break { LineBreak }
 import ./moves
 import ./spans
+import ./words
 
-// `text` is the draft with this one change undone, and with every other passage as it was.
-pub spec fn holds(passages: [Passage], change: Change, breaks: LineBreak, text: [u8]) -> Bool {
+// `text` is the draft with this one change undone. Only a whole sentence may then need wider gaps.
+pub spec fn holds(passages: [Passage], change: Change, breaks: LineBreak, text: Str) -> Bool {
+  if change.span is not none { return is_undone(passages, change, breaks, text) }
+  any plain: Text {
+    is_undone(passages, change, breaks, plain) and is_kept_apart(plain, text)
+  }
+}
+
+// At most three gaps differ, for the place that a sentence left and the two ends of its new one.
+pub spec fn is_kept_apart(plain: Str, text: Str) -> Bool {
+  any once: Text {
+    any twice: Text {
+      is_respaced(plain, once) and is_respaced(once, twice) and is_respaced(twice, text)
+    }
+  }
+}
+
+pub spec fn is_respaced(before: Str, after: Str) -> Bool {
+  before == after or any at in 0..before.size + 1 {
+    any gone: Text {
+      any gap: Text { has_new_gap(before, after, at, gone, gap) }
+    }
+  }
+}
+
+pub spec fn has_new_gap(before: [u8], after: [u8], at: Int, gone: Str, gap: Str) -> Bool {
+  0 <= at <= before.size - gone.size
+    and before[at..at + gone.size] == gone
+    and after == before[..at] + gap.bytes + before[at + gone.size..]
+    and words.is_spacing(gone)
+    and words.is_spacing(gap)
+}
+
+// Every other passage is as it was.
+pub spec fn is_undone(passages: [Passage], change: Change, breaks: LineBreak, text: [u8]) -> Bool {
   passage = passages.get(change.passage) else return false
   (front, back) = (draft_of(passages[..change.passage]), draft_of(passages[change.passage + 1..]))
   if change.span is some(position) {

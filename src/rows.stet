@@ -91,16 +91,9 @@ fn sides_of(passages: [Passage]) -> (Side, Side) {
     }
 
     line = Line { passage: own, is_changed: has_change(passages[own]) }
-    match passage {
-      :spacing(parts) | :kept(parts) => {
-        last.add(spans.last_text(parts), line)
-        draft.add(spans.draft_text(parts), line)
-      }
-      :removed(text, padding) | :moved_away(text, padding, _) =>
-        last.add(padding.around(text), line)
-      :added(text, padding) => draft.add(padding.around(text), line)
-      :moved_here(parts, padding, _) => draft.add(padding.around(spans.draft_text(parts)), line)
-    }
+    (before, after) = passage.texts()
+    last.add(before, line)
+    draft.add(after, line)
   }
 
   (last, draft)

@@ -160,7 +160,7 @@ fn Difference.around_break(self, whole: Str, parts: Wording, way: Way) -> List<D
 
 fn Difference.flipped(self) -> Difference { Difference { ..self, last: @draft, draft: @last } }
 
-fn with_spacing(extent: Extent, text: Str) -> Extent {
+pub fn with_spacing(extent: Extent, text: Str) -> Extent {
   (front, _) = unicode.split_suffix_where(text[..extent.start], char => char.is_space())
   (spacing, _) = unicode.split_prefix_where(text[extent.end..], char => char.is_space())
   Extent { start: front.size, end: extent.end + spacing.size }
