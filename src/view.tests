@@ -197,6 +197,21 @@ test "the panel has both sentences of a join, which Ctrl-R splits in one step" {
   expect screen.app.draft.text == jobs_joined
 }
 
+test "a split or a join at an abbreviation is one change, which goes back in one step" {
+  whole = "Prices rose for food, fuel, etc., and wages fell in most regions."
+  parts = "Prices rose for food, fuel, etc. Wages fell in most regions."
+  (last, draft, count) = each((whole, parts, "1 split"), (parts, whole, "1 joined"))
+  var screen = Screen(last, draft)
+  expect changes.summary(screen.app.draft.passages.value) == count
+  _ = screen.press("\t{ctrl_r}")
+  expect screen.app.draft.text == last
+}
+
+test "putting back comes to an end where a sentence runs into the next" {
+  var screen = Screen("\ns\". 's,\"", "s,'")
+  expect screen.press("\t{ctrl_r}".repeat(10)).text().contains("  no changes")
+}
+
 test "the panel grows to show all of a long join" {
   parts = List.filled_by(9, n => "Prices of goods{n} and crops{n} rose in the town")
   var screen = Screen("{parts.join(". ")} at last.", "{parts.join("; ")}.", (each(50, 80), 24))
