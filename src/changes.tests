@@ -1,6 +1,6 @@
 import unicode
 import ./samples {
-  Jumble, Regrouped, Statement, Styles, jobs_joined, jobs_split, laid_out, restyled,
+  Jumble, Regrouped, Seam, Statement, Styles, jobs_joined, jobs_split, laid_out, restyled,
   with_straight_marks,
 }
 import ./words
@@ -315,6 +315,48 @@ test "in any style of marks, that leaves only their style to differ" (
 ) {
   (last, draft) = (restyled(both.last(), styles[0]), restyled(both.draft(), styles[1]))
   expect with_straight_marks(with_all_put_back(last, draft, seed)) == both.last()
+}
+
+const abbreviated: List<Text> = [", etc.", " at Acme Ltd.", " (oil, etc.)", " “etc.”", " etc.[1]"]
+
+type Abbreviated = Int where 0 <= it < abbreviated.size
+
+// Its stop also ends the sentence, if one ends there.
+fn with_endings(endings: [Abbreviated], seams: [Seam]) -> Text {
+  var text = "We"
+  for index, ending in endings {
+    seam = seams[index].text
+    text += " saw{index} goods{index} sold{index}{abbreviated[ending]}{seam.trim_prefix(".")}"
+    text += if seam.has('.') { "Firms{index}" } else { "firms{index}" }
+  }
+
+  text + " held steady."
+}
+
+test "an abbreviation's stop is never changed, doubled or lost by a split or a join" (
+  endings: [Abbreviated; 3],
+  joints: [Seam; 3],
+  is_broken: [Bool; 3],
+) {
+  unbroken = joints.map(seam => if seam.text.has('.') { Seam.comma } else { seam })
+  whole = with_endings(endings, unbroken)
+  parts =
+    with_endings(endings, [0, 1, 2].map(at => if is_broken[at] { Seam.stop } else { joints[at] }))
+  (last, draft) = each((whole, parts), (parts, whole))
+  passages = comparison.compare(last, draft)
+  for change in list(passages) {
+    revised = put_back(passages, draft, change, :lf).text
+    expect change.kind(passages) is :split | :joined and revised.count(".") == 4
+    expect list(comparison.compare(last, revised)).size == list(passages).size - 1
+  }
+}
+
+test "a sentence that only runs into the next isn't put back a second time" (
+  one: samples.Sentence,
+) {
+  first = "{one.subject.text} {one.grade.text}".replace("Mr. ", "").lower_ascii()
+  (last, draft) = ("{first}. So {first} again.", "{first}. so {first} again.")
+  expect without_change(last, draft, 0) == last
 }
 
 fn plain_words(text: Str) -> List<Text> {
