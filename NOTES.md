@@ -39,6 +39,7 @@
 - In finding parts, punctuation, an item's label and a footnote's mark aren't words, and "May" isn't "may".
 - A break stays in its larger change if its joint would run into a word on going back alone, as the "but" of "strong—but" would, or a "While" that opens the whole.
 - A break with a new footnote's mark or closing quote isn't a change of its own, and the panel says "Ctrl-R puts back", unless the joint has the same mark or quote, in any style.
+- A stop that both statements have at a split or a join is no change. That's so after the same word, or where the part ends in "etc.", "Ltd.", "Inc.", "Corp." or "Co.". Otherwise, putting back an abbreviation beside a break, or the reverse, still leaves just one stop.
 - For a split or a join, the bottom panel grows to fit the last statement's side, so long as the draft keeps eight rows.
 - For rule 13, a pair has no shift on a scale if both sides have the same terms of it in the same order, and the words of one side that the other still has are in order too. It needn't be a split or a join.
 - As few sentences as possible count as moved. One that only changes paragraph, without passing another, shows as changed spacing.

@@ -52,6 +52,8 @@ One sentence, the *whole*, may be paired with several in a row in the other stat
 - at least half of its words are in the whole; and
 - it brings more than one word of the whole that no part has yet. If all of its words are in the whole, bringing any is enough.
 
+The sentence before a lone part also qualifies if the whole opens with it and the same spacing, as when an item has lost its bullet.
+
 Each word counts once, in any case, and one of up to three letters counts half. The sentence that brings most is taken first, then a split before a join, then the earlier sentence, and then it goes to the pair before it.
 
 The parts are compared and graded together against the whole, and make one move. Ctrl-X still cuts just one. A clause that passes from one pair to another isn't followed, so it shows as removed and added, and its own shift is missed.
@@ -64,7 +66,7 @@ Where a row of sentences keeps its words in order, and only their ends or joints
 
 It's also possible where most of the changed sentences were shuffled too. And a real shift in such a row can stand by another clause that has the same term.
 
-A *break* is the stop and spacing between two parts, and a change that has one is counted as "split" or "joined". A *joint* is a run of commas, semicolons, "and", "but" or "while". Where a change has just one break, and just one joint on its other side, those are a change of their own, with the next word if that only changed case. Ctrl-R there joins or splits the sentences, and keeps the rewording beside them. It doesn't change the case of a next word that was reworded. A new footnote's mark or closing quote after a break's stop goes back with the break.
+A *break* is the stop and spacing between two parts, and a change that has one is counted as "split" or "joined". A *joint* is a run of commas, semicolons, "and", "but" or "while". Where a change has just one break, and just one joint on its other side, those are a change of their own, with the next word if that only changed case. Ctrl-R there joins or splits the sentences, and keeps the rewording beside them. It doesn't change the case of a next word that was reworded. A new footnote's mark or closing quote after a break's stop goes back with the break. A stop that both statements have, as after "etc.", is no part of the change.
 
 ## Your own scales
 `--scales FILE` replaces the [built-in scales](src/default_scales.txt). Write one on each line, weakest first, with `=` between terms of the same grade.
@@ -104,8 +106,8 @@ These hold wherever the code doesn't panic. That it doesn't is only tested, and 
 - A shift's arrow is ▲ if the new grade is higher, and otherwise ▼.
 
 **Putting back**
-- The change's stretch of the draft is replaced by the last statement's, and every other byte stays as it was. A sentence comes and goes with its own spacing, or gets a space or a blank line in place of that. Up to three gaps may then be respaced, to keep paragraphs and items apart. That those only hold white space is checked on every call, and choosing them is only tested. A move keeps its new wording.
-- It isn't proved that the change is gone once the texts are compared again, and after a split at "etc." it isn't. Finding the change at the caret is only tested, and so are which spacing goes with a sentence, and parting a break from the rewording beside it.
+- The change's stretch of the draft is replaced by the last statement's, and every other byte stays as it was. At a split or a join, a stop may be left out if the draft has one right beside it. A sentence comes and goes with its own spacing, or gets a space or a blank line in place of that. Up to three gaps may then be respaced, to keep paragraphs and items apart. That those only hold white space is checked on every call, and choosing them is only tested. A move keeps its new wording.
+- It isn't proved that the change is gone once the texts are compared again. In a list whose labels were lost or damaged, going on with Tab and Ctrl-R can still add the same words again and again, until the label is typed back. Finding the change at the caret is only tested, and so are which spacing goes with a sentence, and parting a break from the rewording beside it.
 
 **Saving.** These are about the calls that the program makes. What the disk does with them is only tested, and another program could still change a file in the instant between a check and a write.
 - Editing starts from the text that was read from the draft's file, if there was one.

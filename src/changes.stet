@@ -110,7 +110,7 @@ fn undone(passages: [Passage], draft: Str, change: Change, breaks: LineBreak) ->
     return splice(
       draft,
       Extent { start, end: start + parts[position].draft.size },
-      parts[position].last,
+      spans.restored(parts, position),
     )
   }
 

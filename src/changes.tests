@@ -219,6 +219,15 @@ test "a break and the rewording beside it go back separately" {
   expect without_change(last, draft, 1) == "Inflation has fallen, but it remains elevated."
 }
 
+test "an abbreviation that goes back beside a break shares its stop, and the reverse" {
+  whole = "Prices rose at Acme Ltd., and wages fell in most regions."
+  parts = "Prices rose at Acme. Wages fell in most regions."
+  expect without_change(whole, parts, 0) == parts.replace("Acme", "Acme Ltd")
+  expect without_change(parts, whole, 1) == parts.replace("Acme", "Acme Ltd")
+  expect without_change(whole, parts, 1) == whole.replace(" Ltd.", "")
+  expect without_change(parts, whole, 0) == whole.replace(" Ltd.", "")
+}
+
 test "a reworded word after a break keeps its case when either goes back" {
   last = "Inflation has eased. Prices remain too high."
   draft = "Inflation has eased, but wages remain too high."

@@ -147,15 +147,22 @@ fn Offers.add_neighbors(edit self, index: Size, group: Group, taken: Taken) {
     for position in [parts.start - 1, parts.end] {
       if not taken.allows(group, way, position) { continue }
       later = there[max(position, parts.start)]
-      if sentences.is_set_apart(later.gap, later.text) { continue }
 
-      brings = @wholes
-          .get_or_insert_by(
-            (index, way),
-            () => Whole(here[whole.start].text, there[parts.start].text),
-          )
-          .gain_from(there[position].text)
-        else continue
+      // The whole may open with this very sentence and gap, and run on for want of a capital or a
+      // bullet. Then it's a part in any case, since putting it back would only add a copy.
+      is_opening = parts == only(position + 1)
+        and here[whole.start].text.starts_with(there[position].text + later.gap)
+      if sentences.is_set_apart(later.gap, later.text) and not is_opening { continue }
+
+      gain = @wholes
+        .get_or_insert_by(
+          (index, way),
+          () => Whole(here[whole.start].text, there[parts.start].text),
+        )
+        .gain_from(there[position].text)
+      if gain is none and not is_opening { continue }
+
+      brings = gain else 0
       @queue.push(Offer { index, group, way, position, brings }, comes_before)
     }
   }

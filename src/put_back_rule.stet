@@ -3,7 +3,7 @@ import ./changes { Change }
 import ./comparison { Padding, Passage, draft_of }
 import ./line_break { LineBreak }
 import ./moves
-import ./spans
+import ./spans { Span }
 import ./words
 
 // `text` is the draft with this one change undone. Only a whole sentence may then need wider gaps.
@@ -44,8 +44,10 @@ pub spec fn is_undone(passages: [Passage], change: Change, breaks: LineBreak, te
   passage = passages.get(change.passage) else return false
   (front, back) = (draft_of(passages[..change.passage]), draft_of(passages[change.passage + 1..]))
   if change.span is some(position) {
-    return position < passage.spans().size
-      and text == front + with_old_span(passage, position) + back
+    return position < passage.spans().size and any wording: Text {
+      is_old_wording(wording, passage.spans(), position)
+        and text == front + with_span(passage, position, wording) + back
+    }
   }
 
   match passage {
@@ -61,13 +63,20 @@ pub spec fn is_undone(passages: [Passage], change: Change, breaks: LineBreak, te
   }
 }
 
-pub spec fn with_old_span(passage: Passage, position: Int) -> [u8] {
+// It may only leave out a stop that the draft has right beside it, at a split or a join.
+pub spec fn is_old_wording(wording: [u8], parts: [Span], position: Int) -> Bool {
+  require 0 <= position < parts.size
+
+  wording == parts[position].last
+    or (wording + ['.'] == parts[position].last and spans.is_before_stop(parts, position))
+    or (['.'] + wording == parts[position].last and spans.is_after_stop(parts, position))
+}
+
+pub spec fn with_span(passage: Passage, position: Int, span: [u8]) -> [u8] {
   require 0 <= position < passage.spans().size
 
   parts = passage.spans()
-  wording = spans.draft_of(parts[..position])
-    + parts[position].last.bytes
-    + spans.draft_of(parts[position + 1..])
+  wording = spans.draft_of(parts[..position]) + span + spans.draft_of(parts[position + 1..])
   if passage is :moved_here(_, padding, _) { comparison.padded(wording, padding) } else { wording }
 }
 

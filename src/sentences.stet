@@ -9,6 +9,9 @@ const abbreviations: List<Text> = [
   "Jan", "Feb", "Mar", "Apr", "Jun", "Jul", "Aug", "Sep", "Sept", "Oct", "Nov", "Dec",
 ]
 
+// These may end a sentence, and keep their stop where they don't.
+const closing_abbreviations: List<Text> = ["etc", "Ltd", "Inc", "Corp", "Co"]
+
 const roman_numerals: List<Text> = ["i", "ii", "iii", "iv", "v", "vi", "vii", "viii", "ix", "x"]
 
 // Returns the sentences in order. Only white space lies between them, and none begins or ends with
@@ -133,6 +136,11 @@ pub fn stop(sentence: Str) -> Extent {
   (stopped, _) = unicode.split_suffix_where(without_mark(sentence), is_quote_or_bracket)
   (front, _) = unicode.split_suffix_where(stopped, char => char is '.' | '?' | '!')
   Extent { start: front.size, end: stopped.size }
+}
+
+// `text` comes without its last full stop.
+pub fn ends_with_abbreviation(text: Str) -> Bool {
+  closing_abbreviations.any(known => text.ends_with(known))
 }
 
 // Quotes and brackets may close on either side of a mark.

@@ -4,7 +4,9 @@ import unicode
 import ./breaks { Wording }
 import ./extent { Extent }
 import ./grouping { Way }
+import ./put_back_rule
 import ./quotes { Straightened, straight }
+import ./sentences
 import ./words
 
 // Says that a change has a break between two parts, and whether that's a change of its own.
@@ -45,6 +47,29 @@ pub proof fn unchanged_sides_are_alike(spans: [Span]) {
   unchanged_sides_are_alike(front)
   quotes.straight_join(last_of(front), final.last)
   quotes.straight_join(draft_of(front), final.draft)
+}
+
+// Returns the wording that a span goes back to. If it would bring an abbreviation and a break
+// together, one stop serves for both.
+pub fn restored(spans: [Span], position: Size) -> Str {
+  require position < spans.size
+  claim put_back_rule.is_old_wording(result, spans, position)
+
+  wording = spans[position].last
+  if is_before_stop(spans, position) { return wording.trim_suffix(".") }
+  if is_after_stop(spans, position) { wording.trim_prefix(".") } else { wording }
+}
+
+// Whether a split's stop comes straight after this span in the draft.
+pub fn is_before_stop(spans: [Span], position: Size) -> Bool {
+  [_, between, next, ..] = spans[position..] else return false
+  between.draft.is_empty() and next.regrouping is not none and next.draft.starts_with(".")
+}
+
+// Whether this is a join, straight after rewording that ends with a stop in the draft.
+pub fn is_after_stop(spans: [Span], position: Size) -> Bool {
+  [.., previous, between, own] = spans[..position + 1] else return false
+  own.regrouping is not none and between.draft.is_empty() and previous.draft.ends_with(".")
 }
 
 // Where the two versions differ.
@@ -130,22 +155,36 @@ fn Difference.around_break(self, whole: Str, parts: Wording, way: Way) -> List<D
   inside = parts.breaks_in(@draft)
   if inside.is_empty() { return [self] }
 
-  larger = Difference { ..self, regrouping: Regrouping { way, is_alone: false } }
+  // A stop that the whole has there too, as after "etc.", is no change.
+  shared = common_stop(@last.text_in(whole), @draft.text_in(parts.text))
+  larger = Difference {
+    last: Extent { ..@last, start: @last.start + shared },
+    draft: Extent { ..@draft, start: @draft.start + shared },
+    regrouping: Regrouping { way, is_alone: false },
+  }
+
   [lone] = inside else return [larger]
-  (in_whole, in_parts) = (with_spacing(@last, whole), with_spacing(@draft, parts.text))
+  (in_whole, in_parts) = (with_spacing(larger.last, whole), with_spacing(larger.draft, parts.text))
   joint = lone.joint_in(in_whole.text_in(whole), parts.text[lone.extent.end..in_parts.end])
     else return [larger]
   if joint.could_run_on(in_whole.text_in(whole)) { return [larger] }
 
+  // Nor is it where one abbreviation gave way to another.
+  (joint_start, break_start) =
+    (in_whole.start + joint.extent.start, max(lone.extent.start, in_parts.start))
+  is_stop_kept = whole[in_whole.start..joint_start].ends_with(".")
+    and parts.text[break_start..].starts_with(".")
+    and sentences.ends_with_abbreviation(parts.text[in_parts.start..break_start])
+  stop = if is_stop_kept { 1 } else { 0 }
   own = Difference {
     last: joint.extent.moved_by(in_whole.start),
-    draft: Extent { start: lone.extent.start, end: lone.extent.end + joint.next_size },
+    draft: Extent { start: break_start + stop, end: lone.extent.end + joint.next_size },
     regrouping: Regrouping { way, is_alone: joint.has_closing },
   }
 
   front = Difference {
-    last: Extent { start: in_whole.start, end: own.last.start },
-    draft: Extent { start: in_parts.start, end: own.draft.start },
+    last: Extent { start: in_whole.start, end: joint_start - stop },
+    draft: Extent { start: in_parts.start, end: break_start },
   }
 
   back = Difference {
@@ -156,6 +195,13 @@ fn Difference.around_break(self, whole: Str, parts: Wording, way: Way) -> List<D
   [front.narrowed(whole, parts.text), own, back.narrowed(whole, parts.text)].filter_map(
     piece => piece
   )
+}
+
+// Returns the size of the stop that both texts begin with.
+fn common_stop(one: Str, other: Str) -> Size {
+  var size: Size = 0
+  while one.get(size) is some('.' | '?' | '!') and other.get(size) == one[size] { size += 1 }
+  size
 }
 
 fn Difference.flipped(self) -> Difference { Difference { ..self, last: @draft, draft: @last } }

@@ -73,7 +73,14 @@ test "any other break stays within its larger change" {
   expect split_at("risen whereas the", "eased. The") == "[risen whereas the|eased. The]"
   expect split_at("come and gone, but the", "eased. The") == "[come and gone, but the|eased. The]"
   expect split_at("risen, and the", "eased. Oh. The") == "[risen, and the|eased. Oh. The]"
-  expect split_at("risen. the", "risen. The") == "risen[. the|. The]"
+}
+
+test "a stop that both sides have is no change" {
+  expect split_at("risen. the", "risen. The") == "risen.[ the| The]"
+  expect split_at("Ltd. and the", "Ltd. The") == "Ltd.< and the| The>"
+  expect split_at("etc. whereas the", "etc. The") == "etc.[ whereas the| The]"
+  expect split_at("etc., and the", "etc.? The") == "etc.<, and the|? The>"
+  expect split_at("Inc., and the", "Ltd. The") == "[Inc>Ltd].<, and the| The>"
 }
 
 test "so does one whose joint would run into the rewording if it went back alone" {

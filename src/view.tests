@@ -208,7 +208,9 @@ test "a split or a join at an abbreviation is one change, which goes back in one
 }
 
 test "putting back comes to an end where a sentence runs into the next" {
-  var screen = Screen("\ns\". 's,\"", "s,'")
+  (last, draft) =
+    each(("\ns\". 's,\"", "s,'"), ("- Rates stay\n- Bonds run down", "Bonds run down"))
+  var screen = Screen(last, draft)
   expect screen.press("\t{ctrl_r}".repeat(10)).text().contains("  no changes")
 }
 
