@@ -8,7 +8,7 @@ A terminal editor for drafting a policy statement against its predecessor. As yo
 
 Both files are plain UTF-8 text. The first is only read. The second starts as a copy of the first if it's missing, and is saved every second as you type. If another program has put other text in it, you're warned at the next save, and only a Ctrl-S after that overwrites it.
 
-If editing ends and the draft can't be saved, it's printed, and copied into the folder unsaved-drafts, where you started the editor. That includes closing the terminal. The copy takes the first free name of 1.txt, 2.txt and so on, and only you can read it, unless the disk has no permissions. The closing message names it, or says why there's none. A signal during a save that hangs can still lose the draft.
+If editing ends and the draft can't be saved, it's printed, and copied into the folder unsaved-drafts, where you started the editor. That includes closing the terminal. The copy takes the first free name of 1.txt, 2.txt and so on, and only you can read it, unless the disk has no permissions. The closing message names it, or says why there's none. Keys that are still waiting at a signal or the close are dropped, but nothing that the screen had shown is. A signal during a save that hangs can still lose the draft.
 
 ## The screen
 Removed words are red and struck through, and added ones green and underlined. A moved sentence is cyan, with `[1→]` where it was and `[→1]` where it is. Struck words aren't part of the draft. The bottom panel has the last statement's version of the caret's sentence, and says what Ctrl-R would put back.
@@ -25,19 +25,23 @@ Removed words are red and struck through, and added ones green and underlined. A
 | Ctrl-Q | Saves and quits |
 | F1 | Lists the other keys |
 
+**The export isn't private.** It has the whole draft, and gets your usual permissions, even if only you can read the draft's file.
+
+Ctrl-V doesn't give an item or a paragraph its own line again. The bottom panel may cut a long sentence short.
+
 ## Curly and straight quotes
 `'`, `‘` and `’` are one mark, and `"`, `“` and `”` are another. The statements are compared as if all of these were straight, so a mark's style alone is no change. It isn't marked or counted, Tab passes it, and Ctrl-R finds nothing there. The screen and the exported page show the draft's form, and the bottom panel has the last statement's.
 
 Exchanging a single mark for a double one is still a change, and so is adding or dropping one. Other marks, such as « „ ′ and \`, only match themselves.
 
-Putting back a change brings the last statement's wording for it, with the marks that it had there. The editor never restyles a mark of its own accord.
+Putting back a change brings the last statement's wording for it, with the marks that it had there. The editor never restyles a mark of its own accord. So Ctrl-R can leave quotes of two styles, as in `“strong"`, and nothing points that out.
 
 ## Sentences
 A stop that would end a sentence still does with a footnote's mark straight after it: raised digits, digits in square brackets, or plain digits where a letter comes before the stop. The mark belongs to that sentence, but not to its last word.
 
-Each item of a list is a sentence. It starts with a bullet, a number such as "1.", or a label of one letter, one or two digits, or a Roman numeral up to x, written as "(a)" or "a)".
+Each item of a list is a sentence. It starts with a bullet, a number such as "1.", or a label of one letter, one or two digits, or a Roman numeral up to x, written as "(a)" or "a)". Only `-`, `*` and `•` are bullets, and not ●, ▪ or –. A bullet or a paragraph's number belongs to its first sentence, and goes wherever that does.
 
-"U.S." before a capital, "。", and a label under a heading with no colon don't end a sentence, so moving a sentence there shows as other changes.
+"U.S.", "Dec." or "No." before a capital, a stop with two footnotes' marks, "。", and a label under a heading with no colon don't end a sentence, so moving a sentence there shows as other changes.
 
 ## Sections and stock sentences
 A *heading* is a sentence with no stop that's a paragraph by itself, and is in each statement just once. Its section runs to the next heading, and what comes before the first is a section too. Sentences that are the same, or share half of their words, are first paired within their section, and only those left over are paired across sections.
@@ -83,10 +87,12 @@ Each clause is graded against its match in the other sentence, so swapping two t
 
 Exchanging a qualifier for another on its scale is graded on that scale alone. With the built-in scales, "somewhat elevated" to "slightly elevated" is just ▼ somewhat → slightly. A qualifier has to stand right before its term, so "slightly more elevated" would be a shift on both scales. This rule wins over matched clauses: where they part a term from a use of it that has another qualifier, that reads as an exchange, so a qualifier that really was dropped can be missed.
 
-Negation isn't read, so "not strong" counts as "strong". To grade such a phrase, list it on a scale, as in `pace: weak < not strong < strong`. Ranges and comparatives aren't read either, but a phrase such as "modest to moderate" or "less elevated" can be listed too.
+Negation isn't read, so "not strong" counts as "strong". To grade such a phrase, list it on a scale, as in `pace: weak < not strong < strong`. Ranges and comparatives aren't read either, but a phrase such as "modest to moderate" or "less elevated" can be listed too. An unlisted phrase is graded by the term that's in it, so "very strong" to "extremely strong" is ▼. A range's two ends are separate changes.
+
+A term is set against the first one in its place, so putting a new term before it can give a false shift. So can reordering short clauses that have no clear match. Terms don't match through ligatures or soft hyphens.
 
 ## What's proved
-These hold wherever the code doesn't panic. That it doesn't is only tested, and so is drawing the results on the screen and in the export. [REVIEWS.md](REVIEWS.md) has the known failures, all of which are outside what's proved.
+These hold wherever the code doesn't panic. That it doesn't is only tested, and so is drawing the results on the screen and in the export.
 
 **The comparison**
 - It gives back both statements, byte for byte.
@@ -105,7 +111,7 @@ These hold wherever the code doesn't panic. That it doesn't is only tested, and 
 - Merely splitting or joining sentences should give no shift. That's proved for one pair whose sides have the same terms, and the same words in the same order, apart from joints. It's only tested where a word came or went, or a clause passed to another pair.
 - A shift's arrow is ▲ if the new grade is higher, and otherwise ▼.
 
-**Putting back**
+**Putting back.** In statements of over 50 KB together, a signal may drop the key instead. That nothing else does is only tested.
 - The change's stretch of the draft is replaced by the last statement's, and every other byte stays as it was. At a split or a join, a stop may be left out if the draft has one right beside it. A sentence comes and goes with its own spacing, or gets a space or a blank line in place of that. Up to three gaps may then be respaced, to keep paragraphs and items apart. That those only hold white space is checked on every call, and choosing them is only tested. A move keeps its new wording.
 - It isn't proved that the change is gone once the texts are compared again. In a list whose labels were lost or damaged, going on with Tab and Ctrl-R can still add the same words again and again, until the label is typed back. Finding the change at the caret is only tested, and so are which spacing goes with a sentence, and parting a break from the rewording beside it.
 
@@ -115,14 +121,14 @@ These hold wherever the code doesn't panic. That it doesn't is only tested, and 
 - Ctrl-S only says "Saved." after the draft was written to its file or found there. Taking that off the screen again is only tested.
 - A save only replaces what the file held at the start, or a draft of this sitting, unless it's told to overwrite. It's only told to once the warning has been raised. That the warning is drawn by then, and that keys typed ahead don't count, is only tested.
 - Once the screen has closed, the draft is saved. Failing that, a copy is tried, the draft is printed, and the program returns 1. It's only tested that printing just replaces control characters, and that the exit code after a signal is that signal's.
-- It isn't proved that the editor gets that far. After a signal, or closing the terminal, it has five seconds. If a save hangs, or it's still working through a long run of keys, whatever wasn't yet saved is lost.
+- It isn't proved that the editor gets that far. After a signal, or closing the terminal, it has five seconds. If a save hangs, whatever wasn't yet saved is lost. That waiting keys or a slow comparison don't use up that time is only tested.
 - The copy has the draft's very bytes, and is only written by a call that makes a new, private file and replaces none. It's only given up once the disk has refused its folder or its file, and not for a name that's taken. That it takes the first free name in unsaved-drafts, and that the message gives that, is only tested.
 
 ## What's checked on every call
 That a comparison's pieces fit the texts and reach their ends, and that each move has just one end in each statement, with the same old sentence at both. It's proved that no comparison that breaks these is returned. That the checks always pass is only tested.
 
 ## What's only tested
-Besides the above: that a save isn't refused needlessly, finding sentences, that paired sentences are alike, that a sentence that merely moved is shown as moved, reading the scales, cutting and pasting, the screen, saving through disk failures and power cuts, and the export. The tests rebuild both statements from the export with an HTML tokenizer, including quotation marks and CR LF. Where only a mark's style differs, the page keeps the last statement's form unseen, in a `data-last` attribute.
+Besides the above: that a save isn't refused needlessly, finding sentences, that paired sentences are alike and keep to their sections, that a sentence that merely moved is shown as moved, reading the scales, cutting and pasting, the screen, saving through disk failures and power cuts, and the export. The tests rebuild both statements from the export with an HTML tokenizer, including quotation marks and CR LF. Where only a mark's style differs, the page keeps the last statement's form unseen, in a `data-last` attribute.
 
 ## Speed
 A key takes about a millisecond in a statement of 40 sentences, and 14 ms in one of 400 that are all reworded and shuffled. That grows with the square of the number of reworded sentences.

@@ -1,5 +1,7 @@
 # Reviews
 
+Bugs 1, 2, 3, 5 and 6 have since been fixed, and the first question settled. The owner left the other points as built, and README.md gives their limits.
+
 ## 2027-01-08, at 7a0859c
 I drove the built program on a terminal: cases by hand, 300 sittings of random keys that were then undone, and statements of 4,000 sentences. I tried signals, closing the terminal, two editors, links, and a draft's file that was emptied or replaced. I also ran about 750,000 generated pairs through the comparison with a caller of my own, putting back each change. Nothing panicked. Straightening the quotes in 90,000 pairs changed no count and no shift.
 

@@ -55,6 +55,7 @@ pub data Desk {
   inputs: List<Path>,
   failure: SaveFailure? = none,
   is_quitting: Bool = false,
+  // When typing that isn't saved yet has waited long enough.
   save_by: MonotonicTime? = none,
 }
 
