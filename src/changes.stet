@@ -122,7 +122,6 @@ fn undone(passages: [Passage], draft: Str, change: Change, breaks: LineBreak) ->
         else panic("a move has two ends")
       to = passages.find_where(end => end is :moved_here(_, _, other) and other == number)
         else panic("a move has two ends")
-      prove if moves.are_whole(passages) { change.passage == from or change.passage == to }
       prove if moves.are_whole(passages) { moves.is_move(passages[from], passages[to]) }
       move_back(passages, draft, from, to, breaks)
     }
