@@ -113,7 +113,7 @@ These hold wherever the code doesn't panic. That it doesn't is only tested, and 
 
 **Putting back.** In statements of over 50 KB together, a signal may drop the key instead. That nothing else does is only tested.
 - The change's stretch of the draft is replaced by the last statement's, and every other byte stays as it was. At a split or a join, a stop may be left out if the draft has one right beside it. A sentence comes and goes with its own spacing, or gets a space or a blank line in place of that. Up to three gaps may then be respaced, to keep paragraphs and items apart. That those only hold white space is checked on every call, and choosing them is only tested. A move keeps its new wording.
-- It isn't proved that the change is gone once the texts are compared again. In a list whose labels were lost or damaged, going on with Tab and Ctrl-R can still add the same words again and again, until the label is typed back. Finding the change at the caret is only tested, and so are which spacing goes with a sentence, and parting a break from the rewording beside it.
+- It isn't proved that the change is gone once the texts are compared again. In a list whose labels were lost or damaged, going on with Tab and Ctrl-R can still add the same words again and again. Finding the change at the caret is only tested, and so are which spacing goes with a sentence, and parting a break from the rewording beside it.
 
 **Saving.** These are about the calls that the program makes. What the disk does with them is only tested, and another program could still change a file in the instant between a check and a write.
 - Editing starts from the text that was read from the draft's file, if there was one.
