@@ -176,12 +176,11 @@ fn shifts_on(scale: Scale, scales: [Scale], pair: Pair) -> List<(Use, Use)> {
   after = uses_of(scale, pair.draft)
   if terms_of(before) == terms_of(after) and pair.keeps_order() { return [] }
 
-  var found = List<(Use, Use)>()
-  for (from, to) in counterparts(before, after, scales, pair) {
-    if scale.terms[from.term].grade == scale.terms[to.term].grade { continue }
-    if pair.has_stayed(scale, from, to) { continue }
-    if not pair.is_exchange(from, to, scales) { found.push((from, to)) }
-  }
+  found = counterparts(before, after, scales, pair).filter(((from, to)) => {
+    scale.terms[from.term].grade != scale.terms[to.term].grade
+      and not pair.has_stayed(scale, from, to)
+      and not pair.is_exchange(from, to, scales)
+  })
 
   // Matching clauses can part a term from the use that has its new qualifier, as if that had been
   // dropped. So where an exchange is possible, the sentences as wholes have to give the shift too.
