@@ -1,29 +1,21 @@
 # Notes
 
-## Open questions
-- **Should an item keep its bullet when Ctrl-R takes out its first sentence?** The bullet goes with that sentence, as it does with Ctrl-X. The rest stays on a line of its own, or after a blank line if the item above has no stop.
-- **Should a removed sentence come back apart from one that I moved into its paragraph?** It does, since a break parted the two in the last statement. That puts a break in the paragraph.
-
 ## Rules that must always hold
 1. **Nothing is lost in the comparison.** Both statements can be rebuilt from it, byte for byte.
 2. **Only the two texts matter.** How I typed the draft makes no difference to the comparison, so deleting and retyping a word shows no change.
-3. **No shift in tone is made up.** One is reported only between paired sentences that use terms from the same scale.
-4. **A sentence that merely moved is shown as moved,** and not as one removed and another added. README.md gives the limits of finding sentences.
-5. **Any change can be put back at the caret,** and that leaves my other wording alone.
-6. **My work is safe.** The last statement's file is never written, and my draft is never dropped without a word.
-7. **"Saved." is shown, and the editor ends with code 0, only when the file holds my draft.**
-8. **Another program's text is never overwritten before I've been warned.**
-9. **Exchanging one qualifier for another on its scale is never reported as if I had added or dropped it.**
-10. **However editing ends, all that the screen had shown of my draft is in its file or, byte for byte, in unsaved-drafts,** unless neither can be written. A signal during a save that hangs is the one exception, to rule 6 too.
-11. **That copy never replaces any file.**
-12. **A term in a matched clause is never set against one in a clause that's matched with another.**
-13. **Merely splitting or joining sentences, with every term left as it was, never gives a shift in tone.** That holds too when I move, add or remove an unrelated sentence, or add or drop a word. README.md gives the limits.
-14. **Taking in parts never undoes a pair, and no sentence is in two pairs.**
-15. **Putting back a break that's a change of its own keeps the rewording beside it, and the reverse.**
-16. **A mark's style alone is never shown or counted as a change.** ' and ‘ and ’ are one mark, and " and “ and ” are another.
-17. **Every other difference still is.**
-18. **A section's old and new sentence, if alike, are never both paired into other sections.** That wins over rule 4.
-19. **Ctrl-R never runs the rest of a paragraph into another.** Putting back a change of spacing still takes out a new break.
+3. **Every difference is shown and counted as a change, except a mark's style,** which by itself never is.
+4. **A sentence that merely moved is shown as moved,** and not as one removed and another added. But a section's old and new sentence, if alike, are never both paired into other sections.
+5. **No sentence is in two pairs,** and taking in parts never undoes a pair.
+6. **No shift in tone is made up.** One is reported only between paired sentences that use terms from the same scale. A term in a matched clause is never set against one in a clause that's matched with another.
+7. **Merely splitting or joining sentences, with every term left as it was, never gives a shift in tone.** That holds too when I move, add or remove an unrelated sentence, or add or drop a word.
+8. **Exchanging one qualifier for another on its scale is never reported as if I had added or dropped it.**
+9. **Any change can be put back at the caret, and that leaves my other wording alone.** So a break that's a change of its own goes back without the rewording beside it, and the reverse.
+10. **Putting back a sentence never runs the rest of a paragraph into another.** It only respaces between sentences, and never narrows a gap in doing so.
+11. **The last statement's file is never written, and another program's text is never overwritten before I've been warned.**
+12. **My draft is never dropped without a word.** However editing ends, all that the screen had shown of it is in its file or, byte for byte, in a copy in unsaved-drafts, unless neither can be written. That copy never replaces any file. A signal during a save that hangs is the one way to lose the draft unawares.
+13. **"Saved." is shown, and the editor ends with code 0, only when the file holds my draft.**
+
+README.md explains the words used here, and gives the known limits of these rules.
 
 ## Other rules
 - Case, punctuation and spacing are changes too. Changed spacing is drawn with · and ¶.
@@ -41,7 +33,7 @@
 - A break with a new footnote's mark or closing quote isn't a change of its own, and the panel says "Ctrl-R puts back", unless the joint has the same mark or quote, in any style.
 - A stop that both statements have at a split or a join is no change. That's so after the same word, or where the part ends in "etc.", "Ltd.", "Inc.", "Corp." or "Co.". Otherwise, putting back an abbreviation beside a break, or the reverse, still leaves just one stop.
 - For a split or a join, the bottom panel grows to fit the last statement's side, so long as the draft keeps eight rows.
-- For rule 13, a pair has no shift on a scale if both sides have the same terms of it in the same order, and the words of one side that the other still has are in order too. It needn't be a split or a join.
+- A pair has no shift on a scale if both sides have the same terms of it in the same order, and the words of one side that the other still has are in order too. It needn't be a split or a join.
 - As few sentences as possible count as moved. One that only changes paragraph, without passing another, shows as changed spacing.
 - Terms match whole words, whether an apostrophe or a quotation mark is curly, a hyphen non-breaking or an accent a separate character, and a scale's longest term wins. Two terms that share several scales make a shift on each.
 - A scale may repeat a term with its marks in another style, but only at the same grade. Shifts show the first form.
@@ -56,7 +48,8 @@
 - Ctrl-X only cuts a sentence of the draft that the caret touches on the screen, and just one part of a split.
 - A sentence that's put back or pasted gets a space or a blank line if it would run into its neighbor.
 - When Ctrl-R takes out a sentence or moves it back, the rest of its paragraph or item stays apart from those before and after. A break that the last statement lacks then shows as a change of its own.
-- A removed sentence that comes back stays apart from a neighbor that a paragraph's break or an item's start parted it from in the last statement. One that's moved back does too, unless that neighbor has also moved. Neither runs into a heading or an item, nor takes the new end of a paragraph into its own.
+- An item's bullet or label goes with its first sentence, for Ctrl-R as for Ctrl-X. After Ctrl-R, the rest of the item has a line of its own, or comes after a blank line if the item above has no stop.
+- A removed sentence that comes back stays apart from a neighbor that a paragraph's break or an item's start parted it from in the last statement. If I had moved that neighbor into its paragraph, that puts a break in the paragraph. One that's moved back does too, unless that neighbor has also moved. Neither runs into a heading or an item, nor takes the new end of a paragraph into its own.
 - A sentence that had a line to itself goes back on it, if erasing it left that line empty.
 - The texts are compared afresh after a change is put back. If that moved the end of a sentence, other changes can appear in its place.
 - New line breaks are CR LF if the last statement has any. A byte-order mark isn't compared, and the draft's is kept.
