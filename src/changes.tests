@@ -177,6 +177,13 @@ test "a pair's parts make one move, and go back together from either end" {
 
 fn counted(last: Str, draft: Str) -> Text { summary(comparison.compare(last, draft)) }
 
+test "a sentence that only changes paragraph is counted as spacing" {
+  expect counted(
+    laid_out("Prices rose. Output fell. ¶ Jobs grew."),
+    laid_out("Prices rose. ¶ Output fell. Jobs grew."),
+  ) == "2 respaced"
+}
+
 test "splits and joins are counted after moves" {
   expect counted(jobs_joined, jobs_split) == "1 reworded, 1 split"
   expect counted(jobs_split, jobs_joined) == "1 reworded, 1 joined"

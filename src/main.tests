@@ -10,6 +10,7 @@ const ctrl_c = "\x03"
 const ctrl_e = "\x05"
 const ctrl_q = "\x11"
 const ctrl_s = "\x13"
+const f1 = "\x1bOP"
 const ctrl_end = "\x1b[1;5F"
 
 const warning = "Not saved: the file was changed elsewhere. Ctrl-S overwrites it."
@@ -125,6 +126,21 @@ test "Ctrl-S warns of a file that was replaced, and then overwrites it" with sce
     expect not screen(program).contains("Saved.") and read_file("draft.txt") == "Other text."
     press(program, ctrl_s, "Saved.")
     expect read_file("draft.txt") == text
+  })
+}
+
+test "Ctrl-S doesn't answer the warning while the help shows" with scenarios {
+  scenarios.run(main, autostart: false, () => {
+    for name in ["last.txt", "draft.txt"] { write_file(name, "Prices rose.") }
+    program = start_command("last.txt draft.txt", has_terminal: true)
+    press(program, "", "no changes")
+    write_file("draft.txt", "Other text.")
+    press(program, ctrl_s, warning)
+    press(program, "{f1}{ctrl_s}", "Esc closes it")
+    scenarios.wait(2s)
+    expect read_file("draft.txt") == "Other text."
+    press(program, "{f1}{ctrl_s}", "Saved.")
+    expect read_file("draft.txt") == "Prices rose."
   })
 }
 

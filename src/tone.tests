@@ -29,6 +29,17 @@ test "unpaired sentences have no shift, but a moved one can" {
   expect reported("Growth was slight. One. Two.", "One. Two. Growth was fair.") == "slight → fair 1"
 }
 
+test "two terms that share several scales make a shift on each, in the scales' order" {
+  expect reported("Demand was low.", "Demand was high.", "level: low < high\nconcern: high < low")
+    == "low → high 1, low → high -1"
+}
+
+test "a # after a term is part of that term" {
+  (last, draft) = ("Demand was low.", "Demand was high.")
+  expect changes.summary(comparison.compare(last, draft)) == "1 reworded"
+  expect reported(last, draft, "level: low < high # ours") == ""
+}
+
 test "a phrase counts as one term, even across lines" {
   expect reported("Growth was strong.", "Growth was very\nstrong.") == "strong → very strong 1"
 }

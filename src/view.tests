@@ -3,7 +3,7 @@ import unicode
 import extra/tui { Frame }
 import ./draft { Draft }
 import ./redline { Ink }
-import ./samples { Regrouped, Statement, jobs_joined, jobs_split }
+import ./samples { Regrouped, Statement, jobs_joined, jobs_split, laid_out }
 import ./scales
 import ./sentences
 import ./spans
@@ -34,10 +34,27 @@ fn Screen.press(edit self, keys: Str) -> Frame {
   @session.render((edit provider) => with ui.View = edit provider { show(edit @app, "title") })
 }
 
+fn Screen.summary(self) -> Text { changes.summary(@app.draft.passages.value) }
+
 fn inked(frame: Frame, ink: Ink) -> Text {
   frame.runs()
     .flat_map(row => row.filter(run => run.style == page.style_of(ink)).map(run => copy run.text))
     .join("|")
+}
+
+const example_last: Str = embed "../examples/last.txt"
+const example_draft: Str = embed "../examples/draft.txt"
+
+test "the example shows what README.md says" {
+  screen = Screen(example_last, example_draft)
+  ours = scales.defaults()
+  expect screen.summary() == "5 reworded, 1 moved, 1 added, 1 removed"
+  expect screen.app.draft.shifts.map(shift => "{shift.arrow(ours)} {shift.wording(ours)}") == [
+    "▲ modest → solid",
+    "▼ strong → moderate",
+    "▼ elevated → somewhat elevated",
+    "▲ may → is prepared to",
+  ]
 }
 
 test "changes are marked as they're typed" {
@@ -149,6 +166,23 @@ test "a sentence that's cut and pasted shows as moved" {
   expect screen.app.draft.text == "Two. Three. One."
 }
 
+test "before anything is cut, Ctrl-V only says so" {
+  var screen = Screen("Prices rose.", "Prices rose.")
+  expect screen.press(ctrl_v).text().contains("Cut a sentence with Ctrl-X first.")
+  expect screen.app.draft.text == "Prices rose."
+}
+
+test "a removed sentence comes back apart from one that was moved into its paragraph" {
+  var screen = Screen(
+    laid_out("Prices rose. Output fell. Wages held. ¶ Jobs grew. Rates stay."),
+    laid_out("Prices rose. Rates stay. Wages held. ¶ Jobs grew."),
+  )
+  expect screen.summary() == "1 moved, 1 removed"
+  _ = screen.press("\t{ctrl_r}")
+  expect screen.app.draft.text
+    == laid_out("Prices rose. Output fell. ¶ Rates stay. Wages held. ¶ Jobs grew.")
+}
+
 test "a blank line that sets a sentence apart has the last statement's line breaks" {
   blank = each("\n\n", "\r\n\r\n")
   last = "Heading{blank}One. Two."
@@ -202,9 +236,20 @@ test "a split or a join at an abbreviation is one change, which goes back in one
   parts = "Prices rose for food, fuel, etc. Wages fell in most regions."
   (last, draft, count) = each((whole, parts, "1 split"), (parts, whole, "1 joined"))
   var screen = Screen(last, draft)
-  expect changes.summary(screen.app.draft.passages.value) == count
+  expect screen.summary() == count
   _ = screen.press("\t{ctrl_r}")
   expect screen.app.draft.text == last
+}
+
+test "an abbreviation that gave way to another at a split goes back, and leaves the split" {
+  var screen = Screen(
+    "Prices rose at Acme Corp., and wages fell in most regions.",
+    "Prices rose at Acme Co. Wages fell in most regions.",
+  )
+  expect screen.summary() == "1 reworded, 1 split"
+  _ = screen.press("\t{ctrl_r}")
+  expect screen.app.draft.text == "Prices rose at Acme Corp. Wages fell in most regions."
+  expect screen.summary() == "1 split"
 }
 
 test "putting back comes to an end where a sentence runs into the next" {
