@@ -2,6 +2,7 @@
 import ./changes { Revision }
 import ./comparison { Padding }
 import ./extent { Extent }
+import ./gaps
 import ./line_break { LineBreak }
 import ./sentences
 
@@ -17,8 +18,8 @@ pub fn cut(draft: Str, caret: Size) -> (Revision, Text)? {
   sentence = all[index]
   before = sentences.gap_before(draft, all, index)
   after = sentences.gap_before(draft, all, index + 1)
-  ends_paragraph =
-    index + 1 == all.size or after.text_in(draft).count("\n") > before.text_in(draft).count("\n")
+  ends_paragraph = index + 1 == all.size
+    or gaps.line_breaks(after.text_in(draft)) > gaps.line_breaks(before.text_in(draft))
   (start, end) = if index > 0 and ends_paragraph {
     (before.start, sentence.end)
   } else {

@@ -1,5 +1,6 @@
 // Merges the sentences of both statements, and the gaps between them, into one reading order.
 import ./extent { Extent }
+import ./gaps
 import ./grouping { Group }
 import ./pairing { Link }
 import ./sections
@@ -158,9 +159,9 @@ fn Stretch.padded(self, pivot: Size) -> List<(Role, Size)> {
 
 // Chooses the widest break that both sides have, or failing that, the widest of each.
 fn pivots(last: [Str], draft: [Str]) -> (Size, Size) {
-  in_last =
-    last.find_max_by(gap => (draft.has(gap), gap.count("\n"))) else panic("a stretch has a gap")
-  in_draft = draft.find_max_by(gap => (gap == last[in_last], gap.count("\n")))
+  in_last = last.find_max_by(gap => (draft.has(gap), gaps.line_breaks(gap)))
+    else panic("a stretch has a gap")
+  in_draft = draft.find_max_by(gap => (gap == last[in_last], gaps.line_breaks(gap)))
     else panic("a stretch has a gap")
   (in_last, in_draft)
 }

@@ -5,11 +5,11 @@
 import ./changes { Change, Revision }
 import ./comparison { Passage }
 import ./extent { Extent }
+import ./gaps
 import ./line_break { LineBreak }
 import ./put_back_rule
 import ./sections
 import ./sentences
-import ./spans
 import ./words
 
 // `plain` is the draft with the change undone, and each sentence's own spacing.
@@ -38,10 +38,10 @@ fn seams_of(passages: [Passage], change: Change, plain: Revision, breaks: LineBr
   (home, away) = ends_of(passages, change.passage)
   var seams = [Seam {}, Seam {}, Seam {}]
   if away is some(index) {
-    gaps = spans.with_spacing(draft.places[index], draft.text)
+    left = gaps.around(draft.places[index], draft.text)
     is_pushed_on = home is some(other) and other < index
-    at = if is_pushed_on { gaps.end + plain.text.size - draft.text.size } else { gaps.start }
-    seams[0] = Seam { at, parting: draft.parting_in(gaps) }
+    at = if is_pushed_on { left.end + plain.text.size - draft.text.size } else { left.start }
+    seams[0] = Seam { at, parting: draft.parting_in(left) }
   }
 
   if home is some(index) {
@@ -92,7 +92,8 @@ fn parting_from_neighbor(
     if nearest is none and passage is :kept(_) | :added(..) | :moved_here(..) { nearest = index }
     if passage is :kept(_) or (passage is :moved_here(..) and passages[home] is :removed(..)) {
       had = try last.parting_between(home, try ends_of(passages, index).0)
-      if draft.parting_between(try nearest, index) is some(has) and width(has) >= width(had) {
+      if draft.parting_between(try nearest, index) is some(has)
+          and gaps.width(has) >= gaps.width(had) {
         return none
       }
 
@@ -105,9 +106,7 @@ fn parting_from_neighbor(
   none
 }
 
-fn width(gap: Str) -> Int { min(gap.count("\n"), 2) }
-
-fn widest(gaps: [Text]) -> Text? { copy try gaps.max_by(gap => width(gap)) }
+fn widest(partings: [Text]) -> Text? { copy try partings.max_by(gap => gaps.width(gap)) }
 
 // `places` has each passage's own text, without its padding.
 type Statement { text: Text = "", places: List<Extent> = [], sentences: List<Extent> = [] }
@@ -155,7 +154,7 @@ fn Statement.parting_needed_after(self, index: Size, breaks: LineBreak) -> Text?
   next = try @sentences.find_where(sentence => sentence.start >= @places[index].start)
   all = sentences.with_gaps(@text, @sentences)
   if sentences.is_set_apart("", all[next].text) {
-    return if next == 0 or width(all[next].gap) > 0 { breaks.text } else { none }
+    return if next == 0 or gaps.has_line_break(all[next].gap) { breaks.text } else { none }
   }
 
   if sections.is_title(all, next) { breaks.blank_line } else { none }
@@ -165,17 +164,19 @@ fn widened(revision: Revision, seam: Seam, breaks: LineBreak) -> Revision {
   claim put_back_rule.is_respaced(revision.text, result.text)
 
   parting = seam.parting else return revision
-  place = spans.with_spacing(Extent { start: seam.at, end: seam.at }, revision.text)
+  place = gaps.around(Extent { start: seam.at, end: seam.at }, revision.text)
   if place.start == 0 or place.end == revision.text.size { return revision }
 
   for gap in [place.text_in(revision.text), parting[..], breaks.text, breaks.blank_line] {
-    if width(gap) < width(parting) { continue }
+    if gaps.width(gap) < gaps.width(parting) { continue }
     text = respaced(revision.text, place, gap)
     end = place.start + gap.size
     next = sentences.split(text).first_where(sentence => sentence.start == end) else continue
 
     // What's left of an item that has lost its label needs a line of its own.
-    if width(gap) == 0 and not sentences.is_set_apart(gap, next.text_in(text)) { continue }
+    if not gaps.has_line_break(gap) and not sentences.is_set_apart(gap, next.text_in(text)) {
+      continue
+    }
 
     caret = if revision.caret >= place.end {
       revision.caret + end - place.end

@@ -5,6 +5,7 @@
 import ./changes { Change }
 import ./comparison { Passage }
 import ./extent { Extent }
+import ./gaps
 import ./spans { Span }
 import ./tone { Shift }
 import ./words
@@ -57,26 +58,26 @@ fn Redline.write_passage(edit self, passage: Passage, index: Size) {
   start = @text.size
   padding = match passage {
     :spacing(parts) | :kept(parts) => return @write_spans(parts, :same, index)
-    :removed(sentence, gaps) => {
-      @write(gaps.around(sentence), :removed, index)
-      gaps
+    :removed(sentence, own) => {
+      @write(own.around(sentence), :removed, index)
+      own
     }
-    :added(sentence, gaps) => {
-      @write(gaps.around(sentence), :added, index)
-      gaps
+    :added(sentence, own) => {
+      @write(own.around(sentence), :added, index)
+      own
     }
-    :moved_away(sentence, gaps, number) => {
-      @write(gaps.before, :moved_away, index)
+    :moved_away(sentence, own, number) => {
+      @write(own.before, :moved_away, index)
       @write("[{number}→]", :move_number, index)
-      @write(sentence + gaps.after, :moved_away, index)
-      gaps
+      @write(sentence + own.after, :moved_away, index)
+      own
     }
-    :moved_here(parts, gaps, number) => {
-      @write(gaps.before, :moved, index)
+    :moved_here(parts, own, number) => {
+      @write(own.before, :moved, index)
       @write("[→{number}]", :move_number, index)
       @write_spans(parts, :moved, index)
-      @write(gaps.after, :moved, index)
-      gaps
+      @write(own.after, :moved, index)
+      own
     }
   }
 
@@ -93,7 +94,7 @@ fn Redline.write_spans(edit self, parts: [Span], unchanged: Ink, passage: Size) 
     start = @text.size
     @write(made_visible(span.last), :removed, passage)
     if words.is_spacing(span.draft) {
-      @write("¶".repeat(span.draft.count("\n")), :break_sign, passage)
+      @write("¶".repeat(gaps.line_breaks(span.draft)), :break_sign, passage)
     }
 
     if words.has_word(span.last) and words.has_word(span.draft) { @write(" ", :spacer, passage) }

@@ -1,5 +1,6 @@
 // Finds the sections that both statements have, by their headings.
 import ./extent { Extent }
+import ./gaps
 import ./sentences { Sentence }
 
 // The positions of a section's sentences in each statement, from its heading on.
@@ -32,7 +33,7 @@ pub fn is_title(statement: [Sentence], at: Size) -> Bool {
 }
 
 fn starts_paragraph(statement: [Sentence], at: Size) -> Bool {
-  at == 0 or at == statement.size or statement[at].gap.count("\n") >= 2
+  at == 0 or at == statement.size or gaps.has_blank_line(statement[at].gap)
 }
 
 // Returns the position of each title that's in the statement just once.

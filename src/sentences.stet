@@ -2,6 +2,7 @@
 // at every line break, and in the middle of "Mr. Okafor" or "Ana M. Reyes".
 import unicode
 import ./extent { Extent }
+import ./gaps
 
 // These are usually followed by a name or a number, and not by a new sentence.
 const abbreviations: List<Text> = [
@@ -77,8 +78,9 @@ fn chunks(text: Str) -> List<Extent> {
 
 // Whether `sentence`, whose last chunk is `previous`, ends at the `gap` before the chunk `next`.
 fn is_break(sentence: Str, previous: Str, gap: Str, next: Str) -> Bool {
-  line_breaks = gap.count("\n")
-  if line_breaks >= 2 or (line_breaks == 1 and starts_list_item(sentence, next)) { return true }
+  if gaps.has_line_break(gap) and (gaps.has_blank_line(gap) or starts_list_item(sentence, next)) {
+    return true
+  }
 
   // Nearly every word ends with a letter, and that's quicker to see than that it has no stop.
   if previous[previous.size - 1].is_letter() { return false }
@@ -96,7 +98,7 @@ fn starts_list_item(above: Str, chunk: Str) -> Bool {
 // Whether a blank line or the start of a list's item parts a sentence from the one before its
 // `gap`.
 pub fn is_set_apart(gap: Str, sentence: Str) -> Bool {
-  gap.count("\n") >= 2 or is_bullet(first_chunk(sentence)) or label(sentence) is not none
+  gaps.has_blank_line(gap) or is_bullet(first_chunk(sentence)) or label(sentence) is not none
 }
 
 pub fn label(sentence: Str) -> Str? {

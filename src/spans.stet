@@ -1,8 +1,8 @@
 // Compares two versions of a sentence, word by word. One of them may be in several parts.
 import diff
-import unicode
 import ./breaks { Wording }
 import ./extent { Extent }
+import ./gaps
 import ./grouping { Way }
 import ./put_back_rule
 import ./quotes { Straightened, straight }
@@ -164,7 +164,7 @@ fn Difference.around_break(self, whole: Str, parts: Wording, way: Way) -> List<D
   }
 
   [lone] = inside else return [larger]
-  (in_whole, in_parts) = (with_spacing(larger.last, whole), with_spacing(larger.draft, parts.text))
+  (in_whole, in_parts) = (gaps.around(larger.last, whole), gaps.around(larger.draft, parts.text))
   joint = lone.joint_in(in_whole.text_in(whole), parts.text[lone.extent.end..in_parts.end])
     else return [larger]
   if joint.could_run_on(in_whole.text_in(whole)) { return [larger] }
@@ -205,12 +205,6 @@ fn common_stop(one: Str, other: Str) -> Size {
 }
 
 fn Difference.flipped(self) -> Difference { Difference { ..self, last: @draft, draft: @last } }
-
-pub fn with_spacing(extent: Extent, text: Str) -> Extent {
-  (front, _) = unicode.split_suffix_where(text[..extent.start], char => char.is_space())
-  (spacing, _) = unicode.split_prefix_where(text[extent.end..], char => char.is_space())
-  Extent { start: front.size, end: extent.end + spacing.size }
-}
 
 // Joins two differences if there's only punctuation between them, since that matches by chance.
 fn add(edit found: List<Difference>, next: Difference, last: Str) {
