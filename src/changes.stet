@@ -2,7 +2,7 @@
 import ./comparison { Padding, Passage, draft_of }
 import ./extent { Extent }
 import ./line_break { LineBreak }
-import ./moves
+import ./moves { Ends }
 import ./partings
 import ./put_back_rule
 import ./quotes { straight }
@@ -117,12 +117,9 @@ fn undone(passages: [Passage], draft: Str, change: Change, breaks: LineBreak) ->
   match passage {
     :added(..) => splice(draft, place, "")
     :removed(text, padding) => insert_sentence(draft, place.start, text, padding, breaks)
-    :moved_away(_, _, number) | :moved_here(_, _, number) => {
-      from = passages.find_where(end => end is :moved_away(_, _, other) and other == number)
-        else panic("a move has two ends")
-      to = passages.find_where(end => end is :moved_here(_, _, other) and other == number)
-        else panic("a move has two ends")
-      prove if moves.are_whole(passages) { moves.is_move(passages[from], passages[to]) }
+    :moved_away(..) | :moved_here(..) => {
+      Ends { last: some(from), draft: some(to) } =
+        moves.ends(passages)[change.passage] else panic("a move has two ends")
       move_back(passages, draft, from, to, breaks)
     }
     :spacing(_) | :kept(_) => panic("only the spans of such a passage can change")

@@ -7,6 +7,7 @@ import ./comparison { Passage }
 import ./extent { Extent }
 import ./gaps
 import ./line_break { LineBreak }
+import ./moves { Ends }
 import ./put_back_rule
 import ./sections
 import ./sentences
@@ -35,7 +36,7 @@ type Seam { at: Size = 0, parting: Text? = none }
 // Returns the seam where the sentence left, and those at its two ends where it came.
 fn seams_of(passages: [Passage], change: Change, plain: Revision, breaks: LineBreak) -> [Seam; 3] {
   (last, draft) = statements_of(passages)
-  (home, away) = ends_of(passages, change.passage)
+  Ends { last: home, draft: away } = moves.ends(passages)[change.passage]
   var seams = [Seam {}, Seam {}, Seam {}]
   if away is some(index) {
     left = gaps.around(draft.places[index], draft.text)
@@ -63,20 +64,6 @@ fn seams_of(passages: [Passage], change: Change, plain: Revision, breaks: LineBr
   seams
 }
 
-// Returns the passage that has this one's sentence in the last statement, and in the draft.
-fn ends_of(passages: [Passage], index: Size) -> (Size?, Size?) {
-  match passages[index] {
-    :spacing(_) => (none, none)
-    :kept(_) => (index, index)
-    :removed(..) => (index, none)
-    :added(..) => (none, index)
-    :moved_away(_, _, number) | :moved_here(_, _, number) => (
-      passages.find_where(end => end is :moved_away(_, _, other) and other == number),
-      passages.find_where(end => end is :moved_here(_, _, other) and other == number),
-    )
-  }
-}
-
 // Returns what parted the sentence of passage `home` from the nearest on one side that both
 // statements have, unless the draft has as much beyond the new sentences between them. One that's
 // moved back looks past others that moved, so that two which changed paragraphs can change back.
@@ -91,7 +78,7 @@ fn parting_from_neighbor(
   while passages.get(index) is some(passage) {
     if nearest is none and passage is :kept(_) | :added(..) | :moved_here(..) { nearest = index }
     if passage is :kept(_) or (passage is :moved_here(..) and passages[home] is :removed(..)) {
-      had = try last.parting_between(home, try ends_of(passages, index).0)
+      had = try last.parting_between(home, try moves.ends(passages)[index].last)
       if draft.parting_between(try nearest, index) is some(has)
           and gaps.width(has) >= gaps.width(had) {
         return none

@@ -5,6 +5,7 @@
 import ./alignment { Run }
 import ./comparison { Passage }
 import ./extent { Extent }
+import ./moves
 import ./quotes
 import ./scales { Scale }
 import ./sections { Section }
@@ -77,19 +78,10 @@ type Line { passage: Size, is_changed: Bool, words: List<Word> = [] }
 type Word { id: Size, terms: List<Text>, joint: Text, passage: Size, position: Size }
 
 fn sides_of(passages: [Passage]) -> (Side, Side) {
-  var arrivals = Map<Int, Size>()
-  for index, passage in passages {
-    if passage is :moved_here(_, _, number) { arrivals[number] = index }
-  }
-
+  ends = moves.ends(passages)
   var last = Side {}, draft = Side {}
   for index, passage in passages {
-    own = if passage is :moved_away(_, _, number) {
-      arrivals.get(number) else panic("a move has two ends")
-    } else {
-      index
-    }
-
+    own = ends[index].draft else index
     line = Line { passage: own, is_changed: has_change(passages[own]) }
     (before, after) = passage.texts()
     last.add(before, line)
