@@ -1,10 +1,12 @@
 // The comparison of two statements, which the screen, the export and the shifts in tone all read.
-import unicode
 import ./extent { Extent }
+import ./gaps
 import ./moves
 import ./outline
 import ./quotes { Straightened, straight }
 import ./spans { Span }
+
+pub type Version = last | draft
 
 // The white space that comes and goes with a sentence.
 pub data Padding { before: Text, after: Text }
@@ -29,13 +31,15 @@ pub fn Passage.spans(self) -> [Span] {
   }
 }
 
-// Returns all that this passage has of the last statement, and of the draft.
-pub fn Passage.texts(self) -> (Text, Text) {
-  match self {
-    :spacing(parts) | :kept(parts) => (spans.last_text(parts), spans.draft_text(parts))
-    :removed(text, padding) | :moved_away(text, padding, _) => (padding.around(text), "")
-    :added(text, padding) => ("", padding.around(text))
-    :moved_here(parts, padding, _) => ("", padding.around(spans.draft_text(parts)))
+// Returns all that this passage has of one statement.
+pub fn Passage.text_in(self, version: Version) -> Text {
+  match (self, version) {
+    (:spacing(parts) | :kept(parts), :last) => spans.last_text(parts)
+    (:spacing(parts) | :kept(parts), :draft) => spans.draft_text(parts)
+    (:removed(text, padding) | :moved_away(text, padding, _), :last) => padding.around(text)
+    (:added(text, padding), :draft) => padding.around(text)
+    (:moved_here(parts, padding, _), :draft) => padding.around(spans.draft_text(parts))
+    (:added(..) | :moved_here(..), :last) | (:removed(..) | :moved_away(..), :draft) => ""
   }
 }
 
@@ -164,7 +168,6 @@ fn advance(statement: Straightened, edit at: Size, size: Size) -> Str {
 pub fn unpad(text: Str) -> (Text, Padding) {
   claim padded(result.0, result.1) == text
 
-  start = unicode.split_prefix_where(text, char => char.is_space()).0.size
-  end = start + unicode.trim(text).size
+  Extent { start, end } = gaps.trimmed(text)
   (text[start..end], Padding { before: text[..start], after: text[end..] })
 }

@@ -18,3 +18,9 @@ pub fn around(extent: Extent, text: Str) -> Extent {
   (spacing, _) = unicode.split_prefix_where(text[extent.end..], char => char.is_space())
   Extent { start: front.size, end: extent.end + spacing.size }
 }
+
+// Returns all of the text but the gap at each end.
+pub fn trimmed(text: Str) -> Extent {
+  start = unicode.split_prefix_where(text, char => char.is_space()).0.size
+  Extent { start, end: start + unicode.trim(text).size }
+}

@@ -11,6 +11,7 @@ import ./moves { Ends }
 import ./put_back_rule
 import ./sections
 import ./sentences
+import ./statements { Statement }
 import ./words
 
 // `plain` is the draft with the change undone, and each sentence's own spacing.
@@ -35,14 +36,14 @@ type Seam { at: Size = 0, parting: Text? = none }
 
 // Returns the seam where the sentence left, and those at its two ends where it came.
 fn seams_of(passages: [Passage], change: Change, plain: Revision, breaks: LineBreak) -> [Seam; 3] {
-  (last, draft) = statements_of(passages)
+  (last, draft) = (Statement(passages, :last), Statement(passages, :draft))
   Ends { last: home, draft: away } = moves.ends(passages)[change.passage]
   var seams = [Seam {}, Seam {}, Seam {}]
   if away is some(index) {
     left = gaps.around(draft.places[index], draft.text)
     is_pushed_on = home is some(other) and other < index
     at = if is_pushed_on { left.end + plain.text.size - draft.text.size } else { left.start }
-    seams[0] = Seam { at, parting: draft.parting_in(left) }
+    seams[0] = Seam { at, parting: parting_in(draft, left) }
   }
 
   if home is some(index) {
@@ -54,7 +55,7 @@ fn seams_of(passages: [Passage], change: Change, plain: Revision, breaks: LineBr
     is_final = not passages[index..].any(passage => passage is :kept(_))
     needed = [
       after,
-      draft.parting_needed_after(index, breaks),
+      parting_needed_after(draft, index, breaks),
       if is_final { before } else { none },
     ]
     seams[1] = Seam { at: plain.caret, parting: before }
@@ -78,8 +79,8 @@ fn parting_from_neighbor(
   while passages.get(index) is some(passage) {
     if nearest is none and passage is :kept(_) | :added(..) | :moved_here(..) { nearest = index }
     if passage is :kept(_) or (passage is :moved_here(..) and passages[home] is :removed(..)) {
-      had = try last.parting_between(home, try moves.ends(passages)[index].last)
-      if draft.parting_between(try nearest, index) is some(has)
+      had = try parting_between(last, home, try moves.ends(passages)[index].last)
+      if parting_between(draft, try nearest, index) is some(has)
           and gaps.width(has) >= gaps.width(had) {
         return none
       }
@@ -95,41 +96,26 @@ fn parting_from_neighbor(
 
 fn widest(partings: [Text]) -> Text? { copy try partings.max_by(gap => gaps.width(gap)) }
 
-// `places` has each passage's own text, without its padding.
-type Statement { text: Text = "", places: List<Extent> = [], sentences: List<Extent> = [] }
-
-fn statements_of(passages: [Passage]) -> (Statement, Statement) {
-  var last = Statement {}, draft = Statement {}
-  for passage in passages {
-    (before, after) = passage.texts()
-    last.add(before)
-    draft.add(after)
-  }
-
-  (last.sentences, draft.sentences) = (sentences.split(last.text), sentences.split(draft.text))
-  (last, draft)
-}
-
-fn Statement.add(edit self, padded: Str) {
-  (own, padding) = comparison.unpad(padded)
-  @places.push(Extent { start: 0, end: own.size }.moved_by(@text.size + padding.before.size))
-  @text += padded
-}
-
-fn Statement.parting_between(self, one: Size, other: Size) -> Text? {
+fn parting_between(statement: Statement, one: Size, other: Size) -> Text? {
   if one == other { return none }
-  @parting_in(Extent { start: @places[min(one, other)].end, end: @places[max(one, other)].start })
+  parting_in(statement, Extent {
+    start: statement.places[min(one, other)].end,
+    end: statement.places[max(one, other)].start,
+  })
 }
 
 // Returns the widest parting between two sentences that lies in `scope`.
-fn Statement.parting_in(self, scope: Extent) -> Text? {
+fn parting_in(statement: Statement, scope: Extent) -> Text? {
   var found = List<Text>()
-  for index in 1..@sentences.size {
-    gap = sentences.gap_before(@text, @sentences, index)
+  for index in 1..statement.sentences.size {
+    gap = sentences.gap_before(statement.text, statement.sentences, index)
     if scope.start <= gap.start
         and gap.end <= scope.end
-        and sentences.is_set_apart(gap.text_in(@text), @sentences[index].text_in(@text)) {
-      found.push(gap.text_in(@text))
+        and sentences.is_set_apart(
+          gap.text_in(statement.text),
+          statement.sentences[index].text_in(statement.text),
+        ) {
+      found.push(gap.text_in(statement.text))
     }
   }
 
@@ -137,9 +123,9 @@ fn Statement.parting_in(self, scope: Extent) -> Text? {
 }
 
 // A heading or a list's item that follows this passage keeps its own line, even if it's new.
-fn Statement.parting_needed_after(self, index: Size, breaks: LineBreak) -> Text? {
-  next = try @sentences.find_where(sentence => sentence.start >= @places[index].start)
-  all = sentences.with_gaps(@text, @sentences)
+fn parting_needed_after(statement: Statement, index: Size, breaks: LineBreak) -> Text? {
+  (all, next) = (statement.with_gaps(), statement.sentences_before(index))
+  if next == all.size { return none }
   if sentences.is_set_apart("", all[next].text) {
     return if next == 0 or gaps.has_line_break(all[next].gap) { breaks.text } else { none }
   }

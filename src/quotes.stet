@@ -86,7 +86,19 @@ pub fn Straightened.as_written(self, extent: Extent) -> Str {
   written
 }
 
-pub fn straighten(text: Str) -> Text { Straightened(text).text }
+pub fn straighten(text: Str) -> Text {
+  claim result == straight(text)
+
+  // Most texts are plain ASCII, which is much quicker to see than to straighten.
+  proof ascii_is_straight(text)
+  if text.is_ascii() { text } else { Straightened(text).text }
+}
+
+proof fn ascii_is_straight(text: [u8]) {
+  claim if every byte in text { byte < 0x80 } { straight(text) == text }
+
+  if not text.is_empty() { ascii_is_straight(text[1..]) }
+}
 
 // Whether two texts differ in nothing but the style of their marks.
 pub fn are_alike(one: Str, other: Str) -> Bool {

@@ -3,14 +3,14 @@
 //
 // A row is *regrouped* if its sentences end at other places, or have other joints.
 import ./alignment { Run }
-import ./comparison { Passage }
+import ./comparison { Passage, Version }
 import ./extent { Extent }
 import ./moves
-import ./quotes
 import ./scales { Scale }
 import ./sections { Section }
-import ./sentences { Sentence }
+import ./sentences
 import ./spans
+import ./statements { Statement }
 import ./tone
 import ./verbatim
 import ./words
@@ -29,7 +29,7 @@ pub fn find(passages: [Passage], scales: [Scale]) -> List<Stayed> {
   (before, after) = changed_wordings(passages)
   if not verbatim.may_be_regrouped(before, after) { return nothing }
 
-  var (last, draft) = sides_of(passages)
+  var last = Side(passages, :last), draft = Side(passages, :draft)
   var changed_words = Set<Text>(), ids = Map<Text, Size>()
   for wording in before + after {
     for word in wording.words() { changed_words.add(word) }
@@ -68,7 +68,7 @@ fn wordings(side: Str) -> List<Text> {
 }
 
 // One statement, with a line for each of its sentences.
-type Side { text: Text = "", sentences: List<Extent> = [], lines: List<Line> = [] }
+type Side { statement: Statement, lines: List<Line> }
 
 // `passage` is where the sentence is compared. It only has `words` while it waits to be lined up.
 type Line { passage: Size, is_changed: Bool, words: List<Word> = [] }
@@ -77,31 +77,23 @@ type Line { passage: Size, is_changed: Bool, words: List<Word> = [] }
 // `joint` is the one before it, if any.
 type Word { id: Size, terms: List<Text>, joint: Text, passage: Size, position: Size }
 
-fn sides_of(passages: [Passage]) -> (Side, Side) {
-  ends = moves.ends(passages)
-  var last = Side {}, draft = Side {}
-  for index, passage in passages {
-    own = ends[index].draft else index
-    line = Line { passage: own, is_changed: has_change(passages[own]) }
-    (before, after) = passage.texts()
-    last.add(before, line)
-    draft.add(after, line)
+fn Side.new(passages: [Passage], version: Version) -> Side {
+  statement = Statement(passages, version, straightens: true)
+  var lines = List<Line>()
+  for index, ends in moves.ends(passages) {
+    own = ends.draft else index
+    count = if index + 1 < passages.size {
+      statement.sentences_before(index + 1)
+    } else {
+      statement.sentences.size
+    }
+
+    lines.grow_to(count, Line { passage: own, is_changed: has_change(passages[own]) })
   }
 
-  (last, draft)
+  Side { statement, lines }
 }
 
-fn Side.add(edit self, take written: Text, line: Line) {
-  text = if written.is_ascii() { written } else { quotes.straighten(written) }
-  for sentence in sentences.split(text) {
-    @sentences.push(sentence.moved_by(@text.size))
-    @lines.push(line)
-  }
-
-  @text += text
-}
-
-fn Side.with_gaps(self) -> List<Sentence> { sentences.with_gaps(@text, @sentences) }
 fn Side.all(self) -> Extent { Extent { start: 0, end: @lines.size } }
 fn Side.words_waiting(self) -> Int { @lines.sum(line => line.words.size) }
 
@@ -109,7 +101,7 @@ fn Side.words_waiting(self) -> Int { @lines.sum(line => line.words.size) }
 fn Side.read(edit self, changed_words: Set<Text>, scales: [Scale], edit ids: Map<Text, Size>) {
   var start: Size = 0, passage: Size? = none
   for at, edit line in @lines {
-    text = @sentences[at].text_in(@text)
+    text = @statement.sentences[at].text_in(@statement.text)
     if not (line.is_changed
         or verbatim.wording(text).words().all(word => changed_words.has(word))) {
       continue
@@ -163,7 +155,9 @@ fn Side.waiting_in(self, scope: Extent) -> (Run, List<Word>) {
 type Search { last: Side, draft: Side, found: List<Stayed> }
 
 fn Search.run(edit self) {
-  for section in sections.find(@last.with_gaps(), @draft.with_gaps()) { @line_up(section) }
+  for section in sections.find(@last.statement.with_gaps(), @draft.statement.with_gaps()) {
+    @line_up(section)
+  }
 
   // A row that's left may have been passed by a longer sentence, or have changed section. Stopping
   // once a round places under a quarter of the words keeps a shuffled statement quick.
