@@ -7,7 +7,8 @@ import ./line_break { LineBreak }
 import ./moves
 import ./put_back_rule
 import ./scales { Scale }
-import ./tone { Shift }
+import ./shift { Shift }
+import ./tone
 
 // Longer texts are compared on another thread, which is slower, but lets a signal interrupt it.
 const max_quick_bytes = 50_000

@@ -7,8 +7,8 @@ import markup
 import ./changes
 import ./comparison { Passage }
 import ./draft { Draft }
+import ./shift { locations }
 import ./spans { Span }
-import ./tone
 import ./words
 
 const style: Html = embed "export_style.html"
@@ -75,7 +75,7 @@ fn shift_table(draft: Draft) -> Html {
   if draft.shifts.is_empty() { return "<p>None.</p>" }
 
   (scales, passages) = (draft.scales.value, draft.passages.value)
-  terms = tone.locations(draft.shifts, passages)
+  terms = locations(draft.shifts, passages)
   var rows = List<Html>()
   for index, shift in draft.shifts {
     side = spans.draft_text(passages[shift.passage].spans())

@@ -6,8 +6,8 @@ import ./changes { Change }
 import ./comparison { Passage }
 import ./extent { Extent }
 import ./gaps
+import ./shift { Shift, locations }
 import ./spans { Span }
-import ./tone { Shift }
 import ./words
 
 pub table Ink | is_in_draft: Bool {
@@ -44,7 +44,7 @@ pub fn Redline.new(passages: [Passage], shifts: [Shift] = []) -> Redline {
     redline.write_passage(passage, index)
   }
 
-  for index, term in tone.locations(shifts, passages) {
+  for index, term in locations(shifts, passages) {
     passage = shifts[index].passage
     offset = offsets[passage] + passages[passage].indent() + term.offset
     redline.terms.push(redline.place_of_byte(offset))

@@ -1,5 +1,6 @@
 import ./samples { Regrouped, Statement }
 import ./scales
+import ./tone
 
 fn redline_of(last: Str, draft: Str) -> Redline { Redline(comparison.compare(last, draft)) }
 

@@ -11,7 +11,7 @@ import ./sections { Section }
 import ./sentences
 import ./spans
 import ./statements { Statement }
-import ./tone
+import ./terms
 import ./verbatim
 import ./words
 
@@ -131,7 +131,7 @@ fn Side.read(edit self, changed_words: Set<Text>, scales: [Scale], edit ids: Map
 fn terms_by_word(keys: [Text], scales: [Scale]) -> List<List<Text>> {
   var found = List.filled(keys.size, List<Text>())
   for scale in scales {
-    for use in tone.uses_of(scale, keys) {
+    for use in terms.uses_of(scale, keys) {
       for at in use.words.start..use.words.end { found[at].push(scale.terms[use.term].text) }
     }
   }

@@ -3,24 +3,17 @@ import diff
 import ./clauses { Clause, Match }
 import ./comparison { Passage }
 import ./extent { Extent }
-import ./qualifiers { Phrase }
+import ./qualifiers
 import ./quotes
 import ./rows { Stayed }
 import ./scales { Scale }
 import ./sentences
+import ./shift { Shift }
 import ./spans
-import ./tone_rule {
-  are_apart, has_term, is_more_than_regrouped, is_only_use, is_shift, must_shift,
-}
+import ./terms { Use }
+import ./tone_rule { are_apart, is_more_than_regrouped, is_only_use, is_shift, must_shift }
 import ./verbatim
 import ./words
-
-// Each field is a position. `from` and `to` are among the scale's terms, and `word` is where the
-// new term starts among the draft's words in its `Pair`.
-pub data Shift { passage: Size, scale: Size, from: Size, to: Size, word: Size }
-
-// A term in a sentence, with the words that it covers.
-pub data Use { term: Size, words: Extent }
 
 pub const break_key = " "
 
@@ -142,8 +135,8 @@ fn keys_and_clauses(side: Str, scales: [Scale]) -> (List<Text>, List<Clause>) {
     if index > 0 { keys.push(break_key) }
 
     own = words.keys(part.text_in(side))
-    terms = scales.flat_map(scale => uses_of(scale, own)).map(use => use.words)
-    for clause in take clauses.split(part.text_in(side), own, terms) {
+    in_terms = scales.flat_map(scale => terms.uses_of(scale, own)).map(use => use.words)
+    for clause in take clauses.split(part.text_in(side), own, in_terms) {
       found.push(Clause { words: clause.words.moved_by(keys.size), topic: clause.topic })
     }
 
@@ -170,10 +163,10 @@ fn shifts_on(scale: Scale, scales: [Scale], pair: Pair) -> List<(Use, Use)> {
 
   claim result.is_empty() or is_more_than_regrouped(scale, pair)
 
-  before = uses_of(scale, pair.last)
+  before = terms.uses_of(scale, pair.last)
   if before.is_empty() { return [] }
 
-  after = uses_of(scale, pair.draft)
+  after = terms.uses_of(scale, pair.draft)
   if terms_of(before) == terms_of(after) and pair.keeps_order() { return [] }
 
   found = counterparts(before, after, scales, pair).filter(((from, to)) => {
@@ -205,14 +198,6 @@ pub fn Pair.has_stayed(self, scale: Scale, from: Use, to: Use) -> Bool {
     and not @stayed.regradings.has((scale.terms[from.term].text, scale.terms[to.term].text))
 }
 
-fn Use.has_any(self, positions: Set<Size>) -> Bool {
-  for at in @words.start..@words.end {
-    if positions.has(at) { return true }
-  }
-
-  false
-}
-
 // Whether another use of either term would make this an exchange of qualifiers.
 fn may_hide_exchange(
   from: Use,
@@ -235,61 +220,6 @@ fn Pair.is_exchange(self, from: Use, to: Use, scales: [Scale]) -> Bool {
 
 fn Pair.are_both_matched(self, from: Use, to: Use) -> Bool {
   @matches.any(both => from.is_in(both.last)) and @matches.any(both => to.is_in(both.draft))
-}
-
-// The longest term wins, so "very strong" isn't also a use of "strong".
-pub fn uses_of(scale: Scale, keys: [Text]) -> List<Use> {
-  claim every use in result { has_term(keys, scale, use.term, use.words.start) }
-  claim every use: Use {
-    if is_only_use(keys, scale, use) { result == [use] }
-  }
-
-  var found = List<Use>(), at: Size = 0
-  while at < keys.size {
-    invariant every use: Use {
-      if is_only_use(keys, scale, use) {
-        (at <= use.words.start and found.is_empty()) or (at >= use.words.end and found == [use])
-      }
-    }
-
-    if longest_term(scale, keys[at..]) is some(term) {
-      end = at + scale.terms[term].keys.size
-      found.push(Use { term, words: Extent { start: at, end } })
-      at = end
-    } else {
-      at += 1
-    }
-  }
-
-  found
-}
-
-fn longest_term(scale: Scale, keys: [Text]) -> Size? {
-  claim if result is some(term) {
-    term < scale.terms.size and scale.terms[term].keys.is_prefix_of(keys)
-  }
-
-  claim every other in scale.terms {
-    if other.keys.is_prefix_of(keys) {
-      result is some(term) and other.keys.size <= scale.terms[term].keys.size
-    }
-  }
-
-  var best: Size? = none, best_size = 0
-  for index, term in scale.terms {
-    invariant if best is some(at) {
-      at < index and best_size == scale.terms[at].keys.size
-    } else {
-      best_size == 0
-    }
-
-    size = term.keys.size
-    if best_size < size <= keys.size and keys[..size] == term.keys {
-      (best, best_size) = (index, size)
-    }
-  }
-
-  best
 }
 
 // Says which use became which. Matched clauses go first, and then whatever is left over.
@@ -385,7 +315,7 @@ fn pair_off(
     pair.draft[scope.draft.start..scope.draft.end],
   )
   var found = cancel(edit lost, edit free, (from, to) => {
-    from.place(last_places, scope.last).overlaps(to.place(draft_places, scope.draft))
+    place_of(from, last_places, scope.last).overlaps(place_of(to, draft_places, scope.draft))
       and is_allowed(from, to)
   })
 
@@ -451,84 +381,10 @@ fn places(last: [Text], draft: [Text]) -> (List<Size>, List<Size>) {
   (last_places, draft_places)
 }
 
-fn Use.phrase(self, keys: [Text]) -> Phrase {
-  from keys
-
-  Phrase { front: keys[..@words.start], term: keys[@words.start..@words.end] }
-}
-
-fn Use.is_in(self, clause: Extent) -> Bool { clause.start <= @words.start < clause.end }
-
 // `numbers` are those of the words in `scope`.
-fn Use.place(self, numbers: [Size], scope: Extent) -> Extent {
+fn place_of(use: Use, numbers: [Size], scope: Extent) -> Extent {
   Extent {
-    start: numbers[@words.start - scope.start],
-    end: numbers[@words.end - scope.start - 1] + 1,
+    start: numbers[use.words.start - scope.start],
+    end: numbers[use.words.end - scope.start - 1] + 1,
   }
-}
-
-fn Shift.grades(self, scales: [Scale]) -> (Size, Size) {
-  (scales[@scale].terms[@from].grade, scales[@scale].terms[@to].grade)
-}
-
-pub fn Shift.is_stronger(self, scales: [Scale]) -> Bool {
-  claim result == (scales[@scale].terms[@to].grade > scales[@scale].terms[@from].grade)
-
-  (from, to) = @grades(scales)
-  to > from
-}
-
-pub fn Shift.arrow(self, scales: [Scale]) -> Char {
-  claim result
-    == if scales[@scale].terms[@to].grade > scales[@scale].terms[@from].grade { '▲' } else { '▼' }
-
-  if @is_stronger(scales) { '▲' } else { '▼' }
-}
-
-// Draws the scale's grades, with a ring at the old one and a disc at the new, as in "··○─●·".
-pub fn Shift.ladder(self, scales: [Scale]) -> Text {
-  (from, to) = @grades(scales)
-  var ladder = ""
-  for synonyms in scales[@scale].terms.chunks_by(term => term.grade) {
-    ladder.add(match synonyms[0].grade {
-      grade if grade == from => "○"
-      grade if grade == to => "●"
-      grade if min(from, to) < grade < max(from, to) => "─"
-      else => "·"
-    })
-  }
-
-  ladder
-}
-
-pub fn Shift.wording(self, scales: [Scale]) -> Text {
-  "{scales[@scale].terms[@from].text} → {scales[@scale].terms[@to].text}"
-}
-
-// Where a word starts among the draft's side of its passage's spans, and the part that has it.
-pub data Location { offset: Size, sentence: Extent }
-
-// Returns where each shift's new term is.
-pub fn locations(found: [Shift], passages: [Passage]) -> List<Location> {
-  var located = List<Location>()
-  for in_passage in found.chunks_by(shift => shift.passage) {
-    of_keys = key_locations(spans.draft_text(passages[in_passage[0].passage].spans()))
-    located += in_passage.map(shift => of_keys[shift.word])
-  }
-
-  located
-}
-
-// Returns a location for each key that `keys_and_clauses` gives, including each break's.
-fn key_locations(side: Str) -> List<Location> {
-  var found = List<Location>()
-  for index, sentence in sentences.split(side) {
-    if index > 0 { found.push(Location { offset: sentence.start, sentence }) }
-
-    for word in words.split(sentence.text_in(side)) {
-      found.push(Location { offset: sentence.start + word.start, sentence })
-    }
-  }
-
-  found
 }

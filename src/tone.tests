@@ -660,9 +660,3 @@ test "any texts can be graded, even by terms that hold joints, labels and marks"
   ours = "odd: b < pay and b < rose, a < a) < 1 < and\nodder: . 1 < b, < , pay < rose"
   _ = reported("{first}, {second} and {third}", "{second} and {first}, {third}", ours)
 }
-
-test "a ladder shows the step" {
-  ours = scales.parse("size: a < b = c < d < e < f")
-  shift = Shift { passage: 0, scale: 0, from: 4, to: 2, word: 0 }
-  expect shift.arrow(ours) == '▼' and shift.ladder(ours) == "·●─○·"
-}

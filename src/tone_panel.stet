@@ -3,7 +3,7 @@ import extra/term_ui as ui
 import extra/tui { Frame, Run, Style }
 import ./app { App }
 import ./scales { Scale }
-import ./tone { Shift }
+import ./shift { Shift }
 
 pub fn style_of(is_stronger: Bool) -> Style {
   Style { color: if is_stronger { :yellow } else { :magenta }, bold: true }

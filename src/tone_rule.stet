@@ -1,6 +1,8 @@
 // When a shift in tone may be reported, and when one has to be. Only claims use this.
 import ./scales { Scale }
-import ./tone { Pair, Shift, Use }
+import ./shift { Shift }
+import ./terms { Use }
+import ./tone { Pair }
 import ./verbatim
 
 // The new term starts at the draft's `word`.
@@ -31,8 +33,8 @@ pub spec fn are_apart(pair: Pair, from: Int, to: Int) -> Bool {
 pub spec fn is_more_than_regrouped(scale: Scale, pair: Pair) -> Bool {
   if verbatim.without_joints(pair.last) returns old_words
       and verbatim.without_joints(pair.draft) returns new_words
-      and tone.uses_of(scale, pair.last) returns before
-      and tone.uses_of(scale, pair.draft) returns after {
+      and terms.uses_of(scale, pair.last) returns before
+      and terms.uses_of(scale, pair.draft) returns after {
     old_words != new_words or before.map(use => use.term) != after.map(use => use.term)
   }
 }
