@@ -43,6 +43,16 @@ pub fn Passage.text_in(self, version: Version) -> Text {
   }
 }
 
+// Returns the wording that's compared in this passage, without padding. A move has both of its
+// sides where it arrived, and none where it left.
+pub fn Passage.side(self, version: Version) -> Text {
+  match (self, version) {
+    (:removed(text, _), :last) | (:added(text, _), :draft) => text
+    (_, :last) => spans.last_text(@spans())
+    (_, :draft) => spans.draft_text(@spans())
+  }
+}
+
 // Returns how many bytes of the draft this passage has before its spans.
 pub fn Passage.indent(self) -> Size {
   if self is :moved_here(_, padding, _) { padding.before.size } else { 0 }

@@ -9,7 +9,7 @@ import ./moves
 import ./scales { Scale }
 import ./sections { Section }
 import ./sentences
-import ./spans
+import ./sides
 import ./statements { Statement }
 import ./terms
 import ./verbatim
@@ -29,15 +29,19 @@ pub fn find(passages: [Passage], scales: [Scale]) -> List<Stayed> {
   (before, after) = changed_wordings(passages)
   if not verbatim.may_be_regrouped(before, after) { return nothing }
 
-  var last = Side(passages, :last), draft = Side(passages, :draft)
   var changed_words = Set<Text>(), ids = Map<Text, Size>()
   for wording in before + after {
     for word in wording.words() { changed_words.add(word) }
   }
 
-  last.read(changed_words, scales, edit ids)
-  draft.read(changed_words, scales, edit ids)
+  // An unchanged sentence is only read if it could be a copy of a clause in a changed one.
+  wanted: List<Size> = List.filled_by(passages.size, at => Size(at)).filter(at => {
+    has_change(passages[at])
+      or verbatim.wording(passages[at].side(:draft)).words().all(word => changed_words.has(word))
+  })
 
+  last = Reading(passages, :last, wanted, scales, edit ids)
+  draft = Reading(passages, :draft, wanted, scales, edit ids)
   var search = Search { last, draft, found: nothing }
   search.run()
   search.found
@@ -52,12 +56,8 @@ fn changed_wordings(passages: [Passage]) -> (List<Text>, List<Text>) {
   var before = List<Text>(), after = List<Text>()
   for passage in passages {
     if not has_change(passage) { continue }
-    before += wordings(
-      if passage is :removed(text, _) { text } else { spans.last_text(passage.spans()) }
-    )
-    after += wordings(
-      if passage is :added(text, _) { text } else { spans.draft_text(passage.spans()) }
-    )
+    before += wordings(passage.side(:last))
+    after += wordings(passage.side(:draft))
   }
 
   (before, after)
@@ -67,66 +67,52 @@ fn wordings(side: Str) -> List<Text> {
   sentences.split(side).map(part => verbatim.wording(part.text_in(side)))
 }
 
-// One statement, with a line for each of its sentences.
-type Side { statement: Statement, lines: List<Line> }
-
-// `passage` is where the sentence is compared. It only has `words` while it waits to be lined up.
-type Line { passage: Size, is_changed: Bool, words: List<Word> = [] }
+// One statement. Each of its sentences only has words in `waiting` until it's lined up.
+type Reading { statement: Statement, waiting: List<List<Word>> }
 
 // `terms` are those that the word is in. It has another `id` than the same word in other terms.
 // `joint` is the one before it, if any.
 type Word { id: Size, terms: List<Text>, joint: Text, passage: Size, position: Size }
 
-fn Side.new(passages: [Passage], version: Version) -> Side {
+fn Reading.new(
+  passages: [Passage],
+  version: Version,
+  wanted: [Size],
+  scales: [Scale],
+  edit ids: Map<Text, Size>,
+) -> Reading {
   statement = Statement(passages, version, straightens: true)
-  var lines = List<Line>()
-  for index, ends in moves.ends(passages) {
-    own = ends.draft else index
-    count = if index + 1 < passages.size {
-      statement.sentences_before(index + 1)
-    } else {
-      statement.sentences.size
+  var waiting = List.filled(statement.sentences.size, List<Word>())
+  ends = moves.ends(passages)
+  for passage in wanted {
+    place = if version is :last { ends[passage].last } else { ends[passage].draft }
+    first = statement.sentences_before(place else continue)
+    side = sides.to_grade(passages[passage], version)
+    keys = side.keys()
+    in_terms = terms_by_word(keys, scales)
+    for index, part in side.parts {
+      var joint = ""
+      for position in part.words.start..part.words.end {
+        key = keys[position]
+        if words.is_joint(key) { joint += key }
+        if not words.has_word(key) or words.is_joint(key) { continue }
+        id = ids.get_or_insert("{key} {in_terms[position].join("<")}", ids.size)
+        waiting[first + index].push(Word {
+          id,
+          terms: in_terms[position],
+          joint: replace(edit joint, ""),
+          passage,
+          position,
+        })
+      }
     }
-
-    lines.grow_to(count, Line { passage: own, is_changed: has_change(passages[own]) })
   }
 
-  Side { statement, lines }
+  Reading { statement, waiting }
 }
 
-fn Side.all(self) -> Extent { Extent { start: 0, end: @lines.size } }
-fn Side.words_waiting(self) -> Int { @lines.sum(line => line.words.size) }
-
-// An unchanged sentence is only read if it could be a copy of a clause in a changed one.
-fn Side.read(edit self, changed_words: Set<Text>, scales: [Scale], edit ids: Map<Text, Size>) {
-  var start: Size = 0, passage: Size? = none
-  for at, edit line in @lines {
-    text = @statement.sentences[at].text_in(@statement.text)
-    if not (line.is_changed
-        or verbatim.wording(text).words().all(word => changed_words.has(word))) {
-      continue
-    }
-
-    if replace(edit passage, line.passage) != line.passage { start = 0 }
-    keys = words.keys(text)
-    var joint = ""
-    for position, terms in take terms_by_word(keys, scales) {
-      key = keys[position]
-      if words.is_joint(key) { joint += key }
-      if not words.has_word(key) or words.is_joint(key) { continue }
-      id = ids.get_or_insert("{key} {terms.join("<")}", ids.size)
-      line.words.push(Word {
-        id,
-        terms,
-        joint: replace(edit joint, ""),
-        passage: line.passage,
-        position: start + position,
-      })
-    }
-
-    start += keys.size + 1  // A break between parts has a key too.
-  }
-}
+fn Reading.all(self) -> Extent { Extent { start: 0, end: @waiting.size } }
+fn Reading.words_waiting(self) -> Int { @waiting.sum(own => own.size) }
 
 fn terms_by_word(keys: [Text], scales: [Scale]) -> List<List<Text>> {
   var found = List.filled(keys.size, List<Text>())
@@ -139,10 +125,10 @@ fn terms_by_word(keys: [Text], scales: [Scale]) -> List<List<Text>> {
   found
 }
 
-fn Side.waiting_in(self, scope: Extent) -> (Run, List<Word>) {
+fn Reading.waiting_in(self, scope: Extent) -> (Run, List<Word>) {
   var run = Run {}, all = List<Word>()
   for sentence in scope.start..scope.end {
-    for word in @lines[sentence].words {
+    for word in @waiting[sentence] {
       run.words.push(word.id)
       run.sentences.push(sentence)
       all.push(word)
@@ -152,7 +138,7 @@ fn Side.waiting_in(self, scope: Extent) -> (Run, List<Word>) {
   (run, all)
 }
 
-type Search { last: Side, draft: Side, found: List<Stayed> }
+type Search { last: Reading, draft: Reading, found: List<Stayed> }
 
 fn Search.run(edit self) {
   for section in sections.find(@last.statement.with_gaps(), @draft.statement.with_gaps()) {
@@ -180,8 +166,8 @@ fn Search.line_up(edit self, section: Section) {
 
   for row in aligned.rows {
     for tie in row.ties {
-      @last.lines[before.sentences[tie.last]].words.clear()
-      @draft.lines[after.sentences[tie.draft]].words.clear()
+      @last.waiting[before.sentences[tie.last]].clear()
+      @draft.waiting[after.sentences[tie.draft]].clear()
     }
 
     if not is_regrouped { continue }

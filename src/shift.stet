@@ -2,12 +2,10 @@
 import ./comparison { Passage }
 import ./extent { Extent }
 import ./scales { Scale }
-import ./sentences
-import ./spans
-import ./words
+import ./sides { Side }
 
 // Each field is a position. `from` and `to` are among the scale's terms, and `word` is where the
-// new term starts among the draft's words in its `Pair`.
+// new term starts in the draft's `Side`.
 pub data Shift { passage: Size, scale: Size, from: Size, to: Size, word: Size }
 
 pub fn Shift.grades(self, scales: [Scale]) -> (Size, Size) {
@@ -55,23 +53,12 @@ pub data Location { offset: Size, sentence: Extent }
 pub fn locations(found: [Shift], passages: [Passage]) -> List<Location> {
   var located = List<Location>()
   for in_passage in found.chunks_by(shift => shift.passage) {
-    of_keys = key_locations(spans.draft_text(passages[in_passage[0].passage].spans()))
-    located += in_passage.map(shift => of_keys[shift.word])
+    side = Side(passages[in_passage[0].passage].side(:draft))
+    located += in_passage.map(shift => Location {
+      offset: side.words[shift.word].start,
+      sentence: side.part_with(shift.word).bytes,
+    })
   }
 
   located
-}
-
-// Returns a location for each key that `keys_and_clauses` gives, including each break's.
-fn key_locations(side: Str) -> List<Location> {
-  var found = List<Location>()
-  for index, sentence in sentences.split(side) {
-    if index > 0 { found.push(Location { offset: sentence.start, sentence }) }
-
-    for word in words.split(sentence.text_in(side)) {
-      found.push(Location { offset: sentence.start + word.start, sentence })
-    }
-  }
-
-  found
 }

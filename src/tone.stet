@@ -1,25 +1,15 @@
 // Finds where a paired sentence has moved along a scale of wording.
 import diff
-import ./clauses { Clause, Match }
+import ./clauses { Match }
 import ./comparison { Passage }
 import ./extent { Extent }
-import ./qualifiers
-import ./quotes
-import ./rows { Stayed }
+import ./pairs { Pair, pair_of }
+import ./rows
 import ./scales { Scale }
-import ./sentences
 import ./shift { Shift }
-import ./spans
 import ./terms { Use }
 import ./tone_rule { are_apart, is_more_than_regrouped, is_only_use, is_shift, must_shift }
 import ./verbatim
-import ./words
-
-pub const break_key = " "
-
-// The words of both sides of a pair, with `break_key` between parts, which of their clauses
-// match, and which of their terms stayed as they were in a row that was split and joined.
-pub data Pair { last: List<Text>, draft: List<Text>, matches: List<Match>, stayed: Stayed }
 
 // Returns the shifts, in the order of their sentences in the draft.
 pub fn shifts(passages: [Passage], scales: [Scale]) -> List<Shift> uses nothing {
@@ -116,36 +106,6 @@ fn shifts_in(passage: Size, scales: [Scale], pair: Pair) -> List<Shift> {
   found
 }
 
-fn pair_of(passage: Passage, scales: [Scale], stayed: Stayed) -> Pair {
-  claim if spans.are_unchanged(passage.spans()) { tone_rule.is_pair_right([], scales, result) }
-
-  proof spans.unchanged_sides_are_alike(passage.spans())
-  before = quotes.straighten(spans.last_text(passage.spans()))
-  after = quotes.straighten(spans.draft_text(passage.spans()))
-  (last, old_clauses) = keys_and_clauses(before, scales)
-  (draft, new_clauses) = keys_and_clauses(after, scales)
-  Pair { last, draft, matches: clauses.matches(old_clauses, new_clauses), stayed }
-}
-
-// Each part has clauses of its own. No term has `break_key`, so none runs from one part into the
-// next.
-fn keys_and_clauses(side: Str, scales: [Scale]) -> (List<Text>, List<Clause>) {
-  var keys = List<Text>(), found = List<Clause>()
-  for index, part in sentences.split(side) {
-    if index > 0 { keys.push(break_key) }
-
-    own = words.keys(part.text_in(side))
-    in_terms = scales.flat_map(scale => terms.uses_of(scale, own)).map(use => use.words)
-    for clause in take clauses.split(part.text_in(side), own, in_terms) {
-      found.push(Clause { words: clause.words.moved_by(keys.size), topic: clause.topic })
-    }
-
-    keys += own
-  }
-
-  (keys, found)
-}
-
 // Returns each term that gave way to one of another grade, with that term.
 fn shifts_on(scale: Scale, scales: [Scale], pair: Pair) -> List<(Use, Use)> {
   claim every step in result {
@@ -167,11 +127,11 @@ fn shifts_on(scale: Scale, scales: [Scale], pair: Pair) -> List<(Use, Use)> {
   if before.is_empty() { return [] }
 
   after = terms.uses_of(scale, pair.draft)
-  if terms_of(before) == terms_of(after) and pair.keeps_order() { return [] }
+  if terms_of(before) == terms_of(after) and keeps_order(pair) { return [] }
 
   found = counterparts(before, after, scales, pair).filter(((from, to)) => {
     scale.terms[from.term].grade != scale.terms[to.term].grade
-      and not pair.has_stayed(scale, from, to)
+      and not has_stayed(pair, scale, from, to)
       and not pair.is_exchange(from, to, scales)
   })
 
@@ -187,15 +147,15 @@ fn shifts_on(scale: Scale, scales: [Scale], pair: Pair) -> List<(Use, Use)> {
 fn terms_of(found: [Use]) -> List<Size> { found.map(use => use.term) }
 
 // Other joints move the ends of clauses too, so this needn't be a split or a join.
-fn Pair.keeps_order(self) -> Bool {
-  verbatim.keeps_order(@last, @draft) or verbatim.keeps_order(@draft, @last)
+fn keeps_order(pair: Pair) -> Bool {
+  verbatim.keeps_order(pair.last, pair.draft) or verbatim.keeps_order(pair.draft, pair.last)
 }
 
 // Whether one of the two stayed as it was. Even then the step is a real one, if the other's clause
 // was regraded in just that way.
-pub fn Pair.has_stayed(self, scale: Scale, from: Use, to: Use) -> Bool {
-  (from.has_any(@stayed.last) or to.has_any(@stayed.draft))
-    and not @stayed.regradings.has((scale.terms[from.term].text, scale.terms[to.term].text))
+pub fn has_stayed(pair: Pair, scale: Scale, from: Use, to: Use) -> Bool {
+  (from.has_any(pair.stayed.last) or to.has_any(pair.stayed.draft))
+    and not pair.stayed.regradings.has((scale.terms[from.term].text, scale.terms[to.term].text))
 }
 
 // Whether another use of either term would make this an exchange of qualifiers.
@@ -212,14 +172,6 @@ fn may_hide_exchange(
   rivals.any(((gone, come)) => {
     pair.is_exchange(gone, come, scales) and not pair.are_both_matched(gone, come)
   })
-}
-
-fn Pair.is_exchange(self, from: Use, to: Use, scales: [Scale]) -> Bool {
-  qualifiers.is_exchange(scales, from.phrase(@last), to.phrase(@draft))
-}
-
-fn Pair.are_both_matched(self, from: Use, to: Use) -> Bool {
-  @matches.any(both => from.is_in(both.last)) and @matches.any(both => to.is_in(both.draft))
 }
 
 // Says which use became which. Matched clauses go first, and then whatever is left over.

@@ -1,6 +1,10 @@
 import unicode
 import ./changes
-import ./samples { Grade, Jumble, Regrouped, Seam, Subject, jobs_joined, jobs_split, laid_out }
+import ./samples {
+  Grade, Jumble, Regrouped, Remark, Seam, Subject, jobs_joined, jobs_split, laid_out,
+}
+import ./sentences
+import ./words
 
 const usual = "pace: slight < moderate = fair < strong < very strong\nlevel: low < high"
 const built_in: Str = embed "default_scales.txt"
@@ -232,11 +236,11 @@ const joints: List<Text> = [", ", "; ", " and ", " BUT ", " while ", ", and ", "
 type Joint = Int where 0 <= it < joints.size
 
 // A clause about a subject of its own, whose `rank` places it in the draft.
-data Remark { from: Grade?, to: Grade?, rank: u8, old_joint: Joint, new_joint: Joint }
-type Remarks = List<Remark> where it.size <= 5
+data RankedClause { from: Grade?, to: Grade?, rank: u8, old_joint: Joint, new_joint: Joint }
+type RankedClauses = List<RankedClause> where it.size <= 5
 
 test "however clauses are joined and reordered, each is only graded against itself" (
-  remarks: Remarks,
+  remarks: RankedClauses,
 ) {
   var last = "", draft = "", expected = List<Text>()
   for index, one in remarks {
@@ -533,7 +537,7 @@ test "in a regrouped row, a shift is only ever the one that was written" (
 ) {
   at = Int(regraded) % 5
   both = Regrouped {
-    remarks: List.filled_by(5, index => samples.Remark {
+    remarks: List.filled_by(5, index => Remark {
       subject: index + 1,
       grades: [grades[index], grades[if index == at { 5 } else { index }]],
       seams: seams[index],

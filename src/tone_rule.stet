@@ -1,8 +1,9 @@
 // When a shift in tone may be reported, and when one has to be. Only claims use this.
+import ./pairs { Pair }
 import ./scales { Scale }
 import ./shift { Shift }
 import ./terms { Use }
-import ./tone { Pair }
+import ./tone
 import ./verbatim
 
 // The new term starts at the draft's `word`.
@@ -84,7 +85,7 @@ pub spec fn must_shift(scale: Scale, scales: [Scale], from: Use, to: Use, pair: 
     (scale.terms.get(from.term), scale.terms.get(to.term)) else return false
   before.grade != after.grade
     and not are_apart(pair, from.words.start, to.words.start)
-    and not pair.has_stayed(scale, from, to)
+    and not tone.has_stayed(pair, scale, from, to)
     and not may_be_exchange(
       scales,
       pair.last.first_items(from.words.start),

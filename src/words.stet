@@ -58,7 +58,7 @@ pub fn keys(text: Str, is_sentence: Bool = true) -> List<Text> {
   split(text, is_sentence).map(word => key(word.text_in(text)))
 }
 
-fn key(word: Str) -> Text {
+pub fn key(word: Str) -> Text {
   if word == "May" { return word }  // The month is another word than "may".
   if word.is_ascii() { return word.lower_ascii() }
   unicode.fold_simple(unicode.nfc(quotes.straighten(word)))
