@@ -6,13 +6,12 @@ import ./alignment { Run }
 import ./comparison { Passage, Version }
 import ./extent { Extent }
 import ./moves
+import ./prefilter
 import ./scales { Scale }
 import ./sections { Section }
-import ./sentences
 import ./sides
 import ./statements { Statement }
 import ./terms
-import ./verbatim
 import ./words
 
 // What a pair's regrouped rows say of its terms. `last` and `draft` have the words of those that
@@ -26,45 +25,14 @@ pub data Stayed {
 // Returns one for each passage.
 pub fn find(passages: [Passage], scales: [Scale]) -> List<Stayed> {
   nothing = List.filled(passages.size, Stayed {})
-  (before, after) = changed_wordings(passages)
-  if not verbatim.may_be_regrouped(before, after) { return nothing }
+  wanted = prefilter.passages_to_read(passages) else return nothing
 
-  var changed_words = Set<Text>(), ids = Map<Text, Size>()
-  for wording in before + after {
-    for word in wording.words() { changed_words.add(word) }
-  }
-
-  // An unchanged sentence is only read if it could be a copy of a clause in a changed one.
-  wanted: List<Size> = List.filled_by(passages.size, at => Size(at)).filter(at => {
-    has_change(passages[at])
-      or verbatim.wording(passages[at].side(:draft)).words().all(word => changed_words.has(word))
-  })
-
+  var ids = Map<Text, Size>()
   last = Reading(passages, :last, wanted, scales, edit ids)
   draft = Reading(passages, :draft, wanted, scales, edit ids)
   var search = Search { last, draft, found: nothing }
   search.run()
   search.found
-}
-
-fn has_change(passage: Passage) -> Bool {
-  passage is :added(..) | :removed(..) or passage.spans().any(span => span.is_changed())
-}
-
-// Returns the wording of each statement's sentences that changed.
-fn changed_wordings(passages: [Passage]) -> (List<Text>, List<Text>) {
-  var before = List<Text>(), after = List<Text>()
-  for passage in passages {
-    if not has_change(passage) { continue }
-    before += wordings(passage.side(:last))
-    after += wordings(passage.side(:draft))
-  }
-
-  (before, after)
-}
-
-fn wordings(side: Str) -> List<Text> {
-  sentences.split(side).map(part => verbatim.wording(part.text_in(side)))
 }
 
 // One statement. Each of its sentences only has words in `waiting` until it's lined up.
@@ -77,7 +45,7 @@ type Word { id: Size, terms: List<Text>, joint: Text, passage: Size, position: S
 fn Reading.new(
   passages: [Passage],
   version: Version,
-  wanted: [Size],
+  wanted: Set<Size>,
   scales: [Scale],
   edit ids: Map<Text, Size>,
 ) -> Reading {

@@ -2,12 +2,12 @@
 import ./comparison { Passage }
 import ./counterparts
 import ./pairs { Pair, pair_of }
+import ./regrouped
 import ./rows
 import ./scales { Scale }
 import ./shift { Shift }
 import ./terms { Use }
 import ./tone_rule { is_more_than_regrouped, is_only_use, is_shift, must_shift }
-import ./verbatim
 
 // Returns the shifts, in the order of their sentences in the draft.
 pub fn shifts(passages: [Passage], scales: [Scale]) -> List<Shift> uses nothing {
@@ -125,11 +125,11 @@ fn shifts_on(scale: Scale, scales: [Scale], pair: Pair) -> List<(Use, Use)> {
   if before.is_empty() { return [] }
 
   after = terms.uses_of(scale, pair.draft)
-  if terms_of(before) == terms_of(after) and keeps_order(pair) { return [] }
+  if terms_of(before) == terms_of(after) and regrouped.keeps_order(pair) { return [] }
 
   found = counterparts.find(before, after, scales, pair).filter(((from, to)) => {
     scale.terms[from.term].grade != scale.terms[to.term].grade
-      and not has_stayed(pair, scale, from, to)
+      and not regrouped.has_stayed(pair, scale, from, to)
       and not pair.is_exchange(from, to, scales)
   })
 
@@ -143,18 +143,6 @@ fn shifts_on(scale: Scale, scales: [Scale], pair: Pair) -> List<(Use, Use)> {
 }
 
 fn terms_of(found: [Use]) -> List<Size> { found.map(use => use.term) }
-
-// Other joints move the ends of clauses too, so this needn't be a split or a join.
-fn keeps_order(pair: Pair) -> Bool {
-  verbatim.keeps_order(pair.last, pair.draft) or verbatim.keeps_order(pair.draft, pair.last)
-}
-
-// Whether one of the two stayed as it was. Even then the step is a real one, if the other's clause
-// was regraded in just that way.
-pub fn has_stayed(pair: Pair, scale: Scale, from: Use, to: Use) -> Bool {
-  (from.has_any(pair.stayed.last) or to.has_any(pair.stayed.draft))
-    and not pair.stayed.regradings.has((scale.terms[from.term].text, scale.terms[to.term].text))
-}
 
 // Whether another use of either term would make this an exchange of qualifiers.
 fn may_hide_exchange(

@@ -392,6 +392,14 @@ test "a mere split or join gives no shift, though its clauses may end elsewhere"
   expect reported(whole, parts) == "" and reported(parts, whole) == ""
 }
 
+test "a pair that keeps its terms in order gives no shift, even where no chain is found" {
+  draft = each(
+    "Growth slight. Exports faltered but they are now still strong.",
+    "Growth was slight, and exports faltered but were strong.",
+  )
+  expect reported("Growth slight, exports faltered but strong.", draft) == ""
+}
+
 test "the same terms still give shifts if they changed clause, or a break cut one short" {
   last = "Household spending has been strong, while business investment has been slight."
   expect reported(last, "Business investment has been strong. Household spending has been slight.")

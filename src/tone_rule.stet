@@ -1,10 +1,9 @@
 // When a shift in tone may be reported, and when one has to be. Only claims use this.
 import ./pairs { Pair }
+import ./regrouped
 import ./scales { Scale }
 import ./shift { Shift }
 import ./terms { Use }
-import ./tone
-import ./verbatim
 
 // The new term starts at the draft's `word`.
 pub spec fn is_shift(scale: Scale, from: Int, to: Int, word: Int, pair: Pair) -> Bool {
@@ -32,8 +31,8 @@ pub spec fn are_apart(pair: Pair, from: Int, to: Int) -> Bool {
 
 // The two sides differ in a word other than a joint, or in this scale's terms.
 pub spec fn is_more_than_regrouped(scale: Scale, pair: Pair) -> Bool {
-  if verbatim.without_joints(pair.last) returns old_words
-      and verbatim.without_joints(pair.draft) returns new_words
+  if regrouped.without_joints(pair.last) returns old_words
+      and regrouped.without_joints(pair.draft) returns new_words
       and terms.uses_of(scale, pair.last) returns before
       and terms.uses_of(scale, pair.draft) returns after {
     old_words != new_words or before.map(use => use.term) != after.map(use => use.term)
@@ -85,7 +84,7 @@ pub spec fn must_shift(scale: Scale, scales: [Scale], from: Use, to: Use, pair: 
     (scale.terms.get(from.term), scale.terms.get(to.term)) else return false
   before.grade != after.grade
     and not are_apart(pair, from.words.start, to.words.start)
-    and not tone.has_stayed(pair, scale, from, to)
+    and not regrouped.has_stayed(pair, scale, from, to)
     and not may_be_exchange(
       scales,
       pair.last.first_items(from.words.start),
