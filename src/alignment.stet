@@ -1,53 +1,119 @@
-// Lines up the words of two runs of sentences, wherever those sentences end.
+// Lines up the words of the two statements, wherever their sentences end.
 import diff
 import ./extent { Extent }
+import ./reading { Reading, Word }
 
-// `words` are ids, which are equal for the same word. `sentences` says which one each is in.
-pub data Run { words: List<Size> = [], sentences: List<Size> = [] }
-
-// A kept word's position in each run.
+// A kept word's position in each statement's part of the reading.
 pub data Tie { last: Size, draft: Size }
 
-// Sentences of each run whose words line up, as far as both end one together. It has a new end if
-// either has several.
-pub data Row { ties: List<Tie>, has_new_end: Bool = false }
+// The positions of the words that each statement has between two ties, or at an end of their chain.
+pub data Mismatch { last: List<Size>, draft: List<Size> }
 
-// `gone` and `come` have each run's words that aren't kept.
-pub data Alignment { rows: List<Row>, gone: Set<Size>, come: Set<Size> }
+// Sentences of each statement whose words line up, as far as both end one together. It has a new
+// end if either has several. A sentence that has no tie is left out, even in a chain's middle.
+pub data Chain { ties: List<Tie>, mismatches: List<Mismatch>, has_new_end: Bool }
 
-pub fn align(last: Run, draft: Run) -> Alignment {
+// What one round found. `gone` and `come` have the ids of the words that aren't kept.
+pub data Alignment { chains: List<Chain>, gone: Set<Size>, come: Set<Size> }
+
+// Lines up each section, and then in further rounds the sentences that are left over. Those may
+// have been passed by a longer one, or have changed section.
+pub fn line_up(reading: Reading) -> List<Alignment> {
+  var last = Pool { words: reading.last }, draft = Pool { words: reading.draft }
+  var found =
+    reading.sections.map(section => align(last.within(section.last), draft.within(section.draft)))
+  for round in found { use_up(round, edit last, edit draft) }
+
+  // Stopping once a round places under a quarter of the words keeps a shuffled statement quick.
+  loop {
+    waiting = last.left_over()
+    round = align(waiting, draft.left_over())
+    use_up(round, edit last, edit draft)
+    found.push(round)
+    if 4 * last.left_over().words.size >= 3 * waiting.words.size { return found }
+  }
+}
+
+// One statement's words, and which of its sentences are already in a chain.
+type Pool { words: [Word], used: Set<Size> = Set() }
+
+fn use_up(round: Alignment, edit last: Pool, edit draft: Pool) {
+  for chain in round.chains {
+    for tie in chain.ties {
+      last.used.add(last.words[tie.last].sentence)
+      draft.used.add(draft.words[tie.draft].sentence)
+    }
+  }
+}
+
+fn Pool.within(self, sentences: Extent) -> Run {
+  @unused(
+    @words.partition_point(word => word.sentence < sentences.start),
+    @words.partition_point(word => word.sentence < sentences.end),
+  )
+}
+
+fn Pool.left_over(self) -> Run { @unused(0, @words.size) }
+
+fn Pool.unused(self, start: Size, end: Size) -> Run {
+  var run = Run {}
+  for at in start..end {
+    if @used.has(@words[at].sentence) { continue }
+    run.words.push(@words[at].id)
+    run.sentences.push(@words[at].sentence)
+    run.in_reading.push(at)
+  }
+
+  run
+}
+
+// The words that one statement brings to a round, each with its id, its sentence and its position.
+type Run { words: List<Size> = [], sentences: List<Size> = [], in_reading: List<Size> = [] }
+
+fn align(last: Run, draft: Run) -> Alignment {
   all = ties(last, draft)
-  var rows = List<Row>()
+  var chains = List<Chain>(), start: Size = 0
   for index, tie in all {
-    previous = all.get(index - 1) else tie
-    old_ends = last.sentences[previous.last] != last.sentences[tie.last]
-    new_ends = draft.sentences[previous.draft] != draft.sentences[tie.draft]
-    if index == 0 or (old_ends and new_ends) { rows.push(Row { ties: [] }) }
+    if all.get(index + 1) is some(next)
+        and (last.are_together(tie.last, next.last) or draft.are_together(tie.draft, next.draft)) {
+      continue
+    }
 
-    edit row = rows[rows.size - 1]
-    row.ties.push(tie)
-    if old_ends != new_ends { row.has_new_end = true }
+    chains.push(Chain(all[start..=index], last, draft))
+    start = index + 1
   }
 
   Alignment {
-    rows,
+    chains,
     gone: last.without(all.map(tie => tie.last)),
     come: draft.without(all.map(tie => tie.draft)),
   }
 }
 
-// Returns each place where the row differs, as the positions of each run's words there. A sentence
-// that has no tie is left out, even in the middle of the row.
-pub fn Row.gaps(self, last: Run, draft: Run) -> List<(List<Size>, List<Size>)> {
-  gone = last.around(@ties.map(tie => tie.last))
-  come = draft.around(@ties.map(tie => tie.draft))
-  var found = List<(List<Size>, List<Size>)>()
+// `own` has positions in these runs, and the chain has those in the reading.
+fn Chain.new(own: [Tie], last: Run, draft: Run) -> Chain {
+  gone = last.around(own.map(tie => tie.last))
+  come = draft.around(own.map(tie => tie.draft))
+  var mismatches = List<Mismatch>()
   for at in 0..gone.size {
-    if gone[at].size + come[at].size > 0 { found.push((gone[at], come[at])) }
+    if gone[at].size + come[at].size > 0 {
+      mismatches.push(Mismatch { last: gone[at], draft: come[at] })
+    }
   }
 
-  found
+  (first, final) = (own[0], own[own.size - 1])
+  Chain {
+    ties: own.map(tie => Tie {
+      last: last.in_reading[tie.last],
+      draft: draft.in_reading[tie.draft],
+    }),
+    mismatches,
+    has_new_end: not (last.are_together(first.last, final.last)
+      and draft.are_together(first.draft, final.draft)),
+  }
 }
+
+fn Run.are_together(self, one: Size, other: Size) -> Bool { @sentences[one] == @sentences[other] }
 
 // Returns the ties, which are in order in both runs. A sentence that keeps too few of its words
 // only matched by chance, and has none.
@@ -122,6 +188,7 @@ fn Run.without(self, kept: [Size]) -> Set<Size> {
   found
 }
 
+// Returns the other words of the kept words' sentences, in one list for each place between them.
 fn Run.around(self, kept: [Size]) -> List<List<Size>> {
   own = Set.of(kept.map(at => @sentences[at]))
   var found: List<List<Size>> = [[]]
@@ -129,7 +196,7 @@ fn Run.around(self, kept: [Size]) -> List<List<Size>> {
     if kept.get(found.size - 1) == at {
       found.push([])
     } else if own.has(@sentences[at]) {
-      found[found.size - 1].push(at)
+      found[found.size - 1].push(@in_reading[at])
     }
   }
 

@@ -181,7 +181,7 @@ pub fn insert_sentence(
   padding: Padding,
   breaks: LineBreak,
 ) -> Revision {
-  require sentences.is_row(sentence) and at <= draft.size
+  require sentences.is_one_or_more(sentence) and at <= draft.size
   claim put_back_rule.is_inserted(
     result.text,
     draft.bytes[..at],

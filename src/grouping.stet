@@ -1,5 +1,5 @@
 // Finds the sentences that were split or joined. One sentence of a pair, the *whole*, may go with
-// several in a row in the other statement, its *parts*.
+// several neighbors in the other statement, its *parts*.
 import ./extent { Extent }
 import ./pairing { Link }
 import ./sentences { Sentence }

@@ -1,8 +1,8 @@
 // Reads a pair of sentences for grading.
+import ./chains { Stayed }
 import ./clauses { Clause, Match }
 import ./comparison { Passage }
 import ./qualifiers
-import ./rows { Stayed }
 import ./scales { Scale }
 import ./sides { Side }
 import ./spans

@@ -37,7 +37,7 @@ pub fn split(text: Str) -> List<Extent> {
 pub fn is_one(text: Str) -> Bool { split(text) == [Extent { start: 0, end: text.size }] }
 
 // Whether this is one or more sentences, with nothing before or after them.
-pub fn is_row(text: Str) -> Bool {
+pub fn is_one_or_more(text: Str) -> Bool {
   found = split(text)
   found.first()?.start == 0 and found.last()?.end == text.size
 }

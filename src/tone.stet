@@ -1,9 +1,9 @@
 // Finds where a paired sentence has moved along a scale of wording.
+import ./chains
 import ./comparison { Passage }
 import ./counterparts
 import ./pairs { Pair, pair_of }
 import ./regrouped
-import ./rows
 import ./scales { Scale }
 import ./shift { Shift }
 import ./terms { Use }
@@ -22,16 +22,20 @@ pub fn shifts(passages: [Passage], scales: [Scale]) -> List<Shift> uses nothing 
         shift.from,
         shift.to,
         shift.word,
-        pair_of(passages[shift.passage], scales, rows.find(passages, scales)[shift.passage]),
+        pair_of(
+          passages[shift.passage],
+          scales,
+          chains.stayed_terms(passages, scales)[shift.passage],
+        ),
       )
   }
 
   // Where a pair uses a scale once on each side, a change of grade is reported, unless it may be an
   // exchange of qualifiers, is between such clauses or has a term that stayed in a regrouped
-  // row. There's just one shift, and it goes from the old term to the new one.
+  // chain. There's just one shift, and it goes from the old term to the new one.
   claim every index, passage in passages {
     if passage is :kept(_) | :moved_here(..)
-        and pair_of(passage, scales, rows.find(passages, scales)[index]) returns pair {
+        and pair_of(passage, scales, chains.stayed_terms(passages, scales)[index]) returns pair {
       tone_rule.is_pair_right(result.filter(shift => shift.passage == index), scales, pair)
     }
   }
@@ -42,13 +46,13 @@ pub fn shifts(passages: [Passage], scales: [Scale]) -> List<Shift> uses nothing 
     if pair_of(
       passages[shift.passage],
       scales,
-      rows.find(passages, scales)[shift.passage],
+      chains.stayed_terms(passages, scales)[shift.passage],
     ) returns pair {
       is_more_than_regrouped(scales[shift.scale], pair)
     }
   }
 
-  stayed = rows.find(passages, scales)
+  stayed = chains.stayed_terms(passages, scales)
   var found = List<Shift>()
   for index, passage in passages {
     invariant every shift in found { shift.passage < index }
