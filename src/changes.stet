@@ -7,7 +7,7 @@ import ./partings
 import ./put_back_rule
 import ./quotes { straight }
 import ./sentences
-import ./spans
+import ./spans { Span }
 
 // A changed span of a passage, or with no span, a sentence that was added, removed or moved.
 pub data Change { passage: Size, span: Size? = none }
@@ -110,7 +110,7 @@ fn undone(passages: [Passage], draft: Str, change: Change, breaks: LineBreak) ->
     return splice(
       draft,
       Extent { start, end: start + parts[position].draft.size },
-      spans.restored(parts, position),
+      restored(parts, position),
     )
   }
 
@@ -124,6 +124,29 @@ fn undone(passages: [Passage], draft: Str, change: Change, breaks: LineBreak) ->
     }
     :spacing(_) | :kept(_) => panic("only the spans of such a passage can change")
   }
+}
+
+// Returns the wording that a span goes back to. If it would bring an abbreviation and a break
+// together, one stop serves for both.
+fn restored(parts: [Span], position: Size) -> Str {
+  require position < parts.size
+  claim put_back_rule.is_old_wording(result, parts, position)
+
+  wording = parts[position].last
+  if is_before_stop(parts, position) { return wording.trim_suffix(".") }
+  if is_after_stop(parts, position) { wording.trim_prefix(".") } else { wording }
+}
+
+// Whether a split's stop comes straight after this span in the draft.
+fn is_before_stop(parts: [Span], position: Size) -> Bool {
+  [_, between, next, ..] = parts[position..] else return false
+  between.draft.is_empty() and next.regrouping is not none and next.draft.starts_with(".")
+}
+
+// Whether this is a join, straight after rewording that ends with a stop in the draft.
+fn is_after_stop(parts: [Span], position: Size) -> Bool {
+  [.., previous, between, own] = parts[..position + 1] else return false
+  own.regrouping is not none and between.draft.is_empty() and previous.draft.ends_with(".")
 }
 
 // Returns where a passage lies in the draft.

@@ -68,8 +68,21 @@ pub spec fn is_old_wording(wording: [u8], parts: [Span], position: Int) -> Bool 
   require 0 <= position < parts.size
 
   wording == parts[position].last
-    or (wording + ['.'] == parts[position].last and spans.is_before_stop(parts, position))
-    or (['.'] + wording == parts[position].last and spans.is_after_stop(parts, position))
+    or (wording + ['.'] == parts[position].last and has_stop_after(parts, position))
+    or (['.'] + wording == parts[position].last and has_stop_before(parts, position))
+}
+
+// The next change is a split or a join, and its stop is the very next thing in the draft.
+spec fn has_stop_after(parts: [Span], position: Int) -> Bool {
+  (some(between), some(next)) = (parts.get(position + 1), parts.get(position + 2)) else return false
+  next.regrouping is not none and between.draft.size == 0 and next.draft.get(0) == '.'
+}
+
+// This is a split or a join, and the change before it ends with a stop just there in the draft.
+spec fn has_stop_before(parts: [Span], position: Int) -> Bool {
+  (some(previous), some(between), some(own)) =
+    (parts.get(position - 2), parts.get(position - 1), parts.get(position)) else return false
+  own.regrouping is not none and between.draft.size == 0 and previous.draft.bytes.last() == '.'
 }
 
 pub spec fn with_span(passage: Passage, position: Int, span: [u8]) -> [u8] {

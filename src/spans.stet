@@ -4,7 +4,6 @@ import ./breaks { Wording }
 import ./extent { Extent }
 import ./gaps
 import ./grouping { Way }
-import ./put_back_rule
 import ./quotes { Straightened, straight }
 import ./sentences
 import ./words
@@ -47,29 +46,6 @@ pub proof fn unchanged_sides_are_alike(spans: [Span]) {
   unchanged_sides_are_alike(front)
   quotes.straight_join(last_of(front), final.last)
   quotes.straight_join(draft_of(front), final.draft)
-}
-
-// Returns the wording that a span goes back to. If it would bring an abbreviation and a break
-// together, one stop serves for both.
-pub fn restored(spans: [Span], position: Size) -> Str {
-  require position < spans.size
-  claim put_back_rule.is_old_wording(result, spans, position)
-
-  wording = spans[position].last
-  if is_before_stop(spans, position) { return wording.trim_suffix(".") }
-  if is_after_stop(spans, position) { wording.trim_prefix(".") } else { wording }
-}
-
-// Whether a split's stop comes straight after this span in the draft.
-pub fn is_before_stop(spans: [Span], position: Size) -> Bool {
-  [_, between, next, ..] = spans[position..] else return false
-  between.draft.is_empty() and next.regrouping is not none and next.draft.starts_with(".")
-}
-
-// Whether this is a join, straight after rewording that ends with a stop in the draft.
-pub fn is_after_stop(spans: [Span], position: Size) -> Bool {
-  [.., previous, between, own] = spans[..position + 1] else return false
-  own.regrouping is not none and between.draft.is_empty() and previous.draft.ends_with(".")
 }
 
 // Where the two versions differ.

@@ -1,4 +1,5 @@
 // When a shift in tone may be reported, and when one has to be. Only claims use this.
+import ./chains { Stayed }
 import ./pairs { Pair }
 import ./regrouped
 import ./scales { Scale }
@@ -78,13 +79,13 @@ pub spec fn is_only_use(keys: [Text], scale: Scale, use: Use) -> Bool {
 }
 
 // The term has given way to one of another grade, and not in a clause that's matched with another,
-// or by an exchange of qualifiers.
+// by regrouping or by an exchange of qualifiers.
 pub spec fn must_shift(scale: Scale, scales: [Scale], from: Use, to: Use, pair: Pair) -> Bool {
   (some(before), some(after)) =
     (scale.terms.get(from.term), scale.terms.get(to.term)) else return false
   before.grade != after.grade
     and not are_apart(pair, from.words.start, to.words.start)
-    and not regrouped.has_stayed(pair, scale, from, to)
+    and not is_excused(pair.stayed, from, before.text, to, after.text)
     and not may_be_exchange(
       scales,
       pair.last.first_items(from.words.start),
@@ -92,6 +93,16 @@ pub spec fn must_shift(scale: Scale, scales: [Scale], from: Use, to: Use, pair: 
       after.keys,
     )
     and not may_be_exchange(scales, pair.draft.first_items(to.words.start), after.keys, before.keys)
+}
+
+// One of the two terms stayed, and no chain has the new term in the old one's place.
+spec fn is_excused(stayed: Stayed, from: Use, old_term: Text, to: Use, new_term: Text) -> Bool {
+  (has_word_among(from, stayed.last) or has_word_among(to, stayed.draft))
+    and not stayed.regradings.has((old_term, new_term))
+}
+
+pub spec fn has_word_among(use: Use, positions: Set<Size>) -> Bool {
+  any at in positions { use.words.start <= at < use.words.end }
 }
 
 // `long` is `short` with a qualifier, and the words in front of `short` end with a term of that
