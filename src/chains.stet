@@ -4,8 +4,9 @@
 import ./alignment { Alignment, Chain, Mismatch }
 import ./comparison { Passage }
 import ./prefilter
-import ./reading { Reading, Word }
+import ./reading { Reading, Word, is_read_right }
 import ./scales { Scale }
+import ./stayed_rule { are_possible, may_have_stayed }
 
 // What the chains say of a pair's terms. `last` and `draft` have the words of those that stayed, by
 // their numbers in each `Side`. `regradings` has each old term with the new one in its place.
@@ -17,6 +18,11 @@ pub data Stayed {
 
 // Returns one for each passage.
 pub fn stayed_terms(passages: [Passage], scales: [Scale]) -> List<Stayed> {
+  claim result.size == passages.size
+
+  // The other statement has each term that stayed.
+  claim are_possible(result, passages, scales)
+
   var found = List.filled(passages.size, Stayed {})
   wanted = prefilter.passages_to_read(passages) else return found
   reading = Reading(passages, wanted, scales)
@@ -28,7 +34,9 @@ pub fn stayed_terms(passages: [Passage], scales: [Scale]) -> List<Stayed> {
       edits = chain.mismatches.map(mismatch => Edit(mismatch, reading))
       if may_change_subject(edits, aligned) { continue }
       for tie in chain.ties {
-        record_kept(edit found, reading.last[tie.last], reading.draft[tie.draft])
+        (before, after) = (reading.last[tie.last], reading.draft[tie.draft])
+        record_kept(edit found, before, after)
+        proof same_terms_stayed(passages, scales, before, after)
       }
 
       for one in edits { record_regradings(edit found, one) }
@@ -85,6 +93,8 @@ fn plain_ids(all: [Word]) -> Set<Size> {
 }
 
 fn record_kept(edit found: [Stayed], before: Word, after: Word) {
+  require before.terms == after.terms  // A tie rests on a diff that isn't proved.
+
   if before.terms.is_empty() { return }
   found[before.passage].last.add(before.position)
   found[after.passage].draft.add(after.position)
@@ -97,4 +107,12 @@ fn record_regradings(edit found: [Stayed], one: Edit) {
       for to in come { found[passage].regradings.add((from, to)) }
     }
   }
+}
+
+proof fn same_terms_stayed(passages: [Passage], scales: [Scale], before: Word, after: Word) {
+  require is_read_right(before, passages, :last, scales)
+  require is_read_right(after, passages, :draft, scales)
+  require before.terms == after.terms
+  claim may_have_stayed(passages, passages[before.passage], :last, before.position, scales)
+  claim may_have_stayed(passages, passages[after.passage], :draft, after.position, scales)
 }

@@ -5,6 +5,7 @@ import ./scales { Scale }
 import ./sections { Section }
 import ./sides
 import ./statements { Statement }
+import ./stayed_rule { is_term_in }
 import ./terms
 import ./words
 
@@ -20,8 +21,39 @@ pub data Word {
 
 pub data Reading { last: List<Word>, draft: List<Word>, sections: List<Section> }
 
+// The word has the terms that its statement has at its place.
+pub spec fn is_read_right(
+  word: Word,
+  passages: [Passage],
+  version: Version,
+  scales: [Scale],
+) -> Bool {
+  word.passage < passages.size
+    and if sides.to_grade(passages[word.passage], version) returns side
+        and side.keys() returns keys {
+          are_terms_at(word.terms, keys, word.position, scales)
+        }
+}
+
+// None of the terms at this word is left out, and none is made up.
+pub spec fn are_terms_at(found: [Text], keys: [Text], word: Int, scales: [Scale]) -> Bool {
+  (every scale in scales { has_those_of(scale, found, keys, word) })
+    and every text in found { is_term_in(keys, scales, text) }
+}
+
+spec fn has_those_of(scale: Scale, found: [Text], keys: [Text], word: Int) -> Bool {
+  if terms.uses_of(scale, keys) returns all {
+    every use in all {
+      if use.words.start <= word < use.words.end { found.has(scale.terms[use.term].text) }
+    }
+  }
+}
+
 // Only reads the words of the `wanted` passages.
 pub fn Reading.new(passages: [Passage], wanted: Set<Size>, scales: [Scale]) -> Reading {
+  claim every word in result.last { is_read_right(word, passages, :last, scales) }
+  claim every word in result.draft { is_read_right(word, passages, :draft, scales) }
+
   // A heading is the same one in any style of marks.
   last = Statement(passages, :last, straightens: true)
   draft = Statement(passages, :draft, straightens: true)
@@ -68,6 +100,8 @@ fn words_of(
   scales: [Scale],
   edit ids: Map<Text, Size>,
 ) -> List<Word> {
+  claim every word in result { is_read_right(word, passages, version, scales) }
+
   side = sides.to_grade(passages[passage], version)
   keys = side.keys()
   in_terms = terms_by_word(keys, scales)
@@ -95,6 +129,9 @@ fn words_of(
 }
 
 fn terms_by_word(keys: [Text], scales: [Scale]) -> List<List<Text>> {
+  claim result.size == keys.size
+  claim every word, own in result { are_terms_at(own, keys, word, scales) }
+
   var found = List.filled(keys.size, List<Text>())
   for scale in scales {
     for use in terms.uses_of(scale, keys) {
