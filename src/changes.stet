@@ -86,7 +86,10 @@ pub fn put_back(passages: [Passage], draft: Str, change: Change, breaks: LineBre
   }
 
   plain = undone(passages, draft, change, breaks)
-  if change.span is none { partings.kept(passages, change, plain, breaks) } else { plain }
+  if change.span is not none { return plain }
+
+  ends = moves.ends(passages)[change.passage]
+  partings.kept(passages, ends, plain, plain.text.size - draft.size, breaks)
 }
 
 fn undone(passages: [Passage], draft: Str, change: Change, breaks: LineBreak) -> Revision {
@@ -150,7 +153,7 @@ fn is_after_stop(parts: [Span], position: Size) -> Bool {
 }
 
 // Returns where a passage lies in the draft.
-fn place_of(passages: [Passage], index: Size) -> Extent {
+pub fn place_of(passages: [Passage], index: Size) -> Extent {
   require index < passages.size
   claim result.start == draft_of(passages[..index]).size
   claim result.end == result.start + comparison.in_draft(passages[index]).size

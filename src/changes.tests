@@ -438,6 +438,25 @@ test "any change can be put back, and that touches no other word" (
   }
 }
 
+// The claims only let a gap change where two passages meet, and don't say where that is.
+fn expect_passages_meet_between_sentences(last: Str, draft: Str) {
+  (passages, all) = (comparison.compare(last, draft), sentences.split(draft))
+  for index in 0..passages.size {
+    seam = place_of(passages, index).start
+    expect not all.any(sentence => sentence.start < seam < sentence.end)
+  }
+}
+
+test "no place that putting back may respace is inside a sentence of the draft" (
+  statements: [Statement; 2],
+  jumbles: [Jumble; 2],
+  both: Regrouped,
+) {
+  expect_passages_meet_between_sentences(statements[0].text(), statements[1].text())
+  expect_passages_meet_between_sentences(jumbles[0].text(), jumbles[1].text())
+  expect_passages_meet_between_sentences(both.last(), both.draft())
+}
+
 // In these, putting one change back moves the end of a sentence, so the order matters.
 test "texts that once went round in circles" {
   (last, draft) = each(

@@ -12,6 +12,7 @@ pub type Version = last | draft
 pub data Padding { before: Text, after: Text }
 
 pub fn Padding.around(self, text: Str) -> Text { @before + text + @after }
+fn Padding.size(self) -> Size { @before.size + @after.size }
 
 // A moved sentence appears twice, with the same number. Its words are compared where it is now.
 // The parts of a split or a join are in one passage, with the spacing between them.
@@ -63,10 +64,10 @@ pub fn Passage.draft_size(self) -> Size {
   claim result == in_draft(self).size
 
   match self {
-    :spacing(parts) | :kept(parts) => spans.draft_text(parts).size
+    :spacing(parts) | :kept(parts) => spans.draft_size(parts)
     :removed(..) | :moved_away(..) => 0
-    :added(text, padding) => padding.around(text).size
-    :moved_here(parts, padding, _) => padding.around(spans.draft_text(parts)).size
+    :added(text, padding) => padding.size() + text.size
+    :moved_here(parts, padding, _) => padding.size() + spans.draft_size(parts)
   }
 }
 

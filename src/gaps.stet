@@ -14,9 +14,11 @@ pub fn width(gap: Str) -> Size { min(line_breaks(gap), 2) }
 
 // Returns a stretch of the text together with the gap on each side of it.
 pub fn around(extent: Extent, text: Str) -> Extent {
-  (front, _) = unicode.split_suffix_where(text[..extent.start], char => char.is_space())
-  (spacing, _) = unicode.split_prefix_where(text[extent.end..], char => char.is_space())
-  Extent { start: front.size, end: extent.end + spacing.size }
+  claim result.start <= extent.start and extent.end <= result.end
+
+  (_, before) = unicode.split_suffix_where(text[..extent.start], char => char.is_space())
+  (after, _) = unicode.split_prefix_where(text[extent.end..], char => char.is_space())
+  Extent { start: extent.start - before.size, end: extent.end + after.size }
 }
 
 // Returns all of the text but the gap at each end.

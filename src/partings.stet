@@ -2,67 +2,85 @@
 // and goes with it is only sure to be right once its neighbors have gone back too.
 //
 // A *parting* is a gap that has a blank line, or that a list's item starts after.
-import ./changes { Change, Revision }
+import ./changes { Revision }
 import ./comparison { Passage }
 import ./extent { Extent }
 import ./gaps
 import ./line_break { LineBreak }
 import ./moves { Ends }
-import ./put_back_rule
+import ./put_back_rule { has_new_gap, is_kept_apart, is_respaced }
 import ./sections
 import ./sentences
 import ./statements { Statement }
 import ./words
 
-// `plain` is the draft with the change undone, and each sentence's own spacing.
+// `plain` is the draft with the change undone, and each sentence's own spacing. That has made it
+// `growth` bytes longer.
 pub fn kept(
   passages: [Passage],
-  change: Change,
+  ends: Ends,
   take plain: Revision,
+  growth: Int,
   breaks: LineBreak,
 ) -> Revision {
-  claim put_back_rule.is_kept_apart((old plain).text, result.text)
+  claim is_kept_apart((old plain).text, result.text, put_back_rule.seams(passages, ends, growth))
 
-  // The latest goes first, so that the others stay where they are.
-  var seams = seams_of(passages, change, plain, breaks)
-  seams.sort_by(seam => -seam.at)
-  once = widened(plain, seams[0], breaks)
-  twice = widened(once, seams[1], breaks)
-  widened(twice, seams[2], breaks)
+  seams = seams_of(passages, ends, growth, breaks)
+  spec places = put_back_rule.seams(passages, ends, growth)
+  for index, seam in seams {
+    invariant is_kept_apart((old plain).text, plain.text, places[..index])
+
+    plain = widened(plain, seam, breaks)
+  }
+
+  plain
 }
 
 // A gap of the revised draft, and any parting that it has to stand for.
-type Seam { at: Size = 0, parting: Text? = none }
+type Seam { at: Size, parting: Text? }
 
-// Returns the seam where the sentence left, and those at its two ends where it came.
-fn seams_of(passages: [Passage], change: Change, plain: Revision, breaks: LineBreak) -> [Seam; 3] {
-  (last, draft) = (Statement(passages, :last), Statement(passages, :draft))
-  Ends { last: home, draft: away } = moves.ends(passages)[change.passage]
-  var seams = [Seam {}, Seam {}, Seam {}]
-  if away is some(index) {
-    left = gaps.around(draft.places[index], draft.text)
-    is_pushed_on = home is some(other) and other < index
-    at = if is_pushed_on { left.end + plain.text.size - draft.text.size } else { left.start }
-    seams[0] = Seam { at, parting: parting_in(draft, left) }
+// Returns the seam where the sentence left, and those at its two ends where it came. The latest is
+// first, so that widening it leaves the others where they are.
+fn seams_of(passages: [Passage], ends: Ends, growth: Int, breaks: LineBreak) -> List<Seam> {
+  spec places = put_back_rule.seams(passages, ends, growth)
+  claim result.size == places.size and every index, seam in result { seam.at == places[index] }
+
+  draft = Statement(passages, :draft)
+  var seams = List<Seam>(), taken_out: Size = 0
+  if ends.draft is some(away) {
+    place = changes.place_of(passages, away)
+    parting = parting_in(draft, gaps.around(draft.places[away], draft.text))
+    is_pushed_on = ends.last is some(home) and home <= away
+    seams.push(Seam { at: if is_pushed_on { place.end + growth } else { place.start }, parting })
+    taken_out = place.size()
   }
 
-  if home is some(index) {
-    size = if away is some(other) { draft.places[other].size() } else { last.places[index].size() }
-    before = parting_from_neighbor(passages, last, draft, index, -1)
-    after = parting_from_neighbor(passages, last, draft, index, 1)
+  home = ends.last else return seams
+  is_pulled_up = ends.draft is some(away) and away < home
+  start = changes.place_of(passages, home).start - if is_pulled_up { taken_out } else { 0 }
+  (before, after) = partings_around(passages, draft, home, breaks)
+  own = [
+    Seam { at: start + taken_out + growth, parting: after },
+    Seam { at: start, parting: before },
+  ]
+  if is_pulled_up { own + seams } else { seams + own }
+}
 
-    // New sentences that end the draft's last paragraph don't pass into one that comes back.
-    is_final = not passages[index..].any(passage => passage is :kept(_))
-    needed = [
-      after,
-      parting_needed_after(draft, index, breaks),
-      if is_final { before } else { none },
-    ]
-    seams[1] = Seam { at: plain.caret, parting: before }
-    seams[2] = Seam { at: plain.caret + size, parting: widest(needed.filter_map(gap => gap)) }
-  }
+// Returns those that the sentence of passage `home` needs before and after it, once it's back.
+fn partings_around(
+  passages: [Passage],
+  draft: Statement,
+  home: Size,
+  breaks: LineBreak,
+) -> (Text?, Text?) {
+  last = Statement(passages, :last)
+  before = parting_from_neighbor(passages, last, draft, home, -1)
+  after = parting_from_neighbor(passages, last, draft, home, 1)
 
-  seams
+  // New sentences that end the draft's last paragraph don't pass into one that comes back.
+  is_final = not passages[home..].any(passage => passage is :kept(_))
+  needed = [after, parting_needed_after(draft, home, breaks), if is_final { before } else { none }]
+  (before, widest(needed.filter_map(gap => gap)))
 }
 
 // Returns what parted the sentence of passage `home` from the nearest on one side that both
@@ -134,14 +152,15 @@ fn parting_needed_after(statement: Statement, index: Size, breaks: LineBreak) ->
 }
 
 fn widened(revision: Revision, seam: Seam, breaks: LineBreak) -> Revision {
-  claim put_back_rule.is_respaced(revision.text, result.text)
+  claim is_respaced(revision.text, result.text, seam.at)
 
   parting = seam.parting else return revision
   place = gaps.around(Extent { start: seam.at, end: seam.at }, revision.text)
   if place.start == 0 or place.end == revision.text.size { return revision }
 
-  for gap in [place.text_in(revision.text), parting[..], breaks.text, breaks.blank_line] {
-    if gaps.width(gap) < gaps.width(parting) { continue }
+  own = place.text_in(revision.text)
+  for gap in [own, parting[..], breaks.text, breaks.blank_line] {
+    if gaps.width(gap) < gaps.width(parting) or narrows(gap, own) { continue }
     text = respaced(revision.text, place, gap)
     end = place.start + gap.size
     next = sentences.split(text).first_where(sentence => sentence.start == end) else continue
@@ -163,9 +182,14 @@ fn widened(revision: Revision, seam: Seam, breaks: LineBreak) -> Revision {
   panic("a blank line always ends a sentence")
 }
 
+fn narrows(gap: Str, own: Str) -> Bool {
+  gap.is_empty() or gaps.line_breaks(gap) < gaps.line_breaks(own)
+}
+
 fn respaced(text: Str, place: Extent, gap: Str) -> Text {
   require place.end <= text.size and words.is_spacing(place.text_in(text)) and words.is_spacing(gap)
-  claim put_back_rule.is_respaced(text, result)
+  require not narrows(gap, place.text_in(text))
+  claim has_new_gap(text, result, place.start, place.text_in(text), gap)
 
   text[..place.start] + gap + text[place.end..]
 }

@@ -2,41 +2,71 @@
 import ./changes { Change }
 import ./comparison { Padding, Passage, draft_of }
 import ./line_break { LineBreak }
-import ./moves
+import ./moves { Ends }
 import ./spans { Span }
 import ./words
 
 // `text` is the draft with this one change undone. Only a whole sentence may then need wider gaps.
 pub spec fn holds(passages: [Passage], change: Change, breaks: LineBreak, text: Str) -> Bool {
   if change.span is not none { return is_undone(passages, change, breaks, text) }
-  any plain: Text {
-    is_undone(passages, change, breaks, plain) and is_kept_apart(plain, text)
-  }
-}
-
-// At most three gaps differ, for the place that a sentence left and the two ends of its new one.
-pub spec fn is_kept_apart(plain: Str, text: Str) -> Bool {
-  any once: Text {
-    any twice: Text {
-      is_respaced(plain, once) and is_respaced(once, twice) and is_respaced(twice, text)
+  any ends: Ends {
+    moves.are_ends(passages, change.passage, ends) and any plain: Text {
+      is_undone(passages, change, breaks, plain)
+        and is_kept_apart(plain, text, seams(passages, ends, plain.size - draft_of(passages).size))
     }
   }
 }
 
-pub spec fn is_respaced(before: Str, after: Str) -> Bool {
-  before == after or any at in 0..before.size + 1 {
+// The places between passages where a sentence left, and where it came back begins and ends. They
+// are offsets in the draft once that has grown by this much, and the latest is first.
+pub spec fn seams(passages: [Passage], ends: Ends, growth: Int) -> [Int] {
+  match (ends.last, ends.draft) {
+    (none, none) => []
+    (none, some(away)) => [offset(passages, away)]
+    (some(home), none) => [offset(passages, home) + growth, offset(passages, home)]
+    (some(home), some(away)) => {
+      (back, start, end) =
+        (offset(passages, home), offset(passages, away), offset(passages, away + 1))
+      if home <= away {
+        [end + growth, back + end - start + growth, back]
+      } else {
+        [back + growth, back - (end - start), start]
+      }
+    }
+  }
+}
+
+spec fn offset(passages: [Passage], index: Int) -> Int {
+  if 0 <= index <= passages.size { draft_of(passages[..index]).size } else { 0 }
+}
+
+// Only the gap at each seam may differ.
+pub spec fn is_kept_apart(plain: Str, text: Str, places: [Int]) -> Bool {
+  seam = places.last() else return plain == text
+  any earlier: Text {
+    is_kept_apart(plain, earlier, places[..places.size - 1]) and is_respaced(earlier, text, seam)
+  }
+}
+
+pub spec fn is_respaced(before: Str, after: Str, seam: Int) -> Bool {
+  before == after or any at in 0..seam + 1 {
     any gone: Text {
-      any gap: Text { has_new_gap(before, after, at, gone, gap) }
+      any gap: Text {
+        seam <= at + gone.size and has_new_gap(before, after, at, gone, gap)
+      }
     }
   }
 }
 
+// The gap is neither closed up, nor left with fewer line breaks.
 pub spec fn has_new_gap(before: [u8], after: [u8], at: Int, gone: Str, gap: Str) -> Bool {
   0 <= at <= before.size - gone.size
     and before[at..at + gone.size] == gone
     and after == before[..at] + gap.bytes + before[at + gone.size..]
     and words.is_spacing(gone)
     and words.is_spacing(gap)
+    and gap.size > 0
+    and gap.count("\n") >= gone.count("\n")
 }
 
 // Every other passage is as it was.

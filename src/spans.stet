@@ -30,6 +30,12 @@ pub fn draft_text(spans: [Span]) -> Text {
   spans.map(span => span.draft[..]).join("")
 }
 
+pub fn draft_size(spans: [Span]) -> Size {
+  claim result == draft_of(spans).size
+
+  spans.sum(span => span.draft.size)
+}
+
 pub spec fn last_of(spans: [Span]) -> [u8] { spans.flat_map(span => span.last.bytes) }
 pub spec fn draft_of(spans: [Span]) -> [u8] { spans.flat_map(span => span.draft.bytes) }
 
