@@ -15,3 +15,9 @@ pub fn Extent.overlaps(self, other: Extent) -> Bool { @start < other.end and oth
 pub fn Extent.moved_by(self, offset: Size) -> Extent {
   Extent { start: @start + offset, end: @end + offset }
 }
+
+pub fn Extent.without_first(self, count: Size) -> Extent {
+  Extent { ..self, start: @start + count }
+}
+
+pub fn Extent.without_last(self, count: Size) -> Extent { Extent { ..self, end: @end - count } }

@@ -5,13 +5,10 @@ import ./extent { Extent }
 import ./gaps
 
 // These are usually followed by a name or a number, and not by a new sentence.
-const abbreviations: List<Text> = [
+const leading_abbreviations: List<Text> = [
   "Mr", "Mrs", "Ms", "Messrs", "Dr", "Prof", "Gov", "St", "No", "Art", "vs", "cf", "approx",
   "Jan", "Feb", "Mar", "Apr", "Jun", "Jul", "Aug", "Sep", "Sept", "Oct", "Nov", "Dec",
 ]
-
-// These may end a sentence, and keep their stop where they don't.
-const closing_abbreviations: List<Text> = ["etc", "Ltd", "Inc", "Corp", "Co"]
 
 const roman_numerals: List<Text> = ["i", "ii", "iii", "iv", "v", "vi", "vii", "viii", "ix", "x"]
 
@@ -140,11 +137,6 @@ pub fn stop(sentence: Str) -> Extent {
   Extent { start: front.size, end: stopped.size }
 }
 
-// `text` comes without its last full stop.
-pub fn ends_with_abbreviation(text: Str) -> Bool {
-  closing_abbreviations.any(known => text.ends_with(known))
-}
-
 // Quotes and brackets may close on either side of a mark.
 fn before_mark(text: Str) -> Str? {
   (bare, closing) = unicode.split_suffix_where(text, is_quote_or_bracket)
@@ -166,7 +158,7 @@ fn before_mark(text: Str) -> Str? {
 
 fn has_full_stop(chunk: Str) -> Bool {
   bare = unicode.trim_where(chunk, is_quote_or_bracket)
-  if bare.strip_suffix(".") is some(word) { return not is_abbreviation(word) }
+  if bare.strip_suffix(".") is some(word) { return not continues_after_stop(word) }
   bare.ends_with("?") or bare.ends_with("!")
 }
 
@@ -174,7 +166,7 @@ fn is_quote_or_bracket(char: Char) -> Bool {
   char is '"' | '\'' | '(' | ')' | '[' | ']' | '“' | '”' | '‘' | '’' | '«' | '»'
 }
 
-// `word` comes without its last full stop, as in "Mr", "M" or "U.S".
-fn is_abbreviation(word: Str) -> Bool {
-  abbreviations.any(known => known == word) or word.split('.').all(is_one_letter)
+// Whether a sentence goes on past a stop that follows this word, such as "Mr", "M" or "U.S".
+fn continues_after_stop(word: Str) -> Bool {
+  leading_abbreviations.any(known => known == word) or word.split('.').all(is_one_letter)
 }
