@@ -54,7 +54,9 @@ fn longest_term(scale: Scale, keys: [Text]) -> Size? {
     }
 
     size = term.keys.size
-    if best_size < size <= keys.size and keys[..size] == term.keys {
+
+    // Nearly every term fails at its first word, which is quicker to compare alone.
+    if best_size < size <= keys.size and keys[0] == term.keys[0] and keys[..size] == term.keys {
       (best, best_size) = (index, size)
     }
   }
