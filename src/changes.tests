@@ -1,4 +1,5 @@
 import unicode
+import ./reports { counted }
 import ./samples {
   Jumble, Regrouped, Seam, Statement, Styles, jobs_joined, jobs_split, laid_out, restyled,
   with_straight_marks,
@@ -174,8 +175,6 @@ test "a pair's parts make one move, and go back together from either end" {
   expect put_back(passages, draft, Change { passage: each(ends) }, :lf).text
     == "{after} Prices rose. Output fell."
 }
-
-fn counted(last: Str, draft: Str) -> Text { summary(comparison.compare(last, draft)) }
 
 test "a sentence that only changes paragraph is counted as spacing" {
   expect counted(

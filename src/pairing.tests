@@ -1,4 +1,6 @@
 // Sentences are separated by |. In the answer, "0=1" is a link in place and "0>1" is a move.
+import ./reports { expect_report }
+
 fn paired(last: Str, draft: Str) -> Text {
   pairing = pair(last.split('|').list(), draft.split('|').list(), [])
   in_place = pairing.in_place.map(link => "{link.last}={link.draft}")
@@ -139,4 +141,21 @@ test "every pair shares half of its words, and no two that do are both left out"
       expect not share_half(removed, added) or links.any(link => link.draft == j)
     }
   }
+}
+
+test "like neighbors show their shifts, whether they exchange terms or places" {
+  last = "Job gains have been strong. Wage gains have been modest."
+  expect_report(
+    last,
+    "Job gains have been modest. Wage gains have been strong.",
+    "2 reworded",
+    "▼3 strong → modest, ▲3 modest → strong",
+  )
+  expect_report(last, "Wage gains have been modest. Job gains have been strong.", "1 moved", "")
+  expect_report(
+    last,
+    "Wage gains have been slight. Job gains have been solid.",
+    "2 reworded, 1 moved",
+    "▼1 modest → slight, ▼1 strong → solid",
+  )
 }

@@ -18,6 +18,9 @@ pub table Grade | text: Str {
   high          | "high"
 }
 
+// The grades of one word that are on one scale.
+pub type Pace = Grade where it is :slight | :moderate | :strong
+
 pub table Gap    | text: Str {
   space          | " "
   two_spaces     | "  "

@@ -1,5 +1,3 @@
-import ./scales
-
 test "a ladder shows the step" {
   ours = scales.parse("size: a < b = c < d < e < f")
   shift = Shift { passage: 0, scale: 0, from: 4, to: 2, word: 0 }

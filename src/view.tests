@@ -3,6 +3,7 @@ import unicode
 import extra/tui { Frame }
 import ./draft { Draft }
 import ./redline { Ink }
+import ./reports { spelled }
 import ./samples { Regrouped, Statement, jobs_joined, jobs_split, laid_out }
 import ./scales
 import ./sentences
@@ -47,14 +48,9 @@ const example_draft: Str = embed "../examples/draft.txt"
 
 test "the example shows what README.md says" {
   screen = Screen(example_last, example_draft)
-  ours = scales.defaults()
   expect screen.summary() == "5 reworded, 1 moved, 1 added, 1 removed"
-  expect screen.app.draft.shifts.map(shift => "{shift.arrow(ours)} {shift.wording(ours)}") == [
-    "▲ modest → solid",
-    "▼ strong → moderate",
-    "▼ elevated → somewhat elevated",
-    "▲ may → is prepared to",
-  ]
+  expect spelled(screen.app.draft.shifts, scales.defaults())
+    == "▲2 modest → solid, ▼2 strong → moderate, ▼1 elevated → somewhat elevated, ▲1 may → is prepared to"
 }
 
 test "changes are marked as they're typed" {
