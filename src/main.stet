@@ -103,7 +103,7 @@ fn copy_draft(desk: Desk) -> Text {
   "There's a copy in {path.display()}"
 }
 
-fn main() -> u8 {
+pub fn main() -> u8 {
   // However the editing ends, the draft is then saved, or else it's copied and printed, and the
   // code is 1.
   claim after run_on_screen(ended) returned _ {
