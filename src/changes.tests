@@ -48,7 +48,7 @@ test "taking out a sentence leaves the rest of its paragraph apart" {
   )
 }
 
-test "so does moving one back" {
+test "moving a sentence back leaves the rest of its paragraph apart" {
   expect_put_back(
     "Jobs grew. Prices rose. Wages fell.",
     "Prices rose. Wages fell. ¶ Outlook ¶ Jobs grew. Output fell.",
@@ -57,7 +57,7 @@ test "so does moving one back" {
   )
 }
 
-test "the rest of a list's item stays apart too" {
+test "taking out a sentence leaves the rest of its item apart" {
   expect_put_back(
     "- Rates stay. ⏎ - Bonds run down.",
     "- Rates stay. ⏎ - Jobs grew. Output fell. ⏎ - Bonds run down.",
@@ -81,7 +81,7 @@ test "the rest of an item that loses its label keeps a line of its own" {
   expect_put_back("- One", "- One ⏎ - Jobs grew. Pay fell.", 0, "- One ¶ Pay fell.")
 }
 
-test "one that comes back doesn't run into a new heading, item or end of a paragraph" {
+test "a sentence that comes back doesn't run into a new heading, item or end of a paragraph" {
   expect_put_back("Old. One.", "Outlook ¶ One.", 0, "Old. ¶ Outlook ¶ One.")
   expect_put_back("- Old. Older. ⏎ - One.", "- New. ⏎ - One.", 0, "- Old. ⏎ - New. ⏎ - One.")
   expect_put_back("One. ¶ Old.", "One. New.", 0, "One. ¶ Old. ¶ New.")
@@ -319,11 +319,11 @@ test "putting every change back, in any order, gives the last statement" (
   expect with_all_put_back(last.text(), draft.text(), seed) == last.text()
 }
 
-test "so it does where sentences were split and joined" (both: Regrouped, seed: u8) {
+test "putting every split and join back gives the last statement" (both: Regrouped, seed: u8) {
   expect with_all_put_back(both.last(), both.draft(), seed) == both.last()
 }
 
-test "in any style of marks, that leaves only their style to differ" (
+test "putting every change back leaves only the style of marks to differ" (
   both: Regrouped,
   styles: [Styles; 2],
   seed: u8,
@@ -457,7 +457,7 @@ test "no place that putting back may respace is inside a sentence of the draft" 
 }
 
 // In these, putting one change back moves the end of a sentence, so the order matters.
-test "texts that once went round in circles" {
+test "putting every change back comes to an end in texts that once went round in circles" {
   (last, draft) = each(
     ("\u{301}", "A"),
     ("A\n\n. . A ", "b"),

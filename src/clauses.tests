@@ -13,16 +13,16 @@ test "a clause ends at a joint once it has three words" {
   expect topics("Pay has risen: 1,000 or more") == "pay has risen 1,000 or more"
 }
 
-test "joints, punctuation, labels and footnotes' marks aren't counted" {
+test "joints, punctuation, labels and footnotes' marks aren't words of a clause" {
   (label, mark) = (each("", "But ", "- ", "1. ", "a) ", "(iv) "), each("", "¹", "[1]", "1"))
   expect topics("{label}\"Pay\" rose, jobs fell.{mark}") == "pay rose jobs fell"
 }
 
-test "a repeated word counts towards the three, but is only shared once" {
+test "a repeated word counts towards a clause's three, but is only shared once" {
   expect topics("Pay PAY pay, jobs") == "pay|jobs"
 }
 
-test "so do a term's words, which aren't shared at all, and no clause ends inside one" {
+test "a term's words count towards a clause's three but aren't shared, and no clause ends in one" {
   expect topics("It was slow and steady, not slow", [Extent { start: 2, end: 5 }])
     == "it was|not slow"
 }

@@ -190,7 +190,7 @@ test "sentences are paired, moved and reworded as if their marks were straight" 
   expect_as_if_straight(last.text() + jumbles[0].text(), draft.text() + jumbles[1].text(), styles)
 }
 
-test "so they're split and joined, even where a quotation closes at the break" (
+test "sentences are split and joined as if their marks were straight, even at a closing quote" (
   both: Regrouped,
   styles: [Styles; 2],
 ) {

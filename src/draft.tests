@@ -21,7 +21,7 @@ test "deleting and retyping a word shows no change" {
   expect draft.change_count() == 0 and draft.shifts.is_empty()
 }
 
-test "nor does retyping or pasting a line break" {
+test "retyping or pasting a line break shows no change" {
   last = each("One.\nTwo.", "One.\r\nTwo.")
   var draft = Draft(last, last, [])
   draft.set_caret(4)

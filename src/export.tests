@@ -13,7 +13,7 @@ test "the page marks words and moves, and lists the shifts" {
   expect html.contains("1 reworded, 1 moved") and html.contains("▲ slight → strong")
 }
 
-test "it marks a break, and quotes only the part that has the new term" {
+test "the page marks a break, and quotes only the part that has the new term" {
   html = exported(jobs_joined, jobs_split)
   expect html.contains("<del>strong</del><ins>modest</ins><del>, and the</del><ins>. The</ins>")
   expect html.contains("<td>Job gains have been modest.</td>")
@@ -69,15 +69,15 @@ test "both statements can be rebuilt from the page" (last: Statement, draft: Sta
   expect_rebuilt(last.text(), draft.text())
 }
 
-test "so can split and joined sentences" (both: Regrouped) {
+test "split and joined sentences can be rebuilt from the page" (both: Regrouped) {
   expect_rebuilt(both.last(), both.draft())
 }
 
-test "so can any jumble of quotation marks, line breaks and markup" (last: Jumble, draft: Jumble) {
+test "any jumble of marks and markup can be rebuilt from the page" (last: Jumble, draft: Jumble) {
   expect_rebuilt(last.text(), draft.text())
 }
 
-test "so can each statement's own style of marks" (
+test "each statement's own style of marks can be rebuilt from the page" (
   last: Statement,
   draft: Statement,
   jumble: Jumble,

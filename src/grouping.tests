@@ -26,7 +26,7 @@ test "a pair takes in parts on both sides of its own, in either statement" {
   expect gathered(parts, long, [(each(0, 1, 2), 0)]) == "012=0"
 }
 
-test "it doesn't reach past a blank line, the start of an item or another sentence" {
+test "a pair doesn't reach past a blank line, the start of an item or another sentence" {
   between = each("\n\n", "\r\n \r\n", "\n- ", "\n• ", " 2. ", "\n(b) ")
   own: Size = each(0, 1)
   expect gathered(long, "Wages rose.|{between}Output fell.", [(0, own)]) == "0={own}"
@@ -52,7 +52,7 @@ test "the sentence that brings most goes first, and then a split" {
   expect gathered(last, "Wages rose and banks held.| Output fell.") == "0=01"
 }
 
-test "then the earlier sentence, and then the pair before it" {
+test "of parts that bring as much, the earlier goes first, and to the pair before it" {
   expect gathered(long, "Output fell.| Wages rose.| Output fell.", [(0, 1)]) == "0=01"
 
   last = "Wages rose, output fell.| Output fell, banks held."
@@ -117,7 +117,7 @@ fn plain_gather(
   }
 }
 
-test "it takes the parts that a plain model does" (
+test "pairs take the parts that a plain model gives them" (
   last: Drawns,
   draft: Drawns,
   picks: [(u8, u8); 3],

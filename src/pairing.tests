@@ -70,7 +70,7 @@ test "neighbors are paired in place if that marks no more words, short or long" 
   ) == "0=1 1>0"
 }
 
-test "so are two that moved together, but not two that merely changed places" {
+test "neighbors that moved together are paired in place, unless they merely changed places" {
   expect paired(
     "Job gains were low.|Pay gains were high.|One.|Two.|Six.",
     "One.|Two.|Six.|Job gains were high.|Pay gains were low.",

@@ -61,6 +61,6 @@ test "each shift's place is where its new term is written" (last: Statement, dra
   expect_terms_placed(last.text(), draft.text())
 }
 
-test "so it is in any part, even after a footnote's mark" (both: Regrouped) {
+test "a shift's place is right in any part, even after a footnote's mark" (both: Regrouped) {
   expect_terms_placed(both.last(), both.draft().replace(". ", ".1 "))
 }

@@ -10,7 +10,7 @@ test "a sentence ends at its stop, with any closing quote" {
   expect pieces("Prices rose.\u{a0}Pay fell.") == "Prices rose.|Pay fell."
 }
 
-test "titles, initials and abbreviations don't end one" {
+test "titles, initials and abbreviations don't end a sentence" {
   text = each(
     "Mr. Okafor and Ana M. Reyes voted.",
     "The U.S. Treasury meets at 2 p.m. EST on Jan. 27.",
@@ -19,18 +19,18 @@ test "titles, initials and abbreviations don't end one" {
   expect pieces(text) == text
 }
 
-test "a blank line ends one, but a wrapped line doesn't" {
+test "a blank line ends a sentence, but a wrapped line doesn't" {
   expect pieces("Decision\n\nPrices\nrose.") == "Decision|Prices\nrose."
   expect pieces("Decision\r\n\r\nWe met on May\r\n27.") == "Decision|We met on May\r\n27."
 }
 
-test "each item of a list is one" {
+test "each item of a list is a sentence" {
   expect pieces("We will:\n- buy bonds\n- hold rates") == "We will:|- buy bonds|- hold rates"
   expect pieces("1. Buy bonds\n2. Hold rates") == "1. Buy bonds|2. Hold rates"
   expect pieces("1.¹ Buy bonds") == "1.¹ Buy bonds"
 }
 
-test "so is one whose number is followed by other white space" {
+test "an item's number may be followed by any white space" {
   space = each("\t", "\u{a0}")
   expect pieces("1.{space}Buy bonds\n2.{space}Hold rates")
     == "1.{space}Buy bonds|2.{space}Hold rates"

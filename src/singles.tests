@@ -38,7 +38,7 @@ fn plain_best_free(candidates: [Candidate]) -> List<Candidate> {
   chosen
 }
 
-test "it chooses the pairs that sorting every candidate would" (
+test "the pairs that are chosen are those that sorting every candidate would give" (
   before: Wordings,
   after: Wordings,
   place: (u8, u8),

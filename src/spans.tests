@@ -62,14 +62,14 @@ test "a joint isn't taken for a like word or comma further on" {
   expect split_at("risen, however,", "risen. However,") == "risen<, however|. However>,"
 }
 
-test "rewording before or after them is a separate change" {
+test "rewording before or after a break and its joint is a separate change" {
   expect split_at("risen, and the", "eased. Many") == "[risen>eased]<, and |. >[the>Many]"
   expect split_at("risen and the", "risen again. The") == "risen[> again]< and the|. The>"
   expect split_at("risen, but the", "eased. But more") == "[risen>eased]<, but|. But> [the>more]"
   expect split_at("risen, and the", "risen. Also, the") == "risen<, and |. >[>Also, ]the"
 }
 
-test "any other break stays within its larger change" {
+test "a break stays within its larger change unless that has just one break and one joint" {
   expect split_at("risen whereas the", "eased. The") == "[risen whereas the|eased. The]"
   expect split_at("come and gone, but the", "eased. The") == "[come and gone, but the|eased. The]"
   expect split_at("risen, and the", "eased. Oh. The") == "[risen, and the|eased. Oh. The]"
@@ -83,7 +83,7 @@ test "a stop that both sides have is no change" {
   expect split_at("Inc., and the", "Ltd. The") == "[Inc>Ltd].<, and the| The>"
 }
 
-test "so does one whose joint would run into the rewording if it went back alone" {
+test "a break stays within its larger change if its joint would run into the rewording" {
   expect split_at("risen—but the", "eased. The") == "[risen—but the|eased. The]"
   expect split_at("risen, and—oh", "eased. The") == "[risen, and—oh|eased. The]"
   expect marked("While pay rose.", "We met. Pay rose.") == "[While pay|We met. Pay] rose."

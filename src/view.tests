@@ -198,7 +198,7 @@ test "a struck sentence can't be cut" {
   expect screen.app.draft.text == draft
 }
 
-test "nor is its neighbor cut from the struck sentence's end" {
+test "Ctrl-X at the end of a struck sentence doesn't cut its neighbor" {
   var screen = Screen("One. Two.{each(" ", "\n\n")}Six.", "One. Two.")
   _ = screen.press("{ctrl_end}{ctrl_x}")
   expect screen.app.draft.text == "One. Two."
@@ -270,7 +270,7 @@ test "Ctrl-X cuts just one part of a split" {
   expect screen.app.draft.text == "Job gains have been modest."
 }
 
-test "so it does from either end of any part" (both: Regrouped) {
+test "Ctrl-X cuts just one part, from either end of any part" (both: Regrouped) {
   text = both.draft()
   start = App(Draft(both.last(), text, []))
   all = sentences.split(text)
