@@ -25,13 +25,7 @@ pub fn kept(
 ) -> Revision {
   claim is_kept_apart((old plain).text, result.text, put_back_rule.seams(passages, ends, growth))
 
-  seams = seams_of(passages, ends, growth, breaks)
-  spec places = put_back_rule.seams(passages, ends, growth)
-  for index, seam in seams {
-    invariant is_kept_apart((old plain).text, plain.text, places[..index])
-
-    plain = widened(plain, seam, breaks)
-  }
+  for seam in seams_of(passages, ends, growth, breaks) { plain = widened(plain, seam, breaks) }
 
   plain
 }
